@@ -1,0 +1,21 @@
+// The site is a rectangle of square cells, each half a meter across. Places are measured in cells,
+// from the northwest corner.
+import shading { Vec2, vec2 }
+
+pub const columns = 104
+pub const rows = 60
+pub const cell_count = columns * rows
+
+// The cells are numbered in rows from the north.
+pub type CellId = Int where 0 <= it < cell_count
+
+// Returns the cell that a point is in. Past an edge of the site, that's the nearest cell inside.
+pub fn cell_at(point: Vec2) -> CellId {
+  point.y.to_int_clamped(0, rows - 1) * columns + point.x.to_int_clamped(0, columns - 1)
+}
+
+pub fn center_of(cell: CellId) -> Vec2 { vec2(F32(cell % columns), F32(cell / columns)) + 0.5 }
+
+expect cell_at(center_of(321)) == 321
+expect cell_at(vec2(-5, -5)) == 0
+expect cell_at(vec2(500, 1.9)) == 2 * columns - 1
