@@ -6,6 +6,9 @@ pub const columns = 104
 pub const rows = 60
 pub const cell_count = columns * rows
 
+// The rules move on in equal ticks.
+pub const ticks_a_second = 60
+
 // The cells are numbered in rows from the north.
 pub type CellId = Int where 0 <= it < cell_count
 
@@ -16,6 +19,18 @@ pub fn cell_at(point: Vec2) -> CellId {
 
 pub fn center_of(cell: CellId) -> Vec2 { vec2(F32(cell % columns), F32(cell / columns)) + 0.5 }
 
+// Returns the cells to the west, east, north and south. At an edge, a cell is its own neighbor.
+pub fn neighbors(cell: CellId) -> [CellId; 4] {
+  column = cell % columns
+  [
+    if column > 0 { cell - 1 } else { cell },
+    if column < columns - 1 { cell + 1 } else { cell },
+    if cell >= columns { cell - columns } else { cell },
+    if cell < cell_count - columns { cell + columns } else { cell },
+  ]
+}
+
+expect neighbors(columns) == [columns, columns + 1, 0, 2 * columns]
 expect cell_at(center_of(321)) == 321
 expect cell_at(vec2(-5, -5)) == 0
 expect cell_at(vec2(500, 1.9)) == 2 * columns - 1

@@ -1,0 +1,69 @@
+// What the ground does by itself: heaps slump, water finds its level, and ruts slowly mend.
+import ./cell { Cell, soaked }
+import ./earth { Earth }
+import ./grid { CellId, cell_count, neighbors }
+import ./weather { Weather }
+
+// The height of the bog's water in dry weather.
+pub const water_table = 920
+
+// Each tick tends one cell in this many.
+pub const ticks_a_round = 15
+
+// The steepest step from one cell to the next that each kind of ground will stand at.
+const gravel_repose = 280
+const clay_repose = 330
+const mud_repose = 190
+
+pub fn tend(edit earth: Earth, tick: Size, weather: Weather) {
+  claim earth.supply == old earth.supply
+
+  is_drying = tick / ticks_a_round % 2 == 0
+  for cell in tick % ticks_a_round..cell_count by ticks_a_round {
+    for neighbor in neighbors(cell) {
+      slump(edit earth, cell, neighbor)
+      run_off(edit earth, cell, neighbor)
+    }
+
+    seep(edit earth, cell, weather, is_drying)
+    earth.rest(cell, if earth.cells[cell].water < soaked / 2 { 20 } else { 5 })
+  }
+}
+
+fn repose(cell: Cell) -> Int {
+  if cell.soil.gravel > 0 { return gravel_repose }
+  if cell.water < soaked / 2 { clay_repose } else { mud_repose }
+}
+
+fn slump(edit earth: Earth, from: CellId, to: CellId) {
+  excess = earth.cells[from].height() - earth.cells[to].height() - repose(earth.cells[from])
+  if excess > 0 { earth.slide(from, to, 1 + excess / 3) }
+}
+
+// Water runs through gravel, so only the clay holds it up.
+fn water_level(cell: Cell) -> Int { cell.soil.clay + cell.pool() }
+
+fn run_off(edit earth: Earth, from: CellId, to: CellId) {
+  drop = water_level(earth.cells[from]) - water_level(earth.cells[to])
+  flow = min(earth.cells[from].pool(), drop / 3)
+  if flow <= 0 { return }
+  earth.set_water(from, earth.cells[from].water - flow)
+  earth.set_water(to, earth.cells[to].water + flow)
+}
+
+// The water that a cell comes to hold if it's left alone. A hollow fills to the water table, and
+// clay above that is drier the higher it stands.
+pub fn resting_water(clay: Size, weather: Weather) -> Size {
+  above = clay - (water_table + weather.flood * 45 / 100)
+  if above <= 0 { return soaked - above }
+  driest = 10 + weather.rain / 6
+  max(soaked - min(above, 300).pow(2) / 800, driest)
+}
+
+// Ground dries more slowly than it gets wet.
+fn seep(edit earth: Earth, cell: CellId, weather: Weather, is_drying: Bool) {
+  water = earth.cells[cell].water
+  shortfall = resting_water(earth.cells[cell].soil.clay, weather) - water
+  if shortfall > 0 { earth.set_water(cell, water + 1 + shortfall / 40) }
+  if shortfall < 0 and is_drying { earth.set_water(cell, water - 1) }
+}
