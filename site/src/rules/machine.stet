@@ -1,0 +1,122 @@
+// One bulldozer: how it sinks, and how it moves. It only reads the ground. What it does to the
+// ground is in earthworks.stet.
+import shading { Vec2, clamp, vec2 }
+import ./earth { Earth, MachineId }
+import ./forces { Sinkage, bearing, deepest, grip, rolling_drag, soil_drag, weight }
+import ./grid { columns, rows }
+import ./pose { Pose }
+
+pub type BladeSetting = raised | level | digging
+
+// The controls. `throttle` runs from -1 for astern to 1, and `steer` from -1 for left to 1.
+pub data Order { throttle: F32 = 0, steer: F32 = 0, blade: BladeSetting = :raised }
+
+pub type Gait = resting | driving | spinning | dragged
+
+// `levers` follow the driver's orders smoothly. `gait` and `travel` say what the machine did in the
+// last tick, and `effort` is the force that its tracks were asked for.
+pub type Machine {
+  pub readonly id: MachineId,
+  pub readonly pose: Pose,
+  pub readonly sinkage: Sinkage = 0,
+  pub readonly levers: Order = Order {},
+  pub readonly gait: Gait = :resting,
+  pub readonly travel: F32 = 0,
+  pub readonly effort: Int = 0,
+}
+
+// In cells and radians a tick.
+const top_speed: F32 = 0.17
+const top_turn: F32 = 0.026
+
+// Machines keep their centers this far apart, and half as far from the fence.
+pub const clearance: F32 = 7.4
+
+// A machine that's moving climbs this many millimeters out of its hole for each cell.
+const climb: F32 = 110
+
+pub fn Machine.new(id: MachineId, pose: Pose, sinkage: Sinkage = 0) -> Machine {
+  Machine { id, pose, sinkage }
+}
+
+// Begins a tick, in which the machine sinks a little if the ground can't carry it.
+pub fn Machine.settle(edit self, earth: Earth) {
+  claim (@sinkage > old @sinkage) == (weight > bearing(earth, @pose) and old @sinkage < deepest)
+  claim identical(@pose, old @pose) and @id == old @id
+
+  (@gait, @travel, @effort) = (:resting, 0, 0)
+  overload = weight - bearing(earth, @pose)
+  if overload > 0 { @sinkage = min(@sinkage + 1 + overload / 35_000, deepest) }
+}
+
+pub fn Machine.obey(edit self, order: Order) {
+  @levers = Order {
+    throttle: ease(@levers.throttle, clamp(order.throttle, -1, 1), 0.06),
+    steer: ease(@levers.steer, clamp(order.steer, -1, 1), 0.15),
+    blade: order.blade,
+  }
+}
+
+fn ease(from: F32, to: F32, most: F32) -> F32 {
+  if (to - from).abs() <= most { to } else { from + clamp(to - from, -most, most) }
+}
+
+// The force that it takes to move the machine and whatever is on its blade.
+pub fn Machine.resistance(self, earth: Earth) -> Int {
+  rolling_drag(@sinkage) + soil_drag * earth.load(@id)
+}
+
+// Moves as the levers say, if the tracks can grip well enough. Otherwise they spin. `towing` is the
+// pull on the chain, and `others` are the centers of the machines to steer clear of.
+pub fn Machine.drive(edit self, earth: Earth, towing: Size, others: [Vec2]) {
+  spec can_grip = old @resistance(earth) + towing <= grip(earth, old @pose)
+
+  claim can_grip or identical(@pose, old @pose)
+  claim if @gait == :driving and old @gait == :resting { can_grip }
+  claim @sinkage <= old @sinkage and @id == old @id
+
+  if @levers.throttle == 0 and @levers.steer == 0 { return }
+  @effort = @resistance(earth) + towing
+  available = grip(earth, @pose)
+  if @effort > available {
+    @gait = :spinning
+    return
+  }
+
+  // The nearer the tracks are to their limit, the more they slip.
+  pace = 1 - 0.62 * F32(@effort) / F32(available)
+  @gait = :driving
+  @shift(@pose.forward() * (@levers.throttle * top_speed * pace), others)
+  @pose.heading += @levers.steer * top_turn * pace
+  if bearing(earth, @pose) >= weight { @climb_out() }
+}
+
+// Slides along at the end of a chain, and swings into line with it.
+pub fn Machine.drag(edit self, step: Vec2, others: [Vec2]) {
+  claim @sinkage <= old @sinkage and @id == old @id
+
+  forward = @pose.forward()
+  swing = forward.cross(step) * 0.25
+  @gait = :dragged
+  @shift(step, others)
+  @pose.heading += if forward.dot(step) < 0 { -swing } else { swing }
+  @climb_out()
+}
+
+fn Machine.climb_out(edit self) {
+  @sinkage = max(@sinkage - (@travel.abs() * climb).to_int_clamped(0, deepest), 0)
+}
+
+// Takes a step, sliding along the fence and around any machine that's in the way.
+fn Machine.shift(edit self, step: Vec2, others: [Vec2]) {
+  var allowed = step
+  for other in others {
+    toward = (other - @pose.at).normalize_or_zero()
+    if (other - @pose.at).length() < clearance { allowed -= toward * max(allowed.dot(toward), 0) }
+  }
+
+  margin = vec2(clearance, clearance) / 2
+  at = (@pose.at + allowed).max(margin).min(vec2(F32(columns), F32(rows)) - margin)
+  @travel = (at - @pose.at).dot(@pose.forward())
+  @pose.at = at
+}

@@ -1,0 +1,76 @@
+import ./cell { Cell }
+import ./samples { all_of, bank, bog, causeway }
+
+const start = Pose { at: vec2(20, 30) }
+const ahead = Order { throttle: 1 }
+
+fn Machine.run(edit self, earth: Earth, order: Order, ticks: Int, others: [Vec2] = []) {
+  for _ in 0..ticks {
+    @settle(earth)
+    @obey(order)
+    @drive(earth, 0, others)
+  }
+}
+
+test "firm ground carries a machine, and it drives the way that it faces" {
+  var machine = Machine(0, start)
+  machine.run(all_of(each(bank, causeway)), ahead, 120)
+  expect machine.sinkage == 0
+  expect 37 < machine.pose.at.x < 39 and machine.pose.at.y == 30
+}
+
+test "it backs up, and turns on the spot" {
+  var machine = Machine(0, start)
+  machine.run(all_of(bank), Order { steer: 1 }, 66)
+  expect machine.pose.at == start.at and 1.5 < machine.pose.heading < 1.65
+
+  machine.run(all_of(bank), Order { throttle: -1 }, 60)
+  expect machine.pose.at.y < 23
+}
+
+test "in the bog it sinks until its tracks spin" {
+  var machine = Machine(0, start)
+  machine.run(all_of(bog), ahead, 300)
+  expect machine.sinkage == deepest and machine.gait == :spinning
+  expect 25 < machine.pose.at.x < 32
+}
+
+test "ground that's exactly strong enough carries it, and ground that's a newton short doesn't" {
+  var safe = Machine(0, start), sinking = Machine(0, start)
+  safe.settle(all_of(Cell { ..causeway, churn: 8000 }))
+  sinking.settle(all_of(Cell { ..causeway, churn: 8001 }))
+  expect (safe.sinkage, sinking.sinkage) == (0, 1)
+}
+
+test "it climbs out of a hole by driving on ground that carries it" {
+  var machine = Machine(0, start, sinkage: 300)
+  machine.run(all_of(causeway), ahead, 60)
+  expect machine.sinkage == 0
+}
+
+test "it can tow with what its grip leaves over, and no more" {
+  var able = Machine(0, start)
+  able.obey(ahead)
+  var unable = copy able
+  able.drive(all_of(bank), 130_000, [])
+  unable.drive(all_of(bank), 130_001, [])
+  expect able.gait == :driving and able.pose.at.x > 20
+  expect unable.gait == :spinning and unable.pose == start
+}
+
+test "it stops at the fence" {
+  var machine = Machine(0, start)
+  machine.run(all_of(bank), Order { throttle: -1 }, 300)
+  expect machine.pose.at.x == clearance / 2
+}
+
+test "it slides around another machine" {
+  other = vec2(35, 32)
+  var machine = Machine(0, start)
+  for _ in 0..300 {
+    machine.run(all_of(bank), ahead, 1, others: [other])
+    expect (machine.pose.at - other).length() > clearance - top_speed
+  }
+
+  expect machine.pose.at.x > 45
+}
