@@ -1,0 +1,49 @@
+// One rescue, from start to finish. This ties the other rules together.
+import ./blade { work_blade }
+import ./earth { Earth }
+import ./fleet { Fleet }
+import ./layout { Layout, SiteNumber }
+import ./machine { Order }
+import ./nature
+import ./tracks { churn_under, squeeze_under }
+import ./weather { Weather, weather_at }
+
+pub type Outcome = under_way | rescued | all_sunk
+
+pub type Job {
+  pub readonly number: SiteNumber,
+  pub readonly earth: Earth,
+  pub readonly fleet: Fleet,
+  pub readonly tick: Size = 0,
+}
+
+pub fn Job.new(number: SiteNumber) -> Job {
+  layout = Layout(number)
+  Job { number, earth: Earth(layout.cells()), fleet: Fleet(layout.wrecks) }
+}
+
+pub fn Job.weather(self) -> Weather { weather_at(@tick) }
+
+pub fn Job.outcome(self) -> Outcome {
+  if @fleet.rescue_list().is_empty() { return :rescued }
+  if @fleet.driver is none { :all_sunk } else { :under_way }
+}
+
+pub fn Job.hook(edit self) { @fleet.hook() }
+
+pub fn Job.unhook(edit self) { @fleet.unhook() }
+
+// The machines move first, and then the ground answers.
+pub fn Job.step(edit self, order: Order) {
+  claim @earth.supply == old @earth.supply
+
+  @fleet.step(@earth, order)
+  for machine in @fleet.machines {
+    churn_under(edit @earth, machine)
+    squeeze_under(edit @earth, machine)
+    work_blade(edit @earth, machine)
+  }
+
+  nature.tend(edit @earth, @tick, @weather())
+  @tick += 1
+}
