@@ -5,6 +5,7 @@ import shading { Vec2, vec2 }
 pub const columns = 104
 pub const rows = 60
 pub const cell_count = columns * rows
+pub const site_size = vec2(columns, rows)
 
 // The rules move on in equal ticks.
 pub const ticks_a_second = 60

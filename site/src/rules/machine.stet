@@ -3,7 +3,7 @@
 import shading { Vec2, clamp, vec2 }
 import ./earth { Earth, MachineId }
 import ./forces { Sinkage, bearing, deepest, grip, rolling_drag, soil_drag, weight }
-import ./grid { columns, rows }
+import ./grid { site_size }
 import ./pose { Pose }
 
 pub type BladeSetting = raised | level | digging
@@ -116,7 +116,7 @@ fn Machine.shift(edit self, step: Vec2, others: [Vec2]) {
   }
 
   margin = vec2(clearance, clearance) / 2
-  at = (@pose.at + allowed).max(margin).min(vec2(F32(columns), F32(rows)) - margin)
+  at = (@pose.at + allowed).max(margin).min(site_size - margin)
   @travel = (at - @pose.at).dot(@pose.forward())
   @pose.at = at
 }

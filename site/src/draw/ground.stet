@@ -1,0 +1,117 @@
+// Paints the ground, from the bottom up: clay, turf, gravel and then water.
+import shading { Rgb, Vec2, floor, mix, noise, random, saturate, smoothstep, srgb, vec2 }
+import ./light { Light, normal_of }
+import ./terrain { Maps, Patch, Relief }
+
+const pale_clay = srgb(0xdcb584)
+const red_clay = srgb(0xc08a58)
+const wet_clay = srgb(0x7c4f2e)
+const slurry = srgb(0x46301f)
+const deep_moss = srgb(0x2c6141)
+const bright_moss = srgb(0x86a23f)
+const red_moss = srgb(0xa8683f)
+const dry_grass = srgb(0xb9bb62)
+const dark_stone = srgb(0x8d97a3)
+const pale_stone = srgb(0xe2e0da)
+const shallows = srgb(0x3a8078)
+const depths = srgb(0x0f3c4e)
+
+// `bump` is added to the ground's own slope.
+pub data Surface { color: Rgb, bump: Vec2, gloss: F32 }
+
+fn Surface.mix(self, other: Surface, t: F32) -> Surface {
+  Surface {
+    color: @color.mix(other.color, t),
+    bump: @bump.mix(other.bump, t),
+    gloss: mix(@gloss, other.gloss, t),
+  }
+}
+
+pub fn ground_color(at: Vec2, maps: Maps, light: Light) -> Rgb {
+  (patch, relief) = (maps.patch_at(at), maps.relief_at(at))
+  grain = vec2(mottle(at * 2.3), mottle(at.perpendicular() * 2.3)) - 0.5
+  var surface = clay(at, patch, grain)
+  greenness = smoothstep(0.42, 0.58, patch.turf + grain.x * 0.6)
+  if greenness > 0 { surface = surface.mix(turf(at, patch, grain), greenness) }
+  if patch.gravel > 0.005 { surface = strewn(surface, at, patch) }
+
+  normal = normal_of(relief.slope + surface.bump)
+  openness = 1 + shading.clamp(relief.prominence * 2.2, -0.35, 0.2)
+  land = surface.color * light.on(at, normal, exposure: relief.exposure) * openness
+    + light.gleam(normal) * (surface.gloss * relief.exposure)
+  depth = patch.pool + grain.y * 0.035
+  if depth > 0 { flooded(land, at, depth, relief, light) } else { land }
+}
+
+// Noise lines up with its axes, which shows. Two layers at an angle to each other hide that.
+fn mottle(at: Vec2) -> F32 {
+  0.55 * noise(at.rotate(vec2(0.8, 0.6))) + 0.45 * noise(at.rotate(vec2(1.6, -0.67)))
+}
+
+fn clay(at: Vec2, patch: Patch, grain: Vec2) -> Surface {
+  dry = red_clay.mix(pale_clay, 0.65 * noise(at / 6) + 0.35 * mottle(at * 0.6))
+  color = dry
+    .mix(wet_clay, smoothstep(0.1, 0.95, patch.wetness + patch.churn * 0.5))
+    .mix(slurry, patch.churn * patch.wetness * 0.6)
+  Surface {
+    color: color * (1 + grain.x * 0.1),
+    bump: grain * (0.16 + 0.35 * patch.wetness + 0.4 * patch.churn),
+    gloss: patch.wetness * 0.16,
+  }
+}
+
+// Turf is paler where it's drier, so firm ground can be told by its color.
+fn turf(at: Vec2, patch: Patch, grain: Vec2) -> Surface {
+  tufts = mottle(at * 0.6 + grain)
+  moss = deep_moss
+    .mix(bright_moss, saturate(0.75 * noise(at / 5) + 0.45 * tufts - 0.1))
+    .mix(red_moss, 0.55 * smoothstep(0.52, 0.8, mottle(at / 6 + 90) + grain.y * 0.3))
+  color = moss.mix(dry_grass, 0.7 * smoothstep(0.92, 0.35, patch.wetness))
+  Surface {
+    color: color * (0.88 + 0.24 * noise(at.rotate(vec2(5, 4)))),
+    bump: grain * 0.8,
+    gloss: 0,
+  }
+}
+
+// Scatters stones over a surface, or covers it. Churning works mud up between them.
+pub fn strewn(under: Surface, at: Vec2, patch: Patch) -> Surface {
+  (offset, luck) = nearest_stone(at * 2.4)
+  cover = saturate(patch.gravel * 2.4) * (1 - 0.6 * patch.churn)
+  radius = mix(0.4, 0.75, cover)
+  is_there = smoothstep(radius, radius - 0.15, offset.length()) * shading.step(luck, cover * 1.1)
+  tone = dark_stone.mix(pale_stone, shading.fract(luck * 37))
+  stone = Surface { color: tone.mix(wet_clay, patch.churn * 0.7), bump: offset * -0.9, gloss: 0.05 }
+
+  gaps = Surface { ..under, color: under.color.mix(dark_stone * 0.4, cover * cover) }
+  gaps.mix(stone, is_there)
+}
+
+// There's one stone somewhere in each unit square. Returns the offset from the nearest, and a
+// random number that's its own.
+fn nearest_stone(at: Vec2) -> (Vec2, F32) {
+  var offset = vec2(9, 9), luck: F32 = 0
+  for k in 0..4 {
+    square = (at - 0.5).map(floor) + vec2(F32(k % 2), F32(k / 2))
+    chance = random(square.x.to_int_clamped(0, 999) * 1000 + square.y.to_int_clamped(0, 999))
+    from_stone = at - square - vec2(chance * 113, chance * 571).map(shading.fract) * 0.7 - 0.15
+    if from_stone.length_squared() < offset.length_squared() {
+      (offset, luck) = (from_stone, chance)
+    }
+  }
+
+  (offset, luck)
+}
+
+fn flooded(bed: Rgb, at: Vec2, depth: F32, relief: Relief, light: Light) -> Rgb {
+  breeze = at * vec2(0.9, 1.7) + vec2(-0.6, 0.2) * light.time
+  ripple = vec2(noise(breeze), noise(breeze * 1.3 + light.time * 0.5)) - 0.5
+  normal = normal_of(ripple * 0.3)
+  body = shallows.mix(depths, smoothstep(0, 0.4, depth))
+    * light.on(at, normal, exposure: relief.exposure)
+  reflection = light.sky * (0.03 + 0.22 * light.cloud(at * 1.6 + ripple * 2 + 50))
+  water =
+    bed.mix(body, 0.55 + 0.45 * smoothstep(0, 0.2, depth)) + reflection + light.gleam(normal) * 0.3
+  rim = light.sky * (0.2 * smoothstep(0.04, 0.01, depth))
+  bed.mix(water + rim, smoothstep(0, 0.015, depth))
+}

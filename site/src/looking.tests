@@ -1,0 +1,35 @@
+// Helpers for tests that look at the picture.
+import shading { Vec2 }
+import test_tabs { BrowserTab, TestColor, css, open_blank_tab, wait }
+
+// In this window the whole site shows, at exactly this many pixels to a cell.
+const scale = 6
+
+pub fn open_site() -> BrowserTab {
+  tab = open_blank_tab()
+  tab.add_gpu()
+  tab.resize(104 * scale, 60 * scale)
+  tab.set_frame_rate(10)
+  tab.set_gpu_drawing(false)
+  tab.visit("/")
+  tab
+}
+
+// Drawing in software is slow, so it's only turned on for a look.
+pub fn draw(tab: BrowserTab) {
+  tab.set_gpu_drawing(true)
+  wait(200ms)
+  tab.set_gpu_drawing(false)
+}
+
+pub fn color_at(tab: BrowserTab, place: Vec2) -> TestColor {
+  tab.color_at(css("canvas"), F64(place.x) * scale, F64(place.y) * scale)
+}
+
+pub fn is_clay(color: TestColor) -> Bool { color.r > color.g + 15 and color.g > color.b + 15 }
+pub fn is_green(color: TestColor) -> Bool { color.g > color.r + 10 and color.g > color.b + 20 }
+pub fn is_water(color: TestColor) -> Bool { color.b > color.r + 20 and color.g > color.r + 15 }
+
+pub fn is_gray(color: TestColor) -> Bool {
+  (color.r - color.g).abs() < 15 and (color.g - color.b).abs() < 20 and color.g > 70
+}
