@@ -5,7 +5,7 @@ import graphics
 import ./draw/scene { Scene }
 import ./rules/grid { ticks_a_second }
 import ./rules/job { Job }
-import ./rules/machine { Order }
+import ./foreman/foreman { Foreman }
 
 const tick_ms = 1000.0 / ticks_a_second
 
@@ -28,7 +28,7 @@ task find_gpu {
 task play {
   run while @has_gpu == true and @screen is some(canvas)
 
-  var job = Job(1), scene = Scene(job)
+  var job = Job(1), scene = Scene(job), foreman = Foreman()
   var last_frame = await Window.next_frame(), unspent = tick_ms / 4
   loop {
     now = await Window.next_frame()
@@ -37,7 +37,8 @@ task play {
     unspent = min(unspent + now - last_frame, 6.25 * tick_ms)
     last_frame = now
     while unspent >= tick_ms {
-      job.step(Order {})
+      order = foreman.drive(edit job)
+      job.step(order)
       scene.step(job)
       unspent -= tick_ms
     }

@@ -1,6 +1,10 @@
 import shading { vec2 }
 import test_tabs { open_tab, wait }
-import ./looking { color_at, draw, is_clay, is_gray, is_green, is_water, open_site }
+import ./looking {
+  brightness, color_at, draw, is_clay, is_gray, is_green, is_red, is_water, is_blue, open_site,
+}
+import ./rules/layout { Layout }
+import ./rules/yard { bay }
 
 with test_tabs
 
@@ -12,6 +16,19 @@ test "the first screen shows the bank, the gravel, the bog and its pools" {
   expect is_gray(color_at(tab, vec2(19, 48)))
   expect is_green(color_at(tab, vec2(92, 22)))
   expect is_water(color_at(tab, vec2(78, 38)))
+}
+
+test "each machine is drawn where it is, facing the right way, with its shadow" {
+  set_time_limit(2m)
+  tab = open_site()
+  draw(tab)
+  (hood, roof) = (vec2(0.8, -0.3), vec2(-0.8, 0))
+  expect is_blue(color_at(tab, bay(2).place(hood)))
+  expect is_gray(color_at(tab, bay(2).place(roof)))
+  expect is_red(color_at(tab, Layout(1).wrecks[0].place(hood)))
+
+  (shaded, sunny) = (bay(3).place(vec2(4.4, -1)), bay(3).place(vec2(6.5, -1)))
+  expect brightness(color_at(tab, shaded)) < brightness(color_at(tab, sunny)) - 30
 }
 
 test "a browser with no GPU is told so" {

@@ -33,3 +33,8 @@ pub fn is_water(color: TestColor) -> Bool { color.b > color.r + 20 and color.g >
 pub fn is_gray(color: TestColor) -> Bool {
   (color.r - color.g).abs() < 15 and (color.g - color.b).abs() < 20 and color.g > 70
 }
+
+pub fn is_yellow(color: TestColor) -> Bool { color.r > 170 and color.g > 130 and color.b < 70 }
+pub fn is_blue(color: TestColor) -> Bool { color.b > 170 and color.r < 90 }
+pub fn is_red(color: TestColor) -> Bool { color.r > 2 * color.g and color.r > 150 }
+pub fn brightness(color: TestColor) -> Int { (color.r + color.g + color.b) / 3 }

@@ -4,8 +4,8 @@ import ./light { Light, normal_of }
 import ./terrain { Maps, Patch, Relief }
 
 const pale_clay = srgb(0xdcb584)
-const red_clay = srgb(0xc08a58)
-const wet_clay = srgb(0x7c4f2e)
+pub const red_clay = srgb(0xc08a58)
+pub const wet_clay = srgb(0x7c4f2e)
 const slurry = srgb(0x46301f)
 const deep_moss = srgb(0x2c6141)
 const bright_moss = srgb(0x86a23f)
@@ -33,7 +33,7 @@ pub fn ground_color(at: Vec2, maps: Maps, light: Light) -> Rgb {
   var surface = clay(at, patch, grain)
   greenness = smoothstep(0.42, 0.58, patch.turf + grain.x * 0.6)
   if greenness > 0 { surface = surface.mix(turf(at, patch, grain), greenness) }
-  if patch.gravel > 0.005 { surface = strewn(surface, at, patch) }
+  if patch.gravel > 0.005 { surface = strewn(surface, at, patch.gravel, patch.churn) }
 
   normal = normal_of(relief.slope + surface.bump)
   openness = 1 + shading.clamp(relief.prominence * 2.2, -0.35, 0.2)
@@ -75,13 +75,13 @@ fn turf(at: Vec2, patch: Patch, grain: Vec2) -> Surface {
 }
 
 // Scatters stones over a surface, or covers it. Churning works mud up between them.
-pub fn strewn(under: Surface, at: Vec2, patch: Patch) -> Surface {
+pub fn strewn(under: Surface, at: Vec2, gravel: F32, churn: F32) -> Surface {
   (offset, luck) = nearest_stone(at * 2.4)
-  cover = saturate(patch.gravel * 2.4) * (1 - 0.6 * patch.churn)
+  cover = saturate(gravel * 2.4) * (1 - 0.6 * churn)
   radius = mix(0.4, 0.75, cover)
   is_there = smoothstep(radius, radius - 0.15, offset.length()) * shading.step(luck, cover * 1.1)
   tone = dark_stone.mix(pale_stone, shading.fract(luck * 37))
-  stone = Surface { color: tone.mix(wet_clay, patch.churn * 0.7), bump: offset * -0.9, gloss: 0.05 }
+  stone = Surface { color: tone.mix(wet_clay, churn * 0.7), bump: offset * -0.9, gloss: 0.05 }
 
   gaps = Surface { ..under, color: under.color.mix(dark_stone * 0.4, cover * cover) }
   gaps.mix(stone, is_there)
@@ -93,7 +93,8 @@ fn nearest_stone(at: Vec2) -> (Vec2, F32) {
   var offset = vec2(9, 9), luck: F32 = 0
   for k in 0..4 {
     square = (at - 0.5).map(floor) + vec2(F32(k % 2), F32(k / 2))
-    chance = random(square.x.to_int_clamped(0, 999) * 1000 + square.y.to_int_clamped(0, 999))
+    chance =
+      random(square.x.to_int_clamped(-99_999, 99_999) * 2000 + square.y.to_int_clamped(-999, 999))
     from_stone = at - square - vec2(chance * 113, chance * 571).map(shading.fract) * 0.7 - 0.15
     if from_stone.length_squared() < offset.length_squared() {
       (offset, luck) = (from_stone, chance)

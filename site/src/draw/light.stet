@@ -30,6 +30,9 @@ pub fn Light.on(self, at: Vec2, normal: Vec3, exposure: F32 = 1) -> Rgb {
   @sun * direct + @sky * (0.55 + 0.45 * normal.z)
 }
 
+// What a shadow on level ground does to its color.
+pub fn Light.shade(self) -> Rgb { @sky / (@sky + @sun * @toward_sun.z) }
+
 // The sun's highlight on something shiny, as it's seen from above.
 pub fn Light.gleam(self, normal: Vec3) -> Rgb {
   halfway = (@toward_sun + vec3(0, 0, 1)).normalize_or_zero()
