@@ -85,7 +85,7 @@ fn Foreman.push(edit self, edit job: Job, machine: Machine, route: Route) -> Ord
   is_on_route = pose.at.x > mouth_x - 1 or (route.mouth - pose.at).length() < 4
   if not is_on_route and @stalled < 60 { return drive_to(pose, route.mouth, blade: :level) }
 
-  is_safe = bearing(job.earth, Pose { ..pose, at: pose.place(vec2(1.5, 0)) }) > weight * 5 / 4
+  is_safe = bearing(job.earth, Pose { ..pose, at: pose.place(vec2(1.5, 0)) }) > weight * 9 / 8
   if job.fleet.in_reach() is not none and (not is_safe or (route.end - pose.at).length() < 11) {
     job.hook()
     @begin(:towing)

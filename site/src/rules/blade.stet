@@ -8,7 +8,7 @@ import ./machine { BladeSetting, Machine }
 // The height of the bank, and so of a causeway that's pushed out from it.
 pub const grade = 1200
 
-pub const capacity = 14_000
+pub const capacity = 10_000
 
 // How far the cutting edge is ahead of the machine's center, and how far it reaches to each side.
 pub const edge_ahead: F32 = 3.9

@@ -23,7 +23,7 @@ pub fn grip(earth: Earth, pose: Pose) -> Int { min(bearing(earth, pose) * 9 / 20
 pub fn rolling_drag(sinkage: Sinkage) -> Int { 10_000 + 120 * sinkage }
 
 // What it takes to push each unit of soil.
-pub const soil_drag = 7
+pub const soil_drag = 10
 
 // What it takes to tow a machine whose tracks are locked.
 pub fn towing_drag(sinkage: Sinkage) -> Int { 25_000 + 110 * sinkage }

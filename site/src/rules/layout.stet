@@ -21,9 +21,9 @@ pub type Layout { pub readonly wrecks: List<Pose>, heaps: List<Heap>, origin: Ve
 pub fn Layout.new(number: SiteNumber) -> Layout {
   seed = number % 1000 * 100
   roughness = saturate(F32(number - 1) / 5)
-  far = mix(70, 88, roughness)
+  far = mix(74, 90, roughness)
   wrecks = if number % 3 == 0 {
-    [wreck(far - 8, 21, seed), wreck(far - 3, 44, seed + 2)].list()
+    [wreck(far - 14, 21, seed), wreck(far - 8, 44, seed + 2)].list()
   } else {
     [wreck(far, mix(24, 42, random(seed + 4)), seed)].list()
   }

@@ -10,7 +10,7 @@ import ./pose { pad_count, pad_offset }
 // Wet clay churns easily, and gravel protects it.
 fn softness(cell: Cell) -> Size {
   exposed = full_cover - min(cell.soil.gravel, full_cover)
-  5 + min(cell.water, soaked) * exposed / 800
+  6 + min(cell.water, soaked) * (exposed + 30) / 800
 }
 
 fn roughness(machine: Machine) -> Size {
