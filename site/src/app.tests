@@ -2,6 +2,7 @@ import shading { vec2 }
 import test_tabs { open_tab, wait }
 import ./looking {
   brightness, color_at, draw, is_clay, is_gray, is_green, is_red, is_water, is_blue, open_site,
+  is_yellow, point_at, shows_near,
 }
 import ./rules/layout { Layout }
 import ./rules/yard { bay }
@@ -29,6 +30,37 @@ test "each machine is drawn where it is, facing the right way, with its shadow" 
 
   (shaded, sunny) = (bay(3).place(vec2(4.4, -1)), bay(3).place(vec2(6.5, -1)))
   expect brightness(color_at(tab, shaded)) < brightness(color_at(tab, sunny)) - 30
+}
+
+test "holding the pointer leads the machine there, and a key backs it away" {
+  set_time_limit(2m)
+  tab = open_site()
+  goal = vec2(12.6, 16)
+  point_at(tab, goal)
+  tab.pointer_down()
+  wait(3s)
+  tab.pointer_up()
+  draw(tab)
+  expect shows_near(tab, goal, is_yellow)
+
+  tab.key_down("down")
+  wait(2s)
+  tab.key_up("down")
+  draw(tab)
+  expect not shows_near(tab, goal, is_yellow) and shows_near(tab, bay(1).at, is_yellow)
+}
+
+test "the foreman's causeway appears where there was bog, and outlasts the loss of the GPU" {
+  set_time_limit(2m)
+  tab = open_site()
+  draw(tab)
+  expect is_green(color_at(tab, vec2(43, 19)))
+
+  wait(28s)
+  tab.lose_gpu(missing_for: 1s)
+  wait(3s)
+  draw(tab)
+  expect shows_near(tab, vec2(43, 19), is_gray)
 }
 
 test "a browser with no GPU is told so" {

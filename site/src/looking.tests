@@ -1,5 +1,5 @@
 // Helpers for tests that look at the picture.
-import shading { Vec2 }
+import shading { Vec2, vec2 }
 import test_tabs { BrowserTab, TestColor, css, open_blank_tab, wait }
 
 // In this window the whole site shows, at exactly this many pixels to a cell.
@@ -24,6 +24,19 @@ pub fn draw(tab: BrowserTab) {
 
 pub fn color_at(tab: BrowserTab, place: Vec2) -> TestColor {
   tab.color_at(css("canvas"), F64(place.x) * scale, F64(place.y) * scale)
+}
+
+pub fn point_at(tab: BrowserTab, place: Vec2) {
+  tab.point_at(css("canvas"), F64(place.x) * scale, F64(place.y) * scale)
+}
+
+// Whether any of a few pixels around a place passes a test.
+pub fn shows_near(tab: BrowserTab, place: Vec2, is_wanted: fn(TestColor) -> Bool) -> Bool {
+  for k in 0..9 {
+    if is_wanted(color_at(tab, place + vec2(F32(k % 3 - 1), F32(k / 3 - 1)) * 0.6)) { return true }
+  }
+
+  false
 }
 
 pub fn is_clay(color: TestColor) -> Bool { color.r > color.g + 15 and color.g > color.b + 15 }

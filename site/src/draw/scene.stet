@@ -12,7 +12,7 @@ import ./ground { ground_color }
 import ./light { Light }
 import ./terrain { Terrain }
 
-pub type Scene { terrain: Terrain, dozers: List<Dozer>, camera: Camera = Camera {} }
+pub type Scene { terrain: Terrain, dozers: List<Dozer>, pub readonly camera: Camera = Camera {} }
 
 pub fn Scene.new(job: Job) -> Scene {
   Scene { terrain: Terrain(job.earth), dozers: job.fleet.machines.map(Dozer.new) }

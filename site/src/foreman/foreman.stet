@@ -2,6 +2,7 @@
 // the ground treats him no better.
 import shading { Vec2, vec2 }
 import ../rules/forces { bearing, weight }
+import ../rules/grid { ticks_a_second }
 import ../rules/job { Job }
 import ../rules/machine { Machine, Order }
 import ../rules/pose { Pose }
@@ -9,7 +10,7 @@ import ../rules/steering { drive_to, reverse_to }
 import ./gravel { next_push }
 import ./route { Route, mouth_x, survey }
 
-pub type Task = backing | lining_up(Vec2) | pushing | towing | out_of_gravel
+pub type Task = backing | lining_up(Vec2) | pushing | towing | beaten
 
 // He plans a route for one wreck at a time. `stalled` counts the ticks that he has been held up.
 pub type Foreman {
@@ -17,9 +18,13 @@ pub type Foreman {
   pub readonly route: Route? = none,
   planned_for: (Int, Int)? = none,
   stalled: Int = 0,
+  worked: Int = 0,
 }
 
 pub fn Foreman.new() -> Foreman { Foreman {} }
+
+// He gives up after this long, or when the gravel runs out.
+const patience = 600 * ticks_a_second
 
 // He steers for a point this far along the route.
 const look_ahead: F32 = 6
@@ -31,12 +36,14 @@ pub fn Foreman.drive(edit self, edit job: Job) -> Order {
   is_moving =
     machine.gait == :driving and (machine.travel.abs() > 0.005 or machine.levers.steer.abs() > 0.3)
   @stalled = if is_moving { 0 } else { @stalled + 1 }
+  @worked += 1
+  if @worked > patience { @begin(:beaten) }
   match @task {
     :backing => @back_off(job, machine.pose, route)
     :lining_up(start) => @line_up(machine.pose, start)
     :pushing => @push(edit job, machine, route)
     :towing => @tow(edit job, machine.pose, route)
-    :out_of_gravel => Order {}
+    :beaten => Order {}
   }
 }
 
@@ -63,11 +70,7 @@ fn back_along(route: Route, pose: Pose) -> Order {
 fn Foreman.back_off(edit self, job: Job, pose: Pose, route: Route) -> Order {
   if pose.at.x < mouth_x + 1 {
     @begin(
-      if next_push(job.earth, route.mouth) is some(start) {
-        :lining_up(start)
-      } else {
-        :out_of_gravel
-      }
+      if next_push(job.earth, route.mouth) is some(start) { :lining_up(start) } else { :beaten }
     )
   }
 

@@ -1,5 +1,3 @@
-import ../rules/grid { ticks_a_second }
-
 // Lets the foreman work until the job is over, or for ten minutes.
 fn finish(edit job: Job) {
   var foreman = Foreman()

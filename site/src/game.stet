@@ -1,0 +1,55 @@
+// One site after another, with either the foreman or the player at the levers.
+import ./controls { Controls }
+import ./foreman/foreman { Foreman }
+import ./rules/grid { ticks_a_second }
+import ./rules/job { Job }
+import ./rules/layout { SiteNumber }
+import ./rules/machine { BladeSetting, Order }
+
+// The foreman rests this long after a job, and then moves on to the next site.
+const tea_break = 9 * ticks_a_second
+
+// There's no foreman while the player drives. `worked` is how many ticks the job has taken.
+pub type Game {
+  pub readonly job: Job,
+  pub readonly foreman: Foreman?,
+  pub readonly blade: BladeSetting = :level,
+  pub readonly worked: Size = 0,
+  rested: Int = 0,
+}
+
+pub fn Game.new() -> Game { Game { job: Job(1), foreman: Foreman() } }
+
+// Whoever was driving goes on to drive there.
+pub fn Game.go_to(edit self, number: SiteNumber) {
+  self = Game { job: Job(number), foreman: @foreman.map(_ => Foreman()) }
+}
+
+pub fn Game.toggle_foreman(edit self) {
+  (@foreman, @rested) = (if @foreman is none { Foreman() } else { none }, 0)
+}
+
+// Touching any of the machine's controls takes over from the foreman.
+pub fn Game.set_blade(edit self, blade: BladeSetting) { (@blade, @foreman) = (blade, none) }
+
+pub fn Game.toggle_chain(edit self) {
+  @foreman = none
+  if @job.fleet.hooked is none { @job.hook() } else { @job.unhook() }
+}
+
+pub fn Game.step(edit self, controls: Controls) {
+  if not controls.is_idle() { @foreman = none }
+  is_over = @job.outcome() != :under_way
+  if not is_over { @worked += 1 }
+  if @foreman is some(foreman) and (is_over or foreman.task == :beaten) { @rested += 1 }
+  if @rested > tea_break { @go_to(@job.number + 1) }
+
+  order = @next_order(controls)
+  @job.step(order)
+}
+
+fn Game.next_order(edit self, controls: Controls) -> Order {
+  if edit @foreman is some(foreman) { return foreman.drive(edit @job) }
+  machine = @job.fleet.driven() else return Order {}
+  controls.order(machine.pose, @blade)
+}

@@ -1,0 +1,93 @@
+// The page's state: the game, what the player is pressing, and the loop that runs and draws it.
+import browser
+import gpu
+import graphics
+import shading { Vec2, vec2 }
+import ./controls { Controls, Lever, lever_for }
+import ./draw/scene { Scene }
+import ./game { Game }
+import ./rules/grid { ticks_a_second }
+
+const tick_ms = 1000.0 / ticks_a_second
+
+pub var game = Game()
+pub var has_gpu: Bool? = none
+
+// The scene keeps nothing on the GPU, so it outlasts the loss of one.
+var scene = Scene(@game.job)
+var screen: HTMLCanvasElement? = none
+var held: List<Lever> = []
+
+// Where the pointer is pressed, from (0, 0) to (1, 1) across the canvas.
+var pointer: Vec2? = none
+
+pub fn show_on(canvas: HTMLCanvasElement) { @screen = canvas }
+
+pub fn press_key(event: KeyEvent) {
+  lever = lever_for(event.code) else return
+  if event.ctrl or event.meta or event.alt { return }
+  event.prevent_default()
+  if not @held.has(lever) { @held.push(lever) }
+}
+
+pub fn release_key(event: KeyEvent) { @held.retain(lever => lever != lever_for(event.code)) }
+
+pub fn press_pointer(event: PointerEvent) {
+  @pointer = vec2(F32(event.x / max(event.width, 1.0)), F32(event.y / max(event.height, 1.0)))
+}
+
+pub fn move_pointer(event: PointerEvent) {
+  if @pointer is not none { press_pointer(event) }
+}
+
+pub fn release_pointer() { @pointer = none }
+
+// A key that's let go in another window is never reported.
+task let_go_on_leaving {
+  loop {
+    await Window.wait_for(["blur"])
+    (@held, @pointer) = ([], none)
+  }
+}
+
+// A browser may take its GPU away, as after a long sleep, and then have none for a while.
+task find_gpu {
+  loop {
+    @has_gpu = await gpu.start()
+    if @has_gpu == true {
+      await gpu.lost()
+      @has_gpu = none
+    }
+
+    await sleep(2s)
+  }
+}
+
+task animate {
+  run while @has_gpu == true and @screen is some(canvas)
+
+  var last_frame = await Window.next_frame(), unspent = tick_ms / 4
+  loop {
+    now = await Window.next_frame()
+
+    // A hidden tab gets no frames, so the gap is limited.
+    unspent = min(unspent + now - last_frame, 6.25 * tick_ms)
+    last_frame = now
+    graphics.resize_to_display(canvas)
+    while unspent >= tick_ms {
+      tick(vec2(F32(max(canvas.width, 1)), F32(max(canvas.height, 1))))
+      unspent -= tick_ms
+    }
+
+    @scene.draw(canvas, @game.job)
+  }
+}
+
+fn tick(window: Vec2) {
+  view = @scene.camera.view(window)
+  @game.step(Controls { held: @held, target: @pointer.map(uv => view.place_at(uv)) })
+
+  // After its first tick, a new site needs a new scene.
+  if @game.job.tick == 1 { @scene = Scene(@game.job) }
+  @scene.step(@game.job)
+}
