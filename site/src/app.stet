@@ -1,18 +1,48 @@
-// The page: a canvas that shows the site, and takes the player's driving.
+// The page: a canvas that shows the site and takes the player's driving, with panels around it.
 import browser
+import widgets/shortcuts
+import widgets/toasts
+import ./commands
+import ./panel/dashboard { Dashboard }
+import ./panel/help { Help }
+import ./panel/notices { Advice, Roster, Verdict }
 import ./play
 
 view Page() {
-  <main on.keydown={play.press_key(event)} on.keyup={play.release_key(event)}>
-    <canvas
-      role="img"
-      aria-label="A building site beside a bog, seen from above"
-      on.mount={play.show_on(element)}
-      on.pointerdown={if event.button == 0 { play.press_pointer(event) }}
-      on.pointermove={play.move_pointer(event)}
-      on.pointerup={play.release_pointer()}
-      on.pointercancel={play.release_pointer()}
-    ></canvas>
-    if play.has_gpu == false { <p>"This page needs WebGPU."</p> }
+  var listener = shortcuts.Listener()
+
+  fn press_key(event: KeyEvent) {
+    play.press_key(event)
+    if not event.repeat and @listener.press(event, commands.keys) is some(command) {
+      commands.carry_out(command)
+    }
+  }
+
+  <main class="dark" on.keydown={press_key(event)} on.keyup={play.release_key(event)}>
+    <div class="stage">
+      <Site/>
+      if play.has_gpu == false {
+        <p class="verdict">"This page needs WebGPU."</p>
+      } else {
+        <Roster/>
+        <Advice/>
+        <Verdict/>
+      }
+    </div>
+    <Dashboard/>
+    <toasts.ToastList/>
+    if play.shows_help { <Help on.close={play.show_help(false)}/> }
   </main>
+}
+
+view Site() {
+  <canvas
+    role="img"
+    aria-label="A building site beside a bog, seen from above"
+    on.mount={play.show_on(element)}
+    on.pointerdown={if event.button == 0 { play.press_pointer(event) }}
+    on.pointermove={play.move_pointer(event)}
+    on.pointerup={play.release_pointer()}
+    on.pointercancel={play.release_pointer()}
+  ></canvas>
 }

@@ -1,5 +1,5 @@
 import shading { vec2 }
-import test_tabs { open_tab, wait }
+import test_tabs { becomes_true, css, open_tab, role, wait }
 import ./looking {
   brightness, color_at, draw, is_clay, is_gray, is_green, is_red, is_water, is_blue, open_site,
   is_yellow, point_at, shows_near,
@@ -61,6 +61,75 @@ test "the foreman's causeway appears where there was bog, and outlasts the loss 
   wait(3s)
   draw(tab)
   expect shows_near(tab, vec2(43, 19), is_gray)
+}
+
+test "the panels follow a rescue, and then offer the next site" {
+  set_time_limit(2m)
+  tab = open_site()
+  expect tab.texts(css(".roster li")) == ["Mabel stuck", "Gus at work", "Dot spare", "Otto spare"]
+  expect tab.is_disabled("Hook chain")
+
+  tab.click("Fast")
+  expect becomes_true(40s, () => tab.is_visible("Unhook"))
+  expect tab.texts(css("li.sunk")) == ["Mabel on the chain"]
+  expect tab.texts(role(:status))
+    == ["The foreman is towing. Press an arrow key or the ground to take over."]
+  expect becomes_true(10s, () => tab.is_visible("Next site"))
+  expect tab.texts(css("h2")) == ["Rescued in 1:04"]
+
+  tab.click("Next site")
+  expect tab.texts(css(".site p")) == ["Site 2 · 0:00"]
+}
+
+test "the gauges show the ground, the grip and the load" {
+  set_time_limit(2m)
+  tab = open_site()
+  tab.press("3")
+  expect tab.attribute("Dig", "aria-pressed") == "true"
+  expect tab.attribute("Foreman", "aria-pressed") == "false"
+  expect tab.texts(css(".gauge"))
+    == ["Ground bears 40.4 t", "Tracks grip 14.0 t", "On the blade 0.0 m³"]
+
+  tab.key_down("w")
+  wait(2s)
+  expect tab.texts(css(".gauge"))[2] == "On the blade 2.5 m³"
+}
+
+test "sinking every machine ends the job, and it can be tried again" {
+  set_time_limit(2m)
+  tab = open_site()
+  tab.click("Fast")
+  tab.click("Raise")
+  point_at(tab, vec2(60, 56))
+  tab.pointer_down()
+  expect becomes_true(10s, () => tab.is_visible("Gus has sunk. Dot takes over."))
+
+  // The next machine waits for a fresh press, or it would follow the last one in.
+  wait(4s)
+  expect tab.texts(css(".roster li")) == ["Mabel stuck", "Gus stuck", "Dot at work", "Otto spare"]
+  for stuck in 3..=4 {
+    tab.pointer_up()
+    tab.pointer_down()
+    expect becomes_true(10s, () => tab.count(css("li.sunk")) == stuck)
+  }
+
+  tab.pointer_up()
+  expect tab.is_visible("The bog has all four")
+  tab.click("Try again")
+  expect tab.texts(css("li.sunk")) == ["Mabel stuck"]
+}
+
+test "the game waits while the help is open" {
+  set_time_limit(2m)
+  tab = open_site()
+  tab.press("?")
+  wait(3s)
+  expect tab.has_text(role(:dialog), "Hook or unhook the chain")
+  expect tab.texts(css(".site p")) == ["Site 1 · 0:00"]
+
+  tab.click("Back to the site")
+  wait(2500ms)
+  expect tab.texts(css(".site p")) == ["Site 1 · 0:02"]
 }
 
 test "a browser with no GPU is told so" {

@@ -9,3 +9,5 @@ pub table Livery | title: Str | paint: u32 {
 }
 
 pub fn livery_of(id: MachineId) -> Livery { Livery.all[id] }
+
+pub fn name_of(id: MachineId) -> Str { livery_of(id).title }

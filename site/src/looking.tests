@@ -2,7 +2,7 @@
 import shading { Vec2, vec2 }
 import test_tabs { BrowserTab, TestColor, css, open_blank_tab, wait }
 
-// In this window the whole site shows, at exactly this many pixels to a cell.
+// The window is sized so that the whole site shows, at exactly this many pixels to a cell.
 const scale = 6
 
 pub fn open_site() -> BrowserTab {
@@ -12,6 +12,10 @@ pub fn open_site() -> BrowserTab {
   tab.set_frame_rate(10)
   tab.set_gpu_drawing(false)
   tab.visit("/")
+
+  // The dashboard needs room too.
+  dashboard = tab.bounding_box(css(".dashboard")).height.ceil().to_int_clamped(0, 500)
+  tab.resize(104 * scale, 60 * scale + dashboard)
   tab
 }
 

@@ -3,15 +3,24 @@ import browser
 import gpu
 import graphics
 import shading { Vec2, vec2 }
+import widgets/toasts
+import ./livery { name_of }
+import ./rules/earth { MachineId }
 import ./controls { Controls, Lever, lever_for }
 import ./draw/scene { Scene }
 import ./game { Game }
 import ./rules/grid { ticks_a_second }
+import ./rules/layout { SiteNumber }
+import ./rules/machine { BladeSetting }
 
 const tick_ms = 1000.0 / ticks_a_second
 
 pub var game = Game()
 pub var has_gpu: Bool? = none
+pub var is_fast = false
+
+// The game waits while the help is open.
+pub var shows_help = false
 
 // The scene keeps nothing on the GPU, so it outlasts the loss of one.
 var scene = Scene(@game.job)
@@ -23,11 +32,18 @@ var pointer: Vec2? = none
 
 pub fn show_on(canvas: HTMLCanvasElement) { @screen = canvas }
 
+pub fn set_blade(setting: BladeSetting) { @game.set_blade(setting) }
+pub fn toggle_chain() { @game.toggle_chain() }
+pub fn toggle_foreman() { @game.toggle_foreman() }
+pub fn go_to(number: SiteNumber) { @game.go_to(number) }
+pub fn toggle_fast() { @is_fast = not @is_fast }
+pub fn show_help(is_shown: Bool) { (@shows_help, @held) = (is_shown, []) }
+
 pub fn press_key(event: KeyEvent) {
   lever = lever_for(event.code) else return
   if event.ctrl or event.meta or event.alt { return }
   event.prevent_default()
-  if not @held.has(lever) { @held.push(lever) }
+  if not event.repeat and not @held.has(lever) { @held.push(lever) }
 }
 
 pub fn release_key(event: KeyEvent) { @held.retain(lever => lever != lever_for(event.code)) }
@@ -42,11 +58,13 @@ pub fn move_pointer(event: PointerEvent) {
 
 pub fn release_pointer() { @pointer = none }
 
+fn let_go() { (@held, @pointer) = ([], none) }
+
 // A key that's let go in another window is never reported.
 task let_go_on_leaving {
   loop {
     await Window.wait_for(["blur"])
-    (@held, @pointer) = ([], none)
+    let_go()
   }
 }
 
@@ -71,7 +89,8 @@ task animate {
     now = await Window.next_frame()
 
     // A hidden tab gets no frames, so the gap is limited.
-    unspent = min(unspent + now - last_frame, 6.25 * tick_ms)
+    pace = if @shows_help { 0.0 } else if @is_fast { 3.0 } else { 1.0 }
+    unspent += min(now - last_frame, 110.0) * pace
     last_frame = now
     graphics.resize_to_display(canvas)
     while unspent >= tick_ms {
@@ -85,9 +104,18 @@ task animate {
 
 fn tick(window: Vec2) {
   view = @scene.camera.view(window)
+  driver = @game.job.fleet.driver
   @game.step(Controls { held: @held, target: @pointer.map(uv => view.place_at(uv)) })
 
   // After its first tick, a new site needs a new scene.
   if @game.job.tick == 1 { @scene = Scene(@game.job) }
   @scene.step(@game.job)
+  if driver is some(id) and @game.job.tick > 1 and @game.job.fleet.duties[id] == :sunk { change_machines(id) }
+}
+
+// The next machine waits for a fresh press, or it would follow the last one into the bog.
+fn change_machines(sunk: MachineId) {
+  let_go()
+  next = @game.job.fleet.driver else return
+  toasts.show("{name_of(sunk)} has sunk. {name_of(next)} takes over.", kind: :warning)
 }

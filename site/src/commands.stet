@@ -1,0 +1,34 @@
+// Everything that a button or a single key press can do.
+import widgets/shortcuts
+import ./play
+import ./rules/machine { BladeSetting }
+
+pub type Command = blade(BladeSetting) | chain | foreman | fast | restart | next_site | help
+
+pub const keys: List<shortcuts.Command<Command>> = [
+  key(:blade(:raised), "1", "Raise the blade"),
+  key(:blade(:level), "2", "Level the blade"),
+  key(:blade(:digging), "3", "Dig with the blade"),
+  key(:chain, "c", "Hook or unhook the chain"),
+  key(:foreman, "f", "Hand over to the foreman"),
+  key(:fast, "x", "Run three times as fast"),
+  key(:restart, "shift+r", "Start this site again"),
+  key(:next_site, "shift+n", "Go to the next site"),
+  key(:help, "?", "Show this sheet"),
+]
+
+fn key(id: Command, pressed: shortcuts.Keys, label: Str) -> shortcuts.Command<Command> {
+  shortcuts.Command { id, label, keys: pressed }
+}
+
+pub fn carry_out(command: Command) {
+  match command {
+    :blade(setting) => play.set_blade(setting)
+    :chain => play.toggle_chain()
+    :foreman => play.toggle_foreman()
+    :fast => play.toggle_fast()
+    :restart => play.go_to(play.game.job.number)
+    :next_site => play.go_to(play.game.job.number + 1)
+    :help => play.show_help(true)
+  }
+}

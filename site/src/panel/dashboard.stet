@@ -1,0 +1,123 @@
+// The gauges and buttons along the bottom of the window.
+import icons { Icon }
+import ../commands { Command, carry_out }
+import ../play
+import ../rules/blade { capacity }
+import ../rules/forces { bearing, grip, most_grip, weight }
+import ../rules/machine { BladeSetting }
+import ./words { cubic_meters, tonnes }
+
+data Readings { bearing: Int = 0, grip: Int = 0, effort: Int = 0, load: Int = 0 }
+
+fn take_readings() -> Readings {
+  earth = play.game.job.earth
+  machine = play.game.job.fleet.driven() else return Readings {}
+  Readings {
+    bearing: bearing(earth, machine.pose),
+    grip: grip(earth, machine.pose),
+    effort: machine.effort,
+    load: earth.load(machine.id),
+  }
+}
+
+pub view Dashboard() {
+  <footer class="dashboard">
+    <Gauges/>
+    <MachineButtons/>
+    <PageButtons/>
+  </footer>
+}
+
+view Gauges() {
+  live now = take_readings()
+
+  <dl class="gauges">
+    <Gauge
+      label="Ground bears"
+      reading={tonnes(@now.bearing)}
+      level={@now.bearing}
+      mark={weight}
+      most={weight * 5 / 2}
+    />
+    <Gauge
+      label="Tracks grip"
+      reading={tonnes(@now.grip)}
+      level={@now.grip}
+      mark={@now.effort}
+      most={most_grip}
+    />
+    <Gauge
+      label="On the blade"
+      reading={cubic_meters(@now.load)}
+      level={@now.load}
+      mark={0}
+      most={capacity}
+    />
+  </dl>
+}
+
+// The bar turns red when its level is short of the mark.
+view Gauge(label: Str, reading: Str, level: Int, mark: Int, most: Int) {
+  <div class="gauge" class.short={level < mark} class.tight={mark <= level < mark * 5 / 4}>
+    <dt>{label}</dt>
+    <dd>{reading}</dd>
+    <dd class="bar" aria-hidden="true">
+      <span class="level" style.width="{min(level * 100 / most, 100)}%"></span>
+      if mark > 0 {
+        <span class="mark" style.left="{min(mark * 100 / most, 100)}%"></span>
+      }
+    </dd>
+  </div>
+}
+
+table blade_label(setting: BladeSetting) -> Str {
+  :raised  => "Raise"
+  :level   => "Level"
+  :digging => "Dig"
+}
+
+view MachineButtons() {
+  live is_hooked = play.game.job.fleet.hooked is not none
+  live can_hook = play.game.job.fleet.in_reach() is not none
+  live blade = play.game.blade
+
+  <div class="row">
+    <div class="segmented" role="group" aria-label="Blade">
+      for setting in BladeSetting.all {
+        <button aria-pressed={@blade == setting} on.click={carry_out(:blade(setting))}>
+          {blade_label(setting)}
+        </button>
+      }
+    </div>
+    <button
+      class="chain"
+      class.primary={@can_hook and not @is_hooked}
+      disabled={not (@can_hook or @is_hooked)}
+      on.click={carry_out(:chain)}
+    >
+      <Icon name={icons.link}/>
+      if @is_hooked { "Unhook" } else { "Hook chain" }
+    </button>
+  </div>
+}
+
+view PageButtons() {
+  <div class="row toggles">
+    <Toggle label="Foreman" command={:foreman} is_on={play.game.foreman is not none}>
+      <Icon name={icons.hard_hat}/>
+    </Toggle>
+    <Toggle label="Fast" command={:fast} is_on={play.is_fast}>
+      <Icon name={icons.fast_forward}/>
+    </Toggle>
+    <button class="ghost icon" aria-label="How to play" on.click={carry_out(:help)}>
+      <Icon name={icons.info}/>
+    </button>
+  </div>
+}
+
+view Toggle(label: Str, command: Command, is_on: Bool, children: view()) {
+  <button class="ghost" aria-label={label} aria-pressed={is_on} on.click={carry_out(command)}>
+    children()
+    <span class="caption">{label}</span>
+  </button>
+}

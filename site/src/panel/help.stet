@@ -1,0 +1,21 @@
+// The sheet that explains how to play.
+import widgets/dialog
+import widgets/shortcuts
+import ../commands
+
+pub view Help(on.close) {
+  <dialog.Dialog class="help" aria-label="How to play" on.close={on.close()}>
+    <h2>"How to play"</h2>
+    <p>"Your machine weighs 20 tonnes, and sinks wherever the ground bears less."</p>
+    <p>"Drive with the arrow keys or WASD, or hold the pointer where you want to go."</p>
+    <p>
+      "A level blade gathers gravel from the heaps, and drops it into anything lower than the bank. "
+      "Push each load to the end of your causeway, stop before it runs out, and back up for more. "
+      "Every pass weakens the ground, so don't turn or spin your tracks out there. "
+      "Fresh gravel mends a worn patch, and dug clay makes fill too, once it has dried."
+    </p>
+    <p>"When you're close enough, hook the chain and tow the wreck back to the bank."</p>
+    <shortcuts.Sheet commands={commands.keys}/>
+    <footer><button class="primary" on.click={on.close()}>"Back to the site"</button></footer>
+  </dialog.Dialog>
+}

@@ -1,0 +1,60 @@
+// What lies over the picture: the rescue list, a line of advice, and the result of a job.
+import icons { Icon }
+import ../commands { carry_out }
+import ../livery { livery_of, name_of }
+import ../play
+import ../rules/earth { fleet_size }
+import ./words { advice, clock, standing }
+
+pub view Roster() {
+  live fleet = play.game.job.fleet
+
+  <aside class="roster">
+    <h1>"Bulldozer Rescue"</h1>
+    <div class="site">
+      <p>"Site {play.game.job.number} · {clock(play.game.worked)}"</p>
+      <button
+        class="ghost icon small"
+        aria-label="Start this site again"
+        on.click={carry_out(:restart)}
+      >
+        <Icon name={icons.rotate_ccw}/>
+      </button>
+      <button class="ghost icon small" aria-label="Skip this site" on.click={carry_out(:next_site)}>
+        <Icon name={icons.skip_forward}/>
+      </button>
+    </div>
+    <ul aria-label="Rescue list">
+      for id in 0..fleet_size {
+        paint = livery_of(id).paint
+        <li class.sunk={@fleet.duties[id] == :sunk}>
+          <span
+            class="swatch"
+            style.background-color="rgb({paint >> 16} {(paint >> 8) & 255} {paint & 255})"
+          ></span>
+          <b>{name_of(id)}</b>
+          " "
+          <span class="standing">{standing(@fleet, id)}</span>
+        </li>
+      }
+    </ul>
+  </aside>
+}
+
+pub view Advice() {
+  <p class="advice" role="status">{advice(play.game)}</p>
+}
+
+pub view Verdict() {
+  match play.game.job.outcome() {
+    :under_way => {}
+    :rescued => <section class="verdict">
+      <h2>"Rescued in {clock(play.game.worked)}"</h2>
+      <button class="primary" on.click={carry_out(:next_site)}>"Next site"</button>
+    </section>
+    :all_sunk => <section class="verdict">
+      <h2>"The bog has all four"</h2>
+      <button class="primary" on.click={carry_out(:restart)}>"Try again"</button>
+    </section>
+  }
+}

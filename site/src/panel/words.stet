@@ -1,0 +1,55 @@
+// What the page says about the game. These are plain functions, so that tests can read them.
+import ../foreman/foreman { Task }
+import ../game { Game }
+import ../livery { name_of }
+import ../rules/earth { MachineId }
+import ../rules/fleet { Fleet }
+import ../rules/forces { bearing, weight }
+import ../rules/grid { ticks_a_second }
+
+pub fn clock(ticks: Size) -> Text {
+  seconds = ticks / ticks_a_second
+  "{seconds / 60}:{(seconds % 60).zero_pad(2)}"
+}
+
+// A tonne weighs about ten thousand newtons. This rounds down, so ground that's said to bear 20.0 t
+// really can.
+pub fn tonnes(newtons: Int) -> Text { "{newtons / 10_000}.{newtons / 1000 % 10} t" }
+
+// A unit of soil is a quarter of a liter.
+pub fn cubic_meters(units: Int) -> Text { "{(F64(units) / 4000.0).to_fixed(1)} m³" }
+
+pub fn standing(fleet: Fleet, id: MachineId) -> Str {
+  match fleet.duties[id] {
+    :sunk => if fleet.hooked == id { "on the chain" } else { "stuck" }
+    :working => "at work"
+    :returning | :parking => "rescued"
+    :parked => "spare"
+  }
+}
+
+// The most useful thing to tell whoever is watching.
+pub fn advice(game: Game) -> Text {
+  fleet = game.job.fleet
+  machine = fleet.driven() else return "There's nobody left to send."
+  wreck = fleet.rescue_list().min_by(other => other.pose.at.x) else return "Everyone is out."
+  if game.foreman is some(foreman) {
+    return "{doing(foreman.task)} Press an arrow key or the ground to take over."
+  }
+
+  if bearing(game.job.earth, machine.pose) < weight { return "You're sinking. Get to firm ground!" }
+  if machine.gait == :spinning {
+    return "The tracks can't grip, and they're churning the ground."
+  }
+
+  if fleet.hooked is some(id) { return "Tow {name_of(id)} back to the bank." }
+  if fleet.in_reach() is some(id) { return "{name_of(id)} is in reach. Hook the chain." }
+  "Push gravel into the bog, and build a causeway out to {name_of(wreck.id)}."
+}
+
+table doing(task: Task) -> Str {
+  :backing or :lining_up(_) => "The foreman is fetching gravel."
+  :pushing                  => "The foreman is pushing a load."
+  :towing                   => "The foreman is towing."
+  :beaten                   => "The foreman has given up."
+}
