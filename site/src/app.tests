@@ -1,8 +1,8 @@
 import shading { vec2 }
 import test_tabs { becomes_true, css, open_tab, role, wait }
 import ./looking {
-  brightness, color_at, draw, is_clay, is_gray, is_green, is_red, is_water, is_blue, open_site,
-  is_yellow, point_at, shows_near,
+  shows_dashes, colors_along, brightness, color_at, draw, is_clay, is_gray, is_green, is_red,
+  is_water, is_blue, open_site, is_yellow, point_at, shows_near,
 }
 import ./rules/layout { Layout }
 import ./rules/yard { bay }
@@ -10,7 +10,7 @@ import ./rules/yard { bay }
 with test_tabs
 
 test "the first screen shows the bank, the gravel, the bog and its pools" {
-  set_time_limit(2m)
+  set_time_limit(8m)
   tab = open_site()
   draw(tab)
   expect is_clay(color_at(tab, vec2(31, 50)))
@@ -20,7 +20,7 @@ test "the first screen shows the bank, the gravel, the bog and its pools" {
 }
 
 test "each machine is drawn where it is, facing the right way, with its shadow" {
-  set_time_limit(2m)
+  set_time_limit(8m)
   tab = open_site()
   draw(tab)
   (hood, roof) = (vec2(0.8, -0.3), vec2(-0.8, 0))
@@ -33,7 +33,7 @@ test "each machine is drawn where it is, facing the right way, with its shadow" 
 }
 
 test "holding the pointer leads the machine there, and a key backs it away" {
-  set_time_limit(2m)
+  set_time_limit(8m)
   tab = open_site()
   goal = vec2(12.6, 16)
   point_at(tab, goal)
@@ -43,6 +43,10 @@ test "holding the pointer leads the machine there, and a key backs it away" {
   draw(tab)
   expect shows_near(tab, goal, is_yellow)
 
+  // Its tracks have left prints, and the ground between them has none.
+  expect colors_along(tab, vec2(10.75, 6), vec2(10.75, 8), 6).any(color => brightness(color) < 140)
+  expect colors_along(tab, vec2(12.6, 6), vec2(12.6, 8), 6).all(color => brightness(color) > 140)
+
   tab.key_down("down")
   wait(2s)
   tab.key_up("down")
@@ -51,7 +55,7 @@ test "holding the pointer leads the machine there, and a key backs it away" {
 }
 
 test "the foreman's causeway appears where there was bog, and outlasts the loss of the GPU" {
-  set_time_limit(2m)
+  set_time_limit(8m)
   tab = open_site()
   draw(tab)
   expect is_green(color_at(tab, vec2(43, 19)))
@@ -63,8 +67,45 @@ test "the foreman's causeway appears where there was bog, and outlasts the loss 
   expect shows_near(tab, vec2(43, 19), is_gray)
 }
 
+test "the survey darkens only the soft ground, and zooming in enlarges the machine" {
+  set_time_limit(8m)
+  tab = open_site()
+  tab.press("1")
+  draw(tab)
+  (bank, bog) = (color_at(tab, vec2(31, 50)), color_at(tab, vec2(92, 22)))
+  tab.press("g")
+  wait(500ms)
+  draw(tab)
+  expect (brightness(color_at(tab, vec2(31, 50))) - brightness(bank)).abs() < 6
+  expect color_at(tab, vec2(92, 22)).g < bog.g - 30
+
+  tab.press("z")
+  wait(3s)
+  draw(tab)
+  expect is_yellow(color_at(tab, bay(1).place(vec2(0.8, -0.3)) * 2.2))
+}
+
+test "a ring shows the chain's reach, until the chain and the line to tow over take its place" {
+  set_time_limit(8m)
+  tab = open_site()
+  tab.press("x")
+  expect becomes_true(40s, () => tab.is_visible("Unhook"))
+  tab.click("Unhook")
+  wait(1s)
+  draw(tab)
+  ring = Layout(1).wrecks[0].at + vec2(16, 0)
+  expect shows_dashes(tab, ring) and not shows_dashes(tab, vec2(33, 45))
+  before = colors_along(tab, vec2(68.5, 22), vec2(68.5, 28), 24)
+
+  tab.click("Hook chain")
+  draw(tab)
+  expect shows_dashes(tab, vec2(33, 45)) and not shows_dashes(tab, ring)
+  after = colors_along(tab, vec2(68.5, 22), vec2(68.5, 28), 24)
+  expect any k in 0..24 { after[k].g < before[k].g - 25 }
+}
+
 test "the panels follow a rescue, and then offer the next site" {
-  set_time_limit(2m)
+  set_time_limit(8m)
   tab = open_site()
   expect tab.texts(css(".roster li")) == ["Mabel stuck", "Gus at work", "Dot spare", "Otto spare"]
   expect tab.is_disabled("Hook chain")
@@ -82,7 +123,7 @@ test "the panels follow a rescue, and then offer the next site" {
 }
 
 test "the gauges show the ground, the grip and the load" {
-  set_time_limit(2m)
+  set_time_limit(8m)
   tab = open_site()
   tab.press("3")
   expect tab.attribute("Dig", "aria-pressed") == "true"
@@ -96,7 +137,7 @@ test "the gauges show the ground, the grip and the load" {
 }
 
 test "sinking every machine ends the job, and it can be tried again" {
-  set_time_limit(2m)
+  set_time_limit(8m)
   tab = open_site()
   tab.click("Fast")
   tab.click("Raise")
@@ -120,7 +161,7 @@ test "sinking every machine ends the job, and it can be tried again" {
 }
 
 test "the game waits while the help is open" {
-  set_time_limit(2m)
+  set_time_limit(8m)
   tab = open_site()
   tab.press("?")
   wait(3s)

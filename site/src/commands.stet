@@ -3,7 +3,16 @@ import widgets/shortcuts
 import ./play
 import ./rules/machine { BladeSetting }
 
-pub type Command = blade(BladeSetting) | chain | foreman | fast | restart | next_site | help
+pub type Command =
+  | blade(BladeSetting)
+  | chain
+  | foreman
+  | survey
+  | close_up
+  | fast
+  | restart
+  | next_site
+  | help
 
 pub const keys: List<shortcuts.Command<Command>> = [
   key(:blade(:raised), "1", "Raise the blade"),
@@ -11,6 +20,8 @@ pub const keys: List<shortcuts.Command<Command>> = [
   key(:blade(:digging), "3", "Dig with the blade"),
   key(:chain, "c", "Hook or unhook the chain"),
   key(:foreman, "f", "Hand over to the foreman"),
+  key(:survey, "g", "Survey the ground's strength"),
+  key(:close_up, "z", "Zoom in or out"),
   key(:fast, "x", "Run three times as fast"),
   key(:restart, "shift+r", "Start this site again"),
   key(:next_site, "shift+n", "Go to the next site"),
@@ -26,6 +37,8 @@ pub fn carry_out(command: Command) {
     :blade(setting) => play.set_blade(setting)
     :chain => play.toggle_chain()
     :foreman => play.toggle_foreman()
+    :survey => play.toggle_survey()
+    :close_up => play.toggle_close_up()
     :fast => play.toggle_fast()
     :restart => play.go_to(play.game.job.number)
     :next_site => play.go_to(play.game.job.number + 1)

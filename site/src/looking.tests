@@ -43,6 +43,20 @@ pub fn shows_near(tab: BrowserTab, place: Vec2, is_wanted: fn(TestColor) -> Bool
   false
 }
 
+// The colors at evenly spaced places along a line.
+pub fn colors_along(tab: BrowserTab, from: Vec2, to: Vec2, count: Size) -> List<TestColor> {
+  List.filled_by(count, k => color_at(tab, from.mix(to, F32(k) / F32(count))))
+}
+
+// Whether a dashed line runs north and south through a place.
+pub fn shows_dashes(tab: BrowserTab, place: Vec2) -> Bool {
+  colors_along(tab, place - vec2(0, 1), place + vec2(0, 1), 6).any(is_chalk)
+}
+
+fn is_chalk(color: TestColor) -> Bool {
+  color.r > 150 and color.g > 175 and color.b > 140 and color.g > color.r - 15
+}
+
 pub fn is_clay(color: TestColor) -> Bool { color.r > color.g + 15 and color.g > color.b + 15 }
 pub fn is_green(color: TestColor) -> Bool { color.g > color.r + 10 and color.g > color.b + 20 }
 pub fn is_water(color: TestColor) -> Bool { color.b > color.r + 20 and color.g > color.r + 15 }

@@ -7,7 +7,7 @@ import widgets/toasts
 import ./livery { name_of }
 import ./rules/earth { MachineId }
 import ./controls { Controls, Lever, lever_for }
-import ./draw/scene { Scene }
+import ./draw/scene { Scene, Viewing }
 import ./game { Game }
 import ./rules/grid { ticks_a_second }
 import ./rules/layout { SiteNumber }
@@ -18,6 +18,7 @@ const tick_ms = 1000.0 / ticks_a_second
 pub var game = Game()
 pub var has_gpu: Bool? = none
 pub var is_fast = false
+pub var viewing = Viewing {}
 
 // The game waits while the help is open.
 pub var shows_help = false
@@ -37,6 +38,8 @@ pub fn toggle_chain() { @game.toggle_chain() }
 pub fn toggle_foreman() { @game.toggle_foreman() }
 pub fn go_to(number: SiteNumber) { @game.go_to(number) }
 pub fn toggle_fast() { @is_fast = not @is_fast }
+pub fn toggle_survey() { @viewing.shows_survey = not @viewing.shows_survey }
+pub fn toggle_close_up() { @viewing.is_close = not @viewing.is_close }
 pub fn show_help(is_shown: Bool) { (@shows_help, @held) = (is_shown, []) }
 
 pub fn press_key(event: KeyEvent) {
@@ -109,8 +112,10 @@ fn tick(window: Vec2) {
 
   // After its first tick, a new site needs a new scene.
   if @game.job.tick == 1 { @scene = Scene(@game.job) }
-  @scene.step(@game.job)
-  if driver is some(id) and @game.job.tick > 1 and @game.job.fleet.duties[id] == :sunk { change_machines(id) }
+  @scene.step(@game.job, @viewing)
+  if driver is some(id) and @game.job.tick > 1 and @game.job.fleet.duties[id] == :sunk {
+    change_machines(id)
+  }
 }
 
 // The next machine waits for a fresh press, or it would follow the last one into the bog.

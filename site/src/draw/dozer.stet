@@ -18,6 +18,8 @@ const glass = srgb(0x1c4a63)
 const roof = srgb(0xf6f2e6)
 const amber = srgb(0xff8a14)
 
+pub const track_offset: F32 = 1.85
+pub const cleat_spacing: F32 = 0.55
 pub const exhaust_stack = vec2(1.0, 0.5)
 pub const beacon = vec2(-1.55, 0)
 
@@ -46,7 +48,7 @@ pub fn Dozer.new(machine: Machine) -> Dozer {
 
 // Catches up with the machine after a tick.
 pub fn Dozer.follow(edit self, machine: Machine) {
-  turned = @forward.cross(machine.pose.forward()) * 1.85
+  turned = @forward.cross(machine.pose.forward()) * track_offset
   spin = if machine.gait == :spinning { machine.levers.throttle * 0.19 } else { 0 }
   if machine.gait != :dragged { @run += vec2(turned, -turned) + (machine.travel + spin) }
 
@@ -58,6 +60,9 @@ pub fn Dozer.follow(edit self, machine: Machine) {
 }
 
 pub fn Dozer.quad(self) -> Quad { Quad.square(@at, 8) }
+
+// These two convert between the machine's own frame and the site's.
+pub fn Dozer.place(self, offset: Vec2) -> Vec2 { @at + offset.rotate(@forward) }
 
 pub fn Dozer.local(self, place: Vec2) -> Vec2 {
   vec2((place - @at).dot(@forward), @forward.cross(place - @at))
@@ -96,9 +101,14 @@ pub fn Dozer.color_at(self, place: Vec2, light: Light, pixel: F32) -> Rgba? {
 
 fn Dozer.add_tracks(self, edit coat: Coat, at: Vec2) {
   run = if at.y < 0 { @run.x } else { @run.y }
-  cleats = steel.mix(worn_steel, stripes((at.x - run) / 0.55))
+  cleats = steel.mix(worn_steel, stripes((at.x - run) / cleat_spacing))
   coat.add(slab(at, vec2(2.4, 1.4), 0.1), steel, 0.9)
-  coat.add(slab(vec2(at.x, at.y.abs() - 1.85), vec2(2.85, 0.66), 0.3), cleats, 1, bevel: 0.2)
+  coat.add(
+    slab(vec2(at.x, at.y.abs() - track_offset), vec2(2.85, 0.66), 0.3),
+    cleats,
+    1,
+    bevel: 0.2,
+  )
 }
 
 fn Dozer.add_blade(self, edit coat: Coat, at: Vec2) {

@@ -11,8 +11,8 @@ const deep_moss = srgb(0x2c6141)
 const bright_moss = srgb(0x86a23f)
 const red_moss = srgb(0xa8683f)
 const dry_grass = srgb(0xb9bb62)
-const dark_stone = srgb(0x8d97a3)
-const pale_stone = srgb(0xe2e0da)
+const dark_stone = srgb(0x848d98)
+const pale_stone = srgb(0xd6d2c8)
 const shallows = srgb(0x3a8078)
 const depths = srgb(0x0f3c4e)
 
@@ -33,7 +33,9 @@ pub fn ground_color(at: Vec2, maps: Maps, light: Light) -> Rgb {
   var surface = clay(at, patch, grain)
   greenness = smoothstep(0.42, 0.58, patch.turf + grain.x * 0.6)
   if greenness > 0 { surface = surface.mix(turf(at, patch, grain), greenness) }
-  if patch.gravel > 0.005 { surface = strewn(surface, at, patch.gravel, patch.churn) }
+  if patch.gravel > 0.005 {
+    surface = strewn(surface, at, patch.gravel, smoothstep(-0.1, 0.85, patch.churn))
+  }
 
   normal = normal_of(relief.slope + surface.bump)
   openness = 1 + shading.clamp(relief.prominence * 2.2, -0.35, 0.2)
@@ -76,12 +78,12 @@ fn turf(at: Vec2, patch: Patch, grain: Vec2) -> Surface {
 
 // Scatters stones over a surface, or covers it. Churning works mud up between them.
 pub fn strewn(under: Surface, at: Vec2, gravel: F32, churn: F32) -> Surface {
-  (offset, luck) = nearest_stone(at * 2.4)
+  (offset, luck) = nearest_stone(at * 2.9)
   cover = saturate(gravel * 2.4) * (1 - 0.6 * churn)
-  radius = mix(0.4, 0.75, cover)
-  is_there = smoothstep(radius, radius - 0.15, offset.length()) * shading.step(luck, cover * 1.1)
+  radius = mix(0.4, 0.75, cover) * smoothstep(luck - 0.1, luck + 0.05, cover * 1.15 - 0.1)
+  is_there = smoothstep(radius, radius - 0.15, offset.length())
   tone = dark_stone.mix(pale_stone, shading.fract(luck * 37))
-  stone = Surface { color: tone.mix(wet_clay, churn * 0.7), bump: offset * -0.9, gloss: 0.05 }
+  stone = Surface { color: tone.mix(wet_clay, churn * 0.7), bump: offset * -0.7, gloss: 0.05 }
 
   gaps = Surface { ..under, color: under.color.mix(dark_stone * 0.4, cover * cover) }
   gaps.mix(stone, is_there)

@@ -2,27 +2,51 @@
 import browser
 import gpu
 import graphics { Frame, RenderPass }
-import shading { Rgb, Vec2, black, transparent, vec2 }
+import shading { Rgb, Vec2, black, mix, transparent, vec2 }
 import ../rules/grid { ticks_a_second }
 import ../rules/job { Job }
-import ./camera { Camera, View }
+import ./camera { Camera }
+import ./chain { draw_chain }
 import ./dozer { Dozer }
-import ./load { Load }
 import ./ground { ground_color }
+import ./guides { draw_goal, draw_survey }
 import ./light { Light }
-import ./terrain { Terrain }
+import ./load { Load }
+import ./prints { Prints }
+import ./terrain { Maps, Terrain }
 
-pub type Scene { terrain: Terrain, dozers: List<Dozer>, pub readonly camera: Camera = Camera {} }
+// How the viewer has chosen to look at the site.
+pub data Viewing { is_close: Bool = false, shows_survey: Bool = false }
+
+// `survey` fades from 0 to 1 as the survey is turned on.
+pub type Scene {
+  pub readonly camera: Camera = Camera {},
+  terrain: Terrain,
+  dozers: List<Dozer>,
+  prints: Prints = Prints(),
+  survey: F32 = 0,
+}
 
 pub fn Scene.new(job: Job) -> Scene {
   Scene { terrain: Terrain(job.earth), dozers: job.fleet.machines.map(Dozer.new) }
 }
 
 // Call this after each of the job's ticks.
-pub fn Scene.step(edit self, job: Job) {
-  if job.tick % 4 == 0 { @terrain.trample(job.earth) }
-  for id, edit dozer in @dozers { dozer.follow(job.fleet.machines[id]) }
-  if job.fleet.driven() is some(machine) { @camera.follow(machine.pose.at, 1) }
+pub fn Scene.step(edit self, job: Job, viewing: Viewing) {
+  for id, edit dozer in @dozers {
+    before = copy dozer
+    dozer.follow(job.fleet.machines[id])
+    @prints.stamp(job, before, dozer)
+  }
+
+  if job.tick % 4 == 0 {
+    @terrain.trample(job.earth)
+    @prints.weather(job, 4)
+  }
+
+  @survey = mix(@survey, if viewing.shows_survey { 1 } else { 0 }, 0.15)
+  target = job.fleet.driven()?.pose.at else @camera.focus
+  @camera.follow(target, if viewing.is_close { 2.2 } else { 1 })
 }
 
 pub fn Scene.draw(self, canvas: HTMLCanvasElement, job: Job) {
@@ -33,13 +57,20 @@ pub fn Scene.draw(self, canvas: HTMLCanvasElement, job: Job) {
   (width, height) = (max(frame.width, frame.height), min(frame.width, frame.height))
   picture = frame.render_to_texture(width, height, transparent, (edit pass) => {
     pass.camera = view.area
-    pass.fill(pixel => ground_color(pixel.position_2d(), maps, light))
+    @draw_ground(edit pass, job, maps, light)
     @draw_machines(edit pass, job, light, view.pixel)
   })
 
   frame.render_to_screen(black, (edit pass) => {
     pass.fill(pixel => developed(picture.sample(view.upright(pixel.uv)).rgb(), pixel.uv))
   })
+}
+
+fn Scene.draw_ground(self, edit pass: RenderPass, job: Job, maps: Maps, light: Light) {
+  pass.fill(pixel => ground_color(pixel.position_2d(), maps, light))
+  @prints.draw(edit pass, maps)
+  if @survey > 0.01 { draw_survey(edit pass, maps, @survey) }
+  draw_goal(edit pass, job.fleet, light.time)
 }
 
 fn Scene.draw_machines(self, edit pass: RenderPass, job: Job, light: Light, pixel_size: F32) {
@@ -57,6 +88,10 @@ fn Scene.draw_machines(self, edit pass: RenderPass, job: Job, light: Light, pixe
     Load.quad,
     (pixel, load) => load.color_at(pixel.position_2d(), light),
   )
+  if job.fleet.driver is some(tractor) and job.fleet.hooked is some(wreck) {
+    draw_chain(edit pass, @dozers[tractor], @dozers[wreck], light, pixel_size)
+  }
+
   pass.draw_quads(
     dozers,
     :premultiplied,

@@ -106,6 +106,12 @@ view PageButtons() {
     <Toggle label="Foreman" command={:foreman} is_on={play.game.foreman is not none}>
       <Icon name={icons.hard_hat}/>
     </Toggle>
+    <Toggle label="Survey" command={:survey} is_on={play.viewing.shows_survey}>
+      <Icon name={icons.layers}/>
+    </Toggle>
+    <Toggle label="Zoom" command={:close_up} is_on={play.viewing.is_close}>
+      <Icon name={icons.zoom_in}/>
+    </Toggle>
     <Toggle label="Fast" command={:fast} is_on={play.is_fast}>
       <Icon name={icons.fast_forward}/>
     </Toggle>
