@@ -1,8 +1,8 @@
 import shading { vec2 }
 import test_tabs { becomes_true, css, open_tab, role, wait }
 import ./looking {
-  shows_dashes, colors_along, brightness, color_at, draw, is_clay, is_gray, is_green, is_red,
-  is_water, is_blue, open_site, is_yellow, point_at, shows_near,
+  is_streaked, shows_dashes, colors_along, brightness, color_at, draw, is_clay, is_gray, is_green,
+  is_red, is_water, is_blue, open_site, is_yellow, point_at, shows_near,
 }
 import ./rules/layout { Layout }
 import ./rules/yard { bay }
@@ -102,6 +102,27 @@ test "a ring shows the chain's reach, until the chain and the line to tow over t
   expect shows_dashes(tab, vec2(33, 45)) and not shows_dashes(tab, ring)
   after = colors_along(tab, vec2(68.5, 22), vec2(68.5, 28), 24)
   expect any k in 0..24 { after[k].g < before[k].g - 25 }
+}
+
+test "rain streaks the picture, and at night the lamps and the wreck's beacon light it" {
+  set_time_limit(8m)
+  tab = open_site()
+  tab.press("1")
+  tab.press("x")
+  draw(tab)
+  noon = color_at(tab, vec2(8, 50))
+  expect not is_streaked(colors_along(tab, vec2(30, 14), vec2(30, 54), 80))
+
+  wait(29s)
+  draw(tab)
+  expect is_streaked(colors_along(tab, vec2(30, 14), vec2(30, 54), 80))
+
+  wait(36s)
+  draw(tab)
+  (in_beam, in_dark) = (color_at(tab, bay(1).place(vec2(8, 0))), color_at(tab, vec2(8, 50)))
+  expect brightness(in_dark) < brightness(noon) - 60
+  expect brightness(in_beam) > brightness(in_dark) + 60
+  expect color_at(tab, Layout(1).wrecks[0].place(vec2(-1, 0))).r > 130
 }
 
 test "the panels follow a rescue, and then offer the next site" {

@@ -69,3 +69,8 @@ pub fn is_yellow(color: TestColor) -> Bool { color.r > 170 and color.g > 130 and
 pub fn is_blue(color: TestColor) -> Bool { color.b > 170 and color.r < 90 }
 pub fn is_red(color: TestColor) -> Bool { color.r > 2 * color.g and color.r > 150 }
 pub fn brightness(color: TestColor) -> Int { (color.r + color.g + color.b) / 3 }
+
+// Whether any of these colors is much brighter than the one before it.
+pub fn is_streaked(colors: [TestColor]) -> Bool {
+  any k in 1..colors.size { brightness(colors[k]) > brightness(colors[k - 1]) + 14 }
+}

@@ -111,7 +111,7 @@ fn tick(window: Vec2) {
   @game.step(Controls { held: @held, target: @pointer.map(uv => view.place_at(uv)) })
 
   // After its first tick, a new site needs a new scene.
-  if @game.job.tick == 1 { @scene = Scene(@game.job) }
+  if @game.job.tick == 1 { @scene.move_to(@game.job) }
   @scene.step(@game.job, @viewing)
   if driver is some(id) and @game.job.tick > 1 and @game.job.fleet.duties[id] == :sunk {
     change_machines(id)

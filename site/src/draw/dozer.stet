@@ -150,7 +150,7 @@ fn Dozer.add_body(self, edit coat: Coat, at: Vec2) {
 pub fn Dozer.shadow_at(self, place: Vec2, light: Light) -> Rgba {
   low = @local(place - light.shadow_offset(0.6 * (1 - @sunk)))
   high = @local(place - light.shadow_offset(1.7 - @sunk))
-  lifted = @local(place - light.shadow_offset((0.4 + 0.6 * @lift) * (1 - @sunk)))
+  lifted = @local(place - light.shadow_offset((0.3 + 0.3 * @lift) * (1 - @sunk)))
   hull = slab(low, vec2(2.9, 2.5 - @sunk), 0.4).distance
   cab = slab(high + vec2(1, 0), vec2(1.3, 1.3), 0.4).distance
   blade = slab(lifted - vec2(edge_ahead - 0.4, 0), vec2(0.35, half_width), 0.2).distance

@@ -1,6 +1,7 @@
 // Paints the ground, from the bottom up: clay, turf, gravel and then water.
 import shading { Rgb, Vec2, floor, mix, noise, random, saturate, smoothstep, srgb, vec2 }
 import ./light { Light, normal_of }
+import ./rain { rain_rings }
 import ./terrain { Maps, Patch, Relief }
 
 const pale_clay = srgb(0xdcb584)
@@ -109,10 +110,12 @@ fn nearest_stone(at: Vec2) -> (Vec2, F32) {
 fn flooded(bed: Rgb, at: Vec2, depth: F32, relief: Relief, light: Light) -> Rgb {
   breeze = at * vec2(0.9, 1.7) + vec2(-0.6, 0.2) * light.time
   ripple = vec2(noise(breeze), noise(breeze * 1.3 + light.time * 0.5)) - 0.5
-  normal = normal_of(ripple * 0.3)
+  rings = rain_rings(at, light)
+  normal = normal_of(ripple * 0.3 + rings * 0.4)
   body = shallows.mix(depths, smoothstep(0, 0.4, depth))
     * light.on(at, normal, exposure: relief.exposure)
-  reflection = light.sky * (0.03 + 0.22 * light.cloud(at * 1.6 + ripple * 2 + 50))
+  reflection =
+    light.sky * (0.03 + 0.2 * rings.length() + 0.22 * light.cloud(at * 1.6 + ripple * 2 + 50))
   water =
     bed.mix(body, 0.55 + 0.45 * smoothstep(0, 0.2, depth)) + reflection + light.gleam(normal) * 0.3
   rim = light.sky * (0.2 * smoothstep(0.04, 0.01, depth))

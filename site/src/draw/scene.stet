@@ -10,7 +10,9 @@ import ./chain { draw_chain }
 import ./dozer { Dozer }
 import ./ground { ground_color }
 import ./guides { draw_goal, draw_survey }
-import ./light { Light }
+import ./glows { draw_glows }
+import ./light { Headlamp, Light }
+import ./rain { draw_rain }
 import ./load { Load }
 import ./prints { Prints }
 import ./terrain { Maps, Terrain }
@@ -18,21 +20,28 @@ import ./terrain { Maps, Terrain }
 // How the viewer has chosen to look at the site.
 pub data Viewing { is_close: Bool = false, shows_survey: Bool = false }
 
-// `survey` fades from 0 to 1 as the survey is turned on.
+// `survey` fades from 0 to 1 as the survey is turned on. `ticks` go on from one site to the next.
 pub type Scene {
   pub readonly camera: Camera = Camera {},
   terrain: Terrain,
   dozers: List<Dozer>,
   prints: Prints = Prints(),
   survey: F32 = 0,
+  ticks: Int = 0,
 }
 
 pub fn Scene.new(job: Job) -> Scene {
   Scene { terrain: Terrain(job.earth), dozers: job.fleet.machines.map(Dozer.new) }
 }
 
+// Begins a new site, at the same time of day.
+pub fn Scene.move_to(edit self, job: Job) {
+  self = Scene { ..Scene(job), camera: @camera, survey: @survey, ticks: @ticks }
+}
+
 // Call this after each of the job's ticks.
 pub fn Scene.step(edit self, job: Job, viewing: Viewing) {
+  @ticks += 1
   for id, edit dozer in @dozers {
     before = copy dozer
     dozer.follow(job.fleet.machines[id])
@@ -52,18 +61,29 @@ pub fn Scene.step(edit self, job: Job, viewing: Viewing) {
 pub fn Scene.draw(self, canvas: HTMLCanvasElement, job: Job) {
   var frame = Frame.new(canvas)
   view = @camera.view(vec2(F32(frame.width), F32(frame.height)))
-  light = Light(F32(job.tick) / ticks_a_second)
+  light = @light(job)
   maps = @terrain.render(edit frame, job.earth, light)
   (width, height) = (max(frame.width, frame.height), min(frame.width, frame.height))
   picture = frame.render_to_texture(width, height, transparent, (edit pass) => {
     pass.camera = view.area
     @draw_ground(edit pass, job, maps, light)
     @draw_machines(edit pass, job, light, view.pixel)
+    draw_glows(edit pass, @dozers, job.fleet.duties, light)
+    draw_rain(edit pass, light)
   })
 
   frame.render_to_screen(black, (edit pass) => {
     pass.fill(pixel => developed(picture.sample(view.upright(pixel.uv)).rgb(), pixel.uv))
   })
+}
+
+fn Scene.light(self, job: Job) -> Light {
+  headlamp =
+    job.fleet.driver.map(id => Headlamp { at: @dozers[id].place(vec2(2.6, 0)), forward: @dozers[id].forward })
+
+  // An F32 would grow too coarse to animate by, so the time starts again every two hours.
+  time = F32(@ticks % (7200 * ticks_a_second)) / ticks_a_second
+  Light(time, F32(job.weather().rain) / 100, headlamp else Headlamp {})
 }
 
 fn Scene.draw_ground(self, edit pass: RenderPass, job: Job, maps: Maps, light: Light) {
