@@ -50,6 +50,7 @@ test "holding the pointer leads the machine there, and a key backs it away" {
   tab.key_down("down")
   wait(2s)
   tab.key_up("down")
+  wait(2s)  // This lets the smoke clear.
   draw(tab)
   expect not shows_near(tab, goal, is_yellow) and shows_near(tab, bay(1).at, is_yellow)
 }
@@ -102,6 +103,32 @@ test "a ring shows the chain's reach, until the chain and the line to tow over t
   expect shows_dashes(tab, vec2(33, 45)) and not shows_dashes(tab, ring)
   after = colors_along(tab, vec2(68.5, 22), vec2(68.5, 28), 24)
   expect any k in 0..24 { after[k].g < before[k].g - 25 }
+}
+
+test "a working engine smokes, and a blade shows its load" {
+  set_time_limit(8m)
+  tab = open_site()
+  tab.press("3")
+
+  // Backed against the fence, the machine stays under its own smoke.
+  downwind = bay(1).place(vec2(0, -0.3))
+  tab.key_down("down")
+  wait(2s)
+  draw(tab)
+  smoky = color_at(tab, downwind)
+  tab.key_up("down")
+  wait(2s)
+  draw(tab)
+  expect color_at(tab, downwind).r > smoky.r + 20
+
+  // It digs up clay, and pushes that onto the gravel.
+  expect not colors_along(tab, vec2(15.5, 21), vec2(15.5, 24), 6).any(is_clay)
+  tab.key_down("up")
+  wait(2200ms)
+  tab.key_up("up")
+  wait(2s)
+  draw(tab)
+  expect colors_along(tab, vec2(15.5, 21), vec2(15.5, 24), 6).any(is_clay)
 }
 
 test "rain streaks the picture, and at night the lamps and the wreck's beacon light it" {

@@ -59,7 +59,7 @@ fn clay(at: Vec2, patch: Patch, grain: Vec2) -> Surface {
   Surface {
     color: color * (1 + grain.x * 0.1),
     bump: grain * (0.16 + 0.35 * patch.wetness + 0.4 * patch.churn),
-    gloss: patch.wetness * 0.16,
+    gloss: patch.wetness * 0.11,
   }
 }
 
@@ -108,10 +108,10 @@ fn nearest_stone(at: Vec2) -> (Vec2, F32) {
 }
 
 fn flooded(bed: Rgb, at: Vec2, depth: F32, relief: Relief, light: Light) -> Rgb {
-  breeze = at * vec2(0.9, 1.7) + vec2(-0.6, 0.2) * light.time
-  ripple = vec2(noise(breeze), noise(breeze * 1.3 + light.time * 0.5)) - 0.5
+  breeze = at * vec2(0.8, 1.9) + vec2(-0.6, 0.2) * light.time
+  ripple = vec2(mottle(breeze), mottle(breeze * 1.3 + light.time * 0.5)) - 0.5
   rings = rain_rings(at, light)
-  normal = normal_of(ripple * 0.3 + rings * 0.4)
+  normal = normal_of(ripple * 0.45 + rings * 0.4)
   body = shallows.mix(depths, smoothstep(0, 0.4, depth))
     * light.on(at, normal, exposure: relief.exposure)
   reflection =

@@ -6,10 +6,10 @@ import shading {
 
 const day_seconds: F32 = 300
 
-const noon_sun = rgb(1.15, 1.0, 0.78)
+const noon_sun = rgb(1.2, 1.05, 0.8)
 const low_sun = rgb(1.7, 0.8, 0.32)
 const moon = rgb(0.1, 0.16, 0.3)
-const day_sky = rgb(0.3, 0.38, 0.5)
+const day_sky = rgb(0.26, 0.34, 0.47)
 const dusk_sky = rgb(0.27, 0.22, 0.36)
 const night_sky = rgb(0.035, 0.06, 0.14)
 const rainy_tint = rgb(1.05, 1.1, 1.1)
@@ -38,7 +38,7 @@ pub fn Light.new(time: F32, rain: F32, headlamp: Headlamp) -> Light {
   altitude = (cos(angle) + 0.62) / 1.62
   (darkness, lowness) = (smoothstep(0.12, -0.08, altitude), smoothstep(0.55, 0.12, altitude))
   Light {
-    toward_sun: vec3(sin(angle) * 0.75, -0.55, mix(0.8, 0.42, lowness)).normalize_or_zero(),
+    toward_sun: vec3(sin(angle) * 0.6, -0.68, mix(0.62, 0.42, lowness)).normalize_or_zero(),
     sun: noon_sun.mix(low_sun, lowness).mix(moon, darkness) * (1 - 0.65 * rain),
     sky: day_sky.mix(dusk_sky, lowness).mix(night_sky, darkness) * gray(1).mix(rainy_tint, rain),
     headlamp,

@@ -14,6 +14,7 @@ import ./glows { draw_glows }
 import ./light { Headlamp, Light }
 import ./rain { draw_rain }
 import ./load { Load }
+import ./particles { Particles }
 import ./prints { Prints }
 import ./terrain { Maps, Terrain }
 
@@ -26,6 +27,7 @@ pub type Scene {
   terrain: Terrain,
   dozers: List<Dozer>,
   prints: Prints = Prints(),
+  particles: Particles = Particles(),
   survey: F32 = 0,
   ticks: Int = 0,
 }
@@ -46,8 +48,10 @@ pub fn Scene.step(edit self, job: Job, viewing: Viewing) {
     before = copy dozer
     dozer.follow(job.fleet.machines[id])
     @prints.stamp(job, before, dozer)
+    @particles.emit(job.earth, job.fleet.machines[id], dozer)
   }
 
+  @particles.step()
   if job.tick % 4 == 0 {
     @terrain.trample(job.earth)
     @prints.weather(job, 4)
@@ -68,6 +72,7 @@ pub fn Scene.draw(self, canvas: HTMLCanvasElement, job: Job) {
     pass.camera = view.area
     @draw_ground(edit pass, job, maps, light)
     @draw_machines(edit pass, job, light, view.pixel)
+    @particles.draw_airborne(edit pass, light)
     draw_glows(edit pass, @dozers, job.fleet.duties, light)
     draw_rain(edit pass, light)
   })
@@ -89,6 +94,7 @@ fn Scene.light(self, job: Job) -> Light {
 fn Scene.draw_ground(self, edit pass: RenderPass, job: Job, maps: Maps, light: Light) {
   pass.fill(pixel => ground_color(pixel.position_2d(), maps, light))
   @prints.draw(edit pass, maps)
+  @particles.draw_ripples(edit pass, maps, light)
   if @survey > 0.01 { draw_survey(edit pass, maps, @survey) }
   draw_goal(edit pass, job.fleet, light.time)
 }
