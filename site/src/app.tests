@@ -17,6 +17,11 @@ test "the first screen shows the bank, the gravel, the bog and its pools" {
   expect is_gray(color_at(tab, vec2(19, 48)))
   expect is_green(color_at(tab, vec2(92, 22)))
   expect is_water(color_at(tab, vec2(78, 38)))
+  expect is_red(color_at(tab, vec2(37.5, 38.2)))  // A cone.
+
+  // A willow.
+  expect is_green(color_at(tab, vec2(0.3, 45))) and color_at(tab, vec2(0.3, 45)).r < 110
+  expect colors_along(tab, vec2(49, 40), vec2(55, 40), 18).any(is_green)  // Lilies, in a pool.
 }
 
 test "each machine is drawn where it is, facing the right way, with its shadow" {

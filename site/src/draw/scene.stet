@@ -15,6 +15,9 @@ import ./light { Headlamp, Light }
 import ./rain { draw_rain }
 import ./load { Load }
 import ./particles { Particles }
+import ./plants { Plants }
+import ./fixtures { draw_bays, draw_cones, draw_floodlight, row_of_cones }
+import ./willows { Willow, draw_willows, hedgerow }
 import ./prints { Prints }
 import ./terrain { Maps, Terrain }
 
@@ -25,6 +28,9 @@ pub data Viewing { is_close: Bool = false, shows_survey: Bool = false }
 pub type Scene {
   pub readonly camera: Camera = Camera {},
   terrain: Terrain,
+  plants: Plants,
+  willows: List<Willow>,
+  cones: List<Vec2> = row_of_cones(),
   dozers: List<Dozer>,
   prints: Prints = Prints(),
   particles: Particles = Particles(),
@@ -33,7 +39,12 @@ pub type Scene {
 }
 
 pub fn Scene.new(job: Job) -> Scene {
-  Scene { terrain: Terrain(job.earth), dozers: job.fleet.machines.map(Dozer.new) }
+  Scene {
+    terrain: Terrain(job.earth),
+    plants: Plants(job.earth, job.number),
+    willows: hedgerow(job.number),
+    dozers: job.fleet.machines.map(Dozer.new),
+  }
 }
 
 // Begins a new site, at the same time of day.
@@ -48,6 +59,7 @@ pub fn Scene.step(edit self, job: Job, viewing: Viewing) {
     before = copy dozer
     dozer.follow(job.fleet.machines[id])
     @prints.stamp(job, before, dozer)
+    @cones.retain(cone => (cone - dozer.at).length() > 3.4)
     @particles.emit(job.earth, job.fleet.machines[id], dozer)
   }
 
@@ -70,11 +82,9 @@ pub fn Scene.draw(self, canvas: HTMLCanvasElement, job: Job) {
   (width, height) = (max(frame.width, frame.height), min(frame.width, frame.height))
   picture = frame.render_to_texture(width, height, transparent, (edit pass) => {
     pass.camera = view.area
-    @draw_ground(edit pass, job, maps, light)
+    @draw_ground(edit pass, job, maps, light, view.pixel)
     @draw_machines(edit pass, job, light, view.pixel)
-    @particles.draw_airborne(edit pass, light)
-    draw_glows(edit pass, @dozers, job.fleet.duties, light)
-    draw_rain(edit pass, light)
+    @draw_overhead(edit pass, job, light, view.pixel)
   })
 
   frame.render_to_screen(black, (edit pass) => {
@@ -83,18 +93,30 @@ pub fn Scene.draw(self, canvas: HTMLCanvasElement, job: Job) {
 }
 
 fn Scene.light(self, job: Job) -> Light {
-  headlamp =
-    job.fleet.driver.map(id => Headlamp { at: @dozers[id].place(vec2(2.6, 0)), forward: @dozers[id].forward })
+  headlamp = job.fleet.driver.map(id => Headlamp {
+    at: @dozers[id].place(vec2(2.6, 0)),
+    forward: @dozers[id].forward,
+  })
 
   // An F32 would grow too coarse to animate by, so the time starts again every two hours.
   time = F32(@ticks % (7200 * ticks_a_second)) / ticks_a_second
   Light(time, F32(job.weather().rain) / 100, headlamp else Headlamp {})
 }
 
-fn Scene.draw_ground(self, edit pass: RenderPass, job: Job, maps: Maps, light: Light) {
+fn Scene.draw_ground(
+  self,
+  edit pass: RenderPass,
+  job: Job,
+  maps: Maps,
+  light: Light,
+  pixel_size: F32,
+) {
   pass.fill(pixel => ground_color(pixel.position_2d(), maps, light))
+  draw_bays(edit pass, light)
   @prints.draw(edit pass, maps)
   @particles.draw_ripples(edit pass, maps, light)
+  @plants.draw(edit pass, maps, light, pixel_size)
+  draw_cones(edit pass, @cones, light, pixel_size)
   if @survey > 0.01 { draw_survey(edit pass, maps, @survey) }
   draw_goal(edit pass, job.fleet, light.time)
 }
@@ -124,6 +146,14 @@ fn Scene.draw_machines(self, edit pass: RenderPass, job: Job, light: Light, pixe
     Dozer.quad,
     (pixel, dozer) => dozer.color_at(pixel.position_2d(), light, pixel_size),
   )
+}
+
+fn Scene.draw_overhead(self, edit pass: RenderPass, job: Job, light: Light, pixel_size: F32) {
+  @particles.draw_airborne(edit pass, light)
+  draw_willows(edit pass, @willows, light, pixel_size)
+  draw_floodlight(edit pass, light, pixel_size)
+  draw_glows(edit pass, @dozers, job.fleet.duties, light)
+  draw_rain(edit pass, light)
 }
 
 // Darkens the corners a little, and lets bright colors fade gently to white.
