@@ -4,6 +4,8 @@ import ./looking {
   is_streaked, shows_dashes, colors_along, brightness, color_at, draw, is_clay, is_gray, is_green,
   is_red, is_water, is_blue, open_site, is_yellow, point_at, shows_near,
 }
+import ./draw/ducks { Family }
+import ./rules/job { Job }
 import ./rules/layout { Layout }
 import ./rules/yard { bay }
 
@@ -17,6 +19,7 @@ test "the first screen shows the bank, the gravel, the bog and its pools" {
   expect is_gray(color_at(tab, vec2(19, 48)))
   expect is_green(color_at(tab, vec2(92, 22)))
   expect is_water(color_at(tab, vec2(78, 38)))
+  expect shows_near(tab, Family(Job(1).earth).ducks[0].at, color => brightness(color) > 190)
   expect is_red(color_at(tab, vec2(37.5, 38.2)))  // A cone.
 
   // A willow.

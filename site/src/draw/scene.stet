@@ -8,6 +8,7 @@ import ../rules/job { Job }
 import ./camera { Camera }
 import ./chain { draw_chain }
 import ./dozer { Dozer }
+import ./ducks { Family }
 import ./ground { ground_color }
 import ./guides { draw_goal, draw_survey }
 import ./glows { draw_glows }
@@ -31,6 +32,7 @@ pub type Scene {
   plants: Plants,
   willows: List<Willow>,
   cones: List<Vec2> = row_of_cones(),
+  family: Family,
   dozers: List<Dozer>,
   prints: Prints = Prints(),
   particles: Particles = Particles(),
@@ -43,6 +45,7 @@ pub fn Scene.new(job: Job) -> Scene {
     terrain: Terrain(job.earth),
     plants: Plants(job.earth, job.number),
     willows: hedgerow(job.number),
+    family: Family(job.earth),
     dozers: job.fleet.machines.map(Dozer.new),
   }
 }
@@ -63,6 +66,7 @@ pub fn Scene.step(edit self, job: Job, viewing: Viewing) {
     @particles.emit(job.earth, job.fleet.machines[id], dozer)
   }
 
+  @step_ducks(job)
   @particles.step()
   if job.tick % 4 == 0 {
     @terrain.trample(job.earth)
@@ -72,6 +76,12 @@ pub fn Scene.step(edit self, job: Job, viewing: Viewing) {
   @survey = mix(@survey, if viewing.shows_survey { 1 } else { 0 }, 0.15)
   target = job.fleet.driven()?.pose.at else @camera.focus
   @camera.follow(target, if viewing.is_close { 2.2 } else { 1 })
+}
+
+fn Scene.step_ducks(edit self, job: Job) {
+  moving = job.fleet.machines.filter(machine => machine.gait != :resting)
+  @family.step(job.earth, moving.map(machine => machine.pose.at))
+  if job.tick % 40 == 0 { @particles.ripple(@family.ducks[0].at, 2.4) }
 }
 
 pub fn Scene.draw(self, canvas: HTMLCanvasElement, job: Job) {
@@ -116,6 +126,7 @@ fn Scene.draw_ground(
   @prints.draw(edit pass, maps)
   @particles.draw_ripples(edit pass, maps, light)
   @plants.draw(edit pass, maps, light, pixel_size)
+  @family.draw(edit pass, light, pixel_size)
   draw_cones(edit pass, @cones, light, pixel_size)
   if @survey > 0.01 { draw_survey(edit pass, maps, @survey) }
   draw_goal(edit pass, job.fleet, light.time)

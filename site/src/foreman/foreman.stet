@@ -78,6 +78,8 @@ fn Foreman.back_off(edit self, job: Job, pose: Pose, route: Route) -> Order {
 }
 
 fn Foreman.line_up(edit self, pose: Pose, start: Vec2) -> Order {
+  // He pulls straight out of a parking bay before he turns.
+  if pose.at.y < 9 and pose.forward().y > 0.95 { return Order { throttle: 1 } }
   way = start - pose.at
   if way.length() < 1.5 or @stalled > 60 { @begin(:pushing) }
   if way.dot(pose.forward()) > 0 { drive_to(pose, start) } else { reverse_to(pose, start) }
