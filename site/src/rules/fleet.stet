@@ -58,85 +58,133 @@ pub fn Fleet.hook(edit self) {
 
 pub fn Fleet.unhook(edit self) { @hooked = none }
 
+// A machine sinks only where its weight exceeds the strength of the cells beneath it.
+pub spec fn sinks_fairly(earth: Earth, before: Machine, after: Machine) -> Bool {
+  after.sinkage <= before.sinkage or weight > bearing(earth, before.pose)
+}
+
 // Whether a machine's tracks can grip well enough to push what's on its blade, and tow as well.
-pub spec fn can_grip(earth: Earth, machine: Machine, towing: Int) -> Bool {
+spec fn can_grip(earth: Earth, machine: Machine, towing: Int) -> Bool {
   soil_drag * earth.load(machine.id) + towing <= grip(earth, machine.pose)
+}
+
+// A machine moves only if its own tracks can push its load, or if the driver's can tow it too.
+pub spec fn moves_fairly(earth: Earth, fleet: Fleet, id: MachineId, after: Machine) -> Bool {
+  before = fleet.machines[id]
+  identical(after.pose, before.pose)
+    or (fleet.duties[id] != :sunk and can_grip(earth, before, 0))
+    or (fleet.hooked == id
+      and fleet.driver is some(driver)
+      and can_grip(earth, fleet.machines[driver], towing_drag(before.sinkage)))
 }
 
 // Moves every machine on by one tick. They all see the same ground.
 pub fn Fleet.step(edit self, earth: Earth, order: Order) {
-  spec before = old @machines
+  claim every id in 0..fleet_size { sinks_fairly(earth, (old @machines)[id], @machines[id]) }
+  claim every id in 0..fleet_size { moves_fairly(earth, old self, id, @machines[id]) }
 
-  // A machine sinks only where its weight exceeds the strength of the cells beneath it.
+  // Nobody joins the rescue list without having sunk, or leaves it while still in a hole. And while
+  // any machine is off the list, there's one to drive.
   claim every id in 0..fleet_size {
-    @machines[id].sinkage <= before[id].sinkage or weight > bearing(earth, before[id].pose)
+    if (old @duties)[id] == :sunk {
+      @duties[id] == :sunk or @machines[id].sinkage == 0
+    } else {
+      (@duties[id] == :sunk) == (@machines[id].sinkage >= stuck_depth)
+    }
   }
 
-  // A machine moves only if its own tracks can grip well enough to push its load, or if the
-  // driver's can tow it too.
-  claim every id in 0..fleet_size {
-    identical(@machines[id].pose, before[id].pose)
-      or (old @duties[id] != :sunk and can_grip(earth, before[id], 0))
-      or (old @hooked == id
-        and old @driver is some(driver)
-        and can_grip(earth, before[driver], towing_drag(@machines[id].sinkage)))
-  }
+  claim @driver is not none or every duty in @duties { duty == :sunk }
 
-  for edit machine in @machines { machine.settle(earth) }
-  for id in 0..fleet_size { @move(id, earth, order) }
+  @get_ready(earth, order)
+  pull = @pull_on_chain()
+  @drive(earth, pull)
+  if pull > 0 { @drag_wreck() }
   for id in 0..fleet_size { @review(id) }
   if @driver is none { @call_up() }
 }
 
-fn Fleet.move(edit self, id: MachineId, earth: Earth, order: Order) {
-  pose = @machines[id].pose
+fn Fleet.get_ready(edit self, earth: Earth, order: Order) {
+  spec before = old @machines
+
+  claim identical(self, Fleet { ..old self, machines: @machines })
+  claim every id in 0..fleet_size {
+    sinks_fairly(earth, before[id], @machines[id])
+      and @machines[id].sinkage >= before[id].sinkage
+      and @machines[id].gait == :resting
+      and identical(@machines[id].pose, before[id].pose)
+  }
+
+  for id in 0..fleet_size {
+    own_order = if @driver == id { order } else { @way_home(id) else Order {} }
+    @machines[id].settle(earth)
+    @machines[id].obey(own_order)
+  }
+}
+
+// A rescued machine drives itself back to its bay.
+fn Fleet.way_home(self, id: MachineId) -> Order? {
   match @duties[id] {
-    :parked | :sunk => @machines[id].obey(Order {})
-    :working => @work(id, earth, order)
-    :returning => @head_home(id, earth, yard.to_apron(id, pose), :parking)
-    :parking => @head_home(id, earth, yard.into_bay(id, pose), :parked)
+    :returning => yard.to_apron(id, @machines[id].pose)
+    :parking => yard.into_bay(id, @machines[id].pose)
+    else => none
   }
 }
 
-fn Fleet.head_home(edit self, id: MachineId, earth: Earth, order: Order?, next: Duty) {
-  if order is none { @duties[id] = next }
-  @machines[id].obey(order else Order {})
-  @machines[id].drive(earth, 0, @others(id))
-}
-
-fn Fleet.work(edit self, id: MachineId, earth: Earth, order: Order) {
-  @machines[id].obey(order)
-  if @hooked is some(wreck) and is_pulling(@machines[id], @machines[wreck]) {
-    @machines[id].drive(earth, towing_drag(@machines[wreck].sinkage), @others(id))
-    if @machines[id].gait == :driving {
-      toward = (@machines[id].pose.at - @machines[wreck].pose.at).normalize_or_zero()
-      @machines[wreck].drag(toward * @machines[id].travel.abs(), @others(wreck))
-    }
-  } else {
-    @machines[id].drive(earth, 0, @others(id))
-  }
-}
-
-// The chain pulls when it's taut, and the tractor is moving away.
-fn is_pulling(tractor: Machine, wreck: Machine) -> Bool {
+// The chain pulls when it's taut, and the driver is moving away.
+fn Fleet.pull_on_chain(self) -> Size {
+  tractor = @driven() else return 0
+  wreck = @machines[@hooked else return 0]
   away = tractor.pose.at - wreck.pose.at
-  away.length() >= chain_length and tractor.pose.forward().dot(away) * tractor.levers.throttle > 0
+  is_leaving = tractor.pose.forward().dot(away) * tractor.levers.throttle > 0
+  if away.length() >= chain_length and is_leaving { towing_drag(wreck.sinkage) } else { 0 }
+}
+
+fn Fleet.drive(edit self, earth: Earth, pull: Size) {
+  spec before = old @machines
+
+  claim identical(self, Fleet { ..old self, machines: @machines })
+  claim every id in 0..fleet_size { @machines[id].sinkage <= before[id].sinkage }
+  claim every id in 0..fleet_size {
+    (@duties[id] != :sunk and can_grip(earth, before[id], if @driver == id { pull } else { 0 }))
+      or (identical(@machines[id].pose, before[id].pose)
+        and (@machines[id].gait != :driving or before[id].gait != :resting))
+  }
+
+  for id in 0..fleet_size {
+    if @duties[id] == :sunk { continue }
+    @machines[id].drive(earth, if @driver == id { pull } else { 0 }, @others(id))
+  }
+}
+
+// The wreck gains a little on the driver, which takes up any chain that has been paid out.
+fn Fleet.drag_wreck(edit self) {
+  tractor = @driven() else return
+  id = @hooked else return
+  if tractor.gait != :driving { return }
+  way = tractor.pose.at - @machines[id].pose.at
+  distance = shading.clamp(way.length() - chain_length, 0, tractor.travel.abs() * 1.2)
+  @machines[id].drag(way.normalize_or_zero() * distance, @others(id))
 }
 
 fn Fleet.others(self, id: MachineId) -> List<Vec2> {
   @machines.filter(machine => machine.id != id).map(machine => machine.pose.at)
 }
 
-// Adds a machine to the rescue list, or strikes it off.
+// Adds a machine to the rescue list or strikes it off, and sees it home.
 fn Fleet.review(edit self, id: MachineId) {
   machine = @machines[id]
-  if @duties[id] != :sunk and machine.sinkage >= stuck_depth {
-    @duties[id] = :sunk
-    if @driver == id { (@driver, @hooked) = (none, none) }
-  } else if @duties[id] == :sunk and machine.sinkage == 0 and machine.pose.at.x < yard.safe_line {
-    @duties[id] = :returning
-    if @hooked == id { @hooked = none }
+  is_safe = machine.sinkage == 0 and machine.pose.at.x < yard.safe_line
+  has_arrived = @way_home(id) is none
+  @duties[id] = match @duties[id] {
+    :sunk => if is_safe { :returning } else { :sunk }
+    _ if machine.sinkage >= stuck_depth => :sunk
+    :returning if has_arrived => :parking
+    :parking if has_arrived => :parked
+    duty => duty
   }
+
+  if @driver == id and @duties[id] == :sunk { (@driver, @hooked) = (none, none) }
+  if @hooked == id and @duties[id] != :sunk { @hooked = none }
 }
 
 fn Fleet.call_up(edit self) {

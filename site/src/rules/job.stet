@@ -1,7 +1,7 @@
 // One rescue, from start to finish. This ties the other rules together.
 import ./blade { work_blade }
-import ./earth { Earth }
-import ./fleet { Fleet }
+import ./earth { Earth, fleet_size }
+import ./fleet { Fleet, moves_fairly, sinks_fairly }
 import ./layout { Layout, SiteNumber }
 import ./machine { Order }
 import ./nature
@@ -36,6 +36,10 @@ pub fn Job.unhook(edit self) { @fleet.unhook() }
 // The machines move first, and then the ground answers.
 pub fn Job.step(edit self, order: Order) {
   claim @earth.supply == old @earth.supply
+  claim every id in 0..fleet_size {
+    sinks_fairly(old @earth, (old @fleet).machines[id], @fleet.machines[id])
+      and moves_fairly(old @earth, old @fleet, id, @fleet.machines[id])
+  }
 
   @fleet.step(@earth, order)
   for machine in @fleet.machines {

@@ -27,6 +27,19 @@ test "driving straight at the wreck sinks one machine after another" {
   expect job.outcome() == :all_sunk
 }
 
+test "a machine that strays off the bank churns the bog, and squeezes it into ridges" {
+  var job = Job(1)
+  while job.fleet.driver == 1 {
+    pose = job.fleet.machines[1].pose
+    job.step(drive_to(pose, if pose.at.y < 12 { pose.at + vec2(0, 9) } else { vec2(100, 14) }))
+  }
+
+  (before, after, grave) = (Job(1).earth.cells, job.earth.cells, job.fleet.machines[1].pose)
+  (rut, ridge) = (grave.cell_under(vec2(0, 1.8)), grave.cell_under(vec2(0, 4)))
+  expect after[rut].is_slurry() and after[rut].height() < before[rut].height() - 100
+  expect after[ridge].height() > before[ridge].height() + 100
+}
+
 fn counted(job: Job) -> Soil {
   all = job.earth.cells.map(cell => cell.soil) + job.earth.blades
   Soil { clay: all.sum(soil => soil.clay), gravel: all.sum(soil => soil.gravel) }

@@ -42,6 +42,7 @@ pub fn Machine.new(id: MachineId, pose: Pose, sinkage: Sinkage = 0) -> Machine {
 // Begins a tick, in which the machine sinks a little if the ground can't carry it.
 pub fn Machine.settle(edit self, earth: Earth) {
   claim (@sinkage > old @sinkage) == (weight > bearing(earth, @pose) and old @sinkage < deepest)
+  claim @sinkage >= old @sinkage and @gait == :resting
   claim identical(@pose, old @pose) and @id == old @id
 
   (@gait, @travel, @effort) = (:resting, 0, 0)
@@ -69,10 +70,17 @@ pub fn Machine.resistance(self, earth: Earth) -> Int {
 // Moves as the levers say, if the tracks can grip well enough. Otherwise they spin. `towing` is the
 // pull on the chain, and `others` are the centers of the machines to steer clear of.
 pub fn Machine.drive(edit self, earth: Earth, towing: Size, others: [Vec2]) {
+  spec is_asked = old @levers.throttle != 0 or old @levers.steer != 0
   spec can_grip = old @resistance(earth) + towing <= grip(earth, old @pose)
 
   claim can_grip or identical(@pose, old @pose)
-  claim if @gait == :driving and old @gait == :resting { can_grip }
+  claim if old @gait == :resting { (@gait == :driving) == (is_asked and can_grip) }
+
+  // Ground that carries a machine never strands it, however deep it has sunk.
+  claim if is_asked and towing == 0 and earth.load(@id) == 0 {
+    @gait == :driving or weight > bearing(earth, old @pose)
+  }
+
   claim @sinkage <= old @sinkage and @id == old @id
 
   if @levers.throttle == 0 and @levers.steer == 0 { return }
