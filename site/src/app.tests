@@ -104,13 +104,12 @@ test "a ring shows the chain's reach, until the chain and the line to tow over t
   draw(tab)
   ring = Layout(1).wrecks[0].at + vec2(16, 0)
   expect shows_dashes(tab, ring) and not shows_dashes(tab, vec2(33, 45))
-  before = colors_along(tab, vec2(68.5, 22), vec2(68.5, 28), 24)
+  expect not colors_along(tab, vec2(68.5, 22), vec2(68.5, 28), 36).any(is_yellow)
 
   tab.click("Hook chain")
   draw(tab)
   expect shows_dashes(tab, vec2(33, 45)) and not shows_dashes(tab, ring)
-  after = colors_along(tab, vec2(68.5, 22), vec2(68.5, 28), 24)
-  expect any k in 0..24 { after[k].g < before[k].g - 25 }
+  expect colors_along(tab, vec2(68.5, 22), vec2(68.5, 28), 36).any(is_yellow)
 }
 
 test "a working engine smokes, and a blade shows its load" {

@@ -7,8 +7,9 @@ import ./dozer { Dozer }
 import ./light { Light, normal_of }
 import ./shapes { over, slab }
 
-const iron = srgb(0x4a4f58)
-const link_count = 14
+// It's painted, so that it shows against both gravel and mud.
+const paint = srgb(0xffd21f)
+const link_count = 11
 
 // Every other link is seen on edge, so it's narrower.
 data Link { from: Vec2, to: Vec2, width: F32 }
@@ -31,7 +32,7 @@ fn links(tractor: Dozer, wreck: Dozer) -> List<Link> {
   List.filled_by(link_count, k => Link {
     from: joints[k],
     to: joints[k + 1],
-    width: if k % 2 == 0 { 0.25 } else { 0.1 },
+    width: if k % 2 == 0 { 0.32 } else { 0.13 },
   })
 }
 
@@ -45,7 +46,7 @@ pub fn draw_chain(
   pass.draw_quads(
     gpu.Buffer.of(links(tractor, wreck)),
     :premultiplied,
-    link => Quad.stroke(link.from, link.to, 0.5),
+    link => Quad.stroke(link.from, link.to, 0.65),
     (pixel, link) => link.color_at(pixel.position_2d(), light, pixel_size),
   )
 }
@@ -56,7 +57,7 @@ fn Link.color_at(self, place: Vec2, light: Light, pixel: F32) -> Rgba {
   half = vec2((@to - @from).length() / 2 + 0.12, @width)
   outline = slab(vec2(along.dot(offset), along.cross(offset)), half, @width)
   normal = normal_of(outline.bevel(0.14).rotate(along))
-  metal = iron * light.on(place, normal) + light.gleam(normal) * 0.6
-  shadow = black.with_alpha(0.35 * smoothstep(0.2, 0, outline.distance))
-  over(shadow, metal, outline.cover(pixel) * smoothstep(-0.2, -0.15, outline.distance))
+  metal = paint * light.on(place, normal) + light.gleam(normal) * 0.6
+  shadow = black.with_alpha(0.6 * smoothstep(0.25, 0, outline.distance))
+  over(shadow, metal, outline.cover(pixel) * smoothstep(-0.26, -0.2, outline.distance))
 }

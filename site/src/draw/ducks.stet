@@ -49,7 +49,6 @@ fn distance_to(machines: [Vec2], at: Vec2) -> F32 {
   machines.map(machine => (machine - at).length()).min() else shyness
 }
 
-// `machines` are the places of those that are moving.
 pub fn Family.step(edit self, earth: Earth, machines: [Vec2]) {
   mother = @ducks[0].at
   is_startled = distance_to(machines, mother) < shyness

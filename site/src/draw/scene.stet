@@ -79,8 +79,7 @@ pub fn Scene.step(edit self, job: Job, viewing: Viewing) {
 }
 
 fn Scene.step_ducks(edit self, job: Job) {
-  moving = job.fleet.machines.filter(machine => machine.gait != :resting)
-  @family.step(job.earth, moving.map(machine => machine.pose.at))
+  @family.step(job.earth, @dozers.map(dozer => dozer.at))
   if job.tick % 40 == 0 { @particles.ripple(@family.ducks[0].at, 2.4) }
 }
 

@@ -4,13 +4,14 @@ import shading { Vec2, vec2 }
 import ../rules/forces { bearing, weight }
 import ../rules/grid { ticks_a_second }
 import ../rules/job { Job }
+import ../rules/layout { shore }
 import ../rules/machine { Machine, Order }
 import ../rules/pose { Pose }
 import ../rules/steering { drive_to, reverse_to }
 import ./gravel { next_push }
 import ./route { Route, mouth_x, survey }
 
-pub type Task = backing | lining_up(Vec2) | pushing | towing | beaten
+pub type Task = backing | lining_up(Vec2) | pushing | towing | clearing_yard | beaten
 
 // He plans a route for one wreck at a time. `stalled` counts the ticks that he has been held up.
 pub type Foreman {
@@ -43,6 +44,7 @@ pub fn Foreman.drive(edit self, edit job: Job) -> Order {
     :lining_up(start) => @line_up(machine.pose, start)
     :pushing => @push(edit job, machine, route)
     :towing => @tow(edit job, machine.pose, route)
+    :clearing_yard => clear_yard(edit job, machine.pose, route.end)
     :beaten => Order {}
   }
 }
@@ -55,7 +57,8 @@ fn Foreman.plan(edit self, job: Job, machine: Machine) -> Route? {
     obstacles = wrecks.filter(other => other.id != wreck.id).map(other => other.pose.at)
     @route = survey(job.earth, wreck.pose.at, obstacles)
     @planned_for = (machine.id, wreck.id)
-    @begin(if job.fleet.hooked is none { :backing } else { :towing })
+    usual: Task = if job.fleet.hooked is none { :backing } else { :towing }
+    @begin(if wreck.pose.at.x < shore { :clearing_yard } else { usual })
   }
 
   @route
@@ -109,4 +112,11 @@ fn Foreman.tow(edit self, edit job: Job, pose: Pose, route: Route) -> Order {
   }
 
   back_along(route, pose)
+}
+
+// A machine that has sunk in the yard needs no causeway. He tows it toward whichever end has room.
+fn clear_yard(edit job: Job, pose: Pose, wreck: Vec2) -> Order {
+  job.hook()
+  if job.fleet.hooked is none { return drive_to(pose, wreck) }
+  reverse_to(pose, vec2(14, if wreck.y < 32 { 56 } else { 10 }))
 }

@@ -51,5 +51,6 @@ table doing(task: Task) -> Str {
   :backing or :lining_up(_) => "The foreman is fetching gravel."
   :pushing                  => "The foreman is pushing a load."
   :towing                   => "The foreman is towing."
+  :clearing_yard            => "The foreman is clearing the yard."
   :beaten                   => "The foreman has given up."
 }

@@ -1,6 +1,6 @@
 // The site's bulldozers: which one is being driven, which are on the rescue list, and the chain
 // between them.
-import shading { Vec2 }
+import shading { Vec2, vec2 }
 import ./earth { Earth, MachineId, fleet_size }
 import ./forces { bearing, deepest, grip, soil_drag, towing_drag, weight }
 import ./machine { Machine, Order }
@@ -99,7 +99,7 @@ pub fn Fleet.step(edit self, earth: Earth, order: Order) {
   pull = @pull_on_chain()
   @drive(earth, pull)
   if pull > 0 { @drag_wreck() }
-  for id in 0..fleet_size { @review(id) }
+  for id in 0..fleet_size { @review(id, earth) }
   if @driver is none { @call_up() }
 }
 
@@ -171,13 +171,14 @@ fn Fleet.others(self, id: MachineId) -> List<Vec2> {
 }
 
 // Adds a machine to the rescue list or strikes it off, and sees it home.
-fn Fleet.review(edit self, id: MachineId) {
+fn Fleet.review(edit self, id: MachineId, earth: Earth) {
   machine = @machines[id]
   is_safe = machine.sinkage == 0 and machine.pose.at.x < yard.safe_line
   has_arrived = @way_home(id) is none
   @duties[id] = match @duties[id] {
     :sunk => if is_safe { :returning } else { :sunk }
     _ if machine.sinkage >= stuck_depth => :sunk
+    :returning | :parking if nears_soft_ground(earth, machine) => :parked
     :returning if has_arrived => :parking
     :parking if has_arrived => :parked
     duty => duty
@@ -185,6 +186,12 @@ fn Fleet.review(edit self, id: MachineId) {
 
   if @driver == id and @duties[id] == :sunk { (@driver, @hooked) = (none, none) }
   if @hooked == id and @duties[id] != :sunk { @hooked = none }
+}
+
+// A machine that's going home stops short of a pit, or it could need rescuing from it for ever.
+fn nears_soft_ground(earth: Earth, machine: Machine) -> Bool {
+  next = Pose { ..machine.pose, at: machine.pose.place(vec2(machine.levers.throttle * 3, 0)) }
+  bearing(earth, next) < min(weight * 5 / 4, bearing(earth, machine.pose))
 }
 
 fn Fleet.call_up(edit self) {

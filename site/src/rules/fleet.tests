@@ -1,4 +1,3 @@
-import shading { vec2 }
 import ./cell { Cell }
 import ./grid { cell_count, center_of }
 import ./machine { clearance }
@@ -89,4 +88,14 @@ test "a wreck that's towed over the line is rescued, and drives home around the 
 
   expect fleet.duties[0] == :parked
   expect (fleet.machines[0].pose.at - yard.bay(0).at).length() < 1
+}
+
+test "a rescued machine parks where it is, if there's a pit on its way home" {
+  earth =
+    Earth(List.filled_by(cell_count, cell => if 12 < center_of(cell).y < 20 { bog } else { bank }))
+  var fleet = Fleet([Pose { at: vec2(30, 40) }])
+  fleet.machines[0] = Machine(0, fleet.machines[0].pose)
+  fleet.run(earth, Order {}, 900)
+  expect fleet.duties[0] == :parked and fleet.machines[0].sinkage == 0
+  expect 20 < fleet.machines[0].pose.at.y < 26
 }
