@@ -4,16 +4,19 @@ import gpu
 import graphics
 import shading { Vec2, vec2 }
 import widgets/toasts
-import ./livery { name_of }
-import ./rules/earth { MachineId }
 import ./controls { Controls, Lever, lever_for }
 import ./draw/scene { Scene, Viewing }
 import ./game { Game }
+import ./livery { name_of }
+import ./rules/earth { MachineId }
 import ./rules/grid { ticks_a_second }
 import ./rules/layout { SiteNumber }
 import ./rules/machine { BladeSetting }
 
 const tick_ms = 1000.0 / ticks_a_second
+
+// The ground takes a lot of work for each pixel, so a very fine screen gets fewer than it has.
+const most_pixels = 2_400_000
 
 pub var game = Game()
 pub var has_gpu: Bool? = none
@@ -91,11 +94,12 @@ task animate {
   loop {
     now = await Window.next_frame()
 
-    // A hidden tab gets no frames, so the gap is limited.
     pace = if @shows_help { 0.0 } else if @is_fast { 3.0 } else { 1.0 }
+
+    // A hidden tab gets no frames, so the gap is limited.
     unspent += min(now - last_frame, 110.0) * pace
     last_frame = now
-    graphics.resize_to_display(canvas)
+    graphics.resize_to_display(canvas, most_pixels: most_pixels)
     while unspent >= tick_ms {
       tick(vec2(F32(max(canvas.width, 1)), F32(max(canvas.height, 1))))
       unspent -= tick_ms

@@ -1,7 +1,8 @@
 // Paints the ground, from the bottom up: clay, turf, gravel and then water.
-import shading { Rgb, Vec2, floor, mix, noise, random, saturate, smoothstep, srgb, vec2 }
+import shading { Rgb, Vec2, clamp, floor, fract, mix, noise, saturate, smoothstep, srgb, vec2 }
 import ./light { Light, normal_of }
 import ./rain { rain_rings }
+import ./shapes { scatter }
 import ./terrain { Maps, Patch, Relief }
 
 const pale_clay = srgb(0xdcb584)
@@ -39,7 +40,7 @@ pub fn ground_color(at: Vec2, maps: Maps, light: Light) -> Rgb {
   }
 
   normal = normal_of(relief.slope + surface.bump)
-  openness = 1 + shading.clamp(relief.prominence * 2.2, -0.35, 0.2)
+  openness = 1 + clamp(relief.prominence * 2.2, -0.35, 0.2)
   land = surface.color * light.on(at, normal, exposure: relief.exposure) * openness
     + light.gleam(normal) * (surface.gloss * relief.exposure)
   depth = patch.pool + grain.y * 0.035
@@ -83,7 +84,7 @@ pub fn strewn(under: Surface, at: Vec2, gravel: F32, churn: F32) -> Surface {
   cover = saturate(gravel * 2.4) * (1 - 0.6 * churn)
   radius = mix(0.4, 0.75, cover) * smoothstep(luck - 0.1, luck + 0.05, cover * 1.15 - 0.1)
   is_there = smoothstep(radius, radius - 0.15, offset.length())
-  tone = dark_stone.mix(pale_stone, shading.fract(luck * 37))
+  tone = dark_stone.mix(pale_stone, fract(luck * 37))
   stone = Surface { color: tone.mix(wet_clay, churn * 0.7), bump: offset * -0.7, gloss: 0.05 }
 
   gaps = Surface { ..under, color: under.color.mix(dark_stone * 0.4, cover * cover) }
@@ -96,11 +97,10 @@ fn nearest_stone(at: Vec2) -> (Vec2, F32) {
   var offset = vec2(9, 9), luck: F32 = 0
   for k in 0..4 {
     square = (at - 0.5).map(floor) + vec2(F32(k % 2), F32(k / 2))
-    chance =
-      random(square.x.to_int_clamped(-99_999, 99_999) * 2000 + square.y.to_int_clamped(-999, 999))
-    from_stone = at - square - vec2(chance * 113, chance * 571).map(shading.fract) * 0.7 - 0.15
+    chance = scatter(square)
+    from_stone = at - square - chance * 0.7 - 0.15
     if from_stone.length_squared() < offset.length_squared() {
-      (offset, luck) = (from_stone, chance)
+      (offset, luck) = (from_stone, fract(chance.x * 7 + chance.y * 13))
     }
   }
 

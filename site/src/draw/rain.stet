@@ -1,9 +1,10 @@
 // Draws rain: the drops as they fall, and the rings that they make on water.
 import gpu
 import graphics { RenderPass }
-import shading { Quad, Vec2, floor, fract, random, sin, smoothstep, vec2, vec3 }
+import shading { Quad, Vec2, floor, fract, sin, smoothstep, vec2, vec3 }
 import ../rules/grid { site_size }
 import ./light { Light }
+import ./shapes { scatter }
 
 const most_drops = 900
 const slant = vec2(0.5, 1.5)
@@ -25,16 +26,11 @@ pub fn draw_rain(edit pass: RenderPass, light: Light) {
 
 // The slope of the water's surface. Each square of this size has a ring of its own.
 pub fn rain_rings(at: Vec2, light: Light) -> Vec2 {
+  if light.rain == 0 { return Vec2.zero() }
   square = (at / 2.2).map(floor)
   life = light.time * 1.1 + scatter(square).x
   offset = at / 2.2 - square - 0.35 - scatter(square + floor(life)) * 0.3
   from_crest = offset.length() - fract(life) * 0.3
   height = sin(from_crest * 55) * smoothstep(0.09, 0, from_crest.abs()) * (1 - fract(life))
   offset.normalize_or_zero() * (height * light.rain)
-}
-
-// Two numbers from 0 to 1, which look random but depend only on two whole numbers.
-fn scatter(key: Vec2) -> Vec2 {
-  seed = (key.x.to_int_clamped(0, 9999) * 10_007 + key.y.to_int_clamped(0, 999_999)) * 2
-  vec2(random(seed), random(seed + 1))
 }

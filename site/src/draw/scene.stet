@@ -9,18 +9,18 @@ import ./camera { Camera }
 import ./chain { draw_chain }
 import ./dozer { Dozer }
 import ./ducks { Family }
+import ./fixtures { draw_bays, draw_cones, draw_floodlight, row_of_cones }
+import ./glows { draw_glows }
 import ./ground { ground_color }
 import ./guides { draw_goal, draw_survey }
-import ./glows { draw_glows }
 import ./light { Headlamp, Light }
-import ./rain { draw_rain }
 import ./load { Load }
 import ./particles { Particles }
 import ./plants { Plants }
-import ./fixtures { draw_bays, draw_cones, draw_floodlight, row_of_cones }
-import ./willows { Willow, draw_willows, hedgerow }
 import ./prints { Prints }
+import ./rain { draw_rain }
 import ./terrain { Maps, Terrain }
+import ./willows { Willow, draw_willows, hedgerow }
 
 // How the viewer has chosen to look at the site.
 pub data Viewing { is_close: Bool = false, shows_survey: Bool = false }

@@ -1,5 +1,5 @@
 // Shapes are cut out of quads by their distance from each pixel, which is negative inside them.
-import shading { Rgb, Rgba, Vec2, saturate, sign, smoothstep, vec2 }
+import shading { Rgb, Rgba, Vec2, fract, saturate, sign, smoothstep, vec2, vec3 }
 
 // `outward` points to the nearest edge.
 pub data Shape { distance: F32, outward: Vec2 }
@@ -31,7 +31,15 @@ pub fn Shape.bevel(self, width: F32) -> Vec2 {
 pub fn over(under: Rgba, color: Rgb, cover: F32) -> Rgba { under.mix(color.opaque(), cover) }
 
 // Is 1 in the middle of each unit of x, and 0 between them.
-pub fn stripes(x: F32) -> F32 { smoothstep(0.32, 0.18, (shading.fract(x) - 0.5).abs()) }
+pub fn stripes(x: F32) -> F32 { smoothstep(0.32, 0.18, (fract(x) - 0.5).abs()) }
+
+// Two numbers from 0 to 1, which look random but depend only on the key. It's all in F32s, since
+// the 64-bit seed of `shading.random` is slow on a GPU.
+pub fn scatter(key: Vec2) -> Vec2 {
+  a = (vec3(key.x, key.y, key.x) * vec3(0.1031, 0.103, 0.0973)).map(fract)
+  b = a + a.dot(vec3(a.y, a.z, a.x) + 33.33)
+  vec2((b.x + b.y) * b.z, (b.x + b.z) * b.y).map(fract)
+}
 
 expect slab(vec2(5, 0), vec2(2, 1), 0.5).distance == 3
 expect (slab(vec2(5, 0), vec2(2, 1), 0.5).outward - vec2(1, 0)).length() < 1e-6
