@@ -1,10 +1,10 @@
 import shading { vec2 }
 import test_tabs { becomes_true, css, open_tab, role, wait }
-import ./looking {
-  is_streaked, shows_dashes, colors_along, brightness, color_at, draw, is_clay, is_gray, is_green,
-  is_red, is_water, is_blue, open_site, is_yellow, point_at, shows_near,
-}
 import ./draw/ducks { Family }
+import ./looking {
+  brightness, color_at, colors_along, draw, is_blue, is_clay, is_gray, is_green, is_red,
+  is_streaked, is_water, is_yellow, open_site, point_at, shows_dashes, shows_near,
+}
 import ./rules/job { Job }
 import ./rules/layout { Layout }
 import ./rules/yard { bay }
@@ -19,12 +19,16 @@ test "the first screen shows the bank, the gravel, the bog and its pools" {
   expect is_gray(color_at(tab, vec2(19, 48)))
   expect is_green(color_at(tab, vec2(92, 22)))
   expect is_water(color_at(tab, vec2(78, 38)))
-  expect shows_near(tab, Family(Job(1).earth).ducks[0].at, color => brightness(color) > 190)
-  expect is_red(color_at(tab, vec2(37.5, 38.2)))  // A cone.
 
-  // A willow.
-  expect is_green(color_at(tab, vec2(0.3, 45))) and color_at(tab, vec2(0.3, 45)).r < 110
-  expect colors_along(tab, vec2(49, 40), vec2(55, 40), 18).any(is_green)  // Lilies, in a pool.
+  (duck, cone, willow) = (Family(Job(1).earth).ducks[0].at, vec2(37.5, 38.2), vec2(0.3, 45))
+  expect shows_near(tab, duck, color => brightness(color) > 190)
+  expect is_red(color_at(tab, cone))
+  expect is_green(color_at(tab, willow)) and color_at(tab, willow).r < 110
+
+  (lilies, bay_line, floodlight) = (vec2(49, 40), vec2(8.8, 3), vec2(35, 8))
+  expect colors_along(tab, lilies, lilies + vec2(6, 0), 18).any(is_green)
+  expect color_at(tab, bay_line).b > color_at(tab, bay_line - vec2(1, 0)).b + 25
+  expect is_gray(color_at(tab, floodlight))
 }
 
 test "each machine is drawn where it is, facing the right way, with its shadow" {
@@ -35,6 +39,9 @@ test "each machine is drawn where it is, facing the right way, with its shadow" 
   expect is_blue(color_at(tab, bay(2).place(hood)))
   expect is_gray(color_at(tab, bay(2).place(roof)))
   expect is_red(color_at(tab, Layout(1).wrecks[0].place(hood)))
+
+  // The wreck's lower track is under water.
+  expect is_water(color_at(tab, Layout(1).wrecks[0].place(vec2(1.6, 1.9))))
 
   (shaded, sunny) = (bay(3).place(vec2(4.4, -1)), bay(3).place(vec2(6.5, -1)))
   expect brightness(color_at(tab, shaded)) < brightness(color_at(tab, sunny)) - 30
@@ -74,6 +81,39 @@ test "the foreman's causeway appears where there was bog, and outlasts the loss 
   wait(3s)
   draw(tab)
   expect shows_near(tab, vec2(43, 19), is_gray)
+}
+
+test "a machine that's driven into the bog throws up ridges of mud on both sides" {
+  set_time_limit(8m)
+  tab = open_site()
+  tab.press("1")
+  draw(tab)
+  ridges = [vec2(44, 8.4), vec2(44, 16.4)]
+  expect ridges.all(ridge => shows_near(tab, ridge, is_green))
+
+  tab.key_down("up")
+  wait(800ms)
+  tab.key_up("up")
+  point_at(tab, vec2(70, 11))
+  tab.pointer_down()
+  wait(9s)
+  draw(tab)
+  expect shows_near(tab, vec2(47.5, 12.3), is_yellow)
+  expect ridges.all(ridge => is_clay(color_at(tab, ridge)))
+}
+
+test "on a phone the site is turned on its side, and everything fits" {
+  set_time_limit(8m)
+  tab = open_site()
+  tab.resize(360, 760)
+  draw(tab)
+  canvas = tab.bounding_box(css("canvas"))
+  across = canvas.width / 60.0
+  expect is_clay(tab.color_at(css("canvas"), 50.0 * across, canvas.height - 31.0 * across))
+  expect is_water(tab.color_at(css("canvas"), 38.0 * across, canvas.height - 78.0 * across))
+  for box in tab.bounding_boxes(css("button")) {
+    expect box.x >= 0.0 and box.x + box.width <= 360.0 and box.y + box.height <= 760.0
+  }
 }
 
 test "the survey darkens only the soft ground, and zooming in enlarges the machine" {

@@ -14,7 +14,10 @@ pub view Help(on.close) {
       "Every pass weakens the ground, so don't turn or spin your tracks out there. "
       "Fresh gravel mends a worn patch, and dug clay makes fill too, once it has dried."
     </p>
-    <p>"When you're close enough, hook the chain and tow the wreck back to the bank."</p>
+    <p>
+      "Once you're inside a wreck's dashed ring, hook the chain and tow it back to the bank. "
+      "The survey hatches ground that's too soft in red, and marks what's barely firm in amber."
+    </p>
     <shortcuts.Sheet commands={commands.keys}/>
     <footer><button class="primary" on.click={on.close()}>"Back to the site"</button></footer>
   </dialog.Dialog>
