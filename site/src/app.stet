@@ -2,6 +2,7 @@
 import browser
 import widgets/shortcuts
 import widgets/toasts
+import widgets/tooltips
 import ./commands
 import ./panel/dashboard { Dashboard }
 import ./panel/help { Help }
@@ -31,6 +32,7 @@ view Page() {
     </div>
     <Dashboard/>
     <toasts.ToastList/>
+    <tooltips.Tooltips/>
     if play.shows_help { <Help on.close={play.show_help(false)}/> }
   </main>
 }

@@ -268,6 +268,14 @@ test "the game waits while the help is open" {
   expect tab.texts(css(".site p")) == ["Site 1 · 0:02"]
 }
 
+test "a button's tooltip gives its key" {
+  tab = open_tab("/")
+  tab.hover("Survey")
+  wait(1s)
+  expect tab.has_text(role(:tooltip), "Survey the ground's strength")
+  expect tab.attribute("Survey", "data-tip-keys") == "G"
+}
+
 test "a browser with no GPU is told so" {
   tab = open_tab("/")
   wait(100ms)

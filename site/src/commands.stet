@@ -25,7 +25,7 @@ pub const keys: List<shortcuts.Command<Command>> = [
   key(:fast, "x", "Run three times as fast"),
   key(:restart, "shift+r", "Start this site again"),
   key(:next_site, "shift+n", "Go to the next site"),
-  key(:help, "?", "Show this sheet"),
+  key(:help, "?", "Show how to play"),
 ]
 
 fn key(id: Command, pressed: shortcuts.Keys, label: Str) -> shortcuts.Command<Command> {

@@ -1,10 +1,11 @@
 // The gauges and buttons along the bottom of the window.
 import icons { Icon }
-import ../commands { Command, carry_out }
+import ../commands { Command }
 import ../play
 import ../rules/blade { capacity }
 import ../rules/forces { bearing, grip, most_grip, weight }
 import ../rules/machine { BladeSetting }
+import ./command_button { CommandButton }
 import ./words { cubic_meters, tonnes }
 
 data Readings { bearing: Int = 0, grip: Int = 0, effort: Int = 0, load: Int = 0 }
@@ -84,20 +85,20 @@ view MachineButtons() {
   <div class="row">
     <div class="segmented" role="group" aria-label="Blade">
       for setting in BladeSetting.all {
-        <button aria-pressed={@blade == setting} on.click={carry_out(:blade(setting))}>
+        <CommandButton command={:blade(setting)} aria-pressed={@blade == setting}>
           {blade_label(setting)}
-        </button>
+        </CommandButton>
       }
     </div>
-    <button
+    <CommandButton
+      command={:chain}
       class="chain"
       class.primary={@can_hook and not @is_hooked}
       disabled={not (@can_hook or @is_hooked)}
-      on.click={carry_out(:chain)}
     >
       <Icon name={icons.link}/>
       if @is_hooked { "Unhook" } else { "Hook chain" }
-    </button>
+    </CommandButton>
   </div>
 }
 
@@ -115,15 +116,15 @@ view PageButtons() {
     <Toggle label="Fast" command={:fast} is_on={play.is_fast}>
       <Icon name={icons.fast_forward}/>
     </Toggle>
-    <button class="ghost icon" aria-label="How to play" on.click={carry_out(:help)}>
+    <CommandButton command={:help} class="ghost icon" aria-label="How to play">
       <Icon name={icons.info}/>
-    </button>
+    </CommandButton>
   </div>
 }
 
 view Toggle(label: Str, command: Command, is_on: Bool, children: view()) {
-  <button class="ghost" aria-label={label} aria-pressed={is_on} on.click={carry_out(command)}>
+  <CommandButton command={command} class="ghost" aria-label={label} aria-pressed={is_on}>
     children()
     <span class="caption">{label}</span>
-  </button>
+  </CommandButton>
 }

@@ -4,6 +4,7 @@ import ../commands { carry_out }
 import ../livery { livery_of, name_of }
 import ../play
 import ../rules/earth { fleet_size }
+import ./command_button { CommandButton }
 import ./words { advice, clock, standing }
 
 pub view Roster() {
@@ -13,16 +14,12 @@ pub view Roster() {
     <h1>"Bulldozer Rescue"</h1>
     <div class="site">
       <p>"Site {play.game.job.number} · {clock(play.game.worked)}"</p>
-      <button
-        class="ghost icon small"
-        aria-label="Start this site again"
-        on.click={carry_out(:restart)}
-      >
+      <CommandButton command={:restart} class="ghost icon small" aria-label="Start this site again">
         <Icon name={icons.rotate_ccw}/>
-      </button>
-      <button class="ghost icon small" aria-label="Skip this site" on.click={carry_out(:next_site)}>
+      </CommandButton>
+      <CommandButton command={:next_site} class="ghost icon small" aria-label="Skip this site">
         <Icon name={icons.skip_forward}/>
-      </button>
+      </CommandButton>
     </div>
     <ul aria-label="Rescue list">
       for id in 0..fleet_size {
