@@ -22,7 +22,7 @@ pub type Family { pub readonly ducks: List<Duck>, goal: Vec2, rng: Rng } where d
 
 pub fn Family.new(earth: Earth) -> Family {
   var rng = random.new(7)
-  home = find_water(edit rng, earth, vec2(72, 38), 18, [])
+  home = find_water(edit rng, earth, vec2(76, 46), 10, [])
   ducks = List.filled_by(1 + duckling_count, k => if k == 0 {
     Duck { at: home, size: 1, feathers: white_feathers }
   } else {
