@@ -1,3 +1,11 @@
+import shading { vec2 }
+import ./rules/earth { MachineId }
+import ./rules/yard { bay }
+
+const gus = 1
+const dot = 2
+const otto = 3
+
 fn Game.wait(edit self, seconds: Int) {
   for _ in 0..seconds * ticks_a_second { @step(Controls {}) }
 }
@@ -39,4 +47,44 @@ test "a player can stay after a rescue, and the clock stops" {
   worked = game.worked
   game.wait(20)
   expect game.job.number == 1 and game.worked == worked
+}
+
+fn Game.distance(self, a: MachineId, b: MachineId) -> F32 {
+  (@job.fleet.machines[a].pose.at - @job.fleet.machines[b].pose.at).length()
+}
+
+// Holds the controls on site 1, where Gus has to stay clear of Dot and Otto, and leave them be.
+fn Game.hold(edit self, controls: Controls, time: Duration) {
+  for _ in 0..time.ms() * ticks_a_second / 1000 {
+    @step(controls)
+    for parked in [dot, otto] {
+      expect @distance(gus, parked) >= 7
+      expect @job.fleet.machines[parked].pose == bay(parked)
+    }
+  }
+}
+
+test "a machine that's driven along the fence is stopped by one that's parked" {
+  var game = Game()
+  game.hold(Controls { held: [:left] }, 1.5s)
+  game.hold(Controls { held: [:ahead] }, 15s)
+}
+
+test "it's stopped when it's backing, too" {
+  var game = Game()
+  game.hold(Controls { held: [:right] }, 500ms)
+  game.hold(Controls { held: [:astern] }, 5s)
+}
+
+test "once it has been stopped, it can back away" {
+  var game = Game()
+  game.hold(Controls { held: [:left] }, 1.5s)
+  game.hold(Controls { held: [:ahead] }, 5s)
+  game.hold(Controls { held: [:astern] }, 2s)
+  expect game.distance(gus, dot) > 9
+}
+
+test "the pointer can't lead it through the parked machines" {
+  var game = Game()
+  game.hold(Controls { target: vec2(40, 1) }, 15s)
 }
