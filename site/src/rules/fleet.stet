@@ -3,6 +3,7 @@
 import shading { Vec2, vec2 }
 import ./earth { Earth, MachineId, fleet_size }
 import ./forces { bearing, deepest, grip, soil_drag, towing_drag, weight }
+import ./grid { is_on_site }
 import ./machine { Machine, Order }
 import ./pose { Pose }
 import ./yard
@@ -24,14 +25,29 @@ pub type Fleet {
   pub readonly hooked: MachineId? = none,
 } where machines.size == fleet_size and duties.size == fleet_size
   claim every id in 0..fleet_size { @machines[id].id == id }
+  claim are_well_placed(@machines)
+
+// Every machine is on the site, and no two are closer than 7 cells.
+fn are_well_placed(machines: [Machine]) -> Bool {
+  every a in 0..machines.size {
+    is_on_site(machines[a].pose.at)
+      and every b in 0..a { are_apart(machines[a].pose.at, machines[b].pose.at) }
+  }
+}
+
+// A distance is the same from either end, but the prover doesn't know that of floats.
+fn are_apart(a: Vec2, b: Vec2) -> Bool { (a - b).length() >= 7 or (b - a).length() >= 7 }
 
 // The first machines are sunk at `wrecks`, and the rest wait in their bays.
 pub fn Fleet.new(wrecks: [Pose]) -> Fleet {
+  machines = List.filled_by(fleet_size, id => match wrecks.get(id) {
+    some(pose) => Machine(id, pose, sinkage: deepest)
+    none => Machine(id, yard.bay(id))
+  })
+
+  if not are_well_placed(machines) { panic("a wreck is off the site, or on another machine") }
   var fleet = Fleet {
-    machines: List.filled_by(fleet_size, id => match wrecks.get(id) {
-      some(pose) => Machine(id, pose, sinkage: deepest)
-      none => Machine(id, yard.bay(id))
-    }),
+    machines,
     duties: List.filled_by(fleet_size, id => if id < wrecks.size { Duty.sunk } else { :parked }),
   }
 

@@ -1,8 +1,9 @@
+import random { Rng }
 import ./cell { Cell }
-import ./grid { cell_count, center_of }
+import ./grid { cell_count, center_of, site_size }
 import ./machine { clearance }
 import ./samples { all_of, bank, bog, causeway }
-import ./steering { reverse_to }
+import ./steering { drive_to, reverse_to }
 
 // The bank ends at y = 12, so a machine that leaves its bay soon meets `beyond`.
 fn yard_and(beyond: Cell) -> Earth {
@@ -98,4 +99,83 @@ test "a rescued machine parks where it is, if there's a pit on its way home" {
   fleet.run(earth, Order {}, 900)
   expect fleet.duties[0] == :parked and fleet.machines[0].sinkage == 0
   expect 20 < fleet.machines[0].pose.at.y < 26
+}
+
+fn Fleet.place(self, id: MachineId) -> Vec2 { @machines[id].pose.at }
+
+fn Fleet.least_gap(self) -> F32 {
+  var least = site_size.x
+  for a in 0..fleet_size {
+    for b in 0..a { least = min(least, (@place(a) - @place(b)).length()) }
+  }
+
+  least
+}
+
+fn up_to(edit rng: Rng, most: F32) -> F32 { F32(rng.float()) * most }
+
+// Crowds all four machines into a corner of the site, and gives each of the last three one of the
+// `duties`. The first is driven.
+fn huddle(edit rng: Rng, duties: [Duty]) -> Fleet {
+  corner = vec2(3.7 + 76 * F32(rng.below(2)), 3.7 + 32 * F32(rng.below(2)))
+  var fleet = Fleet([])
+  loop {
+    for id in 0..fleet_size {
+      at = corner + vec2(up_to(edit rng, 20), up_to(edit rng, 20))
+      if id > 0 { fleet.duties[id] = duties[rng.below(duties.size)] }
+      sinkage = if fleet.duties[id] == :sunk { deepest } else { 0 }
+      fleet.machines[id] = Machine(id, Pose { at, heading: up_to(edit rng, 6.28) }, sinkage)
+    }
+
+    if fleet.least_gap() >= 7 { return fleet }
+  }
+}
+
+// A place to make for, at or beyond one of the machines.
+fn target_among(edit rng: Rng, fleet: Fleet) -> Vec2 {
+  fleet.place(rng.below(fleet_size)) + vec2(up_to(edit rng, 40), up_to(edit rng, 40)) - 20
+}
+
+test "however a crowd is driven, its machines are solid, and nobody is shoved" (seed: u64) {
+  earth = all_of(causeway)
+  var rng = random.new(seed)
+  var fleet = huddle(edit rng, [:parked, :sunk, :returning])
+  for _ in 0..8 {
+    (target, is_backing) = (target_among(edit rng, fleet), rng.below(2) == 0)
+    if rng.below(3) == 0 { fleet.unhook() } else { fleet.hook() }
+    for _ in 0..200 {
+      before = copy fleet
+      pose = before.machines[0].pose
+      fleet.step(earth, if is_backing { reverse_to(pose, target) } else { drive_to(pose, target) })
+      expect fleet.least_gap() >= 7
+      for id, machine in fleet.machines {
+        expect 3.7 <= machine.pose.at.x <= 100.3 and 3.7 <= machine.pose.at.y <= 56.3
+        if machine.levers.throttle == 0 and before.hooked != id {
+          expect machine.pose.at == before.place(id)
+        }
+      }
+    }
+  }
+}
+
+test "wherever a machine has got to in a crowd, it can leave by the way that it came" (seed: u64) {
+  earth = all_of(causeway)
+  var rng = random.new(seed)
+  var fleet = huddle(edit rng, [:parked, :sunk]), trail = [fleet.place(0)].list()
+  for _ in 0..4 {
+    target = target_among(edit rng, fleet)
+    for _ in 0..30 {
+      for _ in 0..10 { fleet.step(earth, drive_to(fleet.machines[0].pose, target)) }
+      trail.push(fleet.place(0))
+    }
+  }
+
+  for mark in trail.reversed() {
+    for _ in 0..600 {
+      if (fleet.place(0) - mark).length() < 1 { break }
+      fleet.step(earth, reverse_to(fleet.machines[0].pose, mark))
+    }
+
+    expect (fleet.place(0) - mark).length() < 1
+  }
 }

@@ -13,6 +13,10 @@ pub const ticks_a_second = 60
 // The cells are numbered in rows from the north.
 pub type CellId = Int where 0 <= it < cell_count
 
+pub fn is_on_site(point: Vec2) -> Bool {
+  0 <= point.x <= site_size.x and 0 <= point.y <= site_size.y
+}
+
 // Returns the cell that a point is in. Past an edge of the site, that's the nearest cell inside.
 pub fn cell_at(point: Vec2) -> CellId {
   point.y.to_int_clamped(0, rows - 1) * columns + point.x.to_int_clamped(0, columns - 1)

@@ -16,6 +16,11 @@ test "a site begins with its wrecks in the bog, and the other machines on firm g
   }
 }
 
+// From site 6 on, the layouts repeat every 3000 sites.
+test "every site begins with its machines clear of each other" {
+  for number in 1..=3005 { expect Fleet(Layout(number).wrecks).driver is not none }
+}
+
 test "driving straight at the wreck sinks one machine after another" {
   var job = Job(1)
   for _ in 0..90 * ticks_a_second {
