@@ -1,5 +1,6 @@
 import ../rules/machine { Order }
 import ../rules/pose { Pose }
+import ../rules/room { Room }
 import ../rules/samples { all_of, bank, bog }
 
 fn kinds_given_off(earth: Earth, order: Order) -> List<Kind> {
@@ -7,7 +8,7 @@ fn kinds_given_off(earth: Earth, order: Order) -> List<Kind> {
   for _ in 0..240 {
     machine.settle(earth)
     machine.obey(order)
-    machine.drive(earth, 0, [])
+    machine.drive(earth, 0, Room {})
     particles.emit(earth, machine, Dozer(machine))
     particles.step()
   }

@@ -4,8 +4,8 @@ import ../rules/blade { grade }
 import ../rules/earth { Earth }
 import ../rules/forces { weight }
 import ../rules/grid { cell_at }
-import ../rules/machine { clearance }
 import ../rules/pose { pad_count }
+import ../rules/room { clearance }
 
 // Every route leaves the bank this far east, so that there's room to line up with it.
 pub const mouth_x: F32 = 32

@@ -2,6 +2,7 @@ import ./cell { Cell, Soil }
 import ./grid { cell_at, cell_count, columns }
 import ./machine { Order }
 import ./pose { Pose }
+import ./room { Room }
 import ./samples { bank, bog }
 
 const start = Pose { at: vec2(10.5, 30.5) }
@@ -20,7 +21,7 @@ fn run(edit earth: Earth, edit machine: Machine, order: Order, ticks: Int) {
   for _ in 0..ticks {
     machine.settle(earth)
     machine.obey(order)
-    machine.drive(earth, 0, [])
+    machine.drive(earth, 0, Room {})
     work_blade(edit earth, machine)
   }
 }

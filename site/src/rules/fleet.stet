@@ -6,6 +6,7 @@ import ./forces { bearing, deepest, grip, soil_drag, towing_drag, weight }
 import ./grid { is_on_site }
 import ./machine { Machine, Order }
 import ./pose { Pose }
+import ./room { Room }
 import ./yard
 
 // A machine that has sunk this far can't drive, and goes on the rescue list.
@@ -167,23 +168,42 @@ fn Fleet.drive(edit self, earth: Earth, pull: Size) {
   }
 
   for id in 0..fleet_size {
+    invariant are_well_placed(@machines)
+
     if @duties[id] == :sunk { continue }
-    @machines[id].drive(earth, if @driver == id { pull } else { 0 }, @others(id))
+    @machines[id].drive(earth, if @driver == id { pull } else { 0 }, @room_for(id))
   }
 }
 
 // The wreck gains a little on the driver, which takes up any chain that has been paid out.
 fn Fleet.drag_wreck(edit self) {
+  spec before = old @machines
+
+  claim identical(self, Fleet { ..old self, machines: @machines })
+  claim every id in 0..fleet_size {
+    identical(@machines[id], before[id])
+      or (@hooked == id
+        and @machines[id].sinkage <= before[id].sinkage
+        and @driver is some(driver)
+        and before[driver].gait == :driving)
+  }
+
   tractor = @driven() else return
   id = @hooked else return
   if tractor.gait != :driving { return }
   way = tractor.pose.at - @machines[id].pose.at
   distance = shading.clamp(way.length() - chain_length, 0, tractor.travel.abs() * 1.2)
-  @machines[id].drag(way.normalize_or_zero() * distance, @others(id))
+  @machines[id].drag(way.normalize_or_zero() * distance, @room_for(id))
 }
 
-fn Fleet.others(self, id: MachineId) -> List<Vec2> {
-  @machines.filter(machine => machine.id != id).map(machine => machine.pose.at)
+fn Fleet.room_for(self, id: MachineId) -> Room {
+  claim every place: Vec2 {
+    if result.allows(place) {
+      every other in 0..fleet_size { other == id or are_apart(place, @machines[other].pose.at) }
+    }
+  }
+
+  Room { others: @machines.filter(machine => machine.id != id).map(machine => machine.pose.at) }
 }
 
 // Adds a machine to the rescue list or strikes it off, and sees it home.

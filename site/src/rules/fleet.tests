@@ -1,7 +1,7 @@
 import random { Rng }
 import ./cell { Cell }
 import ./grid { cell_count, center_of, site_size }
-import ./machine { clearance }
+import ./room { clearance }
 import ./samples { all_of, bank, bog, causeway }
 import ./steering { drive_to, reverse_to }
 
@@ -83,7 +83,7 @@ test "a wreck that's towed over the line is rescued, and drives home around the 
 
   for _ in 0..900 {
     fleet.step(earth, Order {})
-    expect fleet.others(0)
+    expect fleet.room_for(0).others
       .all(other => (other - fleet.machines[0].pose.at).length() > clearance - 0.3)
   }
 

@@ -3,8 +3,8 @@
 import shading { Vec2, clamp, vec2 }
 import ./earth { Earth, MachineId }
 import ./forces { Sinkage, bearing, deepest, grip, rolling_drag, soil_drag, weight }
-import ./grid { site_size }
 import ./pose { Pose }
+import ./room { Room }
 
 pub type BladeSetting = raised | level | digging
 
@@ -28,9 +28,6 @@ pub type Machine {
 // In cells and radians a tick.
 const top_speed: F32 = 0.17
 const top_turn: F32 = 0.026
-
-// Machines keep their centers this far apart, and half as far from the fence.
-pub const clearance: F32 = 7.4
 
 // A machine that's moving climbs this many millimeters out of its hole for each cell.
 const climb: F32 = 110
@@ -68,8 +65,8 @@ pub fn Machine.resistance(self, earth: Earth) -> Int {
 }
 
 // Moves as the levers say, if the tracks can grip well enough. Otherwise they spin. `towing` is the
-// pull on the chain, and `others` are the centers of the machines to steer clear of.
-pub fn Machine.drive(edit self, earth: Earth, towing: Size, others: [Vec2]) {
+// pull on the chain.
+pub fn Machine.drive(edit self, earth: Earth, towing: Size, room: Room) {
   spec is_asked = old @levers.throttle != 0 or old @levers.steer != 0
   spec can_grip = old @resistance(earth) + towing <= grip(earth, old @pose)
 
@@ -82,6 +79,7 @@ pub fn Machine.drive(edit self, earth: Earth, towing: Size, others: [Vec2]) {
   }
 
   claim @sinkage <= old @sinkage and @id == old @id
+  claim identical(@pose.at, old @pose.at) or room.allows(@pose.at)
 
   if @levers.throttle == 0 and @levers.steer == 0 { return }
   @effort = @resistance(earth) + towing
@@ -94,19 +92,20 @@ pub fn Machine.drive(edit self, earth: Earth, towing: Size, others: [Vec2]) {
   // The nearer the tracks are to their limit, the more they slip.
   pace = 1 - 0.62 * F32(@effort) / F32(available)
   @gait = :driving
-  @shift(@pose.forward() * (@levers.throttle * top_speed * pace), others)
+  @shift(@pose.forward() * (@levers.throttle * top_speed * pace), room)
   @pose.heading += @levers.steer * top_turn * pace
   if bearing(earth, @pose) >= weight { @climb_out() }
 }
 
 // Slides along at the end of a chain, and swings into line with it.
-pub fn Machine.drag(edit self, step: Vec2, others: [Vec2]) {
+pub fn Machine.drag(edit self, step: Vec2, room: Room) {
   claim @sinkage <= old @sinkage and @id == old @id
+  claim identical(@pose.at, old @pose.at) or room.allows(@pose.at)
 
   forward = @pose.forward()
   swing = forward.cross(step) * 0.25
   @gait = :dragged
-  @shift(step, others)
+  @shift(step, room)
   @pose.heading += if forward.dot(step) < 0 { -swing } else { swing }
   @climb_out()
 }
@@ -115,16 +114,8 @@ fn Machine.climb_out(edit self) {
   @sinkage = max(@sinkage - (@travel.abs() * climb).to_int_clamped(0, deepest), 0)
 }
 
-// Takes a step, sliding along the fence and around any machine that's in the way.
-fn Machine.shift(edit self, step: Vec2, others: [Vec2]) {
-  var allowed = step
-  for other in others {
-    toward = (other - @pose.at).normalize_or_zero()
-    if (other - @pose.at).length() < clearance { allowed -= toward * max(allowed.dot(toward), 0) }
-  }
-
-  margin = vec2(clearance, clearance) / 2
-  at = (@pose.at + allowed).max(margin).min(site_size - margin)
+fn Machine.shift(edit self, step: Vec2, room: Room) {
+  at = room.end_of_step(@pose.at, step)
   @travel = (at - @pose.at).dot(@pose.forward())
   @pose.at = at
 }

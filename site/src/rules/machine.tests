@@ -1,14 +1,15 @@
 import ./cell { Cell }
+import ./room { clearance }
 import ./samples { all_of, bank, bog, causeway }
 
 const start = Pose { at: vec2(20, 30) }
 const ahead = Order { throttle: 1 }
 
-fn Machine.run(edit self, earth: Earth, order: Order, ticks: Int, others: [Vec2] = []) {
+fn Machine.run(edit self, earth: Earth, order: Order, ticks: Int, others: List<Vec2> = []) {
   for _ in 0..ticks {
     @settle(earth)
     @obey(order)
-    @drive(earth, 0, others)
+    @drive(earth, 0, Room { others })
   }
 }
 
@@ -52,8 +53,8 @@ test "it can tow with what its grip leaves over, and no more" {
   var able = Machine(0, start)
   able.obey(ahead)
   var unable = copy able
-  able.drive(all_of(bank), 130_000, [])
-  unable.drive(all_of(bank), 130_001, [])
+  able.drive(all_of(bank), 130_000, Room {})
+  unable.drive(all_of(bank), 130_001, Room {})
   expect able.gait == :driving and able.pose.at.x > 20
   expect unable.gait == :spinning and unable.pose == start
 }
@@ -73,4 +74,29 @@ test "it slides around another machine" {
   }
 
   expect machine.pose.at.x > 45
+}
+
+test "it squeezes between two machines if there's just room, and comes back the same way" {
+  others = [vec2(35, 22.9), vec2(35, 37)].list()
+  var machine = Machine(0, Pose { at: vec2(20, each(27, 30, 33)) })
+  machine.run(all_of(bank), ahead, 300, others: others)
+  expect machine.pose.at.x > 45
+
+  machine.run(all_of(bank), Order { throttle: -1 }, 300, others: others)
+  expect machine.pose.at.x < 25
+}
+
+test "where there's no room it comes to a dead stop, and can still turn" {
+  others = [vec2(35, 26), vec2(35, each(33.6, 36, 39.9))].list()
+  var machine = Machine(0, start)
+  machine.run(all_of(bank), ahead, 200, others: others)
+  stop = machine.pose.at
+  expect 28 < stop.x < 35
+  for _ in 0..60 {
+    machine.run(all_of(bank), ahead, 1, others: others)
+    expect machine.pose.at == stop
+  }
+
+  machine.run(all_of(bank), Order { steer: 1 }, 66, others: others)
+  expect machine.pose.heading > 1.5
 }

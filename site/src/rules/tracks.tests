@@ -1,6 +1,7 @@
 import ./grid { cell_at }
 import ./machine { Order }
 import ./pose { Pose }
+import ./room { Room }
 import ./samples { all_of, bank, bog, causeway }
 
 const start = Pose { at: vec2(20.5, 30.5) }
@@ -11,7 +12,7 @@ fn run(edit earth: Earth, edit machine: Machine, throttle: F32, ticks: Int) {
   for _ in 0..ticks {
     machine.settle(earth)
     machine.obey(Order { throttle })
-    machine.drive(earth, 0, [])
+    machine.drive(earth, 0, Room {})
     churn_under(edit earth, machine)
     squeeze_under(edit earth, machine)
   }

@@ -1,0 +1,37 @@
+// The room that a machine has to move in. Distances are in cells, between the machines' centers.
+import shading { Vec2, vec2 }
+import ./grid { is_on_site, site_size }
+
+// Machines are solid, and never come closer than this.
+const least_gap: F32 = 7
+
+// They begin to slide around each other this far apart, and keep half as far from the fence.
+pub const clearance: F32 = 7.4
+
+// `others` are where the other machines are.
+pub data Room { others: List<Vec2> = [] }
+
+pub fn Room.allows(self, place: Vec2) -> Bool {
+  is_on_site(place) and @others.all(other => (place - other).length() >= least_gap)
+}
+
+// Returns where a step ends. It slides along the fence, and around a machine that's in the way.
+// Failing that it squeezes straight on, and if there's no room for either, it goes nowhere.
+pub fn Room.end_of_step(self, from: Vec2, step: Vec2) -> Vec2 {
+  claim identical(result, from) or @allows(result)
+
+  for other in @others {
+    toward = (other - from).normalize_or_zero()
+    if (other - from).length() >= clearance or step.dot(toward) <= 0 { continue }
+    around = fenced_in(from + (step - toward * step.dot(toward)))
+    if @allows(around) { return around }
+  }
+
+  straight = fenced_in(from + step)
+  if @allows(straight) { straight } else { from }
+}
+
+fn fenced_in(place: Vec2) -> Vec2 {
+  margin = vec2(clearance, clearance) / 2
+  place.max(margin).min(site_size - margin)
+}
