@@ -179,3 +179,28 @@ test "wherever a machine has got to in a crowd, it can leave by the way that it 
     expect (fleet.place(0) - mark).length() < 1
   }
 }
+
+// The first wreck is caught behind the other two, and is on the fourth machine's chain.
+fn with_caught_wreck() -> Fleet {
+  var fleet = Fleet([vec2(60, 30), vec2(53.5, 26.2), vec2(53.5, 33.8)].map(at => Pose { at }))
+  fleet.machines[3] = Machine(3, Pose { at: vec2(46, 30) })
+  fleet.hooked = 0
+  fleet
+}
+
+test "a wreck that can't follow holds the tractor back, until it's unhooked" {
+  earth = all_of(causeway)
+  var fleet = with_caught_wreck()
+  for _ in 0..420 {
+    fleet.step(earth, Order { throttle: -1 })
+    expect (fleet.place(3) - fleet.place(0)).length() <= 16
+    expect fleet.hooked == 0 and fleet.least_gap() >= 7
+  }
+
+  expect (fleet.place(0) - vec2(60, 30)).length() < 1
+  expect fleet.place(1) == vec2(53.5, 26.2) and fleet.place(2) == vec2(53.5, 33.8)
+
+  fleet.unhook()
+  fleet.run(earth, Order { throttle: -1 }, 120)
+  expect fleet.place(3).x < 27
+}
