@@ -27,6 +27,14 @@ pub type Fleet {
 } where machines.size == fleet_size and duties.size == fleet_size
   claim every id in 0..fleet_size { @machines[id].id == id }
   claim are_well_placed(@machines)
+  claim if @driver is some(id) { @duties[id] != :sunk }
+
+  // A hooked chain runs from the driver to a wreck, and never spans more than 16 cells.
+  claim if @hooked is some(wreck) {
+    @duties[wreck] == :sunk
+      and @driver is some(tractor)
+      and are_in_reach(@machines[wreck].pose.at, @machines[tractor].pose.at)
+  }
 
 // Every machine is on the site, and no two are closer than 7 cells.
 fn are_well_placed(machines: [Machine]) -> Bool {
@@ -38,6 +46,7 @@ fn are_well_placed(machines: [Machine]) -> Bool {
 
 // A distance is the same from either end, but the prover doesn't know that of floats.
 fn are_apart(a: Vec2, b: Vec2) -> Bool { (a - b).length() >= 7 or (b - a).length() >= 7 }
+spec fn are_in_reach(a: Vec2, b: Vec2) -> Bool { (a - b).length() <= 16 or (b - a).length() <= 16 }
 
 // The first machines are sunk at `wrecks`, and the rest wait in their bays.
 pub fn Fleet.new(wrecks: [Pose]) -> Fleet {
@@ -111,6 +120,11 @@ pub fn Fleet.step(edit self, earth: Earth, order: Order) {
   }
 
   claim @driver is not none or every duty in @duties { duty == :sunk }
+
+  // The chain never snaps. It only drops when the wreck is rescued, or the driver sinks.
+  claim if (old @hooked) is some(wreck) and (old @driver) is some(tractor) {
+    @hooked == wreck or @duties[wreck] != :sunk or @duties[tractor] == :sunk
+  }
 
   @get_ready(earth, order)
   pull = @pull_on_chain()
@@ -231,6 +245,8 @@ fn nears_soft_ground(earth: Earth, machine: Machine) -> Bool {
 }
 
 fn Fleet.call_up(edit self) {
+  proved require @driver is none
+
   id = @duties.find_where(duty => duty != :sunk) else return
   @duties[id] = :working
   @driver = id

@@ -136,7 +136,7 @@ fn target_among(edit rng: Rng, fleet: Fleet) -> Vec2 {
   fleet.place(rng.below(fleet_size)) + vec2(up_to(edit rng, 40), up_to(edit rng, 40)) - 20
 }
 
-test "however a crowd is driven, its machines are solid, and nobody is shoved" (seed: u64) {
+test "however a crowd is driven, nobody overlaps or is shoved, and the chain holds" (seed: u64) {
   earth = all_of(causeway)
   var rng = random.new(seed)
   var fleet = huddle(edit rng, [:parked, :sunk, :returning])
@@ -148,6 +148,7 @@ test "however a crowd is driven, its machines are solid, and nobody is shoved" (
       pose = before.machines[0].pose
       fleet.step(earth, if is_backing { reverse_to(pose, target) } else { drive_to(pose, target) })
       expect fleet.least_gap() >= 7
+      if fleet.hooked is some(wreck) { expect (fleet.place(0) - fleet.place(wreck)).length() <= 16 }
       for id, machine in fleet.machines {
         expect 3.7 <= machine.pose.at.x <= 100.3 and 3.7 <= machine.pose.at.y <= 56.3
         if machine.levers.throttle == 0 and before.hooked != id {
@@ -203,4 +204,11 @@ test "a wreck that can't follow holds the tractor back, until it's unhooked" {
   fleet.unhook()
   fleet.run(earth, Order { throttle: -1 }, 120)
   expect fleet.place(3).x < 27
+}
+
+test "a wreck that's free to follow is towed, from anywhere that it can be hooked" {
+  var fleet = facing_wreck(each(7, 13, 15.9, 16))
+  fleet.hook()
+  fleet.run(all_of(causeway), Order { throttle: -1 }, 180)
+  expect fleet.place(0).x < 50 and (fleet.place(1) - fleet.place(0)).length() < 13.5
 }
