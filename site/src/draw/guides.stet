@@ -2,7 +2,8 @@
 import gpu
 import graphics { RenderPass }
 import shading { Quad, Rgba, Vec2, abs, fract, smoothstep, srgb, vec2 }
-import ../rules/fleet { Fleet, chain_reach }
+import ../rules/fleet { Fleet }
+import ../rules/room { chain_reach }
 import ../rules/grid { site_size }
 import ../rules/yard { safe_line }
 import ./shapes { stripes }

@@ -4,16 +4,15 @@ import shading { Vec2, vec2 }
 import ./earth { Earth, MachineId, fleet_size }
 import ./forces { bearing, deepest, grip, soil_drag, towing_drag, weight }
 import ./grid { is_on_site }
-import ./machine { Machine, Order }
+import ./machine { Machine, Order, top_speed }
 import ./pose { Pose }
-import ./room { Room }
+import ./room { Room, chain_reach }
 import ./yard
 
 // A machine that has sunk this far can't drive, and goes on the rescue list.
 pub const stuck_depth = 450
 
-// These are measured in cells, between the machines' centers.
-pub const chain_reach: F32 = 16
+// The chain is taut once the machines' centers are this many cells apart.
 pub const chain_length: F32 = 13
 
 pub type Duty = parked | working | sunk | returning | parking
@@ -183,6 +182,9 @@ fn Fleet.drive(edit self, earth: Earth, pull: Size) {
 
   for id in 0..fleet_size {
     invariant are_well_placed(@machines)
+    invariant if @hooked is some(wreck) and @driver is some(tractor) {
+      are_in_reach(@machines[wreck].pose.at, @machines[tractor].pose.at)
+    }
 
     if @duties[id] == :sunk { continue }
     @machines[id].drive(earth, if @driver == id { pull } else { 0 }, @room_for(id))
@@ -206,7 +208,10 @@ fn Fleet.drag_wreck(edit self) {
   id = @hooked else return
   if tractor.gait != :driving { return }
   way = tractor.pose.at - @machines[id].pose.at
-  distance = shading.clamp(way.length() - chain_length, 0, tractor.travel.abs() * 1.2)
+
+  // A driver that's held back by the chain goes nowhere, so the wreck makes way for its next step.
+  most = max(tractor.travel.abs() * 1.2, way.length() + top_speed - chain_reach)
+  distance = shading.clamp(way.length() - chain_length, 0, most)
   @machines[id].drag(way.normalize_or_zero() * distance, @room_for(id))
 }
 
@@ -217,7 +222,11 @@ fn Fleet.room_for(self, id: MachineId) -> Room {
     }
   }
 
-  Room { others: @machines.filter(machine => machine.id != id).map(machine => machine.pose.at) }
+  partner = if @driver == id { @hooked } else if @hooked == id { @driver } else { none }
+  Room {
+    others: @machines.filter(machine => machine.id != id).map(machine => machine.pose.at),
+    chained_to: partner.map(other => @machines[other].pose.at),
+  }
 }
 
 // Adds a machine to the rescue list or strikes it off, and sees it home.

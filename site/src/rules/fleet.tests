@@ -212,3 +212,28 @@ test "a wreck that's free to follow is towed, from anywhere that it can be hooke
   fleet.run(all_of(causeway), Order { throttle: -1 }, 180)
   expect fleet.place(0).x < 50 and (fleet.place(1) - fleet.place(0)).length() < 13.5
 }
+
+test "a tractor that's held back can still drive toward the wreck" {
+  earth = all_of(causeway)
+  var fleet = with_caught_wreck()
+  fleet.run(earth, Order { throttle: -1 }, 200)
+  expect (fleet.place(3) - fleet.place(0)).length() > 15.8
+
+  fleet.run(earth, Order { throttle: 1 }, 60)
+  expect (fleet.place(3) - fleet.place(0)).length() < 13 and fleet.hooked == 0
+}
+
+test "a wreck that's slow to get around another holds the tractor back only until it's past" {
+  var fleet = Fleet([Pose { at: vec2(60, 30) }, Pose { at: vec2(52.5, 30.5) }])
+  fleet.machines[2] = Machine(2, Pose { at: vec2(45, 30) })
+  fleet.hooked = 0
+  var longest: F32 = 0
+  for _ in 0..600 {
+    fleet.step(all_of(causeway), Order { throttle: -1 })
+    if fleet.hooked == 0 {
+      longest = max(longest, (fleet.place(2) - fleet.place(0)).length())
+    }
+  }
+
+  expect 15.8 < longest <= 16 and fleet.duties[0] != :sunk
+}

@@ -26,7 +26,7 @@ pub type Machine {
 }
 
 // In cells and radians a tick.
-const top_speed: F32 = 0.17
+pub const top_speed: F32 = 0.17
 const top_turn: F32 = 0.026
 
 // A machine that's moving climbs this many millimeters out of its hole for each cell.

@@ -8,11 +8,16 @@ const least_gap: F32 = 7
 // They begin to slide around each other this far apart, and keep half as far from the fence.
 pub const clearance: F32 = 7.4
 
-// `others` are where the other machines are.
-pub data Room { others: List<Vec2> = [] }
+// The chain can be hooked from this far away, and never spans more.
+pub const chain_reach: F32 = 16
+
+// `others` are where the other machines are, and `chained_to` is the one at the end of the chain.
+pub data Room { others: List<Vec2> = [], chained_to: Vec2? = none }
 
 pub fn Room.allows(self, place: Vec2) -> Bool {
-  is_on_site(place) and @others.all(other => (place - other).length() >= least_gap)
+  is_on_site(place)
+    and @others.all(other => (place - other).length() >= least_gap)
+    and (@chained_to is not some(end) or (place - end).length() <= chain_reach)
 }
 
 // Returns where a step ends. It slides along the fence, and around a machine that's in the way.
