@@ -1,9 +1,12 @@
 import random { Rng }
 import ./cell { Cell }
 import ./grid { cell_count, center_of, site_size }
+import ./nature
 import ./room { clearance }
 import ./samples { all_of, bank, bog, causeway }
 import ./steering { drive_to, reverse_to }
+import ./tracks { churn_under }
+import ./weather { weather_at }
 
 // The bank ends at y = 12, so a machine that leaves its bay soon meets `beyond`.
 fn yard_and(beyond: Cell) -> Earth {
@@ -236,4 +239,24 @@ test "a wreck that's slow to get around another holds the tractor back only unti
   }
 
   expect 15.8 < longest <= 16 and fleet.duties[0] != :sunk
+}
+
+// The driver stands between it and the fence, on its apron, and in its bay.
+test "a rescued machine that's held up doesn't dig itself in, and goes home once it can" {
+  var earth = all_of(bank), fleet = Fleet([Pose { at: vec2(3.7, 32), heading: -1.57 }])
+  fleet.machines[0] = Machine(0, fleet.machines[0].pose)
+  fleet.machines[1] = Machine(1, Pose { at: each(vec2(9, 22), vec2(5, 13.5), vec2(5, 4.5)) })
+
+  // This is long enough for a shower to come and go.
+  for tick in 0..150 * 60 {
+    fleet.step(earth, Order {})
+    churn_under(edit earth, fleet.machines[0])
+    nature.tend(edit earth, tick, weather_at(tick))
+    expect fleet.machines[0].sinkage == 0
+  }
+
+  expect (fleet.place(0) - yard.bay(0).at).length() > 5
+  fleet.machines[1] = Machine(1, Pose { at: vec2(30, 30) })
+  fleet.run(earth, Order {}, 900)
+  expect fleet.duties[0] == :parked and (fleet.place(0) - yard.bay(0).at).length() < 1.5
 }
