@@ -260,3 +260,16 @@ test "a rescued machine that's held up doesn't dig itself in, and goes home once
   fleet.run(earth, Order {}, 900)
   expect fleet.duties[0] == :parked and (fleet.place(0) - yard.bay(0).at).length() < 1.5
 }
+
+test "however a crowd gets in each other's way, nobody sinks in the bank going home" (seed: u64) {
+  // The bank is this wet in a shower, and then it can be churned until it won't carry a machine.
+  var earth = all_of(Cell { ..bank, water: 26 }), rng = random.new(seed)
+  var fleet = huddle(edit rng, [:parked, :returning])
+  for _ in 0..2000 {
+    fleet.step(earth, Order {})
+    for machine in fleet.machines {
+      churn_under(edit earth, machine)
+      expect machine.sinkage == 0
+    }
+  }
+}
