@@ -12,6 +12,9 @@ import ./yard
 // A machine that has sunk this far can't drive, and goes on the rescue list.
 pub const stuck_depth = 450
 
+// A machine that's going home is wary of ground that bears less than this.
+const safe_bearing = weight * 5 / 4
+
 // The chain is taut once the machines' centers are this many cells apart.
 pub const chain_length: F32 = 13
 
@@ -145,7 +148,7 @@ fn Fleet.get_ready(edit self, earth: Earth, order: Order) {
   }
 
   for id in 0..fleet_size {
-    own_order = if @driver == id { order } else { @way_home(id) else Order {} }
+    own_order = if @driver == id { order } else { @homeward_order(id, earth) }
     @machines[id].settle(earth)
     @machines[id].obey(own_order)
   }
@@ -158,6 +161,16 @@ fn Fleet.way_home(self, id: MachineId) -> Order? {
     :parking => yard.into_bay(id, @machines[id].pose)
     else => none
   }
+}
+
+// One that's held up rests its tracks once they've worn the ground, or it would dig itself in.
+fn Fleet.homeward_order(self, id: MachineId, earth: Earth) -> Order {
+  order = @way_home(id) else return Order {}
+  pose = @machines[id].pose
+  step = pose.forward() * (order.throttle * top_speed)
+  progress = @room_for(id).end_of_step(pose.at, step) - pose.at
+  is_held_up = progress.length() < step.length() / 3
+  if is_held_up and bearing(earth, pose) < safe_bearing { Order {} } else { order }
 }
 
 // The chain pulls when it's taut, and the driver is moving away.
@@ -250,7 +263,7 @@ fn Fleet.review(edit self, id: MachineId, earth: Earth) {
 // A machine that's going home stops short of a pit, or it could need rescuing from it for ever.
 fn nears_soft_ground(earth: Earth, machine: Machine) -> Bool {
   next = Pose { ..machine.pose, at: machine.pose.place(vec2(machine.levers.throttle * 3, 0)) }
-  bearing(earth, next) < min(weight * 5 / 4, bearing(earth, machine.pose))
+  bearing(earth, next) < min(safe_bearing, bearing(earth, machine.pose))
 }
 
 fn Fleet.call_up(edit self) {
