@@ -86,6 +86,13 @@ test "it squeezes between two machines if there's just room, and comes back the 
   expect machine.pose.at.x < 25
 }
 
+test "it gets through a gap that it fits by a hair, wherever it starts from" {
+  others = [vec2(35, 23), vec2(35, each(37.001, 37.011))].list()
+  var machine = Machine(0, Pose { at: vec2(each(20, 20.05, 20.1), each(27, 29, 31, 33)) })
+  machine.run(all_of(bank), ahead, 400, others: others)
+  expect machine.pose.at.x > 45
+}
+
 test "where there's no room it comes to a dead stop, and can still turn" {
   others = [vec2(35, 26), vec2(35, each(33.6, 36, 39.9))].list()
   var machine = Machine(0, start)
