@@ -20,10 +20,20 @@ pub fn Room.allows(self, place: Vec2) -> Bool {
     and (@chained_to is not some(end) or (place - end).length() <= chain_reach)
 }
 
-// Returns where a step ends. It slides along the fence, and around a machine that's in the way.
-// Failing that it squeezes straight on, and if there's no room for either, it goes nowhere.
+// Returns where a step ends. In a tight spot it's cut short, and with no room it goes nowhere.
 pub fn Room.end_of_step(self, from: Vec2, step: Vec2) -> Vec2 {
   claim identical(result, from) or @allows(result)
+
+  for parts in [1, 4, 16] {
+    if @try_step(from, step / F32(parts)) is some(place) { return place }
+  }
+
+  from
+}
+
+// Slides along the fence, and around a machine that's in the way, or else squeezes straight on.
+fn Room.try_step(self, from: Vec2, step: Vec2) -> Vec2? {
+  claim if result is some(place) { @allows(place) }
 
   for other in @others {
     toward = (other - from).normalize_or_zero()
@@ -33,7 +43,7 @@ pub fn Room.end_of_step(self, from: Vec2, step: Vec2) -> Vec2 {
   }
 
   straight = fenced_in(from + step)
-  if @allows(straight) { straight } else { from }
+  if @allows(straight) { straight } else { none }
 }
 
 fn fenced_in(place: Vec2) -> Vec2 {
