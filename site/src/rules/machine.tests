@@ -95,11 +95,9 @@ test "it gets through a gap that it fits by a hair, wherever it starts from" {
 
 test "it can't hop through a gap that's a hair too narrow, since it might never get back" {
   others = [vec2(35, 23), vec2(35, 36.9997)].list()
-  for start_x in 0..40 {
-    var machine = Machine(0, Pose { at: vec2(20 + F32(start_x) * 0.1, each(27, 29, 30)) })
-    machine.run(all_of(bank), ahead, 300, others: others)
-    expect machine.pose.at.x < 35
-  }
+  var machine = Machine(0, Pose { at: vec2(20 + F32(each(0..40)) * 0.1, each(27, 29, 30)) })
+  machine.run(all_of(bank), ahead, 300, others: others)
+  expect machine.pose.at.x < 35
 }
 
 test "where there's no room it comes to a dead stop, and can still turn" {

@@ -1,5 +1,5 @@
 // The room that a machine has to move in. Distances are in cells, between the machines' centers.
-import shading { Vec2, vec2 }
+import shading { Vec2, clamp, vec2 }
 import ./grid { is_on_site, site_size }
 
 // Machines are solid, and never come closer than this.
@@ -39,11 +39,20 @@ fn Room.try_step(self, from: Vec2, step: Vec2) -> Vec2? {
     toward = (other - from).normalize_or_zero()
     if (other - from).length() >= clearance or step.dot(toward) <= 0 { continue }
     around = fenced_in(from + (step - toward * step.dot(toward)))
-    if @allows(around) { return around }
+    if @is_open(from, around) { return around }
   }
 
   straight = fenced_in(from + step)
-  if @allows(straight) { straight } else { none }
+  if @is_open(from, straight) { straight } else { none }
+}
+
+// The whole way has to be clear, or a machine could hop through a gap that it doesn't fit.
+fn Room.is_open(self, from: Vec2, to: Vec2) -> Bool {
+  (way, length) = ((to - from).normalize_or_zero(), (to - from).length())
+  @allows(to) and @others.all(other => {
+    nearest = from + way * clamp((other - from).dot(way), 0, length)
+    (nearest - other).length() >= least_gap
+  })
 }
 
 fn fenced_in(place: Vec2) -> Vec2 {
