@@ -10,9 +10,9 @@ fn finish(edit job: Job) {
   }
 }
 
-test "the foreman can finish each of the first sites" {
-  set_time_limit(2m)
-  var job = Job(each(1..=6))
+test "the foreman can finish each of the first sixty sites" {
+  set_time_limit(8m)
+  var job = Job(each(1..=60))
   finish(edit job)
   expect job.outcome() == :rescued
 }
