@@ -1,5 +1,5 @@
 import shading { vec2 }
-import test_tabs { becomes_true, css, open_tab, role, wait }
+import test_tabs { BoundingBox, BrowserTab, becomes_true, css, open_tab, role, wait }
 import ./draw/ducks { Family }
 import ./looking {
   brightness, color_at, colors_along, draw, is_blue, is_clay, is_gray, is_green, is_red,
@@ -266,6 +266,44 @@ test "the game waits while the help is open" {
   tab.click("Back to the site")
   wait(2500ms)
   expect tab.texts(css(".site p")) == ["Site 1 · 0:02"]
+}
+
+fn is_inside(inner: BoundingBox, outer: BoundingBox) -> Bool {
+  outer.x <= inner.x
+    and inner.x + inner.width <= outer.x + outer.width
+    and outer.y <= inner.y
+    and inner.y + inner.height <= outer.y + outer.height
+}
+
+// Whether a part of the help can be read without scrolling.
+fn help_shows(tab: BrowserTab, part: Str) -> Bool {
+  (box, footer) = (tab.bounding_box(part), tab.bounding_box(css(".help footer")))
+  is_inside(box, tab.bounding_box(role(:dialog))) and not box.overlaps(footer)
+}
+
+fn help_is_at_its_top(tab: BrowserTab) -> Bool {
+  help_shows(tab, css(".help h2")) and help_shows(tab, css(".help p:nth-of-type(2)"))
+}
+
+test "the help opens at its top, even if it was last read to its end" {
+  set_time_limit(8m)
+  (width, height) = each((1280, 620), (380, 700))
+  tab = open_tab("/")
+  tab.resize(width, height)
+  tab.press("?")
+  wait(1s)
+  expect tab.texts(css(".help h2")) == ["How to play"]
+  expect tab.has_text(css(".help p:nth-of-type(2)"), "Drive with the arrow keys")
+  expect help_is_at_its_top(tab)
+
+  tab.scroll_by(role(:dialog), 0.0, 2000.0)
+  wait(1s)
+  expect help_shows(tab, css(".help dt", text: "Show how to play")) and not help_is_at_its_top(tab)
+
+  tab.click("Back to the site")
+  tab.press("?")
+  wait(1s)
+  expect help_is_at_its_top(tab)
 }
 
 test "a button's tooltip gives its key" {
