@@ -306,6 +306,24 @@ test "the help opens at its top, even if it was last read to its end" {
   expect help_is_at_its_top(tab)
 }
 
+test "in any window, the help opens with its title and its focus in view, and closes by key" {
+  set_time_limit(8m)
+  tab = open_tab("/")
+  for (width, height) in [(360, 560), (360, 760), (740, 360), (820, 1180), (1920, 1080)] {
+    tab.resize(width, height)
+    for (opens_by_key, closing_key) in [(true, "enter"), (false, "escape"), (false, "space")] {
+      if opens_by_key { tab.press("?") } else { tab.click("How to play") }
+      wait(1s)
+      expect help_is_at_its_top(tab)
+      expect is_inside(tab.bounding_box(css(":focus")), tab.bounding_box(role(:dialog)))
+
+      tab.press(closing_key)
+      wait(1s)
+      expect tab.count(role(:dialog)) == 0
+    }
+  }
+}
+
 test "a button's tooltip gives its key" {
   tab = open_tab("/")
   tab.hover("Survey")
