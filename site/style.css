@@ -42,7 +42,11 @@ canvas { position: absolute; inset: 0; width: 100%; height: 100%; touch-action: 
 .level { display: block; height: 100%; border-radius: 4px; background: var(--level); }
 .mark { position: absolute; top: -3px; bottom: -3px; width: 3px; translate: -50%; background: white; outline: 1px solid #1b1915; }
 
-.help { width: 36rem; }
+
+/* A dialog opens scrolled to its first control, so the help's one button stays in view. */
+.help { width: 36rem; padding-bottom: 0; }
+.help footer { position: sticky; bottom: 0; margin-top: 0; padding-block: 12px 16px; background: inherit; }
+
 .toasts { --toasts-inset: auto 12px 9rem auto; }
 
 @media (max-width: 1240px) {
