@@ -2,8 +2,9 @@ import shading { vec2 }
 import test_tabs { BoundingBox, BrowserTab, becomes_true, css, open_tab, role, wait }
 import ./draw/ducks { Family }
 import ./looking {
-  brightness, color_at, colors_along, draw, is_blue, is_clay, is_gray, is_green, is_red,
-  is_streaked, is_water, is_yellow, open_site, point_at, shows_dashes, shows_near,
+  brightness, color_at, colors_along, draw, is_blue, is_clay, is_gray, is_green, is_inside,
+  space_between, is_red, is_streaked, is_water, is_yellow, open_site, point_at, shows_dashes,
+  shows_near,
 }
 import ./rules/job { Job }
 import ./rules/layout { Layout }
@@ -231,6 +232,34 @@ test "the gauges show the ground, the grip and the load" {
   expect tab.texts(css(".gauge"))[2] == "On the blade 2.5 m³"
 }
 
+// Each number is clear of its name, and much nearer to that than to anything of another gauge's.
+fn expect_plain_gauges(tab: BrowserTab, width: Int, height: Int) {
+  tab.resize(width, height)
+  window = BoundingBox { x: 0.0, y: 0.0, width: F64(width), height: F64(height) }
+  gauges = tab.bounding_boxes(css(".gauge"))
+  names = tab.bounding_boxes(css(".gauge dt"))
+  numbers = tab.bounding_boxes(css(".gauge dd:not(.bar)"))
+  expect gauges.size == 3
+  for i, gauge in gauges {
+    expect is_inside(gauge, window) and is_inside(names[i], gauge) and is_inside(numbers[i], gauge)
+    own_space = space_between(names[i], numbers[i])
+    expect own_space >= 3.0
+    for k, other in gauges {
+      if k == i { continue }
+      expect min(space_between(names[i], other), space_between(numbers[i], other))
+        >= max(2.0 * own_space, 16.0)
+    }
+  }
+
+  expect not tab.overflows_horizontally(css(".gauges"))
+  for box in tab.bounding_boxes(css("button")) { expect is_inside(box, window) }
+}
+
+test "on a phone, each gauge's name and number are apart, and belong together" {
+  set_time_limit(8m)
+  expect_plain_gauges(open_site(), each(360, 380), 760)
+}
+
 test "sinking every machine ends the job, and it can be tried again" {
   set_time_limit(8m)
   tab = open_site()
@@ -266,13 +295,6 @@ test "the game waits while the help is open" {
   tab.click("Back to the site")
   wait(2500ms)
   expect tab.texts(css(".site p")) == ["Site 1 · 0:02"]
-}
-
-fn is_inside(inner: BoundingBox, outer: BoundingBox) -> Bool {
-  outer.x <= inner.x
-    and inner.x + inner.width <= outer.x + outer.width
-    and outer.y <= inner.y
-    and inner.y + inner.height <= outer.y + outer.height
 }
 
 // Whether a part of the help can be read without scrolling.

@@ -1,6 +1,6 @@
 // Helpers for tests that look at the picture.
 import shading { Vec2, vec2 }
-import test_tabs { BrowserTab, TestColor, css, open_blank_tab, wait }
+import test_tabs { BoundingBox, BrowserTab, TestColor, css, open_blank_tab, wait }
 
 // The window is sized so that the whole site shows, at exactly this many pixels to a cell.
 const scale = 6
@@ -73,4 +73,18 @@ pub fn brightness(color: TestColor) -> Int { (color.r + color.g + color.b) / 3 }
 // Whether any of these colors is much brighter than the one before it.
 pub fn is_streaked(colors: [TestColor]) -> Bool {
   any k in 1..colors.size { brightness(colors[k]) > brightness(colors[k - 1]) + 14 }
+}
+
+pub fn is_inside(inner: BoundingBox, outer: BoundingBox) -> Bool {
+  outer.x <= inner.x
+    and inner.x + inner.width <= outer.x + outer.width
+    and outer.y <= inner.y
+    and inner.y + inner.height <= outer.y + outer.height
+}
+
+// The pixels between two boxes, across or down. It's negative if they overlap.
+pub fn space_between(a: BoundingBox, b: BoundingBox) -> F64 {
+  across = max(b.x - a.x - a.width, a.x - b.x - b.width)
+  down = max(b.y - a.y - a.height, a.y - b.y - b.height)
+  max(across, down)
 }
