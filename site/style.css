@@ -33,7 +33,7 @@ canvas { position: absolute; inset: 0; width: 100%; height: 100%; touch-action: 
 .chain { min-width: 8.2rem; }
 
 .gauges { flex: 1 1 27rem; max-width: 36rem; display: grid; grid-template-columns: repeat(3, 1fr); gap: 16px; margin: 0; }
-.gauge { display: flex; flex-wrap: wrap; justify-content: space-between; gap: 3px 0; font-size: 0.8rem; white-space: nowrap; --level: var(--good); }
+.gauge { display: flex; flex-wrap: wrap; gap: 3px 7px; font-size: 0.8rem; white-space: nowrap; --level: var(--good); }
 .gauge.tight { --level: var(--tight); }
 .gauge.short { --level: var(--short); }
 .gauge dt { color: var(--muted-foreground); }
@@ -59,6 +59,6 @@ canvas { position: absolute; inset: 0; width: 100%; height: 100%; touch-action: 
   .advice { font-size: 0.82rem; }
   .verdict { top: 40%; }
   .dashboard { justify-content: center; }
-  .gauge { font-size: 0.7rem; }
-  .gauges { gap: 10px; }
+  .gauge { flex-flow: column; align-items: start; line-height: 1.2; }
+  .toasts { --toasts-inset: auto 12px 10rem auto; }
 }
