@@ -31,9 +31,10 @@ test "he also fetches a machine that the player has sunk" {
 }
 
 // With seed 13, the player digs a pit in the yard, which lies on a rescued machine's way home.
+// With 155 and 835, he comes nose to nose with a machine that's going home.
 test "he can clear up after a player who has driven about at random" {
   set_time_limit(2m)
-  seed = each(2, 7, 13, 18)
+  seed = each(2, 7, 13, 18, 155, 835)
   var job = Job(1 + seed % 5), rng = random.new(u64(seed))
   for _ in 0..12 {
     target = vec2(F32(rng.float()), F32(rng.float())) * 60
