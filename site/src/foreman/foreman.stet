@@ -71,13 +71,21 @@ fn back_along(route: Route, pose: Pose) -> Order {
 }
 
 fn Foreman.back_off(edit self, job: Job, pose: Pose, route: Route) -> Order {
-  if pose.at.x < mouth_x + 1 {
+  if pose.at.x < mouth_x + 1 and (@stalled > 60 or not is_in_the_way(job, pose)) {
     @begin(
       if next_push(job.earth, route.mouth) is some(start) { :lining_up(start) } else { :beaten }
     )
   }
 
   back_along(route, pose)
+}
+
+// A machine that's going home can't get past while he's nose to nose with it.
+fn is_in_the_way(job: Job, pose: Pose) -> Bool {
+  job.fleet.machines.any(other => {
+    job.fleet.duties[other.id] == :returning
+      and (other.pose.at - pose.place(vec2(6, 0))).length() < 4
+  })
 }
 
 fn Foreman.line_up(edit self, pose: Pose, start: Vec2) -> Order {
