@@ -71,6 +71,21 @@ test "holding the pointer leads the machine there, and a key backs it away" {
   expect not shows_near(tab, goal, is_yellow) and shows_near(tab, bay(1).at, is_yellow)
 }
 
+test "a machine that's driven at a parked one is drawn stopped beside it" {
+  set_time_limit(8m)
+  tab = open_site()
+  for (key, time) in [("left", 1500ms), ("up", 15s)] {
+    tab.key_down(key)
+    wait(time)
+    tab.key_up(key)
+  }
+
+  wait(2s)  // This lets the smoke clear.
+  draw(tab)
+  expect colors_along(tab, vec2(11, 3.7), vec2(16, 3.7), 15).any(is_yellow)
+  expect is_blue(color_at(tab, bay(2).place(vec2(0.8, -0.3))))
+}
+
 test "the foreman's causeway appears where there was bog, and outlasts the loss of the GPU" {
   set_time_limit(8m)
   tab = open_site()
