@@ -1,5 +1,6 @@
 // One cell of ground, and how much it can carry. Amounts are depths in millimeters, so one unit of
 // soil covers one cell a millimeter deep. Strengths are in newtons.
+import ./laws
 
 // On the ground, the gravel lies on top of the clay. On a blade they're mixed.
 pub data Soil { clay: Size = 0, gravel: Size = 0 }
@@ -37,6 +38,7 @@ pub fn Cell.pool(self) -> Size { max(@water - soaked, 0) }
 
 // What the cell could carry if no track had ever crossed it.
 pub fn Cell.sound_strength(self) -> Int {
+  claim result == laws.unchurned_strength(self)
   claim 3000 <= result <= 35_000
 
   clay = 22_000 - 170 * min(@water, soaked) - 10 * min(@pool(), 200)
@@ -48,7 +50,11 @@ pub fn Cell.most_churn(self) -> Size { @sound_strength() / 2 }
 
 pub fn Cell.is_slurry(self) -> Bool { @churn >= @most_churn() }
 
-pub fn Cell.strength(self) -> Int { @sound_strength() - min(@churn, @most_churn()) }
+pub fn Cell.strength(self) -> Int {
+  claim result == laws.strength_of(self)
+
+  @sound_strength() - min(@churn, @most_churn())
+}
 
 // These are the rules that a player plans by.
 pub proof fn gravel_helps_and_water_harms(cell: Cell, gravel: Size, water: Size) {

@@ -2,8 +2,9 @@
 // between them.
 import shading { Vec2, vec2 }
 import ./earth { Earth, MachineId, fleet_size }
-import ./forces { bearing, deepest, grip, soil_drag, towing_drag, weight }
+import ./forces { bearing, deepest, towing_drag, weight }
 import ./grid { is_on_site }
+import ./laws { force_to_drive, force_to_tow, grip_on, is_too_heavy }
 import ./machine { Machine, Order, top_speed }
 import ./pose { Pose }
 import ./room { Room, chain_reach }
@@ -88,12 +89,13 @@ pub fn Fleet.unhook(edit self) { @hooked = none }
 
 // A machine sinks only where its weight exceeds the strength of the cells beneath it.
 pub spec fn sinks_fairly(earth: Earth, before: Machine, after: Machine) -> Bool {
-  after.sinkage <= before.sinkage or weight > bearing(earth, before.pose)
+  after.sinkage <= before.sinkage or is_too_heavy(earth, before.pose)
 }
 
-// Whether a machine's tracks can grip well enough to push what's on its blade, and tow as well.
+// Whether a machine's tracks can grip well enough to move it and its load, and tow as well.
 spec fn can_grip(earth: Earth, machine: Machine, towing: Int) -> Bool {
-  soil_drag * earth.load(machine.id) + towing <= grip(earth, machine.pose)
+  load = earth.blades[machine.id].clay + earth.blades[machine.id].gravel
+  force_to_drive(machine.sinkage, load) + towing <= grip_on(earth, machine.pose)
 }
 
 // A machine moves only if its own tracks can push its load, or if the driver's can tow it too.
@@ -103,7 +105,7 @@ pub spec fn moves_fairly(earth: Earth, fleet: Fleet, id: MachineId, after: Machi
     or (fleet.duties[id] != :sunk and can_grip(earth, before, 0))
     or (fleet.hooked == id
       and fleet.driver is some(driver)
-      and can_grip(earth, fleet.machines[driver], towing_drag(before.sinkage)))
+      and can_grip(earth, fleet.machines[driver], force_to_tow(before.sinkage)))
 }
 
 // Moves every machine on by one tick. They all see the same ground.

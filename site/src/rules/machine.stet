@@ -1,8 +1,9 @@
 // One bulldozer: how it sinks, and how it moves. It only reads the ground. What it does to the
-// ground is in earthworks.stet.
+// ground is in tracks.stet and blade.stet.
 import shading { Vec2, clamp, vec2 }
 import ./earth { Earth, MachineId }
 import ./forces { Sinkage, bearing, deepest, grip, rolling_drag, soil_drag, weight }
+import ./laws
 import ./pose { Pose }
 import ./room { Room }
 
@@ -38,7 +39,7 @@ pub fn Machine.new(id: MachineId, pose: Pose, sinkage: Sinkage = 0) -> Machine {
 
 // Begins a tick, in which the machine sinks a little if the ground can't carry it.
 pub fn Machine.settle(edit self, earth: Earth) {
-  claim (@sinkage > old @sinkage) == (weight > bearing(earth, @pose) and old @sinkage < deepest)
+  claim (@sinkage > old @sinkage) == (laws.is_too_heavy(earth, @pose) and old @sinkage < 600)
   claim @sinkage >= old @sinkage and @gait == :resting
   claim identical(@pose, old @pose) and @id == old @id
 
@@ -61,6 +62,8 @@ fn ease(from: F32, to: F32, most: F32) -> F32 {
 
 // The force that it takes to move the machine and whatever is on its blade.
 pub fn Machine.resistance(self, earth: Earth) -> Int {
+  claim result == laws.force_to_drive(@sinkage, earth.blades[@id].clay + earth.blades[@id].gravel)
+
   rolling_drag(@sinkage) + soil_drag * earth.load(@id)
 }
 

@@ -1,6 +1,7 @@
 // Where a bulldozer is, and which cells its parts are over.
 import shading { Vec2, direction, vec2 }
 import ./grid { CellId, cell_at }
+import ./laws
 
 // The heading is in radians, clockwise from east.
 pub data Pose { at: Vec2, heading: F32 = 0 }
@@ -10,7 +11,11 @@ pub fn Pose.forward(self) -> Vec2 { direction(@heading) }
 // Converts from the machine's own frame, where x is ahead and y is to its right.
 pub fn Pose.place(self, offset: Vec2) -> Vec2 { @at + offset.rotate(@forward()) }
 
-pub fn Pose.cell_under(self, offset: Vec2) -> CellId { cell_at(@place(offset)) }
+pub fn Pose.cell_under(self, offset: Vec2) -> CellId {
+  claim result == laws.cell_by(self, offset.x, offset.y)
+
+  cell_at(@place(offset))
+}
 
 // The machine's weight rests on this many equal pads, in two rows of five under each track.
 pub const pad_count = 20
@@ -22,6 +27,8 @@ pub fn pad_offset(pad: Int) -> Vec2 {
 
 // Returns the cell under each pad. A cell that's under two pads is listed twice.
 pub fn Pose.footprint(self) -> List<CellId> {
+  claim result.size == 20 and every pad in 0..20 { result[pad] == laws.cell_beneath(self, pad) }
+
   List.filled_by(pad_count, pad => @cell_under(pad_offset(pad)))
 }
 

@@ -1,0 +1,82 @@
+// The numbers in README.md, stated a second time for the claims to judge the code by. Nothing here
+// runs, and it shares no formula or constant with the code, so a slip in one can't change both.
+import ./cell { Cell }
+import ./earth { Earth }
+import ./grid { CellId }
+import ./pose { Pose }
+
+// What a cell could carry if it had never been churned, in newtons.
+pub spec fn unchurned_strength(cell: Cell) -> Int {
+  clay = match cell.water {
+    0..=100 => 22_000 - 170 * cell.water
+    101..=300 => 6000 - 10 * cell.water
+    else => 3000
+  }
+
+  clay + min(50 * cell.soil.gravel, 13_000)
+}
+
+pub spec fn strength_of(cell: Cell) -> Int {
+  max(unchurned_strength(cell) - cell.churn, unchurned_strength(cell) / 2)
+}
+
+// The cell that's this far ahead of a machine's center, and this far to its right.
+pub spec fn cell_by(pose: Pose, ahead: F32, right: F32) -> CellId {
+  opaque
+
+  x = pose.at.x + (ahead * pose.heading.cos() - right * pose.heading.sin())
+  y = pose.at.y + (ahead * pose.heading.sin() + right * pose.heading.cos())
+  104 * y.to_int_clamped(0, 59) + x.to_int_clamped(0, 103)
+}
+
+// A machine stands on four rows of five pads.
+pub type Pad = Int where 0 <= it < 20
+
+const along_track: [F32; 5] = [-2.2, -1.1, 0, 1.1, 2.2]
+const across_tracks: [F32; 4] = [-1.45, -2.2, 1.45, 2.2]
+
+pub spec fn cell_beneath(pose: Pose, pad: Pad) -> CellId {
+  opaque
+
+  cell_by(pose, along_track[pad % 5], across_tracks[pad / 5])
+}
+
+pub spec fn strength_beneath(earth: Earth, pose: Pose) -> Int {
+  opaque
+
+  range_list(0, 20).sum(pad => strength_of(earth.cells[cell_beneath(pose, pad)]))
+}
+
+pub spec fn is_too_heavy(earth: Earth, pose: Pose) -> Bool {
+  200_000 > strength_beneath(earth, pose)
+}
+
+// Tracks grip with 45% of the ground's strength, and at most 70% of the machine's weight.
+pub spec fn grip_on(earth: Earth, pose: Pose) -> Int {
+  min(strength_beneath(earth, pose) * 45 / 100, 140_000)
+}
+
+// What it takes for a machine to drive with this much on its blade.
+pub spec fn force_to_drive(sinkage: Int, load: Int) -> Int { 10_000 + 120 * sinkage + 10 * load }
+
+pub spec fn force_to_tow(sinkage: Int) -> Int { 25_000 + 110 * sinkage }
+
+// The next two are what a player counts on, so they have to outlast any change to the numbers.
+pub proof fn firm_ground_never_swallows_a_machine(earth: Earth, pose: Pose) {
+  // Dry clay carries it however churned it is, and so does a little-worn causeway in any flood.
+  require every pad in 0..20 {
+    cell = earth.cells[cell_beneath(pose, pad)]
+    cell.water <= 10 or (cell.soil.gravel >= 260 and cell.churn <= 6000)
+  }
+
+  claim not is_too_heavy(earth, pose)
+}
+
+pub proof fn bare_bog_never_carries_one(earth: Earth, pose: Pose) {
+  require every pad in 0..20 {
+    cell = earth.cells[cell_beneath(pose, pad)]
+    cell.water >= 100 and cell.soil.gravel < 100
+  }
+
+  claim is_too_heavy(earth, pose)
+}
