@@ -25,6 +25,7 @@ pub type Machine {
   pub readonly travel: F32 = 0,
   pub readonly effort: Int = 0,
 }
+  claim -1 <= @levers.throttle <= 1 and -1 <= @levers.steer <= 1
 
 // In cells and radians a tick.
 pub const top_speed: F32 = 0.17
@@ -49,11 +50,25 @@ pub fn Machine.settle(edit self, earth: Earth) {
 }
 
 pub fn Machine.obey(edit self, order: Order) {
+  claim if order == Order {} { lets_go(old @levers, @levers) }
+
   @levers = Order {
-    throttle: ease(@levers.throttle, clamp(order.throttle, -1, 1), 0.06),
-    steer: ease(@levers.steer, clamp(order.steer, -1, 1), 0.15),
+    throttle: ease(@levers.throttle, within_travel(order.throttle), 0.06),
+    steer: ease(@levers.steer, within_travel(order.steer), 0.15),
     blade: order.blade,
   }
+}
+
+// Levers that are let go spring back to the middle, within 20 ticks, and the blade comes up.
+pub spec fn lets_go(before: Order, after: Order) -> Bool {
+  (after.throttle == 0 or after.throttle.abs() <= before.throttle.abs() - 0.055)
+    and (after.steer == 0 or after.steer.abs() <= before.steer.abs() - 0.055)
+    and after.blade == :raised
+}
+
+// A NaN would get into the heading for good, and then the tracks would work the site's corner.
+fn within_travel(lever: F32) -> F32 {
+  if lever.is_nan() { 0 } else { clamp(lever, -1, 1) }
 }
 
 fn ease(from: F32, to: F32, most: F32) -> F32 {

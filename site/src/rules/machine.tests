@@ -114,3 +114,9 @@ test "where there's no room it comes to a dead stop, and can still turn" {
   machine.run(all_of(bank), Order { steer: 1 }, 66, others: others)
   expect machine.pose.heading > 1.5
 }
+
+test "an order that isn't a number is no order" {
+  var machine = Machine(0, start)
+  machine.run(all_of(bank), each(Order { throttle: F32.nan() }, Order { steer: F32.nan() }), 1)
+  expect machine.pose == start and machine.gait == :resting
+}
