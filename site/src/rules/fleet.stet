@@ -5,7 +5,7 @@ import ./earth { Earth, MachineId, fleet_size }
 import ./forces { bearing, deepest, towing_drag, weight }
 import ./grid { is_on_site }
 import ./laws { force_to_drive, force_to_tow, grip_on, is_too_heavy }
-import ./machine { Machine, Order, top_speed }
+import ./machine { Machine, Order, is_dragged, is_own_move, lets_go, top_speed }
 import ./pose { Pose }
 import ./room { Room, chain_reach }
 import ./yard
@@ -30,7 +30,7 @@ pub type Fleet {
 } where machines.size == fleet_size and duties.size == fleet_size
   claim every id in 0..fleet_size { @machines[id].id == id }
   claim are_well_placed(@machines)
-  claim if @driver is some(id) { @duties[id] != :sunk }
+  claim every id in 0..fleet_size { (@duties[id] == :working) == (@driver == id) }
 
   // A hooked chain runs from the driver to a wreck, and never spans more than 16 cells.
   claim if @hooked is some(wreck) {
@@ -108,10 +108,26 @@ pub spec fn moves_fairly(earth: Earth, fleet: Fleet, id: MachineId, after: Machi
       and can_grip(earth, fleet.machines[driver], force_to_tow(before.sinkage)))
 }
 
+// Nobody is shoved. In a tick a machine stays just as it stood, or its own levers move it, or it's
+// a wreck that's dragged on the chain.
+pub spec fn is_never_shoved(fleet: Fleet, id: MachineId, after: Machine) -> Bool {
+  before = fleet.machines[id]
+  (after.gait == :resting and identical(after.pose, before.pose))
+    or (fleet.duties[id] != :sunk and is_own_move(before, after))
+    or (fleet.hooked == id and is_dragged(before, after))
+}
+
+// Nobody works the levers of a machine that's parked or sunk.
+pub spec fn is_left_alone(fleet: Fleet, id: MachineId, after: Machine) -> Bool {
+  fleet.duties[id] is not (:parked | :sunk) or lets_go(fleet.machines[id].levers, after.levers)
+}
+
 // Moves every machine on by one tick. They all see the same ground.
 pub fn Fleet.step(edit self, earth: Earth, order: Order) {
   claim every id in 0..fleet_size { sinks_fairly(earth, (old @machines)[id], @machines[id]) }
   claim every id in 0..fleet_size { moves_fairly(earth, old self, id, @machines[id]) }
+  claim every id in 0..fleet_size { is_never_shoved(old self, id, @machines[id]) }
+  claim every id in 0..fleet_size { is_left_alone(old self, id, @machines[id]) }
 
   // Nobody joins the rescue list without having sunk, or leaves it while still in a hole. And while
   // any machine is off the list, there's one to drive.
@@ -148,6 +164,8 @@ fn Fleet.get_ready(edit self, earth: Earth, order: Order) {
       and @machines[id].gait == :resting
       and identical(@machines[id].pose, before[id].pose)
   }
+
+  claim every id in 0..fleet_size { is_left_alone(old self, id, @machines[id]) }
 
   for id in 0..fleet_size {
     own_order = if @driver == id { order } else { @homeward_order(id, earth) }
@@ -195,6 +213,12 @@ fn Fleet.drive(edit self, earth: Earth, pull: Size) {
         and (@machines[id].gait != :driving or before[id].gait != :resting))
   }
 
+  claim every id in 0..fleet_size { identical(@machines[id].levers, before[id].levers) }
+  claim every id in 0..fleet_size {
+    identical(@machines[id], before[id])
+      or (@duties[id] != :sunk and is_own_move(before[id], @machines[id]))
+  }
+
   for id in 0..fleet_size {
     invariant are_well_placed(@machines)
     invariant if @hooked is some(wreck) and @driver is some(tractor) {
@@ -215,6 +239,8 @@ fn Fleet.drag_wreck(edit self) {
     identical(@machines[id], before[id])
       or (@hooked == id
         and @machines[id].sinkage <= before[id].sinkage
+        and identical(@machines[id].levers, before[id].levers)
+        and is_dragged(before[id], @machines[id])
         and @driver is some(driver)
         and before[driver].gait == :driving)
   }

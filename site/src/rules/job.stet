@@ -1,7 +1,7 @@
 // One rescue, from start to finish. This ties the other rules together.
 import ./blade { work_blade }
 import ./earth { Earth, fleet_size }
-import ./fleet { Fleet, moves_fairly, sinks_fairly }
+import ./fleet { Fleet, is_left_alone, is_never_shoved, moves_fairly, sinks_fairly }
 import ./layout { Layout, SiteNumber }
 import ./machine { Order }
 import ./nature
@@ -39,6 +39,15 @@ pub fn Job.step(edit self, order: Order) {
   claim every id in 0..fleet_size {
     sinks_fairly(old @earth, (old @fleet).machines[id], @fleet.machines[id])
       and moves_fairly(old @earth, old @fleet, id, @fleet.machines[id])
+      and is_never_shoved(old @fleet, id, @fleet.machines[id])
+      and is_left_alone(old @fleet, id, @fleet.machines[id])
+  }
+
+  // So a parked machine that has come to rest doesn't stir, whatever drives into it.
+  claim every id, before in (old @fleet).machines {
+    if (old @fleet).duties[id] == :parked and before.levers == Order {} {
+      identical(@fleet.machines[id].pose, before.pose) and @fleet.machines[id].levers == Order {}
+    }
   }
 
   @fleet.step(@earth, order)

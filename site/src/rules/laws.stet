@@ -1,5 +1,6 @@
 // The numbers in README.md, stated a second time for the claims to judge the code by. Nothing here
 // runs, and it shares no formula or constant with the code, so a slip in one can't change both.
+import shading { Vec2 }
 import ./cell { Cell }
 import ./earth { Earth }
 import ./grid { CellId }
@@ -60,6 +61,12 @@ pub spec fn grip_on(earth: Earth, pose: Pose) -> Int {
 pub spec fn force_to_drive(sinkage: Int, load: Int) -> Int { 10_000 + 120 * sinkage + 10 * load }
 
 pub spec fn force_to_tow(sinkage: Int) -> Int { 25_000 + 110 * sinkage }
+
+pub spec fn is_one_step(from: Vec2, to: Vec2) -> Bool {
+  opaque
+
+  (to - from).length() <= 0.2
+}
 
 // The next two are what a player counts on, so they have to outlast any change to the numbers.
 pub proof fn firm_ground_never_swallows_a_machine(earth: Earth, pose: Pose) {

@@ -42,7 +42,7 @@ pub fn Machine.new(id: MachineId, pose: Pose, sinkage: Sinkage = 0) -> Machine {
 pub fn Machine.settle(edit self, earth: Earth) {
   claim (@sinkage > old @sinkage) == (laws.is_too_heavy(earth, @pose) and old @sinkage < 600)
   claim @sinkage >= old @sinkage and @gait == :resting
-  claim identical(@pose, old @pose) and @id == old @id
+  claim identical(@pose, old @pose) and @id == old @id and identical(@levers, old @levers)
 
   (@gait, @travel, @effort) = (:resting, 0, 0)
   overload = weight - bearing(earth, @pose)
@@ -96,8 +96,9 @@ pub fn Machine.drive(edit self, earth: Earth, towing: Size, room: Room) {
     @gait == :driving or weight > bearing(earth, old @pose)
   }
 
-  claim @sinkage <= old @sinkage and @id == old @id
+  claim @sinkage <= old @sinkage and @id == old @id and identical(@levers, old @levers)
   claim identical(@pose.at, old @pose.at) or room.allows(@pose.at)
+  claim identical(self, old self) or is_own_move(old self, self)
 
   if @levers.throttle == 0 and @levers.steer == 0 { return }
   @effort = @resistance(earth) + towing
@@ -110,15 +111,27 @@ pub fn Machine.drive(edit self, earth: Earth, towing: Size, room: Room) {
   // The nearer the tracks are to their limit, the more they slip.
   pace = 1 - 0.62 * F32(@effort) / F32(available)
   @gait = :driving
-  @shift(@pose.forward() * (@levers.throttle * top_speed * pace), room)
+  if @levers.throttle != 0 {
+    @shift(@pose.forward() * (@levers.throttle * top_speed * pace), room)
+  }
+
   @pose.heading += @levers.steer * top_turn * pace
   if bearing(earth, @pose) >= weight { @climb_out() }
 }
 
+// Tracks only work when a lever is pulled. They take one step at most, and none without throttle.
+pub spec fn is_own_move(before: Machine, after: Machine) -> Bool {
+  (after.levers.throttle != 0 or after.levers.steer != 0)
+    and (after.gait == :driving or (after.gait == :spinning and identical(after.pose, before.pose)))
+    and (identical(after.pose.at, before.pose.at)
+      or (after.levers.throttle != 0 and laws.is_one_step(before.pose.at, after.pose.at)))
+}
+
 // Slides along at the end of a chain, and swings into line with it.
 pub fn Machine.drag(edit self, step: Vec2, room: Room) {
-  claim @sinkage <= old @sinkage and @id == old @id
+  claim @sinkage <= old @sinkage and @id == old @id and identical(@levers, old @levers)
   claim identical(@pose.at, old @pose.at) or room.allows(@pose.at)
+  claim is_dragged(old self, self)
 
   forward = @pose.forward()
   swing = forward.cross(step) * 0.25
@@ -126,6 +139,12 @@ pub fn Machine.drag(edit self, step: Vec2, room: Room) {
   @shift(step, room)
   @pose.heading += if forward.dot(step) < 0 { -swing } else { swing }
   @climb_out()
+}
+
+pub spec fn is_dragged(before: Machine, after: Machine) -> Bool {
+  after.gait == :dragged
+    and (identical(after.pose.at, before.pose.at)
+      or laws.is_one_step(before.pose.at, after.pose.at))
 }
 
 fn Machine.climb_out(edit self) {

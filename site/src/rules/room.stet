@@ -1,6 +1,7 @@
 // The room that a machine has to move in. Distances are in cells, between the machines' centers.
 import shading { Vec2, clamp, vec2 }
 import ./grid { is_on_site, site_size }
+import ./laws
 
 // Machines are solid, and never come closer than this.
 const least_gap: F32 = 7
@@ -10,6 +11,9 @@ pub const clearance: F32 = 7.4
 
 // The chain can be hooked from this far away, and never spans more.
 pub const chain_reach: F32 = 16
+
+// Nothing moves farther than this in one tick. It's a little over what driving or towing asks for.
+const longest_step: F32 = 0.2
 
 // `others` are where the other machines are, and `chained_to` is the one at the end of the chain.
 pub data Room { others: List<Vec2> = [], chained_to: Vec2? = none }
@@ -22,7 +26,7 @@ pub fn Room.allows(self, place: Vec2) -> Bool {
 
 // Returns where a step ends. In a tight spot it's cut short, and with no room it goes nowhere.
 pub fn Room.end_of_step(self, from: Vec2, step: Vec2) -> Vec2 {
-  claim identical(result, from) or @allows(result)
+  claim identical(result, from) or (@allows(result) and laws.is_one_step(from, result))
 
   for parts in [1, 4, 16] {
     if @try_step(from, step / F32(parts)) is some(place) { return place }
@@ -33,7 +37,7 @@ pub fn Room.end_of_step(self, from: Vec2, step: Vec2) -> Vec2 {
 
 // Slides along the fence, and around a machine that's in the way, or else squeezes straight on.
 fn Room.try_step(self, from: Vec2, step: Vec2) -> Vec2? {
-  claim if result is some(place) { @allows(place) }
+  claim if result is some(place) { @allows(place) and laws.is_one_step(from, place) }
 
   for other in @others {
     toward = (other - from).normalize_or_zero()
@@ -49,7 +53,7 @@ fn Room.try_step(self, from: Vec2, step: Vec2) -> Vec2? {
 // The whole way has to be clear, or a machine could hop through a gap that it doesn't fit.
 fn Room.is_open(self, from: Vec2, to: Vec2) -> Bool {
   (way, length) = ((to - from).normalize_or_zero(), (to - from).length())
-  @allows(to) and @others.all(other => {
+  length <= longest_step and @allows(to) and @others.all(other => {
     nearest = from + way * clamp((other - from).dot(way), 0, length)
     (nearest - other).length() >= least_gap
   })
