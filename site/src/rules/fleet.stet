@@ -5,7 +5,7 @@ import ./earth { Earth, MachineId, fleet_size }
 import ./forces { bearing, deepest, towing_drag, weight }
 import ./grid { is_on_site }
 import ./laws { force_to_drive, force_to_tow, grip_on, is_too_heavy }
-import ./machine { Machine, Order, is_dragged, is_own_move, lets_go, top_speed }
+import ./machine { Gait, Machine, Order, is_dragged, is_own_move, lets_go, top_speed }
 import ./pose { Pose }
 import ./room { Room, chain_reach }
 import ./yard
@@ -92,6 +92,17 @@ pub spec fn sinks_fairly(earth: Earth, before: Machine, after: Machine) -> Bool 
   after.sinkage <= before.sinkage or is_too_heavy(earth, before.pose)
 }
 
+// And there it does sink, down to its belly, unless it's dragged or drives onto firmer ground.
+pub spec fn sinks_if_too_heavy(earth: Earth, before: Machine, after: Machine) -> Bool {
+  if is_too_heavy(earth, before.pose) and before.sinkage < 600 {
+    after.sinkage > before.sinkage
+      or after.gait == :dragged
+      or (after.gait == :driving and not is_too_heavy(earth, after.pose))
+  } else {
+    true
+  }
+}
+
 // Whether a machine's tracks can grip well enough to move it and its load, and tow as well.
 spec fn can_grip(earth: Earth, machine: Machine, towing: Int) -> Bool {
   load = earth.blades[machine.id].clay + earth.blades[machine.id].gravel
@@ -117,6 +128,20 @@ pub spec fn is_never_shoved(fleet: Fleet, id: MachineId, after: Machine) -> Bool
     or (fleet.hooked == id and is_dragged(before, after))
 }
 
+// A lever that's pulled turns the tracks. On ground that carries the machine they don't spin, if
+// they can grip and there's nothing on the chain.
+pub spec fn answers_levers(earth: Earth, fleet: Fleet, id: MachineId, after: Machine) -> Bool {
+  before = fleet.machines[id]
+  is_asked = after.levers.throttle != 0 or after.levers.steer != 0
+  is_chained = fleet.driver == id and fleet.hooked is not none
+  is_able = not is_too_heavy(earth, before.pose) and can_grip(earth, before, 0) and not is_chained
+  if is_asked and fleet.duties[id] != :sunk {
+    after.gait == :driving or (after.gait == :spinning and not is_able)
+  } else {
+    true
+  }
+}
+
 // Nobody works the levers of a machine that's parked or sunk.
 pub spec fn is_left_alone(fleet: Fleet, id: MachineId, after: Machine) -> Bool {
   fleet.duties[id] is not (:parked | :sunk) or lets_go(fleet.machines[id].levers, after.levers)
@@ -125,17 +150,22 @@ pub spec fn is_left_alone(fleet: Fleet, id: MachineId, after: Machine) -> Bool {
 // Moves every machine on by one tick. They all see the same ground.
 pub fn Fleet.step(edit self, earth: Earth, order: Order) {
   claim every id in 0..fleet_size { sinks_fairly(earth, (old @machines)[id], @machines[id]) }
+  claim every id in 0..fleet_size {
+    sinks_if_too_heavy(earth, (old @machines)[id], @machines[id])
+  }
+
+  claim every id in 0..fleet_size { answers_levers(earth, old self, id, @machines[id]) }
   claim every id in 0..fleet_size { moves_fairly(earth, old self, id, @machines[id]) }
   claim every id in 0..fleet_size { is_never_shoved(old self, id, @machines[id]) }
   claim every id in 0..fleet_size { is_left_alone(old self, id, @machines[id]) }
 
-  // Nobody joins the rescue list without having sunk, or leaves it while still in a hole. And while
-  // any machine is off the list, there's one to drive.
+  // A machine joins the rescue list just when it has sunk, and leaves it just when it's out of its
+  // hole and over the line. And while any machine is off the list, there's one to drive.
   claim every id in 0..fleet_size {
     if (old @duties)[id] == :sunk {
-      @duties[id] == :sunk or @machines[id].sinkage == 0
+      (@duties[id] != :sunk) == (@machines[id].sinkage == 0 and @machines[id].pose.at.x < 33)
     } else {
-      (@duties[id] == :sunk) == (@machines[id].sinkage >= stuck_depth)
+      (@duties[id] == :sunk) == (@machines[id].sinkage >= 450)
     }
   }
 
@@ -160,6 +190,7 @@ fn Fleet.get_ready(edit self, earth: Earth, order: Order) {
   claim identical(self, Fleet { ..old self, machines: @machines })
   claim every id in 0..fleet_size {
     sinks_fairly(earth, before[id], @machines[id])
+      and sinks_if_too_heavy(earth, before[id], @machines[id])
       and @machines[id].sinkage >= before[id].sinkage
       and @machines[id].gait == :resting
       and identical(@machines[id].pose, before[id].pose)
@@ -217,6 +248,18 @@ fn Fleet.drive(edit self, earth: Earth, pull: Size) {
   claim every id in 0..fleet_size {
     identical(@machines[id], before[id])
       or (@duties[id] != :sunk and is_own_move(before[id], @machines[id]))
+  }
+
+  claim every id in 0..fleet_size {
+    @machines[id].sinkage == before[id].sinkage
+      or (@machines[id].gait == :driving and not is_too_heavy(earth, @machines[id].pose))
+  }
+
+  claim every id in 0..fleet_size {
+    if @duties[id] != :sunk and (before[id].levers.throttle != 0 or before[id].levers.steer != 0) {
+      can_drive = can_grip(earth, before[id], if @driver == id { pull } else { 0 })
+      @machines[id].gait == if can_drive { Gait.driving } else { :spinning }
+    }
   }
 
   for id in 0..fleet_size {

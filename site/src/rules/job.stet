@@ -1,7 +1,10 @@
 // One rescue, from start to finish. This ties the other rules together.
 import ./blade { work_blade }
 import ./earth { Earth, fleet_size }
-import ./fleet { Fleet, is_left_alone, is_never_shoved, moves_fairly, sinks_fairly }
+import ./fleet {
+  Fleet, answers_levers, is_left_alone, is_never_shoved, moves_fairly, sinks_fairly,
+  sinks_if_too_heavy,
+}
 import ./layout { Layout, SiteNumber }
 import ./machine { Order }
 import ./nature
@@ -16,6 +19,10 @@ pub type Job {
   pub readonly fleet: Fleet,
   pub readonly tick: Size = 0,
 }
+  // Only a tick moves soil or a machine.
+  claim every pub method except [step] {
+    identical(@earth, old @earth) and identical(@fleet.machines, old @fleet.machines)
+  }
 
 pub fn Job.new(number: SiteNumber) -> Job {
   layout = Layout(number)
@@ -25,6 +32,9 @@ pub fn Job.new(number: SiteNumber) -> Job {
 pub fn Job.weather(self) -> Weather { weather_at(@tick) }
 
 pub fn Job.outcome(self) -> Outcome {
+  claim (result == :rescued) == every duty in @fleet.duties { duty != :sunk }
+  claim if every duty in @fleet.duties { duty == :sunk } { result == :all_sunk }
+
   if @fleet.rescue_list().is_empty() { return :rescued }
   if @fleet.driver is none { :all_sunk } else { :under_way }
 }
@@ -38,6 +48,8 @@ pub fn Job.step(edit self, order: Order) {
   claim @earth.supply == old @earth.supply
   claim every id in 0..fleet_size {
     sinks_fairly(old @earth, (old @fleet).machines[id], @fleet.machines[id])
+      and sinks_if_too_heavy(old @earth, (old @fleet).machines[id], @fleet.machines[id])
+      and answers_levers(old @earth, old @fleet, id, @fleet.machines[id])
       and moves_fairly(old @earth, old @fleet, id, @fleet.machines[id])
       and is_never_shoved(old @fleet, id, @fleet.machines[id])
       and is_left_alone(old @fleet, id, @fleet.machines[id])

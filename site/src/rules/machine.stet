@@ -90,6 +90,9 @@ pub fn Machine.drive(edit self, earth: Earth, towing: Size, room: Room) {
 
   claim can_grip or identical(@pose, old @pose)
   claim if old @gait == :resting { (@gait == :driving) == (is_asked and can_grip) }
+  claim if is_asked {
+    @gait == if can_grip { Gait.driving } else { :spinning }
+  }
 
   // Ground that carries a machine never strands it, however deep it has sunk.
   claim if is_asked and towing == 0 and earth.load(@id) == 0 {
@@ -99,6 +102,7 @@ pub fn Machine.drive(edit self, earth: Earth, towing: Size, room: Room) {
   claim @sinkage <= old @sinkage and @id == old @id and identical(@levers, old @levers)
   claim identical(@pose.at, old @pose.at) or room.allows(@pose.at)
   claim identical(self, old self) or is_own_move(old self, self)
+  claim @sinkage == old @sinkage or (@gait == :driving and not laws.is_too_heavy(earth, @pose))
 
   if @levers.throttle == 0 and @levers.steer == 0 { return }
   @effort = @resistance(earth) + towing
