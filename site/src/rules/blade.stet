@@ -1,8 +1,10 @@
 // What a blade does. It holds a set height, so it shaves whatever stands above that and fills
 // whatever lies below. All the while, some of its load spills off both ends.
 import shading { Vec2, vec2 }
+import ./cell { Soil }
 import ./earth { Earth }
 import ./forces { grip, rolling_drag, soil_drag }
+import ./laws { cell_at_edge, cell_past_edge, is_at_blade }
 import ./machine { BladeSetting, Machine }
 
 // The height of the bank, and so of a causeway that's pushed out from it.
@@ -34,8 +36,30 @@ fn fullest(earth: Earth, machine: Machine) -> Int {
   min(spare / soil_drag, capacity)
 }
 
+pub spec fn is_pushing(machine: Machine) -> Bool {
+  machine.gait == :driving and machine.travel >= 0 and machine.levers.blade != :raised
+}
+
+// Whether there's no more clay than there was, and no more gravel.
+pub spec fn has_not_grown(before: Soil, after: Soil) -> Bool {
+  after.clay <= before.clay and after.gravel <= before.gravel
+}
+
+// Soil only passes between this machine's blade and the cells that it's over.
+spec fn stays_at_blade(before: Earth, after: Earth, machine: Machine) -> Bool {
+  after.supply == before.supply
+    and every id, blade in after.blades { id == machine.id or blade == before.blades[id] }
+    and every k, cell in after.cells { cell == before.cells[k] or is_at_blade(machine.pose, k) }
+}
+
 pub fn work_blade(edit earth: Earth, machine: Machine) {
-  claim earth.supply == old earth.supply
+  claim stays_at_blade(old earth, earth, machine)
+
+  // Only a blade that's pushing picks anything up.
+  claim if not is_pushing(machine) {
+    has_not_grown((old earth).blades[machine.id], earth.blades[machine.id])
+      and ((old earth).load(machine.id) > 0 or earth.cells == old earth.cells)
+  }
 
   // A blade never gathers more than it holds, or than its tracks can push.
   claim if earth.load(machine.id) > old earth.load(machine.id) {
@@ -52,10 +76,15 @@ pub fn work_blade(edit earth: Earth, machine: Machine) {
 }
 
 fn push(edit earth: Earth, machine: Machine) {
+  claim stays_at_blade(old earth, earth, machine)
+
   level = height_of(machine.levers.blade)
   limit = fullest(earth, machine)
   for point in 0..edge_points {
+    invariant stays_at_blade(old earth, earth, machine)
+
     cell = machine.pose.cell_under(edge_offset(point))
+    prove cell == cell_at_edge(machine.pose, point)
     above = earth.cells[cell].height() - level
     room = max(limit - earth.load(machine.id), 0)
     if above > 0 {
@@ -78,7 +107,15 @@ fn spill(edit earth: Earth, machine: Machine, side: F32, level: Int) {
 
 // A blade that's raised, stalled or backing away leaves its load in a pile.
 fn let_fall(edit earth: Earth, machine: Machine) {
+  claim stays_at_blade(old earth, earth, machine)
+  claim (old earth).load(machine.id) > 0 or earth.cells == old earth.cells
+  claim has_not_grown((old earth).blades[machine.id], earth.blades[machine.id])
+
   for point in 0..edge_points {
-    earth.tip(machine.id, machine.pose.cell_under(edge_offset(point) + vec2(1, 0)), drop)
+    invariant stays_at_blade(old earth, earth, machine)
+
+    cell = machine.pose.cell_under(edge_offset(point) + vec2(1, 0))
+    prove cell == cell_past_edge(machine.pose, point)
+    earth.tip(machine.id, cell, drop)
   }
 }

@@ -37,10 +37,17 @@ fn transfer(edit from: Soil, edit to: Soil, moved: Soil) {
   to = Soil { clay: to.clay + moved.clay, gravel: to.gravel + moved.gravel }
 }
 
+// Whether the cells are all as they were, apart from `a` and `b`.
+spec fn only_changes(before: [Cell], after: [Cell], a: CellId, b: CellId) -> Bool {
+  before.size == after.size and every k, cell in after { k == a or k == b or cell == before[k] }
+}
+
 // Cuts up to `most` units from the top of a cell, onto a blade.
 pub fn Earth.scoop(edit self, cell: CellId, blade: MachineId, most: Size) {
   claim @supply == old @supply
   claim @load(blade) == old @load(blade) + min(most, old @cells[cell].height())
+  claim only_changes(old @cells, @cells, cell, cell)
+  claim every id, soil in @blades { id == blade or soil == (old @blades)[id] }
 
   moved = @cells[cell].soil.top(most)
   transfer(edit @cells[cell].soil, edit @blades[blade], moved)
@@ -53,6 +60,9 @@ const mending = 12
 pub fn Earth.tip(edit self, blade: MachineId, cell: CellId, most: Size) {
   claim @supply == old @supply
   claim @load(blade) == max(old @load(blade) - most, 0)
+  claim only_changes(old @cells, @cells, cell, cell)
+  claim every id, soil in @blades { id == blade or soil == (old @blades)[id] }
+  claim old @load(blade) > 0 or @cells == old @cells
 
   moved = @blades[blade].portion(most)
   transfer(edit @blades[blade], edit @cells[cell].soil, moved)
@@ -61,7 +71,8 @@ pub fn Earth.tip(edit self, blade: MachineId, cell: CellId, most: Size) {
 
 // Lets up to `most` units slide off the top of one cell, onto another.
 pub fn Earth.slide(edit self, from: CellId, to: CellId, most: Size) {
-  claim @supply == old @supply
+  claim @supply == old @supply and @blades == old @blades
+  claim only_changes(old @cells, @cells, from, to)
 
   @carry(from, to, @cells[from].soil.top(most))
 }
@@ -74,7 +85,8 @@ const stiffness = 1800
 pub fn Earth.squeeze(edit self, from: CellId, to: CellId, pressure: Size) {
   spec before = old @cells[from]
 
-  claim @supply == old @supply
+  claim @supply == old @supply and @blades == old @blades
+  claim only_changes(old @cells, @cells, from, to)
   claim if pressure <= before.strength() { identical(self, old self) }
   claim if pressure > before.strength() and before.soil.clay > 0 and from != to {
     @cells[from].height() < before.height() and @cells[to].height() > old @cells[to].height()
@@ -95,7 +107,8 @@ fn Earth.carry(edit self, from: CellId, to: CellId, moved: Soil) {
 pub fn Earth.churn(edit self, cell: CellId, amount: Size) {
   spec before = old @cells[cell]
 
-  claim @supply == old @supply
+  claim @supply == old @supply and @blades == old @blades
+  claim only_changes(old @cells, @cells, cell, cell)
 
   // Churning always weakens a cell, unless it's already slurry, and strengthens none.
   claim if amount > 0 and not before.is_slurry() { @cells[cell].strength() < before.strength() }

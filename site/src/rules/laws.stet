@@ -1,6 +1,6 @@
 // The numbers in README.md, stated a second time for the claims to judge the code by. Nothing here
 // runs, and it shares no formula or constant with the code, so a slip in one can't change both.
-import shading { Vec2 }
+import shading { Vec2, vec2 }
 import ./cell { Cell }
 import ./earth { Earth }
 import ./grid { CellId }
@@ -36,10 +36,64 @@ pub type Pad = Int where 0 <= it < 20
 const along_track: [F32; 5] = [-2.2, -1.1, 0, 1.1, 2.2]
 const across_tracks: [F32; 4] = [-1.45, -2.2, 1.45, 2.2]
 
+pub spec fn pad_place(pad: Pad) -> Vec2 { vec2(along_track[pad % 5], across_tracks[pad / 5]) }
+
+// A pad's ridge rises this far to the outside of it.
+pub spec fn ridge_place(pad: Pad) -> Vec2 {
+  across = across_tracks[pad / 5]
+  vec2(along_track[pad % 5], if across < 0 { across - 1.9 } else { across + 1.9 })
+}
+
 pub spec fn cell_beneath(pose: Pose, pad: Pad) -> CellId {
   opaque
 
-  cell_by(pose, along_track[pad % 5], across_tracks[pad / 5])
+  cell_by(pose, pad_place(pad).x, pad_place(pad).y)
+}
+
+pub spec fn cell_beside(pose: Pose, pad: Pad) -> CellId {
+  opaque
+
+  cell_by(pose, ridge_place(pad).x, ridge_place(pad).y)
+}
+
+// A blade's edge works at eight points. It spills past each end, and drops its load just ahead.
+pub type Point = Int where 0 <= it < 8
+
+spec fn across_blade(point: Point) -> F32 { (F32(point) / 7 * 2 - 1) * 3 }
+
+pub spec fn cell_at_edge(pose: Pose, point: Point) -> CellId {
+  opaque
+
+  cell_by(pose, 3.9, across_blade(point))
+}
+
+pub spec fn cell_past_edge(pose: Pose, point: Point) -> CellId {
+  opaque
+
+  cell_by(pose, 4.9, across_blade(point))
+}
+
+pub spec fn is_beneath(pose: Pose, cell: Int) -> Bool {
+  any pad in 0..20 { cell == cell_beneath(pose, pad) }
+}
+
+pub spec fn is_beside(pose: Pose, cell: Int) -> Bool {
+  any pad in 0..20 { cell == cell_beside(pose, pad) }
+}
+
+pub spec fn is_past_an_end(pose: Pose, cell: Int) -> Bool {
+  cell == cell_by(pose, 3.9, -3.9) or cell == cell_by(pose, 3.9, 3.9)
+}
+
+pub spec fn is_at_blade(pose: Pose, cell: Int) -> Bool {
+  is_past_an_end(pose, cell) or any point in 0..8 {
+    cell == cell_at_edge(pose, point) or cell == cell_past_edge(pose, point)
+  }
+}
+
+// Two cells that share a side. The east end of one row doesn't meet the west end of the next.
+pub spec fn are_neighbors(a: Int, b: Int) -> Bool {
+  (a - b).abs() == 104 or ((a - b).abs() == 1 and a / 104 == b / 104)
 }
 
 pub spec fn strength_beneath(earth: Earth, pose: Pose) -> Int {

@@ -2,6 +2,7 @@
 import ./cell { Cell, soaked }
 import ./earth { Earth }
 import ./grid { CellId, cell_count, neighbors }
+import ./laws { are_neighbors }
 import ./weather { Weather }
 
 // The height of the bog's water in dry weather.
@@ -15,12 +16,42 @@ const gravel_repose = 280
 const clay_repose = 330
 const mud_repose = 190
 
+spec fn is_steep(cells: [Cell], from: Int, to: Int) -> Bool {
+  0 <= from < cells.size
+    and 0 <= to < cells.size
+    and are_neighbors(from, to)
+    and cells[from].height() > cells[to].height() + 190
+}
+
+pub spec fn is_on_a_steep_step(cells: [Cell], cell: Int) -> Bool {
+  any other in 0..cell_count { is_steep(cells, cell, other) or is_steep(cells, other, cell) }
+}
+
+// Only soil at a steep step moves. It leaves the cells whose turn it is, and lands on the others.
+spec fn only_slumps(before: [Cell], after: [Cell], tick: Size) -> Bool {
+  before.size == after.size and every k, cell in after {
+    rise = cell.height() - before[k].height()
+    cell.soil == before[k].soil
+      or (is_on_a_steep_step(before, k) and if k % 15 == tick % 15 { rise < 0 } else { rise > 0 })
+  }
+}
+
 pub fn tend(edit earth: Earth, tick: Size, weather: Weather) {
-  claim earth.supply == old earth.supply
+  claim earth.supply == old earth.supply and earth.blades == old earth.blades
+
+  // By itself soil only slides, to the next cell, and down a step of over 190 millimeters.
+  claim Earth.squeeze never called and Earth.scoop never called
+  claim before Earth.slide(ground, from, to, _) { is_steep(ground.cells, from, to) }
+  claim only_slumps(old earth.cells, earth.cells, tick)
 
   is_drying = tick / ticks_a_round % 2 == 0
   for cell in tick % ticks_a_round..cell_count by ticks_a_round {
+    invariant only_slumps(old earth.cells, earth.cells, tick)
+
     for neighbor in neighbors(cell) {
+      invariant only_slumps(old earth.cells, earth.cells, tick)
+
+      prove neighbor == cell or (are_neighbors(cell, neighbor) and neighbor % 15 != tick % 15)
       slump(edit earth, cell, neighbor)
       run_off(edit earth, cell, neighbor)
     }

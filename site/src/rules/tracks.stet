@@ -1,11 +1,12 @@
 // What a machine's tracks do to the ground: they churn it, and squeeze it out sideways.
-import shading { sign, vec2 }
-import ./cell { Cell, full_cover, soaked }
+import shading { Vec2, sign, vec2 }
+import ./cell { Cell, Soil, full_cover, soaked }
 import ./earth { Earth }
 import ./forces { deepest, weight }
 import ./grid { cell_count }
+import ./laws { cell_beneath, cell_beside, is_beneath, strength_of }
 import ./machine { Machine }
-import ./pose { pad_count, pad_offset }
+import ./pose { Pose, pad_count, pad_offset }
 
 // Wet clay churns easily, and gravel protects it.
 fn softness(cell: Cell) -> Size {
@@ -19,7 +20,13 @@ fn roughness(machine: Machine) -> Size {
 }
 
 pub fn churn_under(edit earth: Earth, machine: Machine) {
-  claim earth.supply == old earth.supply
+  claim earth.supply == old earth.supply and earth.blades == old earth.blades
+
+  // Churning moves no soil, and only happens beneath tracks that move.
+  claim every k, before in old earth.cells {
+    earth.cells[k].soil == before.soil
+      and (earth.cells[k] == before or (machine.gait != :resting and is_beneath(machine.pose, k)))
+  }
 
   // Tracks that move weaken every cell beneath them, unless it's already slurry.
   claim if machine.gait != :resting {
@@ -30,25 +37,67 @@ pub fn churn_under(edit earth: Earth, machine: Machine) {
   }
 
   if machine.gait == :resting { return }
-  for cell in machine.pose.footprint() {
+  footprint = machine.pose.footprint()
+  for pad, cell in footprint {
+    invariant every k, now in earth.cells { now.strength() <= (old earth.cells)[k].strength() }
+    invariant every k, now in earth.cells {
+      now == (old earth.cells)[k]
+        or now.strength() < (old earth.cells)[k].strength()
+        or (old earth.cells)[k].is_slurry()
+    }
+
+    invariant every done in footprint[..pad] {
+      (old earth.cells)[done].is_slurry()
+        or earth.cells[done].strength() < (old earth.cells)[done].strength()
+    }
+
     earth.churn(cell, softness(earth.cells[cell]) * roughness(machine))
   }
 }
 
-// Wherever a pad is too heavy for its cell, clay oozes out into a ridge beside the track. That ends
-// when a machine comes to rest on ground that carries it, or on its belly.
+// Ground stops giving way when a machine comes to rest on what carries it, or on its belly.
+pub spec fn is_pressing(machine: Machine) -> Bool {
+  machine.gait == :driving or 0 < machine.sinkage < 600
+}
+
+spec fn is_overloaded(cell: Cell) -> Bool { strength_of(cell) < 200_000 / 20 }
+
+// Only clay moves. It only leaves an overloaded cell beneath a pad, and only for that pad's ridge.
+spec fn only_squeezes(before: [Cell], after: [Cell], pose: Pose) -> Bool {
+  before.size == cell_count and after.size == cell_count and every k, cell in after {
+    was = before[k]
+    cell == Cell { ..was, soil: Soil { ..was.soil, clay: cell.soil.clay } }
+      and (cell.soil.clay >= was.soil.clay or (is_beneath(pose, k) and is_overloaded(was)))
+      and (cell.soil.clay <= was.soil.clay or any pad in 0..20 {
+        k == cell_beside(pose, pad) and is_overloaded(before[cell_beneath(pose, pad)])
+      })
+  }
+}
+
+// Wherever a pad is too heavy for its cell, clay oozes out into a ridge beside the track.
 pub fn squeeze_under(edit earth: Earth, machine: Machine) {
-  claim earth.supply == old earth.supply
+  spec before = old earth.cells
+  spec pose = machine.pose
+
+  claim earth.supply == old earth.supply and earth.blades == old earth.blades
+  claim is_pressing(machine) or earth.cells == before
+  claim only_squeezes(before, earth.cells, pose)
 
   is_settling = 0 < machine.sinkage < deepest
   if machine.gait != :driving and not is_settling { return }
+  prove every pad in 0..20 { identical(pad_offset(pad), laws.pad_place(pad)) }
+  prove every pad in 0..20 { identical(ridge_offset(pad), laws.ridge_place(pad)) }
   for pad in 0..pad_count {
-    offset = pad_offset(pad)
-    beside = offset + vec2(0, sign(offset.y) * 1.9)
-    earth.squeeze(
-      machine.pose.cell_under(offset),
-      machine.pose.cell_under(beside),
-      weight / pad_count,
-    )
+    invariant only_squeezes(before, earth.cells, pose)
+
+    rut = machine.pose.cell_under(pad_offset(pad))
+    ridge = machine.pose.cell_under(ridge_offset(pad))
+    prove rut == cell_beneath(pose, pad) and ridge == cell_beside(pose, pad)
+    earth.squeeze(rut, ridge, weight / pad_count)
   }
+}
+
+fn ridge_offset(pad: Int) -> Vec2 {
+  offset = pad_offset(pad)
+  offset + vec2(0, sign(offset.y) * 1.9)
 }
