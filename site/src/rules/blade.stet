@@ -4,7 +4,10 @@ import shading { Vec2, vec2 }
 import ./cell { Soil }
 import ./earth { Earth }
 import ./forces { grip, rolling_drag, soil_drag }
-import ./laws { cell_at_edge, cell_past_edge, is_at_blade }
+import ./grid { cell_count }
+import ./laws {
+  Point, cell_at_edge, cell_past_edge, force_to_drive, grip_on, is_at_blade, is_past_an_end,
+}
 import ./machine { BladeSetting, Machine }
 
 // The height of the bank, and so of a causeway that's pushed out from it.
@@ -52,6 +55,50 @@ spec fn stays_at_blade(before: Earth, after: Earth, machine: Machine) -> Bool {
     and every k, cell in after.cells { cell == before.cells[k] or is_at_blade(machine.pose, k) }
 }
 
+spec fn level_of(machine: Machine) -> Int {
+  if machine.levers.blade == :digging { 1040 } else { 1200 }
+}
+
+// The most that the whole edge cuts in a tick.
+const full_bite = 880
+
+// A blade with room for a full bite cuts what stands above it, though its own spill may land there.
+spec fn cuts(before: Earth, after: Earth, machine: Machine, point: Point) -> Bool {
+  cell = cell_at_edge(machine.pose, point)
+  load = before.load(machine.id) + full_bite
+  has_room = load <= 10_000
+    and force_to_drive(machine.sinkage, load) <= grip_on(before, machine.pose) * 9 / 10
+  if has_room and before.cells[cell].height() > level_of(machine) {
+    after.cells[cell].height() < before.cells[cell].height() or is_past_an_end(machine.pose, cell)
+  } else {
+    true
+  }
+}
+
+// It leaves no hollow under its edge, unless it has all but run out.
+spec fn fills(after: Earth, machine: Machine, point: Point) -> Bool {
+  after.cells[cell_at_edge(machine.pose, point)].height() >= level_of(machine)
+    or after.load(machine.id) <= full_bite
+}
+
+// A load of 1100 or more spills off each end, unless there's a windrow there to hold it in.
+spec fn spills(before: Earth, after: Earth, machine: Machine) -> Bool {
+  load = after.load(machine.id)
+  every cell in 0..cell_count {
+    if is_past_an_end(machine.pose, cell) and load >= 1100 {
+      height = after.cells[cell].height()
+      height > min(before.cells[cell].height(), level_of(machine))
+    }
+  }
+}
+
+// It never cuts below its own height.
+spec fn keeps_to_its_level(before: Earth, after: Earth, machine: Machine) -> Bool {
+  every k, cell in after.cells {
+    cell.height() >= min(before.cells[k].height(), level_of(machine))
+  }
+}
+
 pub fn work_blade(edit earth: Earth, machine: Machine) {
   claim stays_at_blade(old earth, earth, machine)
 
@@ -63,8 +110,24 @@ pub fn work_blade(edit earth: Earth, machine: Machine) {
 
   // A blade never gathers more than it holds, or than its tracks can push.
   claim if earth.load(machine.id) > old earth.load(machine.id) {
-    earth.load(machine.id) <= capacity
-      and machine.resistance(earth) <= grip(old earth, machine.pose)
+    earth.load(machine.id) <= 10_000
+      and force_to_drive(machine.sinkage, earth.load(machine.id))
+        <= grip_on(old earth, machine.pose)
+  }
+
+  claim if is_pushing(machine) {
+    every point in 0..8 {
+      cuts(old earth, earth, machine, point) and fills(earth, machine, point)
+    }
+      and spills(old earth, earth, machine)
+      and keeps_to_its_level(old earth, earth, machine)
+  }
+
+  // One that's down and at rest keeps its load. Otherwise it drops 560 units a tick.
+  claim if not is_pushing(machine) {
+    is_holding = machine.gait == :resting and machine.levers.blade != :raised
+    earth.load(machine.id)
+      == max((old earth).load(machine.id) - if is_holding { 0 } else { 560 }, 0)
   }
 
   is_down = machine.levers.blade != :raised
@@ -77,11 +140,25 @@ pub fn work_blade(edit earth: Earth, machine: Machine) {
 
 fn push(edit earth: Earth, machine: Machine) {
   claim stays_at_blade(old earth, earth, machine)
+  claim every point in 0..8 { cuts(old earth, earth, machine, point) }
+  claim every point in 0..8 { fills(earth, machine, point) }
+  claim spills(old earth, earth, machine)
+  claim keeps_to_its_level(old earth, earth, machine)
 
   level = height_of(machine.levers.blade)
   limit = fullest(earth, machine)
   for point in 0..edge_points {
     invariant stays_at_blade(old earth, earth, machine)
+    invariant keeps_to_its_level(old earth, earth, machine)
+    invariant earth.load(machine.id) <= (old earth).load(machine.id) + bite * point
+    invariant every k, cell in earth.cells {
+      cell.height() <= max((old earth.cells)[k].height(), level)
+    }
+
+    invariant every done in 0..point { cuts(old earth, earth, machine, done) }
+    invariant earth.load(machine.id) <= bite * point or every done in 0..point {
+      earth.cells[cell_at_edge(machine.pose, done)].height() >= level
+    }
 
     cell = machine.pose.cell_under(edge_offset(point))
     prove cell == cell_at_edge(machine.pose, point)

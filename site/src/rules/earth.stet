@@ -46,6 +46,7 @@ spec fn only_changes(before: [Cell], after: [Cell], a: CellId, b: CellId) -> Boo
 pub fn Earth.scoop(edit self, cell: CellId, blade: MachineId, most: Size) {
   claim @supply == old @supply
   claim @load(blade) == old @load(blade) + min(most, old @cells[cell].height())
+  claim @cells[cell].height() + @load(blade) == old @cells[cell].height() + old @load(blade)
   claim only_changes(old @cells, @cells, cell, cell)
   claim every id, soil in @blades { id == blade or soil == (old @blades)[id] }
 
@@ -60,6 +61,7 @@ const mending = 12
 pub fn Earth.tip(edit self, blade: MachineId, cell: CellId, most: Size) {
   claim @supply == old @supply
   claim @load(blade) == max(old @load(blade) - most, 0)
+  claim @cells[cell].height() + @load(blade) == old @cells[cell].height() + old @load(blade)
   claim only_changes(old @cells, @cells, cell, cell)
   claim every id, soil in @blades { id == blade or soil == (old @blades)[id] }
   claim old @load(blade) > 0 or @cells == old @cells

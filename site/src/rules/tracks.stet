@@ -4,7 +4,9 @@ import ./cell { Cell, Soil, full_cover, soaked }
 import ./earth { Earth }
 import ./forces { deepest, weight }
 import ./grid { cell_count }
-import ./laws { cell_beneath, cell_beside, is_beneath, strength_of }
+import ./laws {
+  Pad, cell_beneath, cell_beside, is_beneath, is_beside, strength_of, unchurned_strength,
+}
 import ./machine { Machine }
 import ./pose { Pose, pad_count, pad_offset }
 
@@ -19,22 +21,29 @@ fn roughness(machine: Machine) -> Size {
   if machine.levers.steer.abs() > 0.6 { 2 } else { 1 }
 }
 
+// Slurry has lost half of its strength, and can lose no more.
+pub spec fn is_weakened(before: Cell, after: Cell) -> Bool {
+  strength_of(after) < strength_of(before) or 2 * strength_of(after) == unchurned_strength(after)
+}
+
 pub fn churn_under(edit earth: Earth, machine: Machine) {
   claim earth.supply == old earth.supply and earth.blades == old earth.blades
 
   // Churning moves no soil, and only happens beneath tracks that move.
   claim every k, before in old earth.cells {
-    earth.cells[k].soil == before.soil
+    earth.cells[k] == Cell { ..before, churn: earth.cells[k].churn }
       and (earth.cells[k] == before or (machine.gait != :resting and is_beneath(machine.pose, k)))
   }
 
   // Tracks that move weaken every cell beneath them, unless it's already slurry.
   claim if machine.gait != :resting {
-    every cell in machine.pose.footprint() {
-      (old earth.cells)[cell].is_slurry()
-        or earth.cells[cell].strength() < (old earth.cells)[cell].strength()
+    every pad in 0..20 {
+      cell = cell_beneath(machine.pose, pad)
+      is_weakened((old earth.cells)[cell], earth.cells[cell])
     }
   }
+
+  claim every k, before in old earth.cells { strength_of(earth.cells[k]) <= strength_of(before) }
 
   if machine.gait == :resting { return }
   footprint = machine.pose.footprint()
@@ -74,6 +83,20 @@ spec fn only_squeezes(before: [Cell], after: [Cell], pose: Pose) -> Bool {
   }
 }
 
+// An overloaded cell with clay to spare gets lower, and its ridge higher. A machine that stands
+// askew can have one cell serve as both, and that one may go either way.
+spec fn gives_way(before: [Cell], after: [Cell], pose: Pose, pad: Pad) -> Bool {
+  require before.size == cell_count and after.size == cell_count
+
+  (rut, ridge) = (cell_beneath(pose, pad), cell_beside(pose, pad))
+  if is_overloaded(before[rut]) and before[rut].soil.clay >= 100 and rut != ridge {
+    (after[rut].soil.clay < before[rut].soil.clay or is_beside(pose, rut))
+      and (after[ridge].soil.clay > before[ridge].soil.clay or is_beneath(pose, ridge))
+  } else {
+    true
+  }
+}
+
 // Wherever a pad is too heavy for its cell, clay oozes out into a ridge beside the track.
 pub fn squeeze_under(edit earth: Earth, machine: Machine) {
   spec before = old earth.cells
@@ -82,6 +105,9 @@ pub fn squeeze_under(edit earth: Earth, machine: Machine) {
   claim earth.supply == old earth.supply and earth.blades == old earth.blades
   claim is_pressing(machine) or earth.cells == before
   claim only_squeezes(before, earth.cells, pose)
+  claim if is_pressing(machine) {
+    every pad in 0..20 { gives_way(before, earth.cells, pose, pad) }
+  }
 
   is_settling = 0 < machine.sinkage < deepest
   if machine.gait != :driving and not is_settling { return }
@@ -89,6 +115,8 @@ pub fn squeeze_under(edit earth: Earth, machine: Machine) {
   prove every pad in 0..20 { identical(ridge_offset(pad), laws.ridge_place(pad)) }
   for pad in 0..pad_count {
     invariant only_squeezes(before, earth.cells, pose)
+    invariant every k, cell in earth.cells { cell.soil.clay >= before[k].soil.clay - 5 * pad }
+    invariant every done in 0..pad { gives_way(before, earth.cells, pose, done) }
 
     rut = machine.pose.cell_under(pad_offset(pad))
     ridge = machine.pose.cell_under(ridge_offset(pad))
