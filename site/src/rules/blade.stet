@@ -100,6 +100,8 @@ spec fn keeps_to_its_level(before: Earth, after: Earth, machine: Machine) -> Boo
 }
 
 pub fn work_blade(edit earth: Earth, machine: Machine) {
+  claim never panics
+  claim terminates
   claim stays_at_blade(old earth, earth, machine)
 
   // Only a blade that's pushing picks anything up.

@@ -8,6 +8,9 @@ pub const fleet_size = 4
 // A machine's number is also the number of its blade.
 pub type MachineId = Int where 0 <= it < fleet_size
 
+// With no more than this of either soil, no sum can overflow. A site has under a hundredth of it.
+const most_soil = 1_000_000_000
+
 // `supply` is what the site began with.
 pub type Earth {
   pub readonly cells: List<Cell>,
@@ -17,6 +20,7 @@ pub type Earth {
   // Every unit of clay and gravel is on the ground or on a blade.
   claim @cells.sum(clay_in) + @blades.sum(clay_on) == @supply.clay
   claim @cells.sum(gravel_in) + @blades.sum(gravel_on) == @supply.gravel
+  claim @supply.clay <= most_soil and @supply.gravel <= most_soil
 
 fn clay_in(cell: Cell) -> Int { cell.soil.clay }
 fn gravel_in(cell: Cell) -> Int { cell.soil.gravel }
@@ -27,7 +31,13 @@ pub fn Earth.new(take cells: List<Cell>) -> Earth {
   require cells.size == cell_count
 
   supply = Soil { clay: cells.sum(clay_in), gravel: cells.sum(gravel_in) }
+  if max(supply.clay, supply.gravel) > most_soil { panic("a site has too much soil") }
   Earth { cells, blades: List.filled(fleet_size, Soil {}), supply }
+}
+
+proof fn within_supply(earth: Earth, cell: CellId, blade: MachineId) {
+  claim max(earth.cells[cell].soil.clay, earth.cells[cell].soil.gravel) <= most_soil
+  claim max(earth.blades[blade].clay, earth.blades[blade].gravel) <= most_soil
 }
 
 pub fn Earth.load(self, blade: MachineId) -> Int { @blades[blade].amount() }
@@ -44,12 +54,14 @@ spec fn only_changes(before: [Cell], after: [Cell], a: CellId, b: CellId) -> Boo
 
 // Cuts up to `most` units from the top of a cell, onto a blade.
 pub fn Earth.scoop(edit self, cell: CellId, blade: MachineId, most: Size) {
+  claim never panics
   claim @supply == old @supply
   claim @load(blade) == old @load(blade) + min(most, old @cells[cell].height())
   claim @cells[cell].height() + @load(blade) == old @cells[cell].height() + old @load(blade)
   claim only_changes(old @cells, @cells, cell, cell)
   claim every id, soil in @blades { id == blade or soil == (old @blades)[id] }
 
+  proof within_supply(self, cell, blade)
   moved = @cells[cell].soil.top(most)
   transfer(edit @cells[cell].soil, edit @blades[blade], moved)
 }
@@ -59,6 +71,7 @@ const mending = 12
 
 // Lets up to `most` units fall from a blade, onto a cell.
 pub fn Earth.tip(edit self, blade: MachineId, cell: CellId, most: Size) {
+  claim never panics
   claim @supply == old @supply
   claim @load(blade) == max(old @load(blade) - most, 0)
   claim @cells[cell].height() + @load(blade) == old @cells[cell].height() + old @load(blade)
@@ -66,6 +79,7 @@ pub fn Earth.tip(edit self, blade: MachineId, cell: CellId, most: Size) {
   claim every id, soil in @blades { id == blade or soil == (old @blades)[id] }
   claim old @load(blade) > 0 or @cells == old @cells
 
+  proof within_supply(self, cell, blade)
   moved = @blades[blade].portion(most)
   transfer(edit @blades[blade], edit @cells[cell].soil, moved)
   @cells[cell].churn = max(@cells[cell].churn - moved.gravel * mending, 0)
@@ -100,6 +114,11 @@ pub fn Earth.squeeze(edit self, from: CellId, to: CellId, pressure: Size) {
 }
 
 fn Earth.carry(edit self, from: CellId, to: CellId, moved: Soil) {
+  proved require moved.clay <= @cells[from].soil.clay and moved.gravel <= @cells[from].soil.gravel
+  claim never panics
+
+  proof within_supply(self, to, 0)
+  proof within_supply(self, from, 0)
   if from == to { return }
   var source = @cells[from].soil
   transfer(edit source, edit @cells[to].soil, moved)

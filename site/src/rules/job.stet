@@ -55,6 +55,8 @@ spec fn is_worked(earth: Earth, machines: [Machine], cell: Int) -> Bool {
 
 // The machines move first, and then the ground answers.
 pub fn Job.step(edit self, order: Order) {
+  claim never panics except [clock_runs_out, nature.water_overflows]
+  claim terminates
   claim @earth.supply == old @earth.supply
   claim every id in 0..fleet_size {
     sinks_fairly(old @earth, (old @fleet).machines[id], @fleet.machines[id])
@@ -99,5 +101,7 @@ pub fn Job.step(edit self, order: Order) {
   }
 
   nature.tend(edit @earth, @tick, @weather())
-  @tick += 1
+  @tick = Size.of(@tick + 1) else clock_runs_out()
 }
+
+pub fn clock_runs_out() -> never { panic("a job has gone on for millions of years") }

@@ -37,6 +37,8 @@ spec fn only_slumps(before: [Cell], after: [Cell], tick: Size) -> Bool {
 }
 
 pub fn tend(edit earth: Earth, tick: Size, weather: Weather) {
+  claim never panics except [water_overflows]
+  claim terminates
   claim earth.supply == old earth.supply and earth.blades == old earth.blades
 
   // By itself soil only slides, to the next cell, and down a step of over 190 millimeters.
@@ -79,8 +81,10 @@ fn run_off(edit earth: Earth, from: CellId, to: CellId) {
   flow = min(earth.cells[from].pool(), drop / 3)
   if flow <= 0 { return }
   earth.set_water(from, earth.cells[from].water - flow)
-  earth.set_water(to, earth.cells[to].water + flow)
+  earth.set_water(to, Size.of(earth.cells[to].water + flow) else water_overflows())
 }
+
+pub fn water_overflows() -> never { panic("a pool is billions of kilometers deep") }
 
 // The water that a cell comes to hold if it's left alone. A hollow fills to the water table, and
 // clay above that is drier the higher it stands.

@@ -27,6 +27,8 @@ pub spec fn is_weakened(before: Cell, after: Cell) -> Bool {
 }
 
 pub fn churn_under(edit earth: Earth, machine: Machine) {
+  claim never panics
+  claim terminates
   claim earth.supply == old earth.supply and earth.blades == old earth.blades
 
   // Churning moves no soil, and only happens beneath tracks that move.
@@ -102,6 +104,8 @@ pub fn squeeze_under(edit earth: Earth, machine: Machine) {
   spec before = old earth.cells
   spec pose = machine.pose
 
+  claim never panics
+  claim terminates
   claim earth.supply == old earth.supply and earth.blades == old earth.blades
   claim is_pressing(machine) or earth.cells == before
   claim only_squeezes(before, earth.cells, pose)
