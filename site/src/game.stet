@@ -1,10 +1,12 @@
 // One site after another, with either the foreman or the player at the levers.
 import ./controls { Controls }
 import ./foreman/foreman { Foreman }
-import ./rules/grid { ticks_a_second }
+import ./rules/fleet { Fleet }
+import ./rules/grid { one_more, ticks_a_second }
 import ./rules/job { Job }
-import ./rules/layout { SiteNumber }
+import ./rules/layout { SiteNumber, site_after }
 import ./rules/machine { BladeSetting, Order }
+import ./rules/nature { water_overflows }
 
 // The foreman rests this long after a job, and then moves on to the next site.
 const tea_break = 9 * ticks_a_second
@@ -15,7 +17,7 @@ pub type Game {
   pub readonly foreman: Foreman?,
   pub readonly blade: BladeSetting = :level,
   pub readonly worked: Size = 0,
-  rested: Int = 0,
+  rested: Size = 0,
 }
 
 pub fn Game.new() -> Game { Game { job: Job(1), foreman: Foreman() } }
@@ -33,16 +35,25 @@ pub fn Game.toggle_foreman(edit self) {
 pub fn Game.set_blade(edit self, blade: BladeSetting) { (@blade, @foreman) = (blade, none) }
 
 pub fn Game.toggle_chain(edit self) {
+  claim never panics
+
   @foreman = none
   if @job.fleet.hooked is none { @job.hook() } else { @job.unhook() }
 }
 
 pub fn Game.step(edit self, controls: Controls) {
+  // Fleet.new panics if a site's wrecks are badly placed, and a test tries every layout.
+  claim never panics except [Fleet.new, one_more, site_after, water_overflows]
+  claim terminates
+
   if not controls.is_idle() { @foreman = none }
   is_over = @job.outcome() != :under_way
-  if not is_over { @worked += 1 }
-  if @foreman is some(foreman) and (is_over or foreman.task == :beaten) { @rested += 1 }
-  if @rested > tea_break { @go_to(@job.number + 1) }
+  if not is_over { @worked = one_more(@worked) }
+  if @foreman is some(foreman) and (is_over or foreman.task == :beaten) {
+    @rested = one_more(@rested)
+  }
+
+  if @rested > tea_break { @go_to(site_after(@job.number)) }
 
   order = @next_order(controls)
   @job.step(order)

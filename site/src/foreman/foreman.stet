@@ -2,7 +2,7 @@
 // the ground treats him no better.
 import shading { Vec2, vec2 }
 import ../rules/forces { bearing, weight }
-import ../rules/grid { ticks_a_second }
+import ../rules/grid { one_more, ticks_a_second }
 import ../rules/job { Job }
 import ../rules/layout { shore }
 import ../rules/machine { Machine, Order }
@@ -18,8 +18,8 @@ pub type Foreman {
   pub readonly task: Task = :backing,
   pub readonly route: Route? = none,
   planned_for: (Int, Int)? = none,
-  stalled: Int = 0,
-  worked: Int = 0,
+  stalled: Size = 0,
+  worked: Size = 0,
 }
 
 pub fn Foreman.new() -> Foreman { Foreman {} }
@@ -36,8 +36,8 @@ pub fn Foreman.drive(edit self, edit job: Job) -> Order {
   route = @plan(job, machine) else return Order {}
   is_moving =
     machine.gait == :driving and (machine.travel.abs() > 0.005 or machine.levers.steer.abs() > 0.3)
-  @stalled = if is_moving { 0 } else { @stalled + 1 }
-  @worked += 1
+  @stalled = if is_moving { 0 } else { one_more(@stalled) }
+  @worked = one_more(@worked)
   if @worked > patience { @begin(:beaten) }
   match @task {
     :backing => @back_off(job, machine.pose, route)

@@ -9,7 +9,7 @@ pub const fleet_size = 4
 pub type MachineId = Int where 0 <= it < fleet_size
 
 // With no more than this of either soil, no sum can overflow. A site has under a hundredth of it.
-const most_soil = 1_000_000_000
+pub const most_soil = 1_000_000_000
 
 // `supply` is what the site began with.
 pub type Earth {
@@ -29,13 +29,14 @@ fn gravel_on(blade: Soil) -> Int { blade.gravel }
 
 pub fn Earth.new(take cells: List<Cell>) -> Earth {
   require cells.size == cell_count
+  proved require every cell in cells { cell.soil.clay < 10_000 and cell.soil.gravel < 10_000 }
+  claim never panics
 
   supply = Soil { clay: cells.sum(clay_in), gravel: cells.sum(gravel_in) }
-  if max(supply.clay, supply.gravel) > most_soil { panic("a site has too much soil") }
   Earth { cells, blades: List.filled(fleet_size, Soil {}), supply }
 }
 
-proof fn within_supply(earth: Earth, cell: CellId, blade: MachineId) {
+pub proof fn within_supply(earth: Earth, cell: CellId, blade: MachineId) {
   claim max(earth.cells[cell].soil.clay, earth.cells[cell].soil.gravel) <= most_soil
   claim max(earth.blades[blade].clay, earth.blades[blade].gravel) <= most_soil
 }

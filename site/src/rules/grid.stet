@@ -10,6 +10,9 @@ pub const site_size = vec2(columns, rows)
 // The rules move on in equal ticks.
 pub const ticks_a_second = 60
 
+// A count of ticks would take millions of years to overflow, so claims against panics allow that.
+pub fn one_more(ticks: Size) -> Size { ticks + 1 }
+
 // The cells are numbered in rows from the north.
 pub type CellId = Int where 0 <= it < cell_count
 

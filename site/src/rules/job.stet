@@ -5,7 +5,7 @@ import ./fleet {
   Fleet, answers_levers, is_left_alone, is_never_shoved, moves_fairly, sinks_fairly,
   sinks_if_too_heavy,
 }
-import ./grid { cell_count }
+import ./grid { cell_count, one_more }
 import ./laws { are_neighbors, is_at_blade, is_beneath, is_beside }
 import ./layout { Layout, SiteNumber }
 import ./machine { Machine, Order }
@@ -55,7 +55,7 @@ spec fn is_worked(earth: Earth, machines: [Machine], cell: Int) -> Bool {
 
 // The machines move first, and then the ground answers.
 pub fn Job.step(edit self, order: Order) {
-  claim never panics except [clock_runs_out, nature.water_overflows]
+  claim never panics except [one_more, nature.water_overflows]
   claim terminates
   claim @earth.supply == old @earth.supply
   claim every id in 0..fleet_size {
@@ -101,7 +101,5 @@ pub fn Job.step(edit self, order: Order) {
   }
 
   nature.tend(edit @earth, @tick, @weather())
-  @tick = Size.of(@tick + 1) else clock_runs_out()
+  @tick = one_more(@tick)
 }
-
-pub fn clock_runs_out() -> never { panic("a job has gone on for millions of years") }

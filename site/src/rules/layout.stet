@@ -10,6 +10,8 @@ import ./weather { Weather }
 
 pub type SiteNumber = Int where it >= 1
 
+pub fn site_after(number: SiteNumber) -> SiteNumber { number + 1 }
+
 // The bank is level at least as far east as this.
 pub const shore: F32 = 36
 
@@ -42,6 +44,7 @@ fn wreck(x: F32, y: F32, seed: Int) -> Pose {
 
 pub fn Layout.cells(self) -> List<Cell> {
   claim result.size == cell_count
+  claim every cell in result { cell.soil.clay < 10_000 and cell.soil.gravel < 10_000 }
 
   List.filled_by(cell_count, cell => @cell_at(center_of(cell)))
 }
