@@ -147,6 +147,13 @@ pub spec fn is_left_alone(fleet: Fleet, id: MachineId, after: Machine) -> Bool {
   fleet.duties[id] is not (:parked | :sunk) or lets_go(fleet.machines[id].levers, after.levers)
 }
 
+// So after any tick, a parked machine that had come to rest hasn't stirred, whatever drove into it.
+pub proof fn stays_parked(fleet: Fleet, id: MachineId, after: Machine) {
+  require is_never_shoved(fleet, id, after), is_left_alone(fleet, id, after)
+  require fleet.duties[id] == :parked, fleet.machines[id].levers == Order {}
+  claim identical(after.pose, fleet.machines[id].pose) and after.levers == Order {}
+}
+
 // Moves every machine on by one tick. They all see the same ground.
 pub fn Fleet.step(edit self, earth: Earth, order: Order) {
   claim every id in 0..fleet_size { sinks_fairly(earth, (old @machines)[id], @machines[id]) }

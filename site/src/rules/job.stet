@@ -1,16 +1,16 @@
 // One rescue, from start to finish. This ties the other rules together.
-import ./blade { has_not_grown, is_pushing, work_blade }
 import ./earth { Earth, fleet_size }
+import ./earthworks {
+  after_every_turn, every_pass_weakens, only_pushing_blades_gather, soil_never_jumps, work_ground,
+}
 import ./fleet {
   Fleet, answers_levers, is_left_alone, is_never_shoved, moves_fairly, sinks_fairly,
   sinks_if_too_heavy,
 }
-import ./grid { cell_count, one_more }
-import ./laws { are_neighbors, is_at_blade, is_beneath, is_beside }
+import ./grid { one_more }
 import ./layout { Layout, SiteNumber }
-import ./machine { Machine, Order }
+import ./machine { Order }
 import ./nature
-import ./tracks { churn_under, is_pressing, squeeze_under }
 import ./weather { Weather, weather_at }
 
 pub type Outcome = under_way | rescued | all_sunk
@@ -45,14 +45,6 @@ pub fn Job.hook(edit self) { @fleet.hook() }
 
 pub fn Job.unhook(edit self) { @fleet.unhook() }
 
-// Whether a machine may move a cell's soil, given the ground and the loads as the tick began.
-spec fn is_worked(earth: Earth, machines: [Machine], cell: Int) -> Bool {
-  any machine in machines {
-    (is_pressing(machine) and (is_beneath(machine.pose, cell) or is_beside(machine.pose, cell)))
-      or ((is_pushing(machine) or earth.load(machine.id) > 0) and is_at_blade(machine.pose, cell))
-  }
-}
-
 // The machines move first, and then the ground answers.
 pub fn Job.step(edit self, order: Order) {
   claim never panics except [one_more, nature.water_overflows]
@@ -67,39 +59,13 @@ pub fn Job.step(edit self, order: Order) {
       and is_left_alone(old @fleet, id, @fleet.machines[id])
   }
 
-  // So a parked machine that has come to rest doesn't stir, whatever drives into it.
-  claim every id, before in (old @fleet).machines {
-    if (old @fleet).duties[id] == :parked and before.levers == Order {} {
-      identical(@fleet.machines[id].pose, before.pose) and @fleet.machines[id].levers == Order {}
-    }
-  }
-
-  // A blade only picks soil up while its own machine pushes it.
-  claim every id, machine in @fleet.machines {
-    is_pushing(machine) or has_not_grown((old @earth).blades[id], @earth.blades[id])
-  }
-
-  // Soil only moves where a machine works, next to that, or at a step that's too steep to stand.
-  claim every k, cell in @earth.cells {
-    cell.soil == (old @earth).cells[k].soil
-      or nature.is_on_a_steep_step((old @earth).cells, k)
-      or any near in 0..cell_count {
-        (near == k or are_neighbors(near, k)) and is_worked(old @earth, @fleet.machines, near)
-      }
-  }
+  claim @earth == after_every_turn(old @earth, @fleet.machines, old @tick)
+  claim every_pass_weakens(old @earth, @earth, @fleet.machines, old @tick)
+  claim only_pushing_blades_gather(old @earth, @earth, @fleet.machines)
+  claim soil_never_jumps(old @earth, @earth, @fleet.machines)
+  claim @tick == old @tick + 1
 
   @fleet.step(@earth, order)
-  for done, machine in @fleet.machines {
-    invariant every id in done..fleet_size { @earth.blades[id] == (old @earth).blades[id] }
-    invariant every k, cell in @earth.cells {
-      cell.soil == (old @earth).cells[k].soil or is_worked(old @earth, @fleet.machines, k)
-    }
-
-    churn_under(edit @earth, machine)
-    squeeze_under(edit @earth, machine)
-    work_blade(edit @earth, machine)
-  }
-
-  nature.tend(edit @earth, @tick, @weather())
+  work_ground(edit @earth, @fleet.machines, @tick)
   @tick = one_more(@tick)
 }

@@ -1,5 +1,5 @@
 // One bulldozer: how it sinks, and how it moves. It only reads the ground. What it does to the
-// ground is in tracks.stet and blade.stet.
+// ground is in earthworks.stet.
 import shading { Vec2, clamp, vec2 }
 import ./earth { Earth, MachineId }
 import ./forces { Sinkage, bearing, deepest, grip, rolling_drag, soil_drag, weight }

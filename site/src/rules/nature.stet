@@ -36,6 +36,13 @@ spec fn only_slumps(before: [Cell], after: [Cell], tick: Size) -> Bool {
   }
 }
 
+// A tick tends one cell in fifteen, and that can change its neighbors too.
+pub spec fn is_tended(cell: Int, tick: Size) -> Bool {
+  any near in 0..cell_count {
+    near % 15 == tick % 15 and (near == cell or are_neighbors(near, cell))
+  }
+}
+
 pub fn tend(edit earth: Earth, tick: Size, weather: Weather) {
   claim never panics except [water_overflows]
   claim terminates
@@ -45,14 +52,18 @@ pub fn tend(edit earth: Earth, tick: Size, weather: Weather) {
   claim Earth.squeeze never called and Earth.scoop never called
   claim before Earth.slide(ground, from, to, _) { is_steep(ground.cells, from, to) }
   claim only_slumps(old earth.cells, earth.cells, tick)
+  claim every k, cell in earth.cells { cell == (old earth.cells)[k] or is_tended(k, tick) }
 
   is_drying = tick / ticks_a_round % 2 == 0
   for cell in tick % ticks_a_round..cell_count by ticks_a_round {
     invariant only_slumps(old earth.cells, earth.cells, tick)
+    invariant every k, now in earth.cells { now == (old earth.cells)[k] or is_tended(k, tick) }
 
     for neighbor in neighbors(cell) {
       invariant only_slumps(old earth.cells, earth.cells, tick)
+      invariant every k, now in earth.cells { now == (old earth.cells)[k] or is_tended(k, tick) }
 
+      prove is_tended(cell, tick) and is_tended(neighbor, tick)
       prove neighbor == cell or (are_neighbors(cell, neighbor) and neighbor % 15 != tick % 15)
       slump(edit earth, cell, neighbor)
       run_off(edit earth, cell, neighbor)
