@@ -120,3 +120,18 @@ test "an order that isn't a number is no order" {
   machine.run(all_of(bank), each(Order { throttle: F32.nan() }, Order { steer: F32.nan() }), 1)
   expect machine.pose == start and machine.gait == :resting
 }
+
+// At a fourteenth of its grip it loses 4.4% of its 0.17 cells a tick, and at all of it, 62%.
+test "the harder it pulls, the more its tracks slip" {
+  (towing, step) = each((0, 0.16247), (60_000, 0.1173), (130_000, 0.0646))
+  var machine = Machine(0, start)
+  machine.run(all_of(bank), ahead, 20)
+  from = machine.pose.at.x
+  machine.drive(all_of(bank), Size(towing), Room {})
+  expect (F64(machine.pose.at.x - from) - step).abs() < 0.0001
+}
+
+test "a step of over a fifth of a cell is cut short" {
+  (step, x) = each((0.195, 20.195), (0.4, 20.1), (50.0, 20.0))
+  expect (F64(Room {}.end_of_step(start.at, vec2(F32(step), 0)).x) - x).abs() < 0.0001
+}
