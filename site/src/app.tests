@@ -2,9 +2,9 @@ import shading { vec2 }
 import test_tabs { BoundingBox, BrowserTab, becomes_true, css, open_tab, role, wait }
 import ./draw/ducks { Family }
 import ./looking {
-  brightness, color_at, colors_along, draw, is_blue, is_clay, is_gray, is_green, is_inside,
-  space_between, is_red, is_streaked, is_water, is_yellow, open_site, point_at, shows_dashes,
-  shows_near,
+  brightness, color_at, colors_along, colors_in, draw, is_blue, is_clay, is_gray, is_green,
+  is_inside, space_between, is_red, is_streaked, is_water, is_yellow, open_site, point_at,
+  shows_dashes, shows_near,
 }
 import ./rules/job { Job }
 import ./rules/layout { Layout }
@@ -192,6 +192,65 @@ test "a working engine smokes, and a blade shows its load" {
   wait(2s)
   draw(tab)
   expect colors_along(tab, vec2(15.5, 21), vec2(15.5, 24), 6).any(is_clay)
+}
+
+// Which of 24 places, going north from the duck, has the crest of a ripple. The water there is
+// dark.
+fn crest_north_of_duck(tab: BrowserTab) -> Int? {
+  draw(tab)
+  colors_along(tab, vec2(82, 37.6), vec2(82, 35.6), 24).find_where(color => brightness(color) > 100)
+}
+
+test "a ripple spreads over the water behind the duck" {
+  set_time_limit(8m)
+  tab = open_site(pixel_ratio: 2.0)
+  tab.press("1")
+  wait(1s)
+  near = crest_north_of_duck(tab)
+  wait(300ms)
+  far = crest_north_of_duck(tab)
+  expect near is some(2..=6) and far is some(11..=15)
+}
+
+test "a blade that's pushing gravel raises dust, which clears once it stops" {
+  set_time_limit(8m)
+  tab = open_site()
+  tab.press("2")
+  tab.key_down("up")
+  wait(3s)
+  draw(tab)
+
+  // Dust is much paler than the bare clay beside the blade's west end.
+  dusty = colors_along(tab, vec2(8.4, 31), vec2(8.4, 33.2), 11)
+  tab.key_up("up")
+  wait(2s)
+  draw(tab)
+  clear = colors_along(tab, vec2(8.4, 31), vec2(8.4, 33.2), 11)
+  expect clear.all(is_clay)
+  expect any k in 0..11 { dusty[k].b > clear[k].b + 20 }
+}
+
+test "a machine that's sinking throws clods of mud behind it, which soon vanish" {
+  set_time_limit(8m)
+  tab = open_site(pixel_ratio: 2.0)
+  tab.press("1")
+  tab.key_down("up")
+  wait(800ms)
+  tab.key_up("up")
+  point_at(tab, vec2(70, 11))
+  tab.pointer_down()
+  wait(4500ms)
+  draw(tab)
+
+  // This is the edge of the bank, which it has left too far behind to change.
+  (corner, size) = (vec2(37, 10), vec2(3.5, 5.25))
+  spattered = colors_in(tab, corner, size)
+  wait(3s)
+  draw(tab)
+  clean = colors_in(tab, corner, size)
+  clods =
+    List.filled_by(100, k => k).filter(k => brightness(spattered[k]) < brightness(clean[k]) - 15)
+  expect 3 <= clods.size <= 30 and clods.all(k => spattered[k].r > spattered[k].b + 15)
 }
 
 test "rain streaks the picture, and at night the lamps and the wreck's beacon light it" {

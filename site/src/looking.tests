@@ -5,7 +5,8 @@ import test_tabs { BoundingBox, BrowserTab, TestColor, css, open_blank_tab, wait
 // The window is sized so that the whole site shows, at exactly this many pixels to a cell.
 const scale = 6
 
-pub fn open_site() -> BrowserTab {
+// A `pixel_ratio` of 2 shows things that are only a fraction of a cell across.
+pub fn open_site(pixel_ratio: F64 = 1.0) -> BrowserTab {
   tab = open_blank_tab()
   tab.add_gpu()
   tab.resize(104 * scale, 60 * scale)
@@ -15,7 +16,7 @@ pub fn open_site() -> BrowserTab {
 
   // The dashboard needs room too.
   dashboard = tab.bounding_box(css(".dashboard")).height.ceil().to_int_clamped(0, 500)
-  tab.resize(104 * scale, 60 * scale + dashboard)
+  tab.resize(104 * scale, 60 * scale + dashboard, pixel_ratio: pixel_ratio)
   tab
 }
 
@@ -46,6 +47,11 @@ pub fn shows_near(tab: BrowserTab, place: Vec2, is_wanted: fn(TestColor) -> Bool
 // The colors at evenly spaced places along a line.
 pub fn colors_along(tab: BrowserTab, from: Vec2, to: Vec2, count: Size) -> List<TestColor> {
   List.filled_by(count, k => color_at(tab, from.mix(to, F32(k) / F32(count))))
+}
+
+// The colors at ten by ten places in a rectangle.
+pub fn colors_in(tab: BrowserTab, corner: Vec2, size: Vec2) -> List<TestColor> {
+  List.filled_by(100, k => color_at(tab, corner + size.times(vec2(F32(k % 10), F32(k / 10))) / 10))
 }
 
 // Whether a dashed line runs north and south through a place.

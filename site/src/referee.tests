@@ -67,7 +67,8 @@ pub fn expect_fair_ground(before: Job, after: Job) {
   expect soil_in(after) == soil_in(before)
   for k, cell in before.earth.cells {
     if after.earth.cells[k].soil == cell.soil { continue }
-    is_steep = [k - 1, k + 1, k - 104, k + 104].filter_map(near => before.earth.cells.get(near))
+    is_steep = [k - 1, k + 1, k - 104, k + 104]
+      .filter_map(near => before.earth.cells.get(near))
       .any(other => (other.height() - cell.height()).abs() > 190)
     (x, y) = (F64(k % 104) + 0.5, F64(k / 104) + 0.5)
     expect is_steep or after.fleet.machines.any(machine => distance(machine, x, y) < 8)
