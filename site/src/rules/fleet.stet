@@ -154,6 +154,26 @@ pub proof fn stays_parked(fleet: Fleet, id: MachineId, after: Machine) {
   claim identical(after.pose, fleet.machines[id].pose) and after.levers == Order {}
 }
 
+// A machine joins the rescue list just when it has sunk, and leaves it just when it's out of its
+// hole and over the line. And while any machine is off the list, there's one to drive.
+pub spec fn keeps_the_list(before: Fleet, after: Fleet) -> Bool {
+  (after.driver is not none or every duty in after.duties { duty == :sunk })
+    and every id, machine in after.machines {
+      if before.duties[id] == :sunk {
+        (after.duties[id] != :sunk) == (machine.sinkage == 0 and machine.pose.at.x < 33)
+      } else {
+        (after.duties[id] == :sunk) == (machine.sinkage >= 450)
+      }
+    }
+}
+
+// The chain never snaps. It only drops when the wreck is rescued, or the driver sinks.
+pub spec fn keeps_the_chain(before: Fleet, after: Fleet) -> Bool {
+  wreck = before.hooked else return after.hooked is none
+  tractor = before.driver else return false
+  after.hooked == wreck or after.duties[wreck] != :sunk or after.duties[tractor] == :sunk
+}
+
 // Moves every machine on by one tick. They all see the same ground.
 pub fn Fleet.step(edit self, earth: Earth, order: Order) {
   claim every id in 0..fleet_size { sinks_fairly(earth, (old @machines)[id], @machines[id]) }
@@ -165,23 +185,8 @@ pub fn Fleet.step(edit self, earth: Earth, order: Order) {
   claim every id in 0..fleet_size { moves_fairly(earth, old self, id, @machines[id]) }
   claim every id in 0..fleet_size { is_never_shoved(old self, id, @machines[id]) }
   claim every id in 0..fleet_size { is_left_alone(old self, id, @machines[id]) }
-
-  // A machine joins the rescue list just when it has sunk, and leaves it just when it's out of its
-  // hole and over the line. And while any machine is off the list, there's one to drive.
-  claim every id in 0..fleet_size {
-    if (old @duties)[id] == :sunk {
-      (@duties[id] != :sunk) == (@machines[id].sinkage == 0 and @machines[id].pose.at.x < 33)
-    } else {
-      (@duties[id] == :sunk) == (@machines[id].sinkage >= 450)
-    }
-  }
-
-  claim @driver is not none or every duty in @duties { duty == :sunk }
-
-  // The chain never snaps. It only drops when the wreck is rescued, or the driver sinks.
-  claim if (old @hooked) is some(wreck) and (old @driver) is some(tractor) {
-    @hooked == wreck or @duties[wreck] != :sunk or @duties[tractor] == :sunk
-  }
+  claim keeps_the_list(old self, self)
+  claim keeps_the_chain(old self, self)
 
   @get_ready(earth, order)
   pull = @pull_on_chain()

@@ -4,8 +4,8 @@ import ./earthworks {
   after_every_turn, every_pass_weakens, only_pushing_blades_gather, soil_never_jumps, work_ground,
 }
 import ./fleet {
-  Fleet, answers_levers, is_left_alone, is_never_shoved, moves_fairly, sinks_fairly,
-  sinks_if_too_heavy,
+  Fleet, answers_levers, is_left_alone, is_never_shoved, keeps_the_chain, keeps_the_list,
+  moves_fairly, sinks_fairly, sinks_if_too_heavy,
 }
 import ./grid { one_more }
 import ./layout { Layout, SiteNumber }
@@ -59,6 +59,7 @@ pub fn Job.step(edit self, order: Order) {
       and is_left_alone(old @fleet, id, @fleet.machines[id])
   }
 
+  claim keeps_the_list(old @fleet, @fleet) and keeps_the_chain(old @fleet, @fleet)
   claim @earth == after_every_turn(old @earth, @fleet.machines, old @tick)
   claim every_pass_weakens(old @earth, @earth, @fleet.machines, old @tick)
   claim only_pushing_blades_gather(old @earth, @earth, @fleet.machines)

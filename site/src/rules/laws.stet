@@ -2,7 +2,7 @@
 // runs, and it shares no formula or constant with the code, so a slip in one can't change both.
 import shading { Vec2, vec2 }
 import ./cell { Cell }
-import ./earth { Earth }
+import ./earth { Earth, MachineId }
 import ./grid { CellId }
 import ./pose { Pose }
 
@@ -120,6 +120,12 @@ pub spec fn is_one_step(from: Vec2, to: Vec2) -> Bool {
   opaque
 
   (to - from).length() <= 0.2
+}
+
+// Claims about blades and slopes measure by these two of the code's functions.
+pub proof fn heights_and_loads_count_both_soils(earth: Earth, cell: Cell, id: MachineId) {
+  claim cell.height() == cell.soil.clay + cell.soil.gravel
+  claim earth.load(id) == earth.blades[id].clay + earth.blades[id].gravel
 }
 
 // The next two are what a player counts on, so they have to outlast any change to the numbers.
