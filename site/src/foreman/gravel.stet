@@ -1,7 +1,7 @@
 // Finds where the foreman should begin his next push.
 import shading { Vec2, direction }
 import ../rules/blade { capacity, edge_ahead, grade }
-import ../rules/earth { Earth, most_soil, within_supply }
+import ../rules/earth { Earth, most_soil }
 import ../rules/grid { cell_at, site_size }
 
 // A straight run from `start` to the mouth of the causeway, and the gravel that lies along it.
@@ -40,7 +40,6 @@ fn is_in_yard(at: Vec2) -> Bool { at.x > 4.5 and 13 < at.y < site_size.y - 4.5 }
 fn loose_gravel(earth: Earth, at: Vec2) -> Int {
   claim 0 <= result <= most_soil
 
-  proof within_supply(earth, cell_at(at), 0)
   cell = earth.cells[cell_at(at)]
   (cell.height() - grade).clamp(0, cell.soil.gravel)
 }

@@ -150,6 +150,7 @@ fn push(edit earth: Earth, machine: Machine) {
   level = height_of(machine.levers.blade)
   limit = fullest(earth, machine)
   for point in 0..edge_points {
+    // Each point of the edge brings its own cell toward the level, and leaves the rest alone.
     invariant stays_at_blade(old earth, earth, machine)
     invariant keeps_to_its_level(old earth, earth, machine)
     invariant earth.load(machine.id) <= (old earth).load(machine.id) + bite * point
@@ -157,6 +158,7 @@ fn push(edit earth: Earth, machine: Machine) {
       cell.height() <= max((old earth.cells)[k].height(), level)
     }
 
+    // So a cell that has been cut stays cut, and one that has been filled stays filled.
     invariant every done in 0..point { cuts(old earth, earth, machine, done) }
     invariant earth.load(machine.id) <= bite * point or every done in 0..point {
       earth.cells[cell_at_edge(machine.pose, done)].height() >= level

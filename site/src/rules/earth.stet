@@ -36,7 +36,7 @@ pub fn Earth.new(take cells: List<Cell>) -> Earth {
   Earth { cells, blades: List.filled(fleet_size, Soil {}), supply }
 }
 
-pub proof fn within_supply(earth: Earth, cell: CellId, blade: MachineId) {
+proof fn within_supply(earth: Earth, cell: CellId, blade: MachineId) {
   claim max(earth.cells[cell].soil.clay, earth.cells[cell].soil.gravel) <= most_soil
   claim max(earth.blades[blade].clay, earth.blades[blade].gravel) <= most_soil
 }
@@ -62,7 +62,6 @@ pub fn Earth.scoop(edit self, cell: CellId, blade: MachineId, most: Size) {
   claim only_changes(old @cells, @cells, cell, cell)
   claim every id, soil in @blades { id == blade or soil == (old @blades)[id] }
 
-  proof within_supply(self, cell, blade)
   moved = @cells[cell].soil.top(most)
   transfer(edit @cells[cell].soil, edit @blades[blade], moved)
 }
@@ -118,8 +117,6 @@ fn Earth.carry(edit self, from: CellId, to: CellId, moved: Soil) {
   proved require moved.clay <= @cells[from].soil.clay and moved.gravel <= @cells[from].soil.gravel
   claim never panics
 
-  proof within_supply(self, to, 0)
-  proof within_supply(self, from, 0)
   if from == to { return }
   var source = @cells[from].soil
   transfer(edit source, edit @cells[to].soil, moved)

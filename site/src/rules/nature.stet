@@ -56,7 +56,6 @@ pub fn tend(edit earth: Earth, tick: Size, weather: Weather) {
 
   is_drying = tick / ticks_a_round % 2 == 0
   for cell in tick % ticks_a_round..cell_count by ticks_a_round {
-    invariant only_slumps(old earth.cells, earth.cells, tick)
     invariant every k, now in earth.cells { now == (old earth.cells)[k] or is_tended(k, tick) }
 
     for neighbor in neighbors(cell) {

@@ -51,12 +51,6 @@ pub fn churn_under(edit earth: Earth, machine: Machine) {
   footprint = machine.pose.footprint()
   for pad, cell in footprint {
     invariant every k, now in earth.cells { now.strength() <= (old earth.cells)[k].strength() }
-    invariant every k, now in earth.cells {
-      now == (old earth.cells)[k]
-        or now.strength() < (old earth.cells)[k].strength()
-        or (old earth.cells)[k].is_slurry()
-    }
-
     invariant every done in footprint[..pad] {
       (old earth.cells)[done].is_slurry()
         or earth.cells[done].strength() < (old earth.cells)[done].strength()
