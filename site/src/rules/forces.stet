@@ -21,6 +21,8 @@ pub fn bearing(earth: Earth, pose: Pose) -> Int {
 
 // Tracks slip when they shear the ground, so weak ground gives little grip.
 pub fn grip(earth: Earth, pose: Pose) -> Int {
+  claim never panics
+  claim terminates
   claim result == laws.grip_on(earth, pose)
 
   min(bearing(earth, pose) * 9 / 20, most_grip)
