@@ -88,3 +88,11 @@ test "the pointer can't lead it through the parked machines" {
   var game = Game()
   game.hold(Controls { target: vec2(40, 1) }, 15s)
 }
+
+test "a machine that's backed into the fence doesn't dig with its blade" {
+  var game = Game()
+  game.set_blade(:digging)
+  game.hold(Controls { held: [:left] }, 500ms)
+  game.hold(Controls { held: [:astern] }, 3s)
+  expect game.job.earth.load(gus) == 0
+}

@@ -4,6 +4,7 @@ import ./machine { Order }
 import ./pose { Pose }
 import ./room { Room }
 import ./samples { bank, bog }
+import ./steering { drive_to }
 
 const start = Pose { at: vec2(10.5, 30.5) }
 const heap = Cell { ..bank, soil: Soil { clay: grade, gravel: 400 } }
@@ -68,4 +69,17 @@ test "backing away or raising the blade leaves the load in a pile" {
   run(edit earth, edit machine, each(Order { throttle: -1, blade: :level }, Order {}), 60)
   expect earth.load(0) == 0
   expect any x in 23..28 { soil_at(earth, F32(x), 30).gravel > 450 }
+}
+
+test "a machine that pushes head on at another keeps its load" {
+  var earth = shore(), machine = Machine(0, start)
+  other = vec2(29, 31 + F32(each(0..8)) / 2)
+  for _ in 0..240 {
+    machine.settle(earth)
+    machine.obey(drive_to(machine.pose, other, blade: :level))
+    machine.drive(earth, 0, Room { others: [other] })
+    work_blade(edit earth, machine)
+  }
+
+  expect earth.load(0) > 5000
 }
