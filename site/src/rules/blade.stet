@@ -39,8 +39,9 @@ fn fullest(earth: Earth, machine: Machine) -> Int {
   min(spare / soil_drag, capacity)
 }
 
+// A machine is backing whenever its throttle is astern, even if something holds it where it is.
 pub spec fn is_pushing(machine: Machine) -> Bool {
-  machine.gait == :driving and machine.travel >= 0 and machine.levers.blade != :raised
+  machine.gait == :driving and machine.levers.throttle >= 0 and machine.levers.blade != :raised
 }
 
 // Whether there's no more clay than there was, and no more gravel.
