@@ -136,7 +136,7 @@ pub fn work_blade(edit earth: Earth, machine: Machine) {
   is_down = machine.levers.blade != :raised
   match machine.gait {
     :resting if is_down => {}
-    :driving if is_down and machine.travel >= 0 => push(edit earth, machine)
+    :driving if is_down and machine.levers.throttle >= 0 => push(edit earth, machine)
     else => let_fall(edit earth, machine)
   }
 }
