@@ -1,4 +1,4 @@
-import ./grid { cell_at }
+import ./grid { cell_at, center_of }
 import ./machine { Order }
 import ./pose { Pose }
 import ./room { Room }
@@ -22,6 +22,14 @@ test "a machine that stands on firm ground leaves no mark" {
   var earth = all_of(bank), machine = Machine(0, start)
   run(edit earth, edit machine, 0, 60)
   expect earth.cells.all(cell => cell == bank)
+}
+
+test "nor does one that had begun to sink, once it has stopped on ground that carries it" {
+  // Its front pads are over the end of the causeway.
+  cells = List.filled_by(cell_count, cell => if center_of(cell).x < 22 { causeway } else { bog })
+  var earth = Earth(cells), machine = Machine(0, start, sinkage: each(0, 1, 70))
+  run(edit earth, edit machine, 0, 60)
+  expect earth.cells[start.cell_under(vec2(2.2, 2))] == bog
 }
 
 test "every pass weakens the ground under the tracks, and nowhere else" {
