@@ -8,7 +8,7 @@ import ./laws {
 }
 import ./machine { Machine }
 import ./nature
-import ./tracks { churn_under, is_pressing, is_weakened, squeeze_under }
+import ./tracks { churn_under, is_weakened, may_press, squeeze_under }
 import ./weather { weather_at }
 
 pub fn work_ground(edit earth: Earth, machines: [Machine], tick: Size) {
@@ -117,7 +117,7 @@ pub spec fn soil_never_jumps(before: Earth, after: Earth, machines: [Machine]) -
 // Whether a machine may move a cell's soil, given the loads as the tick began.
 spec fn is_worked(earth: Earth, machines: [Machine], cell: Int) -> Bool {
   any machine in machines {
-    (is_pressing(machine) and (is_beneath(machine.pose, cell) or is_beside(machine.pose, cell)))
+    (may_press(machine) and (is_beneath(machine.pose, cell) or is_beside(machine.pose, cell)))
       or ((is_pushing(machine) or earth.load(machine.id) > 0) and is_at_blade(machine.pose, cell))
   }
 }

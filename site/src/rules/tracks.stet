@@ -5,7 +5,8 @@ import ./earth { Earth }
 import ./forces { deepest, weight }
 import ./grid { cell_count }
 import ./laws {
-  Pad, cell_beneath, cell_beside, is_beneath, is_beside, strength_of, unchurned_strength,
+  Pad, cell_beneath, cell_beside, is_beneath, is_beside, is_too_heavy, strength_of,
+  unchurned_strength,
 }
 import ./machine { Machine }
 import ./pose { Pose, pad_count, pad_offset }
@@ -60,9 +61,14 @@ pub fn churn_under(edit earth: Earth, machine: Machine) {
   }
 }
 
-// Ground stops giving way when a machine comes to rest on what carries it, or on its belly.
-pub spec fn is_pressing(machine: Machine) -> Bool {
+// Ground only gives way under a machine that's driving, or that has sunk, but not to its belly.
+pub spec fn may_press(machine: Machine) -> Bool {
   machine.gait == :driving or 0 < machine.sinkage < 600
+}
+
+// It stops giving way when the machine comes to rest on what carries it.
+spec fn is_pressing(earth: Earth, machine: Machine) -> Bool {
+  may_press(machine) and (machine.gait != :resting or is_too_heavy(earth, machine.pose))
 }
 
 spec fn is_overloaded(cell: Cell) -> Bool { strength_of(cell) < 200_000 / 20 }
@@ -101,9 +107,9 @@ pub fn squeeze_under(edit earth: Earth, machine: Machine) {
   claim never panics
   claim terminates
   claim earth.supply == old earth.supply and earth.blades == old earth.blades
-  claim is_pressing(machine) or earth.cells == before
+  claim is_pressing(old earth, machine) or earth.cells == before
   claim only_squeezes(before, earth.cells, pose)
-  claim if is_pressing(machine) {
+  claim if is_pressing(old earth, machine) {
     every pad in 0..20 { gives_way(before, earth.cells, pose, pad) }
   }
 
