@@ -2,7 +2,7 @@
 import shading { Vec2, sign, vec2 }
 import ./cell { Cell, Soil, full_cover, soaked }
 import ./earth { Earth }
-import ./forces { deepest, weight }
+import ./forces { bearing, deepest, weight }
 import ./grid { cell_count }
 import ./laws {
   Pad, cell_beneath, cell_beside, is_beneath, is_beside, is_too_heavy, strength_of,
@@ -115,6 +115,7 @@ pub fn squeeze_under(edit earth: Earth, machine: Machine) {
 
   is_settling = 0 < machine.sinkage < deepest
   if machine.gait != :driving and not is_settling { return }
+  if machine.gait == :resting and bearing(earth, machine.pose) >= weight { return }
   prove every pad in 0..20 { identical(pad_offset(pad), laws.pad_place(pad)) }
   prove every pad in 0..20 { identical(ridge_offset(pad), laws.ridge_place(pad)) }
   for pad in 0..pad_count {
