@@ -1,8 +1,10 @@
 import ./grid { cell_at, center_of }
 import ./machine { Order }
+import ./nature
 import ./pose { Pose }
 import ./room { Room }
 import ./samples { all_of, bank, bog, causeway }
+import ./weather { Weather }
 
 const start = Pose { at: vec2(20.5, 30.5) }
 const under_track = cell_at(vec2(26, 32))
@@ -41,6 +43,19 @@ test "every pass weakens the ground under the tracks, and nowhere else" {
   }
 
   expect earth.cells[between_tracks].churn == 0
+}
+
+test "a pass over a worn patch in a shower doesn't leave it stronger once it has dried" {
+  worn = Cell { soil: Soil { clay: 1200, gravel: 100 }, water: 31, churn: 12_000 }
+  var crossed = Earth(List.filled_by(cell_count, k => if k == under_track { worn } else { bank }))
+  var spared = copy crossed, machine = Machine(0, start)
+  run(edit crossed, edit machine, 1, 120)
+  for tick in 0..12 * 60 {
+    nature.tend(edit crossed, tick, Weather {})
+    nature.tend(edit spared, tick, Weather {})
+  }
+
+  expect crossed.cells[under_track].strength() <= spared.cells[under_track].strength()
 }
 
 test "enough passes wear a causeway out" {
