@@ -64,3 +64,7 @@ pub proof fn gravel_helps_and_water_harms(cell: Cell, gravel: Size, water: Size)
 
   claim if water >= cell.water { Cell { ..cell, water }.strength() <= cell.strength() }
 }
+
+pub proof fn churning_harms(cell: Cell, churn: Size) {
+  claim if churn >= cell.churn { Cell { ..cell, churn }.strength() <= cell.strength() }
+}

@@ -132,6 +132,7 @@ pub fn Earth.churn(edit self, cell: CellId, amount: Size) {
   // Churning always weakens a cell, unless it's already slurry, and strengthens none.
   claim if amount > 0 and not before.is_slurry() { @cells[cell].strength() < before.strength() }
   claim every k in 0..cell_count { @cells[k].strength() <= (old @cells)[k].strength() }
+  claim @cells[cell].churn >= before.churn
 
   @cells[cell].churn = min(@cells[cell].churn + amount, @cells[cell].most_churn())
 }

@@ -48,6 +48,9 @@ pub fn churn_under(edit earth: Earth, machine: Machine) {
 
   claim every k, before in old earth.cells { strength_of(earth.cells[k]) <= strength_of(before) }
 
+  // They never undo any wear, so a cell is no stronger for them later, when it's dry or covered.
+  claim every k, before in old earth.cells { earth.cells[k].churn >= before.churn }
+
   if machine.gait == :resting { return }
   footprint = machine.pose.footprint()
   for pad, cell in footprint {
