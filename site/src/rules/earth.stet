@@ -134,6 +134,7 @@ pub fn Earth.churn(edit self, cell: CellId, amount: Size) {
   claim every k in 0..cell_count { @cells[k].strength() <= (old @cells)[k].strength() }
   claim @cells[cell].churn >= before.churn
 
+  if @cells[cell].is_slurry() { return }
   @cells[cell].churn = min(@cells[cell].churn + amount, @cells[cell].most_churn())
 }
 
