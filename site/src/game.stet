@@ -32,12 +32,17 @@ pub fn Game.toggle_foreman(edit self) {
 }
 
 // Touching any of the machine's controls takes over from the foreman.
-pub fn Game.set_blade(edit self, blade: BladeSetting) { (@blade, @foreman) = (blade, none) }
+pub fn Game.take_over(edit self) { @foreman = none }
+
+pub fn Game.set_blade(edit self, blade: BladeSetting) {
+  @take_over()
+  @blade = blade
+}
 
 pub fn Game.toggle_chain(edit self) {
   claim never panics
 
-  @foreman = none
+  @take_over()
   if @job.fleet.hooked is none { @job.hook() } else { @job.unhook() }
 }
 
@@ -46,7 +51,7 @@ pub fn Game.step(edit self, controls: Controls) {
   claim never panics except [Fleet.new, one_more, site_after, water_overflows]
   claim terminates
 
-  if not controls.is_idle() { @foreman = none }
+  if not controls.is_idle() { @take_over() }
   is_over = @job.outcome() != :under_way
   if not is_over { @worked = one_more(@worked) }
   if @foreman is some(foreman) and (is_over or foreman.task == :beaten) {

@@ -45,16 +45,20 @@ pub fn toggle_survey() { @viewing.shows_survey = not @viewing.shows_survey }
 pub fn toggle_close_up() { @viewing.is_close = not @viewing.is_close }
 pub fn show_help(is_shown: Bool) { (@shows_help, @held) = (is_shown, []) }
 
+// A tap can be over before the next tick, so a press takes over from the foreman by itself.
 pub fn press_key(event: KeyEvent) {
   lever = lever_for(event.code) else return
   if event.ctrl or event.meta or event.alt { return }
   event.prevent_default()
-  if not event.repeat and not @held.has(lever) { @held.push(lever) }
+  if event.repeat { return }
+  @game.take_over()
+  if not @held.has(lever) { @held.push(lever) }
 }
 
 pub fn release_key(event: KeyEvent) { @held.retain(lever => lever != lever_for(event.code)) }
 
 pub fn press_pointer(event: PointerEvent) {
+  @game.take_over()
   @pointer = vec2(F32(event.x / max(event.width, 1.0)), F32(event.y / max(event.height, 1.0)))
 }
 
