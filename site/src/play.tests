@@ -30,3 +30,25 @@ test "no other key does" {
   tab.press(each("g", "z", "x", "q", "shift+r", "shift+n", "ctrl+s", "alt+left"))
   expect tab.attribute("Foreman", "aria-pressed") == "true"
 }
+
+// A digging blade fills in two seconds, if the machine goes ahead.
+test "a key that's held goes on driving when another for the same lever is let go" {
+  set_time_limit(8m)
+  tab = open_site()
+  tab.press("3")
+  tab.key_down("up")
+  tab.press("w")
+  wait(2s)
+  expect tab.texts(css(".gauge"))[2] == "On the blade 2.5 m³"
+}
+
+test "a finger that's held goes on leading when another brushes the ground" {
+  set_time_limit(8m)
+  tab = open_site()
+  tab.press("3")
+  tab.finger_down(css("canvas"), 75.0, 300.0, finger: 1)
+  tab.finger_down(css("canvas"), 75.0, 5.0, finger: 2)
+  tab.finger_up(finger: 2)
+  wait(2s)
+  expect tab.texts(css(".gauge"))[2] == "On the blade 2.5 m³"
+}
