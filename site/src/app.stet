@@ -44,7 +44,7 @@ view Site() {
     on.mount={play.show_on(element)}
     on.pointerdown={if event.button == 0 { play.press_pointer(event) }}
     on.pointermove={play.move_pointer(event)}
-    on.pointerup={play.release_pointer()}
-    on.pointercancel={play.release_pointer()}
+    on.pointerup={play.release_pointer(event)}
+    on.pointercancel={play.release_pointer(event)}
   ></canvas>
 }

@@ -4,9 +4,10 @@ import gpu
 import graphics
 import shading { Vec2, vec2 }
 import widgets/toasts
-import ./controls { Controls, Lever, lever_for }
+import ./controls { Controls, lever_for }
 import ./draw/scene { Scene, Viewing }
 import ./game { Game }
+import ./hands { Hands }
 import ./livery { name_of }
 import ./rules/earth { MachineId }
 import ./rules/grid { ticks_a_second }
@@ -29,10 +30,7 @@ pub var shows_help = false
 // The scene keeps nothing on the GPU, so it outlasts the loss of one.
 var scene = Scene(@game.job)
 var screen: HTMLCanvasElement? = none
-var held: List<Lever> = []
-
-// Where the pointer is pressed, from (0, 0) to (1, 1) across the canvas.
-var pointer: Vec2? = none
+var hands = Hands()
 
 pub fn show_on(canvas: HTMLCanvasElement) { @screen = canvas }
 
@@ -43,32 +41,37 @@ pub fn go_to(number: SiteNumber) { @game.go_to(number) }
 pub fn toggle_fast() { @is_fast = not @is_fast }
 pub fn toggle_survey() { @viewing.shows_survey = not @viewing.shows_survey }
 pub fn toggle_close_up() { @viewing.is_close = not @viewing.is_close }
-pub fn show_help(is_shown: Bool) { (@shows_help, @held) = (is_shown, []) }
+
+pub fn show_help(is_shown: Bool) {
+  @shows_help = is_shown
+  let_go()
+}
 
 // A tap can be over before the next tick, so a press takes over from the foreman by itself.
 pub fn press_key(event: KeyEvent) {
-  lever = lever_for(event.code) else return
-  if event.ctrl or event.meta or event.alt { return }
+  if lever_for(event.code) is none or event.ctrl or event.meta or event.alt { return }
   event.prevent_default()
   if event.repeat { return }
   @game.take_over()
-  if not @held.has(lever) { @held.push(lever) }
+  @hands.press_key(event.code)
 }
 
-pub fn release_key(event: KeyEvent) { @held.retain(lever => lever != lever_for(event.code)) }
+pub fn release_key(event: KeyEvent) { @hands.release_key(event.code) }
 
 pub fn press_pointer(event: PointerEvent) {
   @game.take_over()
-  @pointer = vec2(F32(event.x / max(event.width, 1.0)), F32(event.y / max(event.height, 1.0)))
+  @hands.press_pointer(event.id, place_of(event))
 }
 
-pub fn move_pointer(event: PointerEvent) {
-  if @pointer is not none { press_pointer(event) }
+pub fn move_pointer(event: PointerEvent) { @hands.move_pointer(event.id, place_of(event)) }
+
+pub fn release_pointer(event: PointerEvent) { @hands.release_pointer(event.id) }
+
+fn place_of(event: PointerEvent) -> Vec2 {
+  vec2(F32(event.x / max(event.width, 1.0)), F32(event.y / max(event.height, 1.0)))
 }
 
-pub fn release_pointer() { @pointer = none }
-
-fn let_go() { (@held, @pointer) = ([], none) }
+fn let_go() { @hands = Hands() }
 
 // A key that's let go in another window is never reported.
 task let_go_on_leaving {
@@ -116,7 +119,8 @@ task animate {
 fn tick(window: Vec2) {
   view = @scene.camera.view(window)
   driver = @game.job.fleet.driver
-  @game.step(Controls { held: @held, target: @pointer.map(uv => view.place_at(uv)) })
+  target = @hands.pointing_at().map(uv => view.place_at(uv))
+  @game.step(Controls { held: @hands.levers(), target })
 
   // After its first tick, a new site needs a new scene.
   if @game.job.tick == 1 { @scene.move_to(@game.job) }
