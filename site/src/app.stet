@@ -14,9 +14,7 @@ view Page() {
 
   fn press_key(event: KeyEvent) {
     play.press_key(event)
-    if not event.repeat and @listener.press(event, commands.keys) is some(command) {
-      commands.carry_out(command)
-    }
+    if commands.command_for(edit @listener, event) is some(command) { commands.carry_out(command) }
   }
 
   <main class="dark" on.keydown={press_key(event)} on.keyup={play.release_key(event)}>

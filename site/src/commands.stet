@@ -32,6 +32,10 @@ fn key(id: Command, pressed: shortcuts.Keys, label: Str) -> shortcuts.Command<Co
   shortcuts.Command { id, label, keys: pressed }
 }
 
+pub fn command_for(edit listener: shortcuts.Listener, event: KeyEvent) -> Command? {
+  if event.repeat { none } else { listener.press(event, keys) }
+}
+
 pub fn carry_out(command: Command) {
   match command {
     :blade(setting) => play.set_blade(setting)
