@@ -6,3 +6,22 @@ fn command_of(event: KeyEvent) -> Command? {
 test "on a French keyboard, the key that drives ahead doesn't zoom as well" {
   expect command_of(KeyEvent { key: "z", code: "KeyW" }) is none
 }
+
+const typed: List<Text> = ["1", "2", "3", "c", "f", "g", "z", "x"]
+
+test "whatever a driving key types, it carries out no command" {
+  code = each("KeyW", "KeyA", "KeyS", "KeyD")
+  for key in typed { expect command_of(KeyEvent { key, code }) is none }
+}
+
+test "any other key carries out the command that it types, once however long it's held" {
+  for k, key in typed {
+    expect command_of(KeyEvent { key, code: "KeyQ" }) == keys[k].id
+    expect command_of(KeyEvent { key, code: "KeyQ", repeat: true }) is none
+  }
+}
+
+// Colemak has R in the place of S.
+test "a command that needs Shift works wherever its letter is" {
+  expect command_of(KeyEvent { key: "R", code: each("KeyR", "KeyS"), shift: true }) == :restart
+}
