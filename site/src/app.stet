@@ -13,8 +13,10 @@ view Page() {
   var listener = shortcuts.Listener()
 
   fn press_key(event: KeyEvent) {
-    play.press_key(event)
-    if commands.command_for(edit @listener, event) is some(command) { commands.carry_out(command) }
+    match commands.command_for(edit @listener, event) {
+      some(command) => commands.carry_out(command)
+      none => play.press_key(event)
+    }
   }
 
   <main class="dark" on.keydown={press_key(event)} on.keyup={play.release_key(event)}>

@@ -1,5 +1,6 @@
 // Everything that a button or a single key press can do.
 import widgets/shortcuts
+import ./controls { lever_for }
 import ./play
 import ./rules/machine { BladeSetting }
 
@@ -32,8 +33,11 @@ fn key(id: Command, pressed: shortcuts.Keys, label: Str) -> shortcuts.Command<Co
   shortcuts.Command { id, label, keys: pressed }
 }
 
+// Driving goes by a key's place and a command by its letter, so on some keyboards they meet. That
+// key drives, unless Shift is held.
 pub fn command_for(edit listener: shortcuts.Listener, event: KeyEvent) -> Command? {
-  if event.repeat { none } else { listener.press(event, keys) }
+  is_driving = lever_for(event.code) is not none and not event.shift
+  if event.repeat or is_driving { none } else { listener.press(event, keys) }
 }
 
 pub fn carry_out(command: Command) {
