@@ -439,3 +439,25 @@ test "a browser with no GPU is told so" {
   wait(100ms)
   expect tab.is_visible("This page needs WebGPU.")
 }
+
+// Of the two verdicts, this one is the wider.
+fn open_lost_site() -> BrowserTab {
+  tab = open_site()
+  tab.click("Fast")
+  tab.click("Raise")
+  point_at(tab, vec2(60, 56))
+  for stuck in 2..=4 {
+    tab.pointer_down()
+    expect becomes_true(10s, () => tab.count(css("li.sunk")) == stuck)
+    tab.pointer_up()
+  }
+
+  tab
+}
+
+test "on a phone that's held sideways, the verdict doesn't cover the rescue list" {
+  set_time_limit(8m)
+  tab = open_lost_site()
+  tab.resize(667, 375)
+  expect not tab.bounding_box(css(".verdict")).overlaps(tab.bounding_box(css(".roster")))
+}
