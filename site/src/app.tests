@@ -461,3 +461,16 @@ test "on a phone that's held sideways, the verdict doesn't cover the rescue list
   tab.resize(667, 375)
   expect not tab.bounding_box(css(".verdict")).overlaps(tab.bounding_box(css(".roster")))
 }
+
+test "in any window, the verdict is in view and clear of the rescue list" {
+  set_time_limit(8m)
+  tab = open_lost_site()
+  for height in [360, 620] {
+    for width in 361..=1001 by 40 {
+      tab.resize(width, height)
+      verdict = tab.bounding_box(css(".verdict"))
+      expect is_inside(verdict, tab.bounding_box(css(".stage")))
+      expect not verdict.overlaps(tab.bounding_box(css(".roster")))
+    }
+  }
+}
