@@ -53,11 +53,16 @@ canvas { position: absolute; inset: 0; width: 100%; height: 100%; touch-action: 
   .caption { display: none; }
 }
 
+/* Here a verdict in the middle would reach the rescue list. */
+@media (560px < width <= 760px) {
+  .verdict { left: 12px; translate: none; }
+}
+
 @media (max-width: 560px) {
   .roster { left: 12px; width: auto; display: flex; flex-wrap: wrap; justify-content: space-between; align-items: center; padding: 4px 12px 8px; }
   .roster ul { display: grid; grid-template-columns: 1fr 1fr; gap: 0 18px; width: 100%; font-size: 0.78rem; }
   .advice { font-size: 0.82rem; }
-  .verdict { top: 40%; }
+  .verdict { top: max(40%, 6rem); }
   .dashboard { justify-content: center; }
   .gauge { flex-flow: column; align-items: start; line-height: 1.2; }
   .toasts { --toasts-inset: auto 12px 10rem auto; }
