@@ -33,3 +33,24 @@ test "a player who drives off the end of the causeway is warned" {
   while game.job.fleet.machines[1].sinkage < 50 { game.step(Controls { held: [:ahead] }) }
   expect advice(game) == "You're sinking. Get to firm ground!"
 }
+
+// Gus drives south for a while, digs a trench, and turns in it until he sinks.
+fn sunk_in_the_yard(ticks_south: Int) -> Game {
+  var game = Game()
+  game.set_blade(:raised)
+  for _ in 0..ticks_south { game.step(Controls { held: [:ahead] }) }
+  game.set_blade(:digging)
+  for _ in 0..110 { game.step(Controls { held: [:ahead] }) }
+  game.set_blade(:raised)
+  for _ in 0..30 { game.step(Controls { held: [:astern] }) }
+  for _ in 0..120 * ticks_a_second {
+    if game.job.fleet.driver == 1 { game.step(Controls { held: [:right] }) }
+  }
+
+  expect game.job.fleet.duties[1] == :sunk and game.job.fleet.machines[1].pose.at.x < 33
+  game
+}
+
+test "a machine that has sunk in the yard needs no causeway" {
+  expect advice(sunk_in_the_yard(30)) == "Gus is stuck on the bank. Drive inside the dashed ring."
+}
