@@ -6,6 +6,7 @@ import ../rules/earth { MachineId }
 import ../rules/fleet { Fleet }
 import ../rules/forces { bearing, weight }
 import ../rules/grid { ticks_a_second }
+import ../rules/layout { shore }
 
 pub fn clock(ticks: Size) -> Text {
   seconds = ticks / ticks_a_second
@@ -44,6 +45,10 @@ pub fn advice(game: Game) -> Text {
 
   if fleet.hooked is some(id) { return "Tow {name_of(id)} back to the bank." }
   if fleet.in_reach() is some(id) { return "{name_of(id)} is in reach. Hook the chain." }
+  if wreck.pose.at.x < shore {
+    return "{name_of(wreck.id)} is stuck on the bank. Drive inside the dashed ring."
+  }
+
   "Push gravel into the bog, and build a causeway out to {name_of(wreck.id)}."
 }
 
