@@ -35,10 +35,10 @@ pub fn Job.weather(self) -> Weather { weather_at(@tick) }
 
 pub fn Job.outcome(self) -> Outcome {
   claim (result == :rescued) == every duty in @fleet.duties { duty != :sunk }
-  claim if every duty in @fleet.duties { duty == :sunk } { result == :all_sunk }
+  claim (result == :all_sunk) == every duty in @fleet.duties { duty == :sunk }
 
   if @fleet.rescue_list().is_empty() { return :rescued }
-  if @fleet.driver is none { :all_sunk } else { :under_way }
+  if @fleet.duties.all(duty => duty == :sunk) { :all_sunk } else { :under_way }
 }
 
 pub fn Job.hook(edit self) { @fleet.hook() }
