@@ -130,10 +130,11 @@ pub proof fn heights_and_loads_count_both_soils(earth: Earth, cell: Cell, id: Ma
 
 // The next two are what a player counts on, so they have to outlast any change to the numbers.
 pub proof fn firm_ground_never_swallows_a_machine(earth: Earth, pose: Pose) {
-  // Dry clay carries it however churned it is, and so does a little-worn causeway in any flood.
+  // Dry clay carries it however churned it is. So does 140 of gravel in any flood, and each unit
+  // more, up to 260, makes up for 50 of churning.
   require every pad in 0..20 {
     cell = earth.cells[cell_beneath(pose, pad)]
-    cell.water <= 10 or (cell.soil.gravel >= 260 and cell.churn <= 6000)
+    cell.water <= 10 or cell.churn <= 50 * (min(cell.soil.gravel, 260) - 140)
   }
 
   claim not is_too_heavy(earth, pose)
