@@ -52,6 +52,9 @@ pub fn work_ground(edit earth: Earth, machines: [Machine], tick: Size) {
 // No machine misses its turn, and nothing else happens to the ground but nature. Each part claims
 // what it does. Only claims call this, so keep it apart from `work_ground`, which it checks.
 pub fn after_every_turn(earth: Earth, machines: [Machine], tick: Size) -> Earth {
+  claim terminates
+  claim never panics except [nature.water_overflows]
+
   var ground = earth
   for machine in machines {
     churn_under(edit ground, machine)
