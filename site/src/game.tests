@@ -49,6 +49,52 @@ test "a player can stay after a rescue, and the clock stops" {
   expect game.job.number == 1 and game.worked == worked
 }
 
+// The foreman can't finish this one.
+const hard_site = 344
+
+test "when the foreman gives up on the player's site, he stays, and hands back the controls" {
+  set_time_limit(2m)
+  var game = Game()
+  game.go_to(hard_site)
+  game.set_blade(:level)
+  game.toggle_foreman()
+  game.wait(11 * 60)
+  expect game.job.number == hard_site and game.foreman is none
+}
+
+test "when he gives up on any other site, he moves on" {
+  set_time_limit(2m)
+  var game = Game()
+  game.go_to(hard_site)
+  game.wait(11 * 60)
+  expect game.job.number > hard_site and game.foreman is not none
+}
+
+test "he moves on from the player's site nine seconds after a win" {
+  var game = Game()
+  game.set_blade(:level)
+  game.toggle_foreman()
+  while game.job.outcome() == :under_way { game.step(Controls {}) }
+  game.wait(9)
+  expect game.job.number == 1
+
+  game.step(Controls {})
+  expect game.job.number == 2 and game.foreman is not none
+}
+
+fn Game.sink_all_four(edit self) {
+  @set_blade(:raised)
+  while @job.outcome() == :under_way { @step(Controls { target: vec2(60, 56) }) }
+}
+
+test "he doesn't move on from the player's site when all four have sunk" {
+  var game = Game()
+  game.sink_all_four()
+  game.toggle_foreman()
+  game.wait(20)
+  expect game.job.number == 1 and game.job.outcome() == :all_sunk
+}
+
 fn Game.distance(self, a: MachineId, b: MachineId) -> F32 {
   (@job.fleet.machines[a].pose.at - @job.fleet.machines[b].pose.at).length()
 }
