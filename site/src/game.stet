@@ -12,13 +12,21 @@ import ./rules/nature { water_overflows }
 const tea_break = 9 * ticks_a_second
 
 // There's no foreman while the player drives. `worked` is how many ticks the job has taken.
+// A site is the player's once they've touched one of the machine's controls there.
 pub type Game {
   pub readonly job: Job,
   pub readonly foreman: Foreman?,
   pub readonly blade: BladeSetting = :level,
   pub readonly worked: Size = 0,
+  is_players: Bool = false,
   rested: Size = 0,
 }
+  // Only a win lets the foreman leave the player's site. A site that's started again is nobody's.
+  claim every pub method except [go_to] {
+    if old @is_players and (old @job).outcome() != :rescued {
+      @is_players and @job.number == old @job.number and @job.tick >= old @job.tick
+    }
+  }
 
 pub fn Game.new() -> Game { Game { job: Job(1), foreman: Foreman() } }
 
@@ -32,7 +40,7 @@ pub fn Game.toggle_foreman(edit self) {
 }
 
 // Touching any of the machine's controls takes over from the foreman.
-pub fn Game.take_over(edit self) { @foreman = none }
+pub fn Game.take_over(edit self) { (@foreman, @is_players) = (none, true) }
 
 pub fn Game.set_blade(edit self, blade: BladeSetting) {
   @take_over()
