@@ -13,11 +13,13 @@ const tea_break = 9 * ticks_a_second
 
 // There's no foreman while the player drives. `worked` is how many ticks the job has taken.
 // A site is the player's once they've touched one of the machine's controls there.
+// `was_handed_back` says that the foreman has given up on it, and nobody has driven since.
 pub type Game {
   pub readonly job: Job,
   pub readonly foreman: Foreman?,
   pub readonly blade: BladeSetting = :level,
   pub readonly worked: Size = 0,
+  pub readonly was_handed_back: Bool = false,
   is_players: Bool = false,
   rested: Size = 0,
 }
@@ -37,10 +39,13 @@ pub fn Game.go_to(edit self, number: SiteNumber) {
 
 pub fn Game.toggle_foreman(edit self) {
   (@foreman, @rested) = (if @foreman is none { Foreman() } else { none }, 0)
+  @was_handed_back = false
 }
 
 // Touching any of the machine's controls takes over from the foreman.
-pub fn Game.take_over(edit self) { (@foreman, @is_players) = (none, true) }
+pub fn Game.take_over(edit self) {
+  (@foreman, @is_players, @was_handed_back) = (none, true, false)
+}
 
 pub fn Game.set_blade(edit self, blade: BladeSetting) {
   @take_over()
@@ -59,17 +64,29 @@ pub fn Game.step(edit self, controls: Controls) {
   claim never panics except [Fleet.new, one_more, site_after, water_overflows]
   claim terminates
 
-  if not controls.is_idle() { @take_over() }
-  is_over = @job.outcome() != :under_way
-  if not is_over { @worked = one_more(@worked) }
-  if @foreman is some(foreman) and (is_over or foreman.task == :beaten) {
-    @rested = one_more(@rested)
-  }
+  // The foreman never sits beaten at the player's job. He hands it back.
+  claim if @is_players and @job.outcome() == :under_way { @foreman?.task != :beaten }
 
-  if @rested > tea_break { @go_to(site_after(@job.number)) }
+  if not controls.is_idle() { @take_over() }
+  if @job.outcome() == :under_way { @worked = one_more(@worked) }
+  if @is_tea_time() {
+    @rested = one_more(@rested)
+    if @rested > tea_break { @go_to(site_after(@job.number)) }
+  }
 
   order = @next_order(controls)
   @job.step(order)
+  if @is_at_stake() and @foreman?.task == :beaten { (@foreman, @was_handed_back) = (none, true) }
+}
+
+// Whether this is the player's site, and its job is unfinished.
+fn Game.is_at_stake(self) -> Bool { @is_players and @job.outcome() == :under_way }
+
+// Whether the foreman has finished here.
+fn Game.is_tea_time(self) -> Bool {
+  foreman = @foreman else return false
+  if @is_players { return @job.outcome() == :rescued }
+  @job.outcome() != :under_way or foreman.task == :beaten
 }
 
 fn Game.next_order(edit self, controls: Controls) -> Order {

@@ -38,6 +38,7 @@ pub fn advice(game: Game) -> Text {
     return "{doing(foreman.task)} Press an arrow key or the ground to take over."
   }
 
+  if game.was_handed_back { return "{doing(:beaten)} The controls are yours." }
   if bearing(game.job.earth, machine.pose) < weight { return "You're sinking. Get to firm ground!" }
   if machine.gait == :spinning {
     return "The tracks can't grip, and they're churning the ground."

@@ -26,6 +26,32 @@ test "the advice follows a rescue from the first push to the last" {
   expect advice(game) == "Everyone is out." and standing(game.job.fleet, 0) == "rescued"
 }
 
+test "the advice says that the foreman has given up, until someone takes the controls" {
+  set_time_limit(2m)
+  var game = Game()
+  game.go_to(344)
+  game.set_blade(:level)
+  game.toggle_foreman()
+  for _ in 0..11 * 60 * ticks_a_second { game.step(Controls {}) }
+  expect advice(game) == "The foreman has given up. The controls are yours."
+
+  for way in 0..4 {
+    var next = copy game
+    match way {
+      0 => next.step(Controls { held: [:left] })
+      1 => next.set_blade(:raised)
+      2 => next.toggle_chain()
+      else => {
+        next.toggle_foreman()
+        expect advice(next).starts_with("The foreman is fetching gravel.")
+        next.toggle_foreman()
+      }
+    }
+
+    expect advice(next) == "Push gravel into the bog, and build a causeway out to Mabel."
+  }
+}
+
 test "a player who drives off the end of the causeway is warned" {
   var game = Game()
   while game.job.fleet.hooked is none { game.step(Controls {}) }
