@@ -23,12 +23,15 @@ pub type Game {
   is_players: Bool = false,
   rested: Size = 0,
 }
-  // Only a win lets the foreman leave the player's site. A site that's started again is nobody's.
-  claim every pub method except [go_to] {
-    if old @is_players and (old @job).outcome() != :rescued {
-      @is_players and @job.number == old @job.number and @job.tick >= old @job.tick
-    }
+  // An unfinished job on the player's site is never left or started again.
+  claim every pub method {
+    if (old self).is_at_stake() { stays_on(old self, self) }
   }
+
+// The game is still on the player's site. If that had been started again, it would be nobody's.
+spec fn stays_on(before: Game, after: Game) -> Bool {
+  after.is_players and after.job.number == before.job.number and after.job.tick >= before.job.tick
+}
 
 pub fn Game.new() -> Game { Game { job: Job(1), foreman: Foreman() } }
 
@@ -44,6 +47,8 @@ pub fn Game.toggle_foreman(edit self) {
 
 // Touching any of the machine's controls takes over from the foreman.
 pub fn Game.take_over(edit self) {
+  claim @is_players and @foreman is none and identical(@job, old @job)
+
   (@foreman, @is_players, @was_handed_back) = (none, true, false)
 }
 
@@ -63,6 +68,9 @@ pub fn Game.step(edit self, controls: Controls) {
   // Fleet.new panics if a site's wrecks are badly placed, and a test tries every layout.
   claim never panics except [Fleet.new, one_more, site_after, water_overflows]
   claim terminates
+
+  // Only a win lets the foreman leave the player's site.
+  claim if old @is_players and (old @job).outcome() != :rescued { stays_on(old self, self) }
 
   // The foreman never sits beaten at the player's job. He hands it back.
   claim if @is_players and @job.outcome() == :under_way { @foreman?.task != :beaten }
