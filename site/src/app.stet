@@ -7,6 +7,7 @@ import ./commands
 import ./panel/dashboard { Dashboard }
 import ./panel/help { Help }
 import ./panel/notices { Advice, Roster, Verdict }
+import ./panel/question { Question }
 import ./play
 
 view Page() {
@@ -34,6 +35,7 @@ view Page() {
     <toasts.ToastList/>
     <tooltips.Tooltips/>
     if play.shows_help { <Help on.close={play.show_help(false)}/> }
+    <Question/>
   </main>
 }
 

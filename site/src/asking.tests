@@ -1,8 +1,13 @@
 // The question that's asked before the player's site is thrown away.
-import test_tabs { css, wait }
-import ./looking { open_site }
+import shading { vec2 }
+import test_tabs { BoundingBox, BrowserTab, becomes_true, css, wait }
+import ./looking { colors_along, draw, is_gray, is_inside, open_site, point_at }
 
 with test_tabs
+
+fn is_asking(tab: BrowserTab) -> Bool { tab.count(css(".question")) == 1 }
+fn shown_site(tab: BrowserTab) -> Text { tab.texts(css(".site p"))[0] }
+fn is_on(tab: BrowserTab, button: Str) -> Bool { tab.attribute(button, "aria-pressed") == "true" }
 
 test "one click doesn't throw away the player's site" {
   set_time_limit(8m)
@@ -16,4 +21,154 @@ test "one click doesn't throw away the player's site" {
     tab.press("shift+r"),
   )
   expect tab.texts(css(".site p")) == ["Site 1 · 0:03"]
+  expect tab.texts(css(".question p"))
+    == ["You'd lose your causeway, and all 0:03 of the work on site 1."]
+}
+
+// Which of some places along the foreman's way to Mabel have gravel on them.
+fn causeway(tab: BrowserTab) -> List<Bool> {
+  draw(tab)
+  colors_along(tab, vec2(43, 19), vec2(63, 19), 5).map(is_gray)
+}
+
+test "a site that's kept is as it was, and one that's skipped keeps its driver" {
+  set_time_limit(8m)
+  tab = open_site()
+  wait(30200ms)
+  tab.press("2")
+  built = causeway(tab)
+  expect built.has(true) and built.has(false)
+
+  tab.click("Skip this site")
+  expect tab.texts(css(".question h2")) == ["Skip this site?"]
+  wait(10s)
+  tab.press("enter")
+  expect not is_asking(tab) and shown_site(tab) == "Site 1 · 0:30"
+  expect causeway(tab) == built
+
+  tab.press("shift+n")
+  tab.click("Skip it")
+  expect shown_site(tab) == "Site 2 · 0:00" and not is_on(tab, "Foreman")
+
+  tab.press("shift+n")
+  expect not is_asking(tab) and shown_site(tab) == "Site 3 · 0:00"
+}
+
+test "handing back to the foreman leaves the site the player's, until it's started again" {
+  set_time_limit(8m)
+  tab = open_site()
+  tab.key_down("up")
+  wait(1500ms)
+  tab.key_up("up")
+  tab.press("f")
+  tab.press("shift+r")
+  expect tab.texts(css(".question h2")) == ["Start this site again?"]
+
+  for key in ["shift+r", "3", "c"] { tab.press(key) }
+  wait(2s)
+  tab.press("escape")
+  expect not is_asking(tab) and shown_site(tab) == "Site 1 · 0:01"
+  wait(2s)
+  expect shown_site(tab) == "Site 1 · 0:03" and is_on(tab, "Foreman") and is_on(tab, "Level")
+
+  tab.press("shift+r")
+  tab.click("Start again")
+  expect shown_site(tab) == "Site 1 · 0:00" and is_on(tab, "Foreman")
+
+  tab.press("shift+r")
+  expect not is_asking(tab)
+}
+
+// The question is about the foreman's work on the player's site.
+fn open_question() -> BrowserTab {
+  tab = open_site()
+  tab.press("2")
+  tab.press("f")
+  tab.click("Skip this site")
+  wait(1s)
+  tab
+}
+
+test "Enter, Space and Escape keep the site and its driver, even after a stray click" {
+  set_time_limit(8m)
+  tab = open_question()
+  for key in ["enter", "space", "escape"] {
+    for stray in 0..3 {
+      if stray == 1 { tab.click(css(".question p")) }
+      if stray == 2 {
+        tab.point_at(css(".question"), -20.0, -20.0)
+        tab.pointer_down()
+        tab.pointer_up()
+      }
+
+      expect is_asking(tab)
+      tab.press(key)
+      expect not is_asking(tab) and shown_site(tab).starts_with("Site 1 ") and is_on(tab, "Foreman")
+      tab.click("Skip this site")
+      wait(1s)
+    }
+  }
+}
+
+test "the question can be confirmed by keys alone" {
+  set_time_limit(8m)
+  tab = open_question()
+  tab.press("shift+tab")
+  tab.press(each("enter", "space"))
+  expect not is_asking(tab) and shown_site(tab) == "Site 2 · 0:00"
+}
+
+test "no other key does anything while it's asked" {
+  set_time_limit(8m)
+  tab = open_question()
+  for key in ["1", "3", "c", "f", "g", "z", "x", "shift+r", "shift+n", "?", "up", "a"] {
+    tab.press(key)
+    expect tab.texts(css("dialog h2")) == ["Skip this site?"]
+    expect tab.count(css("[aria-pressed=true]")) == 2
+    expect is_on(tab, "Foreman") and is_on(tab, "Level")
+  }
+}
+
+// A digging blade fills in two seconds, if the machine goes ahead.
+test "the question lets go of keys and pointers" {
+  set_time_limit(8m)
+  tab = open_site()
+  tab.press("3")
+  point_at(tab, vec2(12.6, 50))
+  each(tab.key_down("up"), tab.pointer_down())
+  tab.press("shift+r")
+  tab.key_down("w")
+  tab.press("escape")
+  tab.key_repeat("w")
+  wait(2s)
+  expect tab.texts(css(".gauge"))[2] == "On the blade 0.0 m³"
+}
+
+test "nothing is asked once the job is won" {
+  set_time_limit(8m)
+  tab = open_site()
+  for key in ["2", "f", "x"] { tab.press(key) }
+  expect becomes_true(40s, () => tab.is_visible("Next site"))
+  if each(true, false) {
+    tab.press("shift+n")
+  } else {
+    wait(3500ms)  // The foreman moves on by himself.
+  }
+
+  expect not is_asking(tab) and shown_site(tab).starts_with("Site 2 ")
+  tab.press("shift+n")
+  expect not is_asking(tab) and shown_site(tab) == "Site 3 · 0:00"
+}
+
+test "the question and both of its buttons show whole, in any window" {
+  set_time_limit(8m)
+  tab = open_question()
+  for (width, height) in [(360, 640), (640, 360), (320, 480), (1920, 1080)] {
+    tab.resize(width, height)
+    question = tab.bounding_box(css(".question"))
+    window = BoundingBox { x: 0.0, y: 0.0, width: F64(width), height: F64(height) }
+    parts = tab.bounding_boxes(css(".question :is(h2, p, button)"))
+    expect is_inside(question, window) and not tab.overflows_horizontally(css(".question"))
+    expect parts.size == 4 and parts.all(part => is_inside(part, question))
+  }
 }

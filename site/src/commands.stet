@@ -41,6 +41,7 @@ pub fn command_for(edit listener: shortcuts.Listener, event: KeyEvent) -> Comman
 }
 
 pub fn carry_out(command: Command) {
+  if play.game.is_asking() { return }
   match command {
     :blade(setting) => play.set_blade(setting)
     :chain => play.toggle_chain()

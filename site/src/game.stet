@@ -14,18 +14,25 @@ const tea_break = 9 * ticks_a_second
 // There's no foreman while the player drives. `worked` is how many ticks the job has taken.
 // A site is the player's once they've touched one of the machine's controls there.
 // `was_handed_back` says that the foreman has given up on it, and nobody has driven since.
+// `asks_to_go_to` is the site that would begin, while a question waits for the player's answer.
 pub type Game {
   pub readonly job: Job,
   pub readonly foreman: Foreman?,
   pub readonly blade: BladeSetting = :level,
   pub readonly worked: Size = 0,
   pub readonly was_handed_back: Bool = false,
+  pub readonly asks_to_go_to: SiteNumber? = none,
   is_players: Bool = false,
   rested: Size = 0,
 }
-  // An unfinished job on the player's site is never left or started again.
-  claim every pub method {
+  // An unfinished job on the player's site is never left or started again, unless they confirm it.
+  claim every pub method except [confirm] {
     if (old self).is_at_stake() { stays_on(old self, self) }
+  }
+
+  // Nothing changes until the question is answered.
+  claim every pub method except [confirm, keep_site] {
+    if (old self).is_asking() { identical(self, old self) }
   }
 
 // The game is still on the player's site. If that had been started again, it would be nobody's.
@@ -33,26 +40,68 @@ spec fn stays_on(before: Game, after: Game) -> Bool {
   after.is_players and after.job.number == before.job.number and after.job.tick >= before.job.tick
 }
 
+// That site is at its start, and isn't the player's yet. It has the same driver, and no question.
+spec fn has_begun(before: Game, after: Game, number: SiteNumber) -> Bool {
+  (after.job.number == number and after.job.tick == 0 and after.worked == 0)
+    and (after.foreman is none) == (before.foreman is none)
+    and not (after.is_players or after.is_asking())
+}
+
 pub fn Game.new() -> Game { Game { job: Job(1), foreman: Foreman() } }
 
-// Whoever was driving goes on to drive there.
+pub fn Game.is_asking(self) -> Bool { @asks_to_go_to is not none }
+
+// Begins a site, or asks first if that would throw away the player's work.
 pub fn Game.go_to(edit self, number: SiteNumber) {
+  claim if not (old self).is_asking() {
+    if old @is_players and (old @job).outcome() == :under_way {
+      identical(self, Game { ..old self, asks_to_go_to: number })
+    } else {
+      has_begun(old self, self, number)
+    }
+  }
+
+  if @is_asking() { return }
+  if @is_at_stake() { @asks_to_go_to = number } else { @begin(number) }
+}
+
+pub fn Game.keep_site(edit self) {
+  claim identical(self, Game { ..old self, asks_to_go_to: none })
+
+  @asks_to_go_to = none
+}
+
+pub fn Game.confirm(edit self) {
+  claim match old @asks_to_go_to {
+    some(number) => has_begun(old self, self, number)
+    none => identical(self, old self)
+  }
+
+  if @asks_to_go_to is some(number) { @begin(number) }
+}
+
+// Whoever was driving goes on to drive there.
+fn Game.begin(edit self, number: SiteNumber) {
   self = Game { job: Job(number), foreman: @foreman.map(_ => Foreman()) }
 }
 
 pub fn Game.toggle_foreman(edit self) {
+  if @is_asking() { return }
   (@foreman, @rested) = (if @foreman is none { Foreman() } else { none }, 0)
   @was_handed_back = false
 }
 
 // Touching any of the machine's controls takes over from the foreman.
 pub fn Game.take_over(edit self) {
-  claim @is_players and @foreman is none and identical(@job, old @job)
+  claim identical(@job, old @job) and @asks_to_go_to == old @asks_to_go_to
+  claim @is_asking() or (@is_players and @foreman is none)
 
+  if @is_asking() { return }
   (@foreman, @is_players, @was_handed_back) = (none, true, false)
 }
 
 pub fn Game.set_blade(edit self, blade: BladeSetting) {
+  if @is_asking() { return }
   @take_over()
   @blade = blade
 }
@@ -60,6 +109,7 @@ pub fn Game.set_blade(edit self, blade: BladeSetting) {
 pub fn Game.toggle_chain(edit self) {
   claim never panics
 
+  if @is_asking() { return }
   @take_over()
   if @job.fleet.hooked is none { @job.hook() } else { @job.unhook() }
 }
@@ -73,13 +123,20 @@ pub fn Game.step(edit self, controls: Controls) {
   claim if old @is_players and (old @job).outcome() != :rescued { stays_on(old self, self) }
 
   // The foreman never sits beaten at the player's job. He hands it back.
-  claim if @is_players and @job.outcome() == :under_way { @foreman?.task != :beaten }
+  claim if @is_at_stake() and not @is_asking() { @foreman?.task != :beaten }
 
+  // A tick never asks anything, and a site that's left to the foreman stays his.
+  claim @asks_to_go_to == old @asks_to_go_to
+  claim if controls.is_idle() and not old @is_players and old @foreman is not none {
+    not @is_players and @foreman is not none
+  }
+
+  if @is_asking() { return }
   if not controls.is_idle() { @take_over() }
   if @job.outcome() == :under_way { @worked = one_more(@worked) }
   if @is_tea_time() {
     @rested = one_more(@rested)
-    if @rested > tea_break { @go_to(site_after(@job.number)) }
+    if @rested > tea_break { @begin(site_after(@job.number)) }
   }
 
   order = @next_order(controls)

@@ -95,6 +95,46 @@ test "he doesn't move on from the player's site when all four have sunk" {
   expect game.job.number == 1 and game.job.outcome() == :all_sunk
 }
 
+test "nothing is asked once the job is lost" {
+  var game = Game()
+  game.sink_all_four()
+  game.go_to(1)
+  expect not game.is_asking() and game.job.outcome() == :under_way
+}
+
+test "a site is the player's once they've touched the machine's controls, and not before" {
+  var game = Game()
+  game.wait(1)
+  game.toggle_foreman()
+  way = each(0..5)
+  match way {
+    0 => game.step(Controls {})
+    1 => game.step(Controls { held: [:left] })
+    2 => game.step(Controls { target: vec2(20, 20) })
+    3 => game.set_blade(:level)
+    else => game.toggle_chain()
+  }
+
+  game.go_to(2)
+  expect game.is_asking() == (way > 0)
+}
+
+test "after a question the foreman carries on from where he was, and a restart is a fresh site" {
+  var game = Game()
+  game.hold(Controls { held: [:ahead] }, 1s)
+  game.toggle_foreman()
+  game.wait(10)
+  before = copy game
+  game.go_to(1)
+  game.wait(10)
+  game.keep_site()
+  expect game == before
+
+  game.go_to(1)
+  game.confirm()
+  expect game == Game()
+}
+
 fn Game.distance(self, a: MachineId, b: MachineId) -> F32 {
   (@job.fleet.machines[a].pose.at - @job.fleet.machines[b].pose.at).length()
 }

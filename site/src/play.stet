@@ -24,7 +24,7 @@ pub var has_gpu: Bool? = none
 pub var is_fast = false
 pub var viewing = Viewing {}
 
-// The game waits while the help is open.
+// The game waits while the help is open, as it does for a question.
 pub var shows_help = false
 
 // The scene keeps nothing on the GPU, so it outlasts the loss of one.
@@ -37,10 +37,19 @@ pub fn show_on(canvas: HTMLCanvasElement) { @screen = canvas }
 pub fn set_blade(setting: BladeSetting) { @game.set_blade(setting) }
 pub fn toggle_chain() { @game.toggle_chain() }
 pub fn toggle_foreman() { @game.toggle_foreman() }
-pub fn go_to(number: SiteNumber) { @game.go_to(number) }
 pub fn toggle_fast() { @is_fast = not @is_fast }
 pub fn toggle_survey() { @viewing.shows_survey = not @viewing.shows_survey }
 pub fn toggle_close_up() { @viewing.is_close = not @viewing.is_close }
+
+pub fn go_to(number: SiteNumber) {
+  @game.go_to(number)
+  if @game.is_asking() { let_go() }
+}
+
+pub fn answer(is_confirmed: Bool) {
+  if is_confirmed { @game.confirm() } else { @game.keep_site() }
+  let_go()
+}
 
 pub fn show_help(is_shown: Bool) {
   @shows_help = is_shown
@@ -101,7 +110,7 @@ task animate {
   loop {
     now = await Window.next_frame()
 
-    pace = if @shows_help { 0.0 } else if @is_fast { 3.0 } else { 1.0 }
+    pace = if @shows_help or @game.is_asking() { 0.0 } else if @is_fast { 3.0 } else { 1.0 }
 
     // A hidden tab gets no frames, so the gap is limited.
     unspent += min(now - last_frame, 110.0) * pace
