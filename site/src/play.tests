@@ -52,3 +52,13 @@ test "a finger that's held goes on leading when another brushes the ground" {
   wait(2s)
   expect tab.texts(css(".gauge"))[2] == "On the blade 2.5 m³"
 }
+
+test "a key whose release is hidden by Cmd or a context menu doesn't drive on" {
+  set_time_limit(8m)
+  tab = open_site()
+  tab.press("3")
+  tab.key_down("up")
+  each(tab.press("meta+k"), tab.right_click(css("canvas")))
+  wait(2s)
+  expect tab.texts(css(".gauge"))[2] == "On the blade 0.0 m³"
+}
