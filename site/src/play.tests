@@ -1,5 +1,5 @@
 // How the page takes the player's keys and pointers.
-import test_tabs { css, open_tab, wait }
+import test_tabs { BrowserTab, css, open_tab, wait }
 import ./looking { open_site }
 
 with test_tabs
@@ -61,4 +61,60 @@ test "a key whose release is hidden by Cmd or a context menu doesn't drive on" {
   each(tab.press("meta+k"), tab.right_click(css("canvas")))
   wait(2s)
   expect tab.texts(css(".gauge"))[2] == "On the blade 0.0 m³"
+}
+
+type Hold = arrow | letter | mouse | finger
+type Interruption = cmd | cmd_k | menu_key | menu_on_ground | menu_on_panel
+
+// Each of these drives ahead.
+fn hold(tab: BrowserTab, way: Hold) {
+  match way {
+    :arrow => tab.key_down("up")
+    :letter => tab.key_down("w")
+    :mouse => {
+      tab.point_at(css("canvas"), 75.0, 300.0)
+      tab.pointer_down()
+    }
+    :finger => tab.finger_down(css("canvas"), 75.0, 300.0)
+  }
+}
+
+fn release(tab: BrowserTab, way: Hold) {
+  match way {
+    :arrow => tab.key_up("up")
+    :letter => tab.key_up("w")
+    :mouse => tab.pointer_up()
+    :finger => tab.finger_up()
+  }
+}
+
+fn interrupt(tab: BrowserTab, way: Interruption) {
+  match way {
+    :cmd => tab.press("meta")
+    :cmd_k => tab.press("meta+k")
+    :menu_key => tab.press("contextmenu")
+    :menu_on_ground => tab.right_click(css("canvas"))
+    :menu_on_panel => tab.right_click(css(".gauges"))
+  }
+}
+
+test "Cmd and any context menu let go of whatever is held, until it's pressed afresh" {
+  set_time_limit(8m)
+  way = each(Hold.all)
+  tab = open_site()
+  tab.press("3")
+  for interruption in Interruption.all {
+    // A test's mouse can't click while it's held.
+    if way == :mouse and interruption is :menu_on_ground | :menu_on_panel { continue }
+    hold(tab, way)
+    interrupt(tab, interruption)
+    if way == :arrow { tab.key_repeat("up") }
+    wait(2s)
+    expect tab.texts(css(".gauge"))[2] == "On the blade 0.0 m³"
+    release(tab, way)
+  }
+
+  hold(tab, way)
+  wait(2s)
+  expect tab.texts(css(".gauge"))[2] == "On the blade 2.5 m³"
 }
