@@ -58,6 +58,8 @@ pub fn show_help(is_shown: Bool) {
 
 // A tap can be over before the next tick, so a press takes over from the foreman by itself.
 pub fn press_key(event: KeyEvent) {
+  // A Mac may never report a key that's let go while Cmd is down.
+  if event.meta or event.key == "Meta" { let_go() }
   if lever_for(event.code) is none or event.ctrl or event.meta or event.alt { return }
   event.prevent_default()
   if event.repeat { return }
@@ -88,6 +90,15 @@ task let_go_on_leaving {
     await Window.wait_for(["blur"])
     let_go()
   }
+}
+
+// A context menu can swallow a release too. But a phone asks for one whenever a finger is held
+// down, and on the ground that's driving.
+task let_go_for_menus {
+  window.on_contextmenu(event => {
+    is_driving = event.pointer_type is "touch" | "pen" and @hands.pointing_at() is not none
+    if is_driving { event.prevent_default() } else { let_go() }
+  })
 }
 
 // A browser may take its GPU away, as after a long sleep, and then have none for a while.
