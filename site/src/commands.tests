@@ -25,3 +25,20 @@ test "any other key carries out the command that it types, once however long it'
 test "a command that needs Shift works wherever its letter is" {
   expect command_of(KeyEvent { key: "R", code: each("KeyR", "KeyS"), shift: true }) == :restart
 }
+
+test "on a Russian keyboard, a letter counts as the one that has its place on a US keyboard" {
+  expect command_of(KeyEvent { key: "с", code: "KeyC" }) == :chain
+  expect command_of(KeyEvent { key: "а", code: "KeyF" }) == :foreman
+  expect command_of(KeyEvent { key: "К", code: "KeyR", shift: true }) == :restart
+  expect command_of(KeyEvent { key: "ц", code: "KeyW" }) is none
+}
+
+test "on a French keyboard, the blade's keys work without Shift" {
+  expect command_of(KeyEvent { key: "&", code: "Digit1" }) == :blade(:raised)
+  expect command_of(KeyEvent { key: "é", code: "Digit2" }) == :blade(:level)
+}
+
+test "on Dvorak, a letter goes by what it types" {
+  expect command_of(KeyEvent { key: "c", code: "KeyI" }) == :chain
+  expect command_of(KeyEvent { key: "j", code: "KeyC" }) is none
+}
