@@ -1,4 +1,5 @@
 // Everything that a button or a single key press can do.
+import unicode
 import widgets/shortcuts
 import ./controls { lever_for }
 import ./play
@@ -34,10 +35,24 @@ fn key(id: Command, pressed: shortcuts.Keys, label: Str) -> shortcuts.Command<Co
 }
 
 // Driving goes by a key's place and a command by its letter, so on some keyboards they meet. That
-// key drives, unless Shift is held.
+// key drives, unless Shift is held. A key that types no command may still have the place of one.
 pub fn command_for(edit listener: shortcuts.Listener, event: KeyEvent) -> Command? {
   is_driving = lever_for(event.code) is not none and not event.shift
-  if event.repeat or is_driving { none } else { listener.press(event, keys) }
+  if event.repeat or is_driving { return none }
+  listener.press(event, keys)
+    else listener.press(KeyEvent { ..event, key: try us_key(event) }, keys)
+}
+
+// What a US keyboard has in this key's place, if the key should count as that.
+fn us_key(event: KeyEvent) -> Text? {
+  if event.code.strip_prefix("Digit") is some(digit) and not event.shift { return digit }
+  letter = try event.code.strip_prefix("Key")
+  if is_non_latin_letter(try event.key.chars.first()) { letter.lower_ascii() } else { none }
+}
+
+// Hindi, Thai and Arabic write some of their letters as marks.
+fn is_non_latin_letter(c: Char) -> Bool {
+  (unicode.is_letter(c) or unicode.mark_category(c) is not none) and unicode.script(c) != :latin
 }
 
 pub fn carry_out(command: Command) {

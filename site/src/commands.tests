@@ -94,7 +94,7 @@ test "a key that types a command's character carries that out, whichever command
 
 test "a Latin letter, or anything that's no letter, doesn't count as the letter in its place" {
   for (code, shift) in places[3..] {
-    for key in ["j", "ç", "à", "ı", "ß", "ệ", ";", "«", "’", "€", "٣", "Dead", "Unidentified", ""] {
+    for key in "j ç à ı ß ệ g\u{303} ; « ’ € ٣ Dead Unidentified".words().list() + [""] {
       expect command_of(KeyEvent { key, code, shift }) is none
     }
   }
