@@ -474,3 +474,18 @@ test "in any window, the verdict is in view and clear of the rescue list" {
     }
   }
 }
+
+test "the panels say when the foreman has handed back a site that he can't finish" {
+  set_time_limit(20m)
+  tab = open_site()
+  for _ in 1..344 { tab.press("shift+n") }
+  for key in ["2", "f", "x"] { tab.press(key) }
+  wait(11m / 3)
+  expect tab.has_text(css(".site p"), "Site 344 ")
+  expect tab.attribute("Foreman", "aria-pressed") == "false"
+  expect tab.texts(role(:status)) == ["The foreman has given up. The controls are yours."]
+
+  tab.press("left")
+  expect tab.texts(role(:status))
+    == ["Push gravel into the bog, and build a causeway out to Mabel."]
+}

@@ -101,6 +101,8 @@ pub fn Game.take_over(edit self) {
 }
 
 pub fn Game.set_blade(edit self, blade: BladeSetting) {
+  claim @is_asking() or @is_players
+
   if @is_asking() { return }
   @take_over()
   @blade = blade
@@ -108,6 +110,7 @@ pub fn Game.set_blade(edit self, blade: BladeSetting) {
 
 pub fn Game.toggle_chain(edit self) {
   claim never panics
+  claim @is_asking() or @is_players
 
   if @is_asking() { return }
   @take_over()
@@ -119,7 +122,8 @@ pub fn Game.step(edit self, controls: Controls) {
   claim never panics except [Fleet.new, one_more, site_after, water_overflows]
   claim terminates
 
-  // Only a win lets the foreman leave the player's site.
+  // Driving makes a site the player's, and then only a win lets the foreman leave it.
+  claim if not controls.is_idle() { @is_asking() or @is_players }
   claim if old @is_players and (old @job).outcome() != :rescued { stays_on(old self, self) }
 
   // The foreman never sits beaten at the player's job. He hands it back.

@@ -67,7 +67,7 @@ test "when he gives up on any other site, he moves on" {
   var game = Game()
   game.go_to(hard_site)
   game.wait(11 * 60)
-  expect game.job.number > hard_site and game.foreman is not none
+  expect game.job.number > hard_site and game.foreman is not none and not game.is_asking()
 }
 
 test "he moves on from the player's site nine seconds after a win" {
@@ -100,6 +100,16 @@ test "nothing is asked once the job is lost" {
   game.sink_all_four()
   game.go_to(1)
   expect not game.is_asking() and game.job.outcome() == :under_way
+}
+
+test "a machine that sinks after a win opens the job again, so leaving it asks first" {
+  var game = Game()
+  game.set_blade(:raised)
+  game.toggle_foreman()
+  game.let_foreman_finish()
+  while game.job.outcome() == :rescued { game.step(Controls { target: vec2(60, 56) }) }
+  game.go_to(2)
+  expect game.job.number == 1 and game.is_asking()
 }
 
 test "a site is the player's once they've touched the machine's controls, and not before" {
