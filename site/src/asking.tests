@@ -89,11 +89,11 @@ fn open_question() -> BrowserTab {
   tab
 }
 
-test "Enter, Space and Escape keep the site and its driver, even after a stray click" {
+test "Enter, Space and Escape keep the site and its driver, even after a stray click or Tab" {
   set_time_limit(8m)
   tab = open_question()
   for key in ["enter", "space", "escape"] {
-    for stray in 0..3 {
+    for stray in 0..4 {
       if stray == 1 { tab.click(css(".question p")) }
       if stray == 2 {
         tab.point_at(css(".question"), -20.0, -20.0)
@@ -101,6 +101,7 @@ test "Enter, Space and Escape keep the site and its driver, even after a stray c
         tab.pointer_up()
       }
 
+      if stray == 3 { tab.press("tab") }  // This goes past the last button, to nothing.
       expect is_asking(tab)
       tab.press(key)
       expect not is_asking(tab) and shown_site(tab).starts_with("Site 1 ") and is_on(tab, "Foreman")
@@ -121,6 +122,9 @@ test "the question can be confirmed by keys alone" {
 test "no other key does anything while it's asked" {
   set_time_limit(8m)
   tab = open_question()
+
+  // After a Tab, nothing has the focus.
+  if each(false, true) { tab.press("tab") }
   for key in ["1", "3", "c", "f", "g", "z", "x", "shift+r", "shift+n", "?", "up", "a"] {
     tab.press(key)
     expect tab.texts(css("dialog h2")) == ["Skip this site?"]
@@ -137,6 +141,7 @@ test "the question lets go of keys and pointers" {
   point_at(tab, vec2(12.6, 50))
   each(tab.key_down("up"), tab.pointer_down())
   tab.press("shift+r")
+  tab.press("tab")
   tab.key_down("w")
   tab.press("escape")
   tab.key_repeat("w")

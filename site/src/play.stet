@@ -46,7 +46,6 @@ pub fn go_to(number: SiteNumber) {
   if @game.is_asking() { let_go() }
 }
 
-// A key that was pressed while the question waited mustn't drive afterward.
 pub fn answer(is_confirmed: Bool) {
   if is_confirmed { @game.confirm() } else { @game.keep_site() }
   let_go()

@@ -1,17 +1,19 @@
 // Asks before an unfinished job on the player's site is thrown away.
+import browser
 import widgets/dialog
 import ../play
 import ./words { clock }
 
-pub view Question() {
-  // A click beside the buttons moves the focus to the dialog, where these keys still keep the site.
-  fn press_key(event: KeyEvent) {
-    if event.target_is_self and event.key is "Enter" | " " {
-      event.prevent_default()
-      play.answer(false)
-    }
+// A click or Tab can take the focus off both buttons, and these keys still keep the site. Only the
+// window hears them when nothing has the focus.
+fn keep_by_key(event: KeyboardEvent) {
+  if event.key is "Enter" | " " and event.target?.as<HTMLButtonElement>() is none {
+    event.prevent_default()
+    play.answer(false)
   }
+}
 
+pub view Question() {
   number = play.game.asks_to_go_to else return
   is_restart = number == play.game.job.number
 
@@ -20,7 +22,7 @@ pub view Question() {
     aria-labelledby="question-title"
     aria-describedby="question-loss"
     on.close={play.answer(false)}
-    on.keydown={press_key(event)}
+    on.mount={window.on_keydown(event => keep_by_key(event), capture: true)}
   >
     <h2 id="question-title">
       if is_restart { "Start this site again?" } else { "Skip this site?" }
