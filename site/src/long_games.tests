@@ -32,6 +32,7 @@ fn play_at_random(seed: u64) -> Set<Sight> {
   var long = LongGame { scene: Scene(game.job), game, rng }
   while long.ticks < 240 * ticks_a_second {
     if long.rng.below(3) == 0 { long.foremans_turn() } else { long.players_turn() }
+    long.skip_if_hopeless()
   }
 
   long.seen
@@ -44,6 +45,14 @@ fn LongGame.foremans_turn(edit self) {
   for _ in 0..@rng.below(70 * ticks_a_second) {
     @step(Controls {})
     if not was_hooked and @game.job.fleet.hooked is not none { return }
+  }
+}
+
+// The foreman won't leave the player's site when it's lost or he has given up, so the player does.
+fn LongGame.skip_if_hopeless(edit self) {
+  if @game.job.outcome() == :all_sunk or @game.was_handed_back {
+    @game.go_to(@game.job.number + 1)
+    @game.confirm()
   }
 }
 
@@ -104,7 +113,7 @@ test "a long game keeps the rules, however it's played" (seed: u64) {
 test "those games do reach towing, sinking, showers and rescues" {
   set_time_limit(8m)
   var seen = Set<Sight>()
-  for seed in 0..8 {
+  for seed in 0..12 {
     for sight in play_at_random(u64(seed)) { seen.add(sight) }
   }
 
