@@ -22,6 +22,12 @@ canvas { position: absolute; inset: 0; width: 100%; height: 100%; touch-action: 
 .standing { margin-left: auto; color: var(--muted-foreground); }
 .sunk .standing { color: #ff8a70; font-weight: 600; }
 
+.scorecard { display: block; margin: 0; font-size: 0.8rem; font-variant-numeric: tabular-nums; white-space: nowrap; }
+.scorecard div { display: flex; justify-content: space-between; gap: 6px; }
+.scorecard dt { color: var(--muted-foreground); }
+.scorecard dd { margin: 0; }
+.roster .scorecard { margin-bottom: 4px; padding-bottom: 4px; border-bottom: 1px solid #3a362e; }
+
 .advice { bottom: 12px; left: 50%; translate: -50%; width: max-content; max-width: calc(100% - 24px); padding: 6px 14px; text-align: center; }
 .verdict { top: 12px; left: 50%; translate: -50%; display: flex; align-items: center; gap: 18px; width: max-content; padding: 12px 18px; }
 .verdict h2 { margin: 0; font-size: 1.25rem; }
@@ -61,8 +67,9 @@ canvas { position: absolute; inset: 0; width: 100%; height: 100%; touch-action: 
 @media (max-width: 560px) {
   .roster { left: 12px; width: auto; display: flex; flex-wrap: wrap; justify-content: space-between; align-items: center; padding: 4px 12px 8px; }
   .roster ul { display: grid; grid-template-columns: 1fr 1fr; gap: 0 18px; width: 100%; font-size: 0.78rem; }
+  .roster .scorecard { display: flex; justify-content: space-between; width: 100%; margin: 0; padding: 0; border: 0; font-size: 0.78rem; }
   .advice { font-size: 0.82rem; }
-  .verdict { top: max(40%, 6rem); }
+  .verdict { top: max(40%, 7.2rem); }
   .dashboard { justify-content: center; }
   .gauge { flex-flow: column; align-items: start; line-height: 1.2; }
   .toasts { --toasts-inset: auto 12px 10rem auto; }

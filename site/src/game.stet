@@ -7,6 +7,7 @@ import ./rules/job { Job }
 import ./rules/layout { SiteNumber, site_after }
 import ./rules/machine { BladeSetting, Order }
 import ./rules/nature { water_overflows }
+import ./score { Figures, gravel_laid }
 
 // The foreman rests this long after a job, and then moves on to the next site.
 const tea_break = 9 * ticks_a_second
@@ -50,6 +51,8 @@ spec fn has_begun(before: Game, after: Game, number: SiteNumber) -> Bool {
 pub fn Game.new() -> Game { Game { job: Job(1), foreman: Foreman() } }
 
 pub fn Game.is_asking(self) -> Bool { @asks_to_go_to is not none }
+
+pub fn Game.figures(self) -> Figures { Figures(@worked, gravel_laid(@job.earth)) }
 
 // Begins a site, or asks first if that would throw away the player's work.
 pub fn Game.go_to(edit self, number: SiteNumber) {

@@ -4,7 +4,9 @@ import ../commands { carry_out }
 import ../livery { livery_of, name_of }
 import ../play
 import ../rules/earth { fleet_size }
+import ../target_finder { targets_of }
 import ./command_button { CommandButton }
+import ./scorecard { Scorecard }
 import ./words { advice, clock, standing }
 
 pub view Roster() {
@@ -21,6 +23,7 @@ pub view Roster() {
         <Icon name={icons.skip_forward}/>
       </CommandButton>
     </div>
+    <Scorecard figures={play.game.figures()} targets={targets_of(play.game.job.number)}/>
     <ul aria-label="Rescue list">
       for id in 0..fleet_size {
         paint = livery_of(id).paint

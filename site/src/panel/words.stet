@@ -7,10 +7,22 @@ import ../rules/fleet { Fleet }
 import ../rules/forces { bearing, weight }
 import ../rules/grid { ticks_a_second }
 import ../rules/layout { shore }
+import ../score { Figures, Targets }
 
-pub fn clock(ticks: Size) -> Text {
-  seconds = ticks / ticks_a_second
-  "{seconds / 60}:{(seconds % 60).zero_pad(2)}"
+pub fn clock(ticks: Size) -> Text { minutes_and_seconds(ticks / ticks_a_second) }
+
+fn minutes_and_seconds(seconds: Size) -> Text { "{seconds / 60}:{(seconds % 60).zero_pad(2)}" }
+
+pub fn figures_text(figures: Figures) -> Text {
+  "{minutes_and_seconds(figures.seconds)} · {figures.tenths / 10}.{figures.tenths % 10} m³"
+}
+
+pub fn targets_text(targets: Targets?) -> Text {
+  match targets {
+    some(:set(figures)) => figures_text(figures)
+    some(:unset) => "none on this site"
+    none => "being found…"
+  }
 }
 
 // A tonne weighs about ten thousand newtons. This rounds down, so ground that's said to bear 20.0 t

@@ -3,6 +3,7 @@ import ../controls { Controls }
 expect clock(0) == "0:00" and clock(125 * 60 + 59) == "2:05"
 expect tonnes(200_000) == "20.0 t" and tonnes(199_999) == "19.9 t"
 expect cubic_meters(10_000) == "2.5 m³"
+expect figures_text(Figures(4854, 73_160)) == "1:20 · 18.2 m³"
 
 test "the advice follows a rescue from the first push to the last" {
   var game = Game()
