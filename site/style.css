@@ -29,8 +29,19 @@ canvas { position: absolute; inset: 0; width: 100%; height: 100%; touch-action: 
 .roster .scorecard { margin-bottom: 4px; padding-bottom: 4px; border-bottom: 1px solid #3a362e; }
 
 .advice { bottom: 12px; left: 50%; translate: -50%; width: max-content; max-width: calc(100% - 24px); padding: 6px 14px; text-align: center; }
+.advice p { margin: 0; }
+.no-stars { color: var(--tight); font-size: 0.82rem; }
 .verdict { top: 12px; left: 50%; translate: -50%; display: flex; align-items: center; gap: 18px; width: max-content; padding: 12px 18px; }
 .verdict h2 { margin: 0; font-size: 1.25rem; }
+.verdict.won { display: grid; grid-template-columns: 1fr auto; gap: 6px 18px; width: 20rem; padding: 10px 16px; }
+.won p { grid-column: 1 / -1; margin: 0; font-size: 0.82rem; line-height: 1.3; }
+.won .stars { justify-self: center; font-size: 1.4rem; }
+
+.stars { display: inline-flex; gap: 2px; color: #7d766a; }
+.stars span { display: flex; }
+.stars svg { width: 1em; height: 1em; }
+.stars .earned svg { color: var(--tight); fill: currentColor; }
+.stars.counting { opacity: 0.4; }
 
 .dashboard { display: flex; flex-wrap: wrap; align-items: center; justify-content: space-between; gap: 8px 22px; padding: 10px 16px; border-top: 5px solid; border-image: repeating-linear-gradient(135deg, #ffc21a 0 12px, #1b1915 12px 24px) 5; }
 .dashboard .row { --gap: 8px; flex-wrap: nowrap; }

@@ -7,7 +7,7 @@ import ./rules/job { Job }
 import ./rules/layout { SiteNumber, site_after }
 import ./rules/machine { BladeSetting, Order }
 import ./rules/nature { water_overflows }
-import ./score { Figures, gravel_laid }
+import ./score { Credit, Figures, Win, gravel_laid }
 
 // The foreman rests this long after a job, and then moves on to the next site.
 const tea_break = 9 * ticks_a_second
@@ -16,6 +16,8 @@ const tea_break = 9 * ticks_a_second
 // A site is the player's once they've touched one of the machine's controls there.
 // `was_handed_back` says that the foreman has given up on it, and nobody has driven since.
 // `asks_to_go_to` is the site that would begin, while a question waits for the player's answer.
+// A job `is_aided` once the foreman has driven a tick of it. Its `win` goes if a sinking opens it
+// again, but `was_won` stays.
 pub type Game {
   pub readonly job: Job,
   pub readonly foreman: Foreman?,
@@ -23,7 +25,10 @@ pub type Game {
   pub readonly worked: Size = 0,
   pub readonly was_handed_back: Bool = false,
   pub readonly asks_to_go_to: SiteNumber? = none,
-  is_players: Bool = false,
+  pub readonly is_players: Bool = false,
+  pub readonly is_aided: Bool = false,
+  pub readonly was_won: Bool = false,
+  pub readonly win: Win? = none,
   rested: Size = 0,
 }
   // An unfinished job on the player's site is never left or started again, unless they confirm it.
@@ -36,6 +41,20 @@ pub type Game {
     if (old self).is_asking() { identical(self, old self) }
   }
 
+  claim @win is none or @was_won
+
+  // Only a tick wins a job or aids it, and only a fresh start forgets that.
+  claim every pub method except [step] {
+    is_fresh(self) or (@is_aided, @was_won, @win) == (old @is_aided, old @was_won, old @win)
+  }
+
+spec fn is_fresh(game: Game) -> Bool {
+  game.job.tick == 0
+    and game.worked == 0
+    and not (game.is_aided or game.was_won)
+    and game.win is none
+}
+
 // The game is still on the player's site. If that had been started again, it would be nobody's.
 spec fn stays_on(before: Game, after: Game) -> Bool {
   after.is_players and after.job.number == before.job.number and after.job.tick >= before.job.tick
@@ -43,7 +62,7 @@ spec fn stays_on(before: Game, after: Game) -> Bool {
 
 // That site is at its start, and isn't the player's yet. It has the same driver, and no question.
 spec fn has_begun(before: Game, after: Game, number: SiteNumber) -> Bool {
-  (after.job.number == number and after.job.tick == 0 and after.worked == 0)
+  (after.job.number == number and is_fresh(after))
     and (after.foreman is none) == (before.foreman is none)
     and not (after.is_players or after.is_asking())
 }
@@ -120,6 +139,27 @@ pub fn Game.toggle_chain(edit self) {
   if @job.fleet.hooked is none { @job.hook() } else { @job.unhook() }
 }
 
+// A job is aided exactly when the foreman has driven a tick of it.
+spec fn notes_aid(before: Game, after: Game, controls: Controls) -> Bool {
+  was_aided = before.is_aided and after.job.number == before.job.number
+  after.is_aided == (was_aided or (before.foreman is not none and controls.is_idle()))
+}
+
+// A win is judged once, as it happens. It counts exactly when it's the job's first, and unaided.
+spec fn judges_fairly(before: Game, after: Game) -> Bool {
+  is_same_job = after.job.number == before.job.number
+  was_won = is_same_job and before.was_won
+  win = after.win else return after.job.outcome() != :rescued and after.was_won == was_won
+  after.job.outcome() == :rescued
+    and after.was_won
+    and if is_same_job and before.win is not none {
+      after.win == before.win
+    } else {
+      (win.site == after.job.number and win.figures == after.figures())
+        and (win.credit == :counts) == not (after.is_aided or was_won)
+    }
+}
+
 pub fn Game.step(edit self, controls: Controls) {
   // Fleet.new panics if a site's wrecks are badly placed, and a test tries every layout.
   claim never panics except [Fleet.new, one_more, site_after, water_overflows]
@@ -138,6 +178,9 @@ pub fn Game.step(edit self, controls: Controls) {
     not @is_players and @foreman is not none
   }
 
+  claim (old self).is_asking() or notes_aid(old self, self, controls)
+  claim (old self).is_asking() or judges_fairly(old self, self)
+
   if @is_asking() { return }
   if not controls.is_idle() { @take_over() }
   if @job.outcome() == :under_way { @worked = one_more(@worked) }
@@ -146,13 +189,21 @@ pub fn Game.step(edit self, controls: Controls) {
     if @rested > tea_break { @begin(site_after(@job.number)) }
   }
 
+  if @foreman is not none { @is_aided = true }
   order = @next_order(controls)
   @job.step(order)
+  if @job.outcome() != :rescued { @win = none } else if @win is none { @judge_win() }
   if @is_at_stake() and @foreman?.task == :beaten { (@foreman, @was_handed_back) = (none, true) }
 }
 
+fn Game.judge_win(edit self) {
+  credit: Credit = if @was_won { :won_before } else if @is_aided { :aided } else { :counts }
+  @win = Win { site: @job.number, figures: @figures(), credit }
+  @was_won = true
+}
+
 // Whether this is the player's site, and its job is unfinished.
-fn Game.is_at_stake(self) -> Bool { @is_players and @job.outcome() == :under_way }
+pub fn Game.is_at_stake(self) -> Bool { @is_players and @job.outcome() == :under_way }
 
 // Whether the foreman has finished here.
 fn Game.is_tea_time(self) -> Bool {

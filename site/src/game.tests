@@ -192,3 +192,62 @@ test "a machine that's backed into the fence doesn't dig with its blade" {
   game.hold(Controls { held: [:astern] }, 3s)
   expect game.job.earth.load(gus) == 0
 }
+
+// The foreman has all but towed Mabel home, and the job is passed off as the player's own.
+fn about_to_win() -> Game {
+  var game = Game()
+  while game.job.fleet.machines[0].pose.at.x > 33.5 { game.step(Controls {}) }
+  game.take_over()
+  Game { ..game, is_aided: false }
+}
+
+fn Game.tow_home(edit self) {
+  for _ in 0..ticks_a_second { @step(Controls { held: [:astern] }) }
+  expect @job.outcome() == :rescued
+}
+
+test "the foreman's win on site 1 takes 1:04 and 14.5 m³, and doesn't count" {
+  var game = Game()
+  game.let_foreman_finish()
+  expect game.win == Win { site: 1, figures: Figures { seconds: 64, tenths: 145 }, credit: :aided }
+}
+
+test "one tick of the foreman's aids a job, and handing over between two ticks doesn't" {
+  var game = about_to_win()
+  ticks = each(0, 1)
+  game.toggle_foreman()
+  for _ in 0..ticks { game.step(Controls {}) }
+  game.tow_home()
+  expect game.win?.credit == if ticks == 0 { Credit.counts } else { :aided }
+}
+
+test "a job that's started again isn't aided, unless the foreman drives that too" {
+  var game = Game()
+  game.wait(1)
+  takes_over = each(true, false)
+  if takes_over { game.toggle_foreman() }
+  game.go_to(1)
+  game.wait(1)
+  expect game.is_aided == not takes_over
+}
+
+test "a win stands as it was judged, whoever drives on" {
+  var game = about_to_win()
+  game.tow_home()
+  win = copy game.win
+  game.toggle_foreman()
+  game.wait(5)
+  expect win?.credit == :counts and game.win == win
+}
+
+test "a job that a sinking has opened again can be won again, but that doesn't count" {
+  var game = about_to_win()
+  game.tow_home()
+  game.set_blade(:raised)
+  while game.job.outcome() == :rescued { game.step(Controls { target: vec2(60, 56) }) }
+  expect game.win is none and game.was_won
+
+  game.toggle_foreman()
+  game.let_foreman_finish()
+  expect game.win?.credit == :won_before
+}

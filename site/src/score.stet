@@ -1,6 +1,7 @@
 // What a job is judged by, and the stars that it earns.
 import ./rules/earth { Earth }
 import ./rules/grid { columns, ticks_a_second }
+import ./rules/layout { SiteNumber }
 import ./rules/yard
 
 // A job's time, and its gravel in tenths of a cubic meter. They're already rounded down, so what's
@@ -29,6 +30,11 @@ pub fn gravel_laid(earth: Earth) -> Size {
 
   laid
 }
+
+// Only a job's first win counts, and only if the foreman had no part in it.
+pub type Credit = counts | aided | won_before
+
+pub data Win { site: SiteNumber, figures: Figures, credit: Credit }
 
 // A site has none set if the foreman can't win it.
 pub type Targets = set(Figures) | unset

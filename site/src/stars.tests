@@ -1,10 +1,12 @@
 // The figures, the targets and the stars, as the page shows them.
-import test_tabs { BrowserTab, becomes_true, css, wait }
+import test_tabs { BrowserTab, becomes_true, css, open_tab, wait }
 import ./looking { open_site }
 
 with test_tabs
 
 fn scorecard(tab: BrowserTab, panel: Str) -> List<Text> { tab.texts(css("{panel} .scorecard dd")) }
+
+fn stars_shown(tab: BrowserTab) -> Text { tab.name_of(css(".verdict .stars")) }
 
 test "each site shows its figures beside its targets" {
   set_time_limit(8m)
@@ -17,4 +19,45 @@ test "each site shows its figures beside its targets" {
     wait(500ms)
     expect scorecard(tab, ".roster") == ["0:00 · 0.0 m³", targets]
   }
+}
+
+test "left alone, the foreman wins, earns no star and moves on" {
+  set_time_limit(8m)
+  tab = open_site()
+  tab.press("x")
+  wait(10s)
+  expect tab.count(css(".no-stars")) == 0
+  expect becomes_true(20s, () => tab.is_visible("Next site"))
+  expect scorecard(tab, ".verdict") == ["1:04 · 14.5 m³", "1:20 · 18.2 m³"]
+  expect stars_shown(tab) == "0 stars"
+  expect tab.texts(css(".no-stars")) == ["The foreman has driven this job, so it earns no stars."]
+
+  wait(4s)
+  expect tab.has_text(css(".site p"), "Site 2 ")
+  expect scorecard(tab, ".roster")[1] == "1:35 · 17.7 m³"
+}
+
+test "on the player's site, the page says at once that a job is aided, and how to start afresh" {
+  set_time_limit(8m)
+  aided = "The foreman has driven this job, so it earns no stars. To start afresh,"
+  tab = open_site()
+  wait(1s)
+  tab.press("up")
+  expect tab.texts(css(".no-stars")) == ["{aided} press ↺ or Shift+R."]
+
+  tab.press("shift+r")
+  tab.click("Start again")
+  tab.press("up")
+  wait(1s)
+  expect tab.count(css(".no-stars")) == 0
+
+  tab.press("f")
+  wait(200ms)
+  expect tab.texts(css(".no-stars")) == ["{aided} take over and press ↺ or Shift+R."]
+}
+
+test "the help explains stars" {
+  tab = open_tab("/")
+  tab.press("?")
+  expect tab.has_text(css(".help"), "A win earns a star, and another for each target that you meet")
 }

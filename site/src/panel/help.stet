@@ -18,6 +18,12 @@ pub view Help(on.close) {
       "Once you're inside a wreck's dashed ring, hook the chain and tow it back to the bank. "
       "The survey hatches ground that's too soft in red, and marks what's barely firm in amber."
     </p>
+    <p>
+      "A win earns a star, and another for each target that you meet: one for time, and one for the "
+      "gravel that lies beyond the bank's dashed line. They're a quarter more than the foreman needs. "
+      "Only a job's first win counts, and not if he has driven any of it, so take over and start the "
+      "site again."
+    </p>
     <shortcuts.Sheet commands={commands.keys}/>
     <footer><button class="primary" on.click={on.close()}>"Back to the site"</button></footer>
   </dialog.Dialog>

@@ -4,10 +4,11 @@ import ../commands { carry_out }
 import ../livery { livery_of, name_of }
 import ../play
 import ../rules/earth { fleet_size }
+import ../score { Win, stars }
 import ../target_finder { targets_of }
 import ./command_button { CommandButton }
-import ./scorecard { Scorecard }
-import ./words { advice, clock, standing }
+import ./scorecard { Scorecard, Stars }
+import ./words { advice, clock, minutes_and_seconds, no_stars, standing }
 
 pub view Roster() {
   live fleet = play.game.job.fleet
@@ -42,19 +43,34 @@ pub view Roster() {
 }
 
 pub view Advice() {
-  <p class="advice" role="status">{advice(play.game)}</p>
+  live warning = if play.game.is_at_stake() { no_stars(play.game) } else { none }
+
+  <div class="advice">
+    <div aria-live="polite">if @warning is some(warning) { <p class="no-stars">{warning}</p> }</div>
+    <p role="status">{advice(play.game)}</p>
+  </div>
 }
 
 pub view Verdict() {
-  match play.game.job.outcome() {
-    :under_way => {}
-    :rescued => <section class="verdict">
-      <h2>"Rescued in {clock(play.game.worked)}"</h2>
-      <button class="primary" on.click={carry_out(:next_site)}>"Next site"</button>
-    </section>
-    :all_sunk => <section class="verdict">
+  if play.game.win is some(win) {
+    <Victory win={win}/>
+  } else if play.game.job.outcome() == :all_sunk {
+    <section class="verdict">
       <h2>"The bog has all four"</h2>
       <button class="primary" on.click={carry_out(:restart)}>"Try again"</button>
     </section>
   }
+}
+
+view Victory(win: Win) {
+  live targets = targets_of(win.site)
+  live earned = if win.credit == :counts { @targets.map(it => stars(win.figures, it)) } else { 0 }
+
+  <section class="verdict won">
+    <h2>"Rescued in {minutes_and_seconds(win.figures.seconds)}"</h2>
+    <Stars count={@earned}/>
+    <Scorecard figures={win.figures} targets={@targets}/>
+    <button class="primary" on.click={carry_out(:next_site)}>"Next site"</button>
+    if no_stars(play.game) is some(reason) { <p class="no-stars">{reason}</p> }
+  </section>
 }

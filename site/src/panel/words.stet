@@ -11,7 +11,7 @@ import ../score { Figures, Targets }
 
 pub fn clock(ticks: Size) -> Text { minutes_and_seconds(ticks / ticks_a_second) }
 
-fn minutes_and_seconds(seconds: Size) -> Text { "{seconds / 60}:{(seconds % 60).zero_pad(2)}" }
+pub fn minutes_and_seconds(seconds: Size) -> Text { "{seconds / 60}:{(seconds % 60).zero_pad(2)}" }
 
 pub fn figures_text(figures: Figures) -> Text {
   "{minutes_and_seconds(figures.seconds)} · {figures.tenths / 10}.{figures.tenths % 10} m³"
@@ -63,6 +63,27 @@ pub fn advice(game: Game) -> Text {
   }
 
   "Push gravel into the bog, and build a causeway out to {name_of(wreck.id)}."
+}
+
+// Says why the player's job earns no stars, if that's so, and how to start one that can.
+pub fn no_stars(game: Game) -> Text? {
+  is_spoiled = match game.win {
+    some(win) => win.credit != :counts
+    none => game.job.outcome() == :under_way and (game.is_aided or game.was_won)
+  }
+
+  if not is_spoiled { return none }
+  was_won_before = if game.win is some(win) { win.credit == :won_before } else { game.was_won }
+  reason = if was_won_before {
+    "This job was already won, so it earns no more stars."
+  } else {
+    "The foreman has driven this job, so it earns no stars."
+  }
+
+  if not game.is_players { return reason }
+
+  // A restart keeps its driver.
+  "{reason} To start afresh, {if game.foreman is none { "" } else { "take over and " }}press ↺ or Shift+R."
 }
 
 table doing(task: Task) -> Str {
