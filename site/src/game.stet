@@ -17,7 +17,7 @@ const tea_break = 9 * ticks_a_second
 // `was_handed_back` says that the foreman has given up on it, and nobody has driven since.
 // `asks_to_go_to` is the site that would begin, while a question waits for the player's answer.
 // A job `is_aided` once the foreman has driven a tick of it. Its `win` goes if a sinking opens it
-// again, but `was_won` stays.
+// again, but `was_won` stays. A job that has been brought back `is_waiting` for a driver to start.
 pub type Game {
   pub readonly job: Job,
   pub readonly foreman: Foreman?,
@@ -29,6 +29,7 @@ pub type Game {
   pub readonly is_aided: Bool = false,
   pub readonly was_won: Bool = false,
   pub readonly win: Win? = none,
+  pub readonly is_waiting: Bool = false,
   rested: Size = 0,
 }
   // An unfinished job on the player's site is never left or started again, unless they confirm it.
@@ -42,6 +43,7 @@ pub type Game {
   }
 
   claim @win is none or @was_won
+  claim if @is_waiting { @is_players and @foreman is none and @win is none }
 
   // Only a tick wins a job or aids it, and only a fresh start forgets that.
   claim every pub method except [step] {
@@ -68,6 +70,21 @@ spec fn has_begun(before: Game, after: Game, number: SiteNumber) -> Bool {
 }
 
 pub fn Game.new() -> Game { Game { job: Job(1), foreman: Foreman() } }
+
+// All that the player needs to go on with a job.
+pub data Progress { job: Job, blade: BladeSetting, worked: Size, is_aided: Bool, was_won: Bool }
+
+pub fn Game.progress(self) -> Progress {
+  Progress { job: @job, blade: @blade, worked: @worked, is_aided: @is_aided, was_won: @was_won }
+}
+
+pub fn Game.bring_back(take progress: Progress) -> Game {
+  claim identical(result.progress(), progress)
+  claim result.is_players and result.foreman is none and result.is_waiting
+
+  Progress { job, blade, worked, is_aided, was_won } = take progress
+  Game { job, foreman: none, blade, worked, is_aided, was_won, is_players: true, is_waiting: true }
+}
 
 pub fn Game.is_asking(self) -> Bool { @asks_to_go_to is not none }
 
@@ -110,7 +127,7 @@ fn Game.begin(edit self, number: SiteNumber) {
 pub fn Game.toggle_foreman(edit self) {
   if @is_asking() { return }
   (@foreman, @rested) = (if @foreman is none { Foreman() } else { none }, 0)
-  @was_handed_back = false
+  (@was_handed_back, @is_waiting) = (false, false)
 }
 
 // Touching any of the machine's controls takes over from the foreman.
@@ -119,7 +136,7 @@ pub fn Game.take_over(edit self) {
   claim @is_asking() or (@is_players and @foreman is none)
 
   if @is_asking() { return }
-  (@foreman, @is_players, @was_handed_back) = (none, true, false)
+  (@foreman, @is_players, @was_handed_back, @is_waiting) = (none, true, false, false)
 }
 
 pub fn Game.set_blade(edit self, blade: BladeSetting) {
@@ -178,11 +195,15 @@ pub fn Game.step(edit self, controls: Controls) {
     not @is_players and @foreman is not none
   }
 
+  // A job that has been brought back doesn't stir until someone drives.
+  claim if old @is_waiting and controls.is_idle() { identical(self, old self) }
+
   claim (old self).is_asking() or notes_aid(old self, self, controls)
   claim (old self).is_asking() or judges_fairly(old self, self)
 
   if @is_asking() { return }
   if not controls.is_idle() { @take_over() }
+  if @is_waiting { return }
   if @job.outcome() == :under_way { @worked = one_more(@worked) }
   if @is_tea_time() {
     @rested = one_more(@rested)

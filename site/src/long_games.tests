@@ -9,6 +9,7 @@ import ./rules/fleet { Fleet }
 import ./rules/grid { ticks_a_second }
 import ./rules/job { Job }
 import ./rules/machine { BladeSetting }
+import ./saved_job { is_fair }
 
 type Sight =
   | sinking
@@ -82,7 +83,13 @@ fn LongGame.step(edit self, controls: Controls) {
     if @ticks > 1 { @seen.add(:new_site) }
   } else {
     expect_fair_moves(before, @game.job.fleet)
-    if whole_job is some(job) { expect_fair_ground(job, @game.job) }
+    if whole_job is some(job) {
+      expect_fair_ground(job, @game.job)
+
+      // No honest job would be taken for a damaged one.
+      expect is_fair(@game.progress()) == (@game.job.outcome() == :under_way)
+    }
+
     for sight in sights_in(before, @game.job) { @seen.add(sight) }
   }
 

@@ -1,5 +1,6 @@
 // All of the site's soil, whether it's on the ground or on a blade. Other modules can only move it
 // through these methods, so the rules here hold whatever they do.
+import json { Json }
 import ./cell { Cell, Soil }
 import ./grid { CellId, cell_count }
 
@@ -21,6 +22,8 @@ pub type Earth {
   claim @cells.sum(clay_in) + @blades.sum(clay_on) == @supply.clay
   claim @cells.sum(gravel_in) + @blades.sum(gravel_on) == @supply.gravel
   claim @supply.clay <= most_soil and @supply.gravel <= most_soil
+
+pub Earth is Json
 
 fn clay_in(cell: Cell) -> Int { cell.soil.clay }
 fn gravel_in(cell: Cell) -> Int { cell.soil.gravel }

@@ -1,5 +1,6 @@
 // The site's bulldozers: which one is being driven, which are on the rescue list, and the chain
 // between them.
+import json { Json }
 import shading { Vec2, vec2 }
 import ./earth { Earth, MachineId, fleet_size }
 import ./forces { bearing, deepest, towing_drag, weight }
@@ -38,6 +39,8 @@ pub type Fleet {
       and @driver is some(tractor)
       and are_in_reach(@machines[wreck].pose.at, @machines[tractor].pose.at)
   }
+
+pub Fleet is Json
 
 // Every machine is on the site, and no two are closer than 7 cells.
 fn are_well_placed(machines: [Machine]) -> Bool {

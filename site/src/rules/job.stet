@@ -1,4 +1,5 @@
 // One rescue, from start to finish. This ties the other rules together.
+import json { Json }
 import ./earth { Earth, fleet_size }
 import ./earthworks {
   after_every_turn, every_pass_weakens, only_pushing_blades_gather, soil_never_jumps, work_ground,
@@ -25,6 +26,8 @@ pub type Job {
   claim every pub method except [step] {
     identical(@earth, old @earth) and identical(@fleet.machines, old @fleet.machines)
   }
+
+pub Job is Json
 
 pub fn Job.new(number: SiteNumber) -> Job {
   layout = Layout(number)

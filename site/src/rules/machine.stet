@@ -1,5 +1,6 @@
 // One bulldozer: how it sinks, and how it moves. It only reads the ground. What it does to the
 // ground is in earthworks.stet.
+import json { Json }
 import shading { Vec2, clamp, vec2 }
 import ./earth { Earth, MachineId }
 import ./forces { Sinkage, bearing, deepest, grip, rolling_drag, soil_drag, weight }
@@ -26,6 +27,8 @@ pub type Machine {
   pub readonly effort: Int = 0,
 }
   claim -1 <= @levers.throttle <= 1 and -1 <= @levers.steer <= 1
+
+pub Machine is Json
 
 // In cells and radians a tick.
 pub const top_speed: F32 = 0.17

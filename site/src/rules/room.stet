@@ -13,7 +13,7 @@ pub const clearance: F32 = 7.4
 pub const chain_reach: F32 = 16
 
 // Nothing moves farther than this in one tick. It's a little over what driving or towing asks for.
-const longest_step: F32 = 0.2
+pub const longest_step: F32 = 0.2
 
 // `others` are where the other machines are, and `chained_to` is the one at the end of the chain.
 pub data Room { others: List<Vec2> = [], chained_to: Vec2? = none }
@@ -59,7 +59,7 @@ fn Room.is_open(self, from: Vec2, to: Vec2) -> Bool {
   })
 }
 
-fn fenced_in(place: Vec2) -> Vec2 {
+pub fn fenced_in(place: Vec2) -> Vec2 {
   margin = vec2(clearance, clearance) / 2
   place.max(margin).min(site_size - margin)
 }

@@ -1,0 +1,65 @@
+// Jobs for tests to save, damage and bring back.
+import json
+import ./controls { Controls }
+import ./game { Game }
+import ./rules/layout { SiteNumber }
+import ./saved_job { SavedJob }
+
+// The foreman works until he's this far, and then the player takes over.
+pub fn taken_over(site: SiteNumber, is_far_enough: fn(Game) -> Bool) -> Game {
+  var game = Game()
+  game.go_to(site)
+  while not is_far_enough(game) { game.step(Controls {}) }
+  game.take_over()
+  game
+}
+
+// It's 1:25 on site 1, and raining. The blade is level and loaded, and Mabel is on the chain.
+pub fn towing_in_the_rain() -> Game {
+  var game = taken_over(1, it => it.job.fleet.hooked is not none)
+  for _ in 0..60 { game.step(Controls { held: [:astern] }) }
+  game.set_blade(:digging)
+  for _ in 0..25 { game.step(Controls { held: [:ahead] }) }
+  while game.worked < 85 * 60 { game.step(Controls {}) }
+  game.set_blade(:level)
+  game.step(Controls {})
+  expect game.job.weather().rain == 100 and game.job.fleet.hooked == 0
+  expect game.blade == :level and game.job.earth.load(1) > 0
+  game
+}
+
+pub fn saved(game: Game) -> Text { SavedJob { id: "sample", progress: game.progress() }.text() }
+
+// Returns a saved job with one value replaced. `path` is like "job.fleet.machines.1.sinkage".
+pub fn with_value(text: Str, path: Str, value: Str) -> Text {
+  var tree = json.parse(text).tree()
+  put(edit tree, "progress.{path}".split('.').list(), json.parse(value).tree())
+  tree.json()
+}
+
+fn put(edit tree: json.Tree, path: [Str], value: json.Tree) {
+  step = path.first() else {
+    tree = value
+    return
+  }
+
+  if edit tree is :list(items) {
+    put(edit items[step.to_int() else panic("a list needs an index")], path[1..], value)
+  } else {
+    var part = copy (tree.get(step) else json.Tree.null)
+    put(edit part, path[1..], value)
+    _ = tree.put(step, part)
+  }
+}
+
+// Returns the job, saved with gravel added to one cell, or taken from it.
+pub fn with_more_gravel(game: Game, cell: Int, units: Int) -> Text {
+  gravel = game.job.earth.cells[cell].soil.gravel + units
+  with_value(saved(game), "job.earth.cells.{cell}.soil.gravel", "{gravel}")
+}
+
+// Returns the job, saved with a machine put this many cells east of another.
+pub fn with_machine_east_of(game: Game, id: Int, other: Int, cells: F32) -> Text {
+  at = game.job.fleet.machines[other].pose.at
+  with_value(saved(game), "job.fleet.machines.{id}.pose.at", json.fill(`{"x": ?, "y": ?}`, at.x + cells, at.y))
+}
