@@ -1,13 +1,11 @@
 // The question that's asked before the player's site is thrown away.
 import shading { vec2 }
 import test_tabs { BoundingBox, BrowserTab, becomes_true, css, wait }
-import ./looking { colors_along, draw, is_gray, is_inside, open_site, point_at }
+import ./looking { colors_along, draw, is_gray, is_inside, is_on, open_site, point_at, shown_site }
 
 with test_tabs
 
 fn is_asking(tab: BrowserTab) -> Bool { tab.count(css(".question")) == 1 }
-fn shown_site(tab: BrowserTab) -> Text { tab.texts(css(".site p"))[0] }
-fn is_on(tab: BrowserTab, button: Str) -> Bool { tab.attribute(button, "aria-pressed") == "true" }
 
 test "one click doesn't throw away the player's site" {
   set_time_limit(8m)

@@ -6,8 +6,9 @@ import test_tabs { BoundingBox, BrowserTab, TestColor, css, open_blank_tab, wait
 const scale = 6
 
 // A `pixel_ratio` of 2 shows things that are only a fraction of a cell across.
-pub fn open_site(pixel_ratio: F64 = 1.0) -> BrowserTab {
+pub fn open_site(pixel_ratio: F64 = 1.0, saved_job: Str? = none) -> BrowserTab {
   tab = open_blank_tab()
+  if saved_job is not none { tab.store(:local, "job", saved_job) }
   tab.add_gpu()
   tab.resize(104 * scale, 60 * scale)
   tab.set_frame_rate(10)
@@ -93,4 +94,16 @@ pub fn space_between(a: BoundingBox, b: BoundingBox) -> F64 {
   across = max(b.x - a.x - a.width, a.x - b.x - b.width)
   down = max(b.y - a.y - a.height, a.y - b.y - b.height)
   max(across, down)
+}
+
+pub fn shown_site(tab: BrowserTab) -> Text { tab.texts(css(".site p"))[0] }
+
+pub fn is_on(tab: BrowserTab, button: Str) -> Bool {
+  tab.attribute(button, "aria-pressed") == "true"
+}
+
+pub fn hold(tab: BrowserTab, key: Str, time: Duration) {
+  tab.key_down(key)
+  wait(time)
+  tab.key_up(key)
 }

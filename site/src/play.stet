@@ -8,6 +8,7 @@ import ./controls { Controls, lever_for }
 import ./draw/scene { Scene, Viewing }
 import ./game { Game }
 import ./hands { Hands }
+import ./keeper
 import ./livery { name_of }
 import ./rules/earth { MachineId }
 import ./rules/grid { ticks_a_second }
@@ -19,7 +20,10 @@ const tick_ms = 1000.0 / ticks_a_second
 // The ground takes a lot of work for each pixel, so a very fine screen gets fewer than it has.
 const most_pixels = 2_400_000
 
-pub var game = Game()
+// This leaves a second to spare, so a slow frame doesn't make it more than five.
+const ms_between_saves = 4000.0
+
+pub var game = keeper.first_game()
 pub var has_gpu: Bool? = none
 pub var is_fast = false
 pub var viewing = Viewing {}
@@ -28,7 +32,7 @@ pub var viewing = Viewing {}
 pub var shows_help = false
 
 // The scene keeps nothing on the GPU, so it outlasts the loss of one.
-var scene = Scene(@game.job)
+var scene = Scene.joining(@game.job)
 var screen: HTMLCanvasElement? = none
 var hands = Hands()
 
@@ -48,6 +52,7 @@ pub fn go_to(number: SiteNumber) {
 
 pub fn answer(is_confirmed: Bool) {
   if is_confirmed { @game.confirm() } else { @game.keep_site() }
+  keeper.drop_job_if_over(@game)
   let_go()
 }
 
@@ -101,6 +106,12 @@ task let_go_for_menus {
   })
 }
 
+// A tab that's already hidden hears only pagehide as it's closed.
+task save_on_leaving {
+  document.on_visibilitychange(_ => if not Window.is_visible() { keeper.save_job(@game) })
+  window.on_pagehide(_ => keeper.save_job(@game))
+}
+
 // A browser may take its GPU away, as after a long sleep, and then have none for a while.
 task find_gpu {
   loop {
@@ -118,6 +129,7 @@ task animate {
   run while @has_gpu == true and @screen is some(canvas)
 
   var last_frame = await Window.next_frame(), unspent = tick_ms / 4
+  var last_save = last_frame - ms_between_saves
   loop {
     now = await Window.next_frame()
 
@@ -132,6 +144,11 @@ task animate {
       unspent -= tick_ms
     }
 
+    if pace > 0.0 and now - last_save >= ms_between_saves {
+      keeper.save_job(@game)
+      last_save = now
+    }
+
     @scene.draw(canvas, @game.job)
   }
 }
@@ -141,6 +158,8 @@ fn tick(window: Vec2) {
   driver = @game.job.fleet.driver
   target = @hands.pointing_at().map(uv => view.place_at(uv))
   @game.step(Controls { held: @hands.levers(), target })
+  if @game.is_waiting { return @scene.look_at(@game.job, @viewing) }
+  keeper.drop_job_if_over(@game)
 
   // After its first tick, a new site needs a new scene.
   if @game.job.tick == 1 { @scene.move_to(@game.job) }

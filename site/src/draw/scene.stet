@@ -50,6 +50,13 @@ pub fn Scene.new(job: Job) -> Scene {
   }
 }
 
+// The job may be well under way, but its plants grew on the site as it was laid out.
+pub fn Scene.joining(job: Job) -> Scene {
+  var scene = Scene { ..Scene(Job(job.number)), dozers: job.fleet.machines.map(Dozer.new) }
+  scene.terrain.trample(job.earth)
+  scene
+}
+
 // Begins a new site, at the same time of day.
 pub fn Scene.move_to(edit self, job: Job) {
   self = Scene { ..Scene(job), camera: @camera, survey: @survey, ticks: @ticks }
@@ -73,6 +80,11 @@ pub fn Scene.step(edit self, job: Job, viewing: Viewing) {
     @prints.weather(job, 4)
   }
 
+  @look_at(job, viewing)
+}
+
+// The camera and the survey move on by a tick, even while the job stands still.
+pub fn Scene.look_at(edit self, job: Job, viewing: Viewing) {
   @survey = mix(@survey, if viewing.shows_survey { 1 } else { 0 }, 0.15)
   target = job.fleet.driven()?.pose.at else @camera.focus
   @camera.follow(target, if viewing.is_close { 2.2 } else { 1 })

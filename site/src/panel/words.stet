@@ -50,6 +50,10 @@ pub fn advice(game: Game) -> Text {
     return "{doing(foreman.task)} Press an arrow key or the ground to take over."
   }
 
+  if game.is_waiting {
+    return "Your job is back as you left it. Touch a control, or hand over, to go on."
+  }
+
   if game.was_handed_back { return "{doing(:beaten)} The controls are yours." }
   if bearing(game.job.earth, machine.pose) < weight { return "You're sinking. Get to firm ground!" }
   if machine.gait == :spinning {

@@ -1,0 +1,153 @@
+// How the page keeps the player's job.
+import shading { vec2 }
+import test_tabs { BrowserTab, becomes_true, css, open_tab, role, wait }
+import ./controls { Controls }
+import ./looking {
+  color_at, draw, hold, is_gray, is_green, is_on, is_yellow, open_site, point_at, shown_site,
+  shows_near,
+}
+import ./game { Progress }
+import ./sample_jobs { saved, taken_over, towing_in_the_rain }
+
+with test_tabs
+
+fn kept(tab: BrowserTab) -> Progress? { read_job(try tab.stored(:local, "job"))?.progress }
+
+const waiting = "Your job is back as you left it. Touch a control, or hand over, to go on."
+
+test "a job comes back as it was, waits, and goes on exactly as it would have" {
+  set_time_limit(8m)
+  var game = towing_in_the_rain()
+  tab = open_site(saved_job: saved(game))
+  tab.press("2")
+  tab.reload()
+  wait(1m)
+  expect shown_site(tab) == "Site 1 · 1:25" and tab.texts(role(:status)) == [waiting]
+  expect not is_on(tab, "Foreman") and is_on(tab, "Level")
+  expect tab.texts(css("li.sunk")) == ["Mabel on the chain"]
+  expect tab.texts(css(".gauge"))[2] != "On the blade 0.0 m³"
+
+  hold(tab, "down", 3s)
+  wait(7s)
+  tab.hide()
+  for tick in 0..600 {
+    game.step(Controls { held: if tick < 180 { [:astern] } else { [] } })
+  }
+
+  expect kept(tab) == game.progress()
+}
+
+test "a job that waits is drawn with its causeway, and can be surveyed" {
+  set_time_limit(8m)
+  game = taken_over(1, it => it.worked == 30 * 60)
+  tab = open_site(saved_job: saved(game))
+  draw(tab)
+  expect shows_near(tab, vec2(43, 19), is_gray) and is_green(color_at(tab, vec2(92, 22)))
+  expect shows_near(tab, game.job.fleet.machines[1].pose.at, is_yellow)
+
+  bog = color_at(tab, vec2(92, 22))
+  tab.press("g")
+  wait(500ms)
+  draw(tab)
+  expect color_at(tab, vec2(92, 22)).g < bog.g - 30 and tab.texts(role(:status)) == [waiting]
+}
+
+test "skipping a job that has come back asks first, and once that's confirmed it's gone" {
+  set_time_limit(8m)
+  tab = open_site()
+  tab.press("shift+n")
+  tab.press("3")
+  tab.reload()
+  tab.press("shift+n")
+  tab.click("Keep this site")
+  tab.reload()
+  expect shown_site(tab) == "Site 2 · 0:00" and is_on(tab, "Dig") and not is_on(tab, "Foreman")
+
+  tab.press(each("shift+n", "shift+r"))
+  tab.click(css(".question .danger"))
+  expect tab.stored_keys(:local) == []
+  tab.reload()
+  expect shown_site(tab) == "Site 1 · 0:00" and is_on(tab, "Foreman")
+}
+
+test "a job is saved every five seconds or less, whoever drives the player's site" {
+  set_time_limit(8m)
+  tab = open_site()
+  tab.press("2")
+  for second in 1..=24 {
+    if second == 12 { tab.press("f") }
+    wait(1s)
+    if second >= 5 { expect (kept(tab)?.worked else 0) >= (second - 5) * 60 + 1 }
+  }
+}
+
+test "it's saved as the page is hidden or closed" {
+  tab = open_tab("/")
+  other = open_tab("/")
+  tab.press("3")
+  expect kept(other) is none
+  each(tab.hide(), tab.close())
+  expect kept(other)?.blade == :digging
+}
+
+test "an aided job is still aided after a reload, and its save goes when it's won" {
+  set_time_limit(8m)
+  tab = open_site()
+  for key in ["2", "f", "x"] { tab.press(key) }
+  wait(18s)
+  tab.reload()
+  expect tab.has_text(css(".no-stars"), "it earns no stars") and kept(tab) is not none
+
+  tab.press("f")
+  expect becomes_true(20s, () => tab.is_visible("Next site"))
+  expect tab.name_of(css(".verdict .stars")) == "0 stars"
+  tab.reload()
+  expect tab.stored_keys(:local) == [] and shown_site(tab) == "Site 1 · 0:00"
+}
+
+test "its save goes when it's lost" {
+  set_time_limit(8m)
+  tab = open_site()
+  for key in ["1", "x"] { tab.press(key) }
+  point_at(tab, vec2(60, 56))
+  for stuck in 2..=4 {
+    expect stuck < 4 or kept(tab) is not none
+    tab.pointer_down()
+    expect becomes_true(10s, () => tab.count(css("li.sunk")) == stuck)
+    tab.pointer_up()
+  }
+
+  tab.reload()
+  expect tab.stored_keys(:local) == [] and is_on(tab, "Foreman")
+}
+
+test "the last job saved is kept, and a tab that leaves its own job doesn't drop another's" {
+  (first, second) = (open_tab("/"), open_tab("/"))
+  first.press("1")
+  second.press("3")
+  first.hide()
+  second.hide()
+  first.show()
+  first.press("shift+n")
+  first.click("Skip it")
+  expect kept(first)?.blade == :digging
+}
+
+test "a tab whose job is still waiting doesn't save it over what another has done since" {
+  first = open_tab("/")
+  first.press("1")
+  first.reload()
+  second = open_tab("/")
+  first.press("3")
+  first.hide()
+  second.close()
+  expect kept(first)?.blade == :digging
+}
+
+test "a job that can't be read is dropped with a notice" {
+  tab = open_tab("/")
+  tab.store(:local, "job", each("", "null", "\{\"id\":", "[".repeat(100_000)))
+  tab.reload()
+  expect tab.is_visible("Your saved job was damaged, and has been dropped.")
+  expect tab.stored_keys(:local) == [] and is_on(tab, "Foreman")
+}
