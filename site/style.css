@@ -35,6 +35,7 @@ canvas { position: absolute; inset: 0; width: 100%; height: 100%; touch-action: 
 .verdict h2 { margin: 0; font-size: 1.25rem; }
 .verdict.won { display: grid; grid-template-columns: 1fr auto; gap: 6px 18px; width: 20rem; padding: 10px 16px; }
 .won p { grid-column: 1 / -1; margin: 0; font-size: 0.82rem; line-height: 1.3; }
+.news { color: var(--good); font-weight: 600; }
 .won .stars { justify-self: center; font-size: 1.4rem; }
 
 .stars { display: inline-flex; gap: 2px; color: #7d766a; }

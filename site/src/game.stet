@@ -69,7 +69,7 @@ spec fn has_begun(before: Game, after: Game, number: SiteNumber) -> Bool {
     and not (after.is_players or after.is_asking())
 }
 
-pub fn Game.new() -> Game { Game { job: Job(1), foreman: Foreman() } }
+pub fn Game.new(site: SiteNumber = 1) -> Game { Game { job: Job(site), foreman: Foreman() } }
 
 // All that the player needs to go on with a job.
 pub data Progress { job: Job, blade: BladeSetting, worked: Size, is_aided: Bool, was_won: Bool }

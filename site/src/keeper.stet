@@ -1,12 +1,20 @@
 // What the browser keeps from one visit to the next.
 import page
+import storage
 import widgets/toasts
 import ./game { Game }
+import ./logbook { Beaten, Logbook }
+import ./rules/layout { SiteNumber }
 import ./saved_job { SavedJob, id_in, read_job }
+import ./saved_record { SavedRecord, read_record, record_prefix }
+import ./score { Targets, Win }
 
 const job_key = "job"
 
 type Find = nothing | damaged | job(SavedJob)
+
+// The records, and the targets that were saved with them.
+pub data Book { logbook: Logbook = Logbook(), targets: Map<SiteNumber, Targets> = Map() }
 
 // What was saved when the page opened.
 var at_opening = look_for_job()
@@ -15,13 +23,22 @@ var at_opening = look_for_job()
 var job_id: Text? = if @at_opening is :job(saved) { saved.id } else { none }
 var has_warned = false
 
+// This has whatever the browser wouldn't save, too.
+pub var book = Book {}.with_saved_records()
+
+// What the latest win did to its site's record.
+pub var beaten = Beaten {}
+
+live other_tabs = storage.watch(record_prefix, on.outside_change: read_records())
+
 fn look_for_job() -> Find {
   text = Storage.get(:local, job_key) else return :nothing
   :job(read_job(text) else return :damaged)
 }
 
 pub fn first_game() -> Game {
-  if @at_opening is :job(saved) { Game.bring_back(saved.progress) } else { Game() }
+  if @at_opening is :job(saved) { return Game.bring_back(saved.progress) }
+  Game(site: @book.logbook.lowest_without_a_star())
 }
 
 task drop_damaged_job {
@@ -45,6 +62,30 @@ pub fn drop_job_if_over(game: Game) {
   id = @job_id.take() else return
   text = Storage.get(:local, job_key) else return
   if id_in(text) == id { _ = Storage.set(:local, job_key, none) }
+}
+
+fn Book.with_saved_records(take self) -> Book {
+  for key in Storage.keys(:local) {
+    if not key.starts_with(record_prefix) { continue }
+    text = Storage.get(:local, key) else continue
+    saved = read_record(text) else continue
+    @logbook.take_in(saved.site, saved.best)
+    if saved.targets is some(targets) { @targets[saved.site] = targets }
+  }
+
+  self
+}
+
+// A tab that the browser has put to sleep doesn't hear of other tabs' records.
+pub fn read_records() { @book = @book.with_saved_records() }
+
+pub fn enter(win: Win, targets: Targets?) {
+  read_records()
+  @beaten = @book.logbook.enter(win)
+  if win.credit == :counts and @book.logbook.records.get(win.site) is some(best) {
+    saved = SavedRecord { site: win.site, best, targets }
+    store(saved.key(), saved.text())
+  }
 }
 
 fn store(key: Str, text: Str) {

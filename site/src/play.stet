@@ -14,6 +14,7 @@ import ./rules/earth { MachineId }
 import ./rules/grid { ticks_a_second }
 import ./rules/layout { SiteNumber }
 import ./rules/machine { BladeSetting }
+import ./target_finder { targets_of }
 
 const tick_ms = 1000.0 / ticks_a_second
 
@@ -156,10 +157,14 @@ task animate {
 fn tick(window: Vec2) {
   view = @scene.camera.view(window)
   driver = @game.job.fleet.driver
+  had_win = @game.win is not none
   target = @hands.pointing_at().map(uv => view.place_at(uv))
   @game.step(Controls { held: @hands.levers(), target })
   if @game.is_waiting { return @scene.look_at(@game.job, @viewing) }
+
+  // The job goes first, which makes room for its record.
   keeper.drop_job_if_over(@game)
+  if not had_win and @game.win is some(win) { keeper.enter(win, targets_of(win.site)) }
 
   // After its first tick, a new site needs a new scene.
   if @game.job.tick == 1 { @scene.move_to(@game.job) }

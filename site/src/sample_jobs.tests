@@ -2,13 +2,14 @@
 import json
 import ./controls { Controls }
 import ./game { Game }
+import ./rules/grid { cell_count, center_of, columns }
 import ./rules/layout { SiteNumber }
 import ./saved_job { SavedJob }
+import ./score { gravel_laid }
 
 // The foreman works until he's this far, and then the player takes over.
 pub fn taken_over(site: SiteNumber, is_far_enough: fn(Game) -> Bool) -> Game {
-  var game = Game()
-  game.go_to(site)
+  var game = Game(site: site)
   while not is_far_enough(game) { game.step(Controls {}) }
   game.take_over()
   game
@@ -61,5 +62,43 @@ pub fn with_more_gravel(game: Game, cell: Int, units: Int) -> Text {
 // Returns the job, saved with a machine put this many cells east of another.
 pub fn with_machine_east_of(game: Game, id: Int, other: Int, cells: F32) -> Text {
   at = game.job.fleet.machines[other].pose.at
-  with_value(saved(game), "job.fleet.machines.{id}.pose.at", json.fill(`{"x": ?, "y": ?}`, at.x + cells, at.y))
+  with_value(
+    saved(game),
+    "job.fleet.machines.{id}.pose.at",
+    json.fill(`{"x": ?, "y": ?}`, at.x + cells, at.y),
+  )
+}
+
+// The foreman has all but won. Backing for a second finishes the job.
+pub fn nearly_won(site: SiteNumber) -> Game {
+  taken_over(site, it => {
+    wrecks = it.job.fleet.rescue_list()
+    wrecks.size == 1 and wrecks[0].sinkage == 0 and wrecks[0].pose.at.x < 33.3
+  })
+}
+
+// Saves that job as the player's own work, so that it will be won in `ticks`, with `gravel` units
+// laid. What's moved to make that so is piled in one of the site's southern corners.
+pub fn to_be_won(game: Game, ticks: Int, gravel: Int) -> Text {
+  var earth = copy game.job.earth, wanted = gravel - gravel_laid(game.job.earth)
+  for cell in 0..cell_count {
+    moved = min(earth.cells[cell].soil.gravel, wanted.abs())
+    if wanted > 0 and center_of(cell).x < 33 {
+      earth.slide(cell, cell_count - 1, moved)
+      wanted -= moved
+    } else if wanted < 0 and center_of(cell).x > 45 {
+      earth.slide(cell, cell_count - columns, moved)
+      wanted += moved
+    }
+  }
+
+  var ending = copy game
+  while ending.win is none { ending.step(Controls { held: [:astern] }) }
+  worked = "{ticks - (ending.worked - game.worked)}"
+  var text = with_value(saved(game), "job.earth", json.encode(earth))
+  for (path, value) in [("worked", worked), ("job.tick", worked), ("is_aided", "false")] {
+    text = with_value(text, path, value)
+  }
+
+  text
 }

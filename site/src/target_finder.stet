@@ -1,6 +1,7 @@
 // Finds the targets that the page needs, in a worker, so that the game isn't held up.
 import worker
 import ./foreman/targets { targets_for }
+import ./keeper
 import ./play
 import ./rules/layout { SiteNumber }
 import ./score { Targets }
@@ -8,7 +9,9 @@ import ./score { Targets }
 var found = Map<SiteNumber, Targets>()
 
 // Returns none until they've been found.
-pub fn targets_of(site: SiteNumber) -> Targets? { @found.get(site) }
+pub fn targets_of(site: SiteNumber) -> Targets? {
+  @found.get(site) else keeper.book.targets.get(site)
+}
 
 live present_site = play.game.job.number
 live wanted: SiteNumber? = if @found.has(@present_site) { none } else { @present_site }

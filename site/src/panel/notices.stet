@@ -1,6 +1,7 @@
 // What lies over the picture: the rescue list, a line of advice, and the result of a job.
 import icons { Icon }
 import ../commands { carry_out }
+import ../keeper
 import ../livery { livery_of, name_of }
 import ../play
 import ../rules/earth { fleet_size }
@@ -8,7 +9,7 @@ import ../score { Win, stars }
 import ../target_finder { targets_of }
 import ./command_button { CommandButton }
 import ./scorecard { Scorecard, Stars }
-import ./words { advice, clock, minutes_and_seconds, no_stars, standing }
+import ./words { advice, clock, minutes_and_seconds, news_of, no_stars, standing }
 
 pub view Roster() {
   live fleet = play.game.job.fleet
@@ -46,7 +47,9 @@ pub view Advice() {
   live warning = if play.game.is_at_stake() { no_stars(play.game) } else { none }
 
   <div class="advice">
-    <div aria-live="polite">if @warning is some(warning) { <p class="no-stars">{warning}</p> }</div>
+    <div aria-live="polite">
+      if @warning is some(warning) { <p class="no-stars">{warning}</p> }
+    </div>
     <p role="status">{advice(play.game)}</p>
   </div>
 }
@@ -71,6 +74,9 @@ view Victory(win: Win) {
     <Stars count={@earned}/>
     <Scorecard figures={win.figures} targets={@targets}/>
     <button class="primary" on.click={carry_out(:next_site)}>"Next site"</button>
+    if news_of(keeper.beaten.time, keeper.beaten.gravel) is some(news) {
+      <p class="news">{news}</p>
+    }
     if no_stars(play.game) is some(reason) { <p class="no-stars">{reason}</p> }
   </section>
 }

@@ -13,6 +13,7 @@ pub view Scorecard(figures: Figures, targets: Targets?) {
 // `count` is none until the site's targets have been found.
 pub view Stars(count: Int?) {
   label = count.map(it => it.with_noun("star", "stars")) else "Counting the stars"
+
   <span class="stars" role="img" aria-label={label} class.counting={count is none}>
     for k in 0..3 {
       <span class.earned={k < (count else 0)}><Icon name={icons.star}/></span>

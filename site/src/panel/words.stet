@@ -69,6 +69,13 @@ pub fn advice(game: Game) -> Text {
   "Push gravel into the bog, and build a causeway out to {name_of(wreck.id)}."
 }
 
+pub table news_of(beats_time: Bool, beats_gravel: Bool) -> Str? {
+  true  | true  => "You've beaten the time record and the gravel record."
+  true  | false => "You've beaten the time record."
+  false | true  => "You've beaten the gravel record."
+  false | false => none
+}
+
 // Says why the player's job earns no stars, if that's so, and how to start one that can.
 pub fn no_stars(game: Game) -> Text? {
   is_spoiled = match game.win {

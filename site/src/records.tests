@@ -1,0 +1,148 @@
+// Wins on the page, and the records that they leave. Each begins from a saved job that's all but
+// won.
+import json
+import shading { vec2 }
+import test_tabs { BrowserTab, becomes_true, css, wait }
+import ./game { Game }
+import ./looking { hold, is_on, open_site, point_at, shown_site }
+import ./sample_jobs {
+  nearly_won, saved, taken_over, to_be_won, towing_in_the_rain, with_machine_east_of,
+  with_more_gravel, with_value,
+}
+
+with test_tabs
+
+fn finish(tab: BrowserTab, job: Str) {
+  tab.store(:local, "job", job)
+  tab.reload()
+  hold(tab, "down", 1s)
+  expect tab.is_visible("Next site")
+}
+
+// A cubic meter is 4,000 units.
+pub fn win(tab: BrowserTab, site: Int, seconds: Int, cubic_meters: Int) {
+  finish(tab, to_be_won(nearly_won(site), seconds * 60, cubic_meters * 4000))
+}
+
+// The figures, the targets, the stars, and anything more that it says.
+fn verdict(tab: BrowserTab) -> List<Text> {
+  tab.texts(css(".verdict dd"))
+    + [tab.name_of(css(".verdict .stars"))]
+    + tab.texts(css(".verdict p"))
+}
+
+test "a win earns a star for each target that it meets, once it's rounded down" {
+  set_time_limit(8m)
+  (tab, game) = (open_site(), nearly_won(1))
+  for (ticks, gravel, figures, stars) in [
+    (4854, 73_160, "1:20 · 18.2 m³", "3 stars"),
+    (4860, 73_160, "1:21 · 18.2 m³", "2 stars"),
+    (4854, 73_200, "1:20 · 18.3 m³", "2 stars"),
+    (4860, 73_200, "1:21 · 18.3 m³", "1 star"),
+  ] {
+    finish(tab, to_be_won(game, ticks, gravel))
+    expect verdict(tab) == [figures, "1:20 · 18.2 m³", stars]
+  }
+}
+
+test "site 344 says that it has no targets, and any unaided win there earns three stars" {
+  set_time_limit(8m)
+  var job = with_value(saved(Game(site: 344)), "job.fleet", json.encode(nearly_won(1).job.fleet))
+  job = with_value(with_value(job, "worked", "60000"), "job.tick", "60000")
+  tab = open_site()
+  finish(tab, job)
+  expect tab.texts(css(".roster .targets dd")) == ["none on this site"]
+  expect verdict(tab) == ["16:40 · 0.0 m³", "none on this site", "3 stars"]
+}
+
+test "records come from different wins, and outlast the page" {
+  set_time_limit(8m)
+  targets = "1:20 · 18.2 m³"
+  tab = open_site()
+  win(tab, 1, 70, 20)
+  expect verdict(tab) == ["1:10 · 20.0 m³", targets, "2 stars"]
+  win(tab, 1, 100, 15)
+  expect verdict(tab) == ["1:40 · 15.0 m³", targets, "2 stars", "You've beaten the gravel record."]
+  win(tab, 1, 120, 25)
+  expect verdict(tab) == ["2:00 · 25.0 m³", targets, "1 star"]
+  win(tab, 3, 200, 40)
+
+  tab.reload()
+  expect shown_site(tab) == "Site 2 · 0:00" and is_on(tab, "Foreman")
+
+  win(tab, 1, 69, 15)
+  expect verdict(tab) == ["1:09 · 15.0 m³", targets, "3 stars", "You've beaten the time record."]
+}
+
+test "an aided win leaves no record, and nor does a job's second win after a reload" {
+  set_time_limit(8m)
+  tab = open_site()
+  finish(tab, saved(nearly_won(1)))
+  expect tab.stored_keys(:local) == []
+
+  win(tab, 1, 70, 20)
+  records = tab.stored_keys(:local)
+  tab.press("1")
+  point_at(tab, vec2(60, 50))
+  tab.pointer_down()
+  expect becomes_true(20s, () => tab.count(css("li.sunk")) == 1)
+  tab.pointer_up()
+  tab.reload()
+  expect tab.texts(css("li.sunk")) == ["Gus stuck"]
+  expect tab.has_text(css(".no-stars"), "This job was already won, so it earns no more stars.")
+
+  point_at(tab, vec2(33, 42))
+  tab.pointer_down()
+  expect becomes_true(20s, () => tab.is_enabled("Hook chain"))
+  tab.press("c")
+  point_at(tab, vec2(8, 40))
+  expect becomes_true(30s, () => tab.is_visible("Next site"))
+  expect verdict(tab)[2] == "0 stars" and tab.stored_keys(:local) == records
+}
+
+test "a damaged job is dropped with a notice, and the records stay" {
+  set_time_limit(8m)
+  tab = open_site()
+  win(tab, 1, 70, 20)
+  records = tab.stored_keys(:local)
+  game = taken_over(5, it => it.job.fleet.hooked is not none)
+  text = saved(game)
+  for damaged in [
+    text.first_bytes(text.size / 2),
+    with_more_gravel(game, 3000, 1),
+    with_machine_east_of(game, 3, 2, 6),
+    with_machine_east_of(game, 0, 1, 17),
+  ] {
+    tab.store(:local, "job", damaged)
+    tab.reload()
+    expect tab.is_visible("Your saved job was damaged, and has been dropped.")
+    expect shown_site(tab) == "Site 2 · 0:00" and is_on(tab, "Foreman")
+    expect tab.stored_keys(:local) == records
+  }
+}
+
+test "a damaged record doesn't harm the others" {
+  set_time_limit(8m)
+  tab = open_site()
+  win(tab, 1, 70, 20)
+  tab.store(:local, "record/2/1/1", "\{\"site\":2,")
+  tab.reload()
+  expect shown_site(tab) == "Site 2 · 0:00"
+}
+
+test "with the browser's storage full, there's one notice, and a win still shows its stars" {
+  set_time_limit(8m)
+  tab = open_site(saved_job: with_value(saved(towing_in_the_rain()), "is_aided", "false"))
+  tab.set_storage_full(true)
+  tab.press("2")
+  var seen = List<Int>()
+  for _ in 0..60 {
+    wait(1s)
+    notices = tab.count(css(".toast"), showing: "This browser won't save")
+    if seen.last() != notices { seen.push(notices) }
+  }
+
+  hold(tab, "down", 10s)
+  expect seen == [0, 1, 0] and tab.count(css(".toast")) == 0
+  expect verdict(tab)[2] == "2 stars"
+}
