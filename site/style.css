@@ -65,6 +65,17 @@ canvas { position: absolute; inset: 0; width: 100%; height: 100%; touch-action: 
 .help { width: 36rem; padding-bottom: 0; }
 .help footer { position: sticky; bottom: 0; margin-top: 0; padding-block: 12px 16px; background: inherit; }
 
+.logbook { width: 40rem; }
+.logbook > header { display: flex; align-items: baseline; justify-content: space-between; gap: 12px; }
+.logbook :is(h2, .total) { margin: 0; }
+.total { color: var(--tight); font-weight: 600; }
+.logbook > ul { display: grid; grid-template-columns: repeat(auto-fill, minmax(8.2rem, 1fr)); gap: 8px; padding: 0; list-style: none; }
+.logbook > ul li { margin: 0; }
+.logbook > ul button { display: flex; flex-wrap: wrap; align-items: center; justify-content: space-between; gap: 0 6px; width: 100%; height: 100%; padding: 6px 10px; border: 1px solid #4a453b; border-radius: 8px; }
+.logbook > ul button[aria-current=true] { border-color: var(--tight); }
+.record { width: 100%; font-size: 0.82rem; font-variant-numeric: tabular-nums; }
+.logbook > footer { display: flex; flex-wrap: wrap; align-items: center; justify-content: space-between; }
+
 .toasts { --toasts-inset: auto 12px 9rem auto; }
 
 @media (max-width: 1240px) {
@@ -79,9 +90,10 @@ canvas { position: absolute; inset: 0; width: 100%; height: 100%; touch-action: 
 @media (max-width: 560px) {
   .roster { left: 12px; width: auto; display: flex; flex-wrap: wrap; justify-content: space-between; align-items: center; padding: 4px 12px 8px; }
   .roster ul { display: grid; grid-template-columns: 1fr 1fr; gap: 0 18px; width: 100%; font-size: 0.78rem; }
-  .roster .scorecard { display: flex; justify-content: space-between; width: 100%; margin: 0; padding: 0; border: 0; font-size: 0.78rem; }
+  .roster .scorecard { display: flex; flex-wrap: wrap; column-gap: 8px; justify-content: space-between; width: 100%; margin: 0; padding: 0; border: 0; font-size: 0.78rem; }
   .advice { font-size: 0.82rem; }
   .verdict { top: max(40%, 7.2rem); }
+  .logbook { padding: 16px; }
   .dashboard { justify-content: center; }
   .gauge { flex-flow: column; align-items: start; line-height: 1.2; }
   .toasts { --toasts-inset: auto 12px 10rem auto; }

@@ -6,6 +6,7 @@ import widgets/tooltips
 import ./commands
 import ./panel/dashboard { Dashboard }
 import ./panel/help { Help }
+import ./panel/logbook_sheet { LogbookSheet }
 import ./panel/notices { Advice, Roster, Verdict }
 import ./panel/question { Question }
 import ./play
@@ -14,6 +15,8 @@ view Page() {
   var listener = shortcuts.Listener()
 
   fn press_key(event: KeyEvent) {
+    // Keys come here from an open dialog too, if Tab has taken the focus out of it.
+    if play.shows_logbook { return }
     match commands.command_for(edit @listener, event) {
       some(command) => commands.carry_out(command)
       none => play.press_key(event)
@@ -35,6 +38,7 @@ view Page() {
     <toasts.ToastList/>
     <tooltips.Tooltips/>
     if play.shows_help { <Help on.close={play.show_help(false)}/> }
+    if play.shows_logbook { <LogbookSheet on.close={play.show_logbook(false)}/> }
     <Question/>
   </main>
 }

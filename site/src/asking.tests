@@ -123,7 +123,7 @@ test "no other key does anything while it's asked" {
 
   // After a Tab, nothing has the focus.
   if each(false, true) { tab.press("tab") }
-  for key in ["1", "3", "c", "f", "g", "z", "x", "shift+r", "shift+n", "?", "up", "a"] {
+  for key in ["1", "3", "c", "f", "g", "z", "x", "shift+r", "shift+n", "?", "l", "up", "a"] {
     tab.press(key)
     expect tab.texts(css("dialog h2")) == ["Skip this site?"]
     expect tab.count(css("[aria-pressed=true]")) == 2

@@ -14,6 +14,7 @@ pub type Command =
   | fast
   | restart
   | next_site
+  | logbook
   | help
 
 pub const keys: List<shortcuts.Command<Command>> = [
@@ -27,6 +28,7 @@ pub const keys: List<shortcuts.Command<Command>> = [
   key(:fast, "x", "Run three times as fast"),
   key(:restart, "shift+r", "Start this site again"),
   key(:next_site, "shift+n", "Go to the next site"),
+  key(:logbook, "l", "Open the logbook"),
   key(:help, "?", "Show how to play"),
 ]
 
@@ -66,6 +68,7 @@ pub fn carry_out(command: Command) {
     :fast => play.toggle_fast()
     :restart => play.go_to(play.game.job.number)
     :next_site => play.go_to(play.game.job.number + 1)
+    :logbook => play.show_logbook(true)
     :help => play.show_help(true)
   }
 }

@@ -56,17 +56,18 @@ const places: List<(Text, Bool)> = [
   ("KeyX", false),
   ("KeyR", true),
   ("KeyN", true),
+  ("KeyL", false),
 ]
 
 // What each keyboard types in those places. Some of the last three's letters are written as marks.
 table Keyboard | typed: Str {
-  american     | "1 2 3 c f g z x R N"
-  russian      | "1 2 3 с а п я ч К Т"
-  greek        | "1 2 3 ψ φ γ ζ χ Ρ Ν"
-  czech        | "+ ě š c f g z x R N"
-  arabic       | "1 2 3 ؤ ب ل ئ ء \u{64c} آ"
-  hindi        | "१ २ ३ म \u{93f} \u{941} \u{946} \u{902} ई ळ"
-  thai         | "ๅ / - แ ด เ ผ ป ฑ \u{e4c}"
+  american     | "1 2 3 c f g z x R N l"
+  russian      | "1 2 3 с а п я ч К Т д"
+  greek        | "1 2 3 ψ φ γ ζ χ Ρ Ν λ"
+  czech        | "+ ě š c f g z x R N l"
+  arabic       | "1 2 3 ؤ ب ل ئ ء \u{64c} آ م"
+  hindi        | "१ २ ३ म \u{93f} \u{941} \u{946} \u{902} ई ळ त"
+  thai         | "ๅ / - แ ด เ ผ ป ฑ \u{e4c} ส"
 }
 
 test "on each of these keyboards, the help's keys work in their places, and only as it lists them" {

@@ -12,6 +12,10 @@ import ./score { Credit, Figures, Win, gravel_laid }
 // The foreman rests this long after a job, and then moves on to the next site.
 const tea_break = 9 * ticks_a_second
 
+// A site to begin. One that `is_chosen` in the logbook begins with the player driving, and any
+// other with whoever was.
+pub data Destination { site: SiteNumber, is_chosen: Bool = false }
+
 // There's no foreman while the player drives. `worked` is how many ticks the job has taken.
 // A site is the player's once they've touched one of the machine's controls there.
 // `was_handed_back` says that the foreman has given up on it, and nobody has driven since.
@@ -24,7 +28,7 @@ pub type Game {
   pub readonly blade: BladeSetting = :level,
   pub readonly worked: Size = 0,
   pub readonly was_handed_back: Bool = false,
-  pub readonly asks_to_go_to: SiteNumber? = none,
+  pub readonly asks_to_go_to: Destination? = none,
   pub readonly is_players: Bool = false,
   pub readonly is_aided: Bool = false,
   pub readonly was_won: Bool = false,
@@ -62,10 +66,10 @@ spec fn stays_on(before: Game, after: Game) -> Bool {
   after.is_players and after.job.number == before.job.number and after.job.tick >= before.job.tick
 }
 
-// That site is at its start, and isn't the player's yet. It has the same driver, and no question.
-spec fn has_begun(before: Game, after: Game, number: SiteNumber) -> Bool {
-  (after.job.number == number and is_fresh(after))
-    and (after.foreman is none) == (before.foreman is none)
+// That site is at its start, and isn't the player's yet. It has the right driver, and no question.
+spec fn has_begun(before: Game, after: Game, to: Destination) -> Bool {
+  (after.job.number == to.site and is_fresh(after))
+    and (after.foreman is none) == (before.foreman is none or to.is_chosen)
     and not (after.is_players or after.is_asking())
 }
 
@@ -91,17 +95,18 @@ pub fn Game.is_asking(self) -> Bool { @asks_to_go_to is not none }
 pub fn Game.figures(self) -> Figures { Figures(@worked, gravel_laid(@job.earth)) }
 
 // Begins a site, or asks first if that would throw away the player's work.
-pub fn Game.go_to(edit self, number: SiteNumber) {
+pub fn Game.go_to(edit self, site: SiteNumber, is_chosen: Bool = false) {
   claim if not (old self).is_asking() {
     if old @is_players and (old @job).outcome() == :under_way {
-      identical(self, Game { ..old self, asks_to_go_to: number })
+      identical(self, Game { ..old self, asks_to_go_to: Destination { site, is_chosen } })
     } else {
-      has_begun(old self, self, number)
+      has_begun(old self, self, Destination { site, is_chosen })
     }
   }
 
   if @is_asking() { return }
-  if @is_at_stake() { @asks_to_go_to = number } else { @begin(number) }
+  to = Destination { site, is_chosen }
+  if @is_at_stake() { @asks_to_go_to = to } else { @begin(to) }
 }
 
 pub fn Game.keep_site(edit self) {
@@ -112,16 +117,16 @@ pub fn Game.keep_site(edit self) {
 
 pub fn Game.confirm(edit self) {
   claim match old @asks_to_go_to {
-    some(number) => has_begun(old self, self, number)
+    some(to) => has_begun(old self, self, to)
     none => identical(self, old self)
   }
 
-  if @asks_to_go_to is some(number) { @begin(number) }
+  if @asks_to_go_to is some(to) { @begin(to) }
 }
 
-// Whoever was driving goes on to drive there.
-fn Game.begin(edit self, number: SiteNumber) {
-  self = Game { job: Job(number), foreman: @foreman.map(_ => Foreman()) }
+fn Game.begin(edit self, to: Destination) {
+  foreman: Foreman? = if @foreman is none or to.is_chosen { none } else { Foreman() }
+  self = Game { job: Job(to.site), foreman }
 }
 
 pub fn Game.toggle_foreman(edit self) {
@@ -207,7 +212,7 @@ pub fn Game.step(edit self, controls: Controls) {
   if @job.outcome() == :under_way { @worked = one_more(@worked) }
   if @is_tea_time() {
     @rested = one_more(@rested)
-    if @rested > tea_break { @begin(site_after(@job.number)) }
+    if @rested > tea_break { @begin(Destination { site: site_after(@job.number) }) }
   }
 
   if @foreman is not none { @is_aided = true }

@@ -251,3 +251,20 @@ test "a job that a sinking has opened again can be won again, but that doesn't c
   game.let_foreman_finish()
   expect game.win?.credit == :won_before
 }
+
+test "a site that's chosen begins with the player driving, and asks first when a skip would" {
+  var game = Game()
+  is_players = each(true, false)
+  if is_players {
+    game.set_blade(:level)
+    game.toggle_foreman()
+  }
+
+  game.wait(1)
+  game.go_to(each(1, 20), is_chosen: true)
+  expect game.is_asking() == is_players and (game.foreman is not none) == is_players
+
+  game.confirm()
+  game.wait(1)
+  expect game.worked == 60 and game.foreman is none and not game.is_aided and not game.is_players
+}

@@ -26,6 +26,9 @@ var has_warned = false
 // This has whatever the browser wouldn't save, too.
 pub var book = Book {}.with_saved_records()
 
+// A tab saves only the records that it has had a hand in.
+var sites_won = Set<SiteNumber>()
+
 // What the latest win did to its site's record.
 pub var beaten = Beaten {}
 
@@ -82,8 +85,15 @@ pub fn read_records() { @book = @book.with_saved_records() }
 pub fn enter(win: Win, targets: Targets?) {
   read_records()
   @beaten = @book.logbook.enter(win)
-  if win.credit == :counts and @book.logbook.records.get(win.site) is some(best) {
-    saved = SavedRecord { site: win.site, best, targets }
+  if win.credit != :counts { return }
+  @sites_won.add(win.site)
+  save_record(win.site, targets)
+}
+
+// Call this again when a site's targets are found, in case its win came first.
+pub fn save_record(site: SiteNumber, targets: Targets?) {
+  if @sites_won.has(site) and @book.logbook.records.get(site) is some(best) {
+    saved = SavedRecord { site, best, targets }
     store(saved.key(), saved.text())
   }
 }

@@ -1,6 +1,6 @@
 // Each site's record: its best time and its least gravel, which may come from different wins.
 import ./rules/layout { SiteNumber }
-import ./score { Figures, Win }
+import ./score { Figures, Targets, Win, stars }
 
 pub type Logbook { pub readonly records: Map<SiteNumber, Figures> = Map() }
   // A record is never lost, and never gets worse.
@@ -76,4 +76,22 @@ pub fn Logbook.lowest_without_a_star(self) -> SiteNumber {
   var site: SiteNumber = 1
   while @records.has(site) { site += 1 }
   site
+}
+
+// Returns none until every site that has a record has its targets too.
+pub fn Logbook.total_stars(self, targets: Map<SiteNumber, Targets>) -> Int? {
+  var total = 0
+  for site, best in @records { total += stars(best, try targets.get(site)) }
+  total
+}
+
+const sites_a_page = 12
+
+// The first page is 1.
+pub fn page_of(site: SiteNumber) -> Int { (site - 1) / sites_a_page + 1 }
+
+pub fn sites_on(page: Int) -> List<SiteNumber> {
+  require page >= 1
+
+  List.filled_by(sites_a_page, k => (page - 1) * sites_a_page + k + 1)
 }

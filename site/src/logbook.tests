@@ -34,3 +34,21 @@ test "the lowest site without a star may lie between two that have them" {
   for site in [3, 1] { _ = logbook.enter(win_of(site, 70, 200)) }
   expect logbook.lowest_without_a_star() == 2
 }
+
+test "the total has each record's stars, once all of their targets are known" {
+  var logbook = Logbook(), targets = Map<SiteNumber, Targets>()
+  expect logbook.total_stars(targets) == 0
+
+  for site in [1, 2, 344] { _ = logbook.enter(win_of(site, 90, 200)) }
+  for (site, seconds) in [(1, 80), (2, 95), (3, 189)] {
+    targets[site] = :set(Figures { seconds, tenths: 180 })
+  }
+
+  expect logbook.total_stars(targets) is none
+
+  targets[344] = :unset
+  expect logbook.total_stars(targets) == 1 + 2 + 3
+}
+
+expect [1, 12, 13, 24, 25].map(site => page_of(site)) == [1, 1, 2, 2, 3]
+expect sites_on(2) == [13, 14, 15, 16, 17, 18, 19, 20, 21, 22, 23, 24]

@@ -107,3 +107,12 @@ pub fn hold(tab: BrowserTab, key: Str, time: Duration) {
   wait(time)
   tab.key_up(key)
 }
+
+// Each of the parts lies inside the whole, and none overlaps another.
+pub fn expect_apart(tab: BrowserTab, whole: Str, parts: Str) {
+  (outer, boxes) = (tab.bounding_box(css(whole)), tab.bounding_boxes(css(parts)))
+  expect not tab.overflows_horizontally(css(whole))
+  for k, box in boxes {
+    expect is_inside(box, outer) and boxes[..k].all(other => not box.overlaps(other))
+  }
+}

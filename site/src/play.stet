@@ -29,8 +29,9 @@ pub var has_gpu: Bool? = none
 pub var is_fast = false
 pub var viewing = Viewing {}
 
-// The game waits while the help is open, as it does for a question.
+// The game waits while the help or the logbook is open, as it does for a question.
 pub var shows_help = false
+pub var shows_logbook = false
 
 // The scene keeps nothing on the GPU, so it outlasts the loss of one.
 var scene = Scene.joining(@game.job)
@@ -51,14 +52,27 @@ pub fn go_to(number: SiteNumber) {
   if @game.is_asking() { let_go() }
 }
 
+// The logbook stays open under a question, for a player who keeps their site.
+pub fn choose(site: SiteNumber) {
+  @game.go_to(site, is_chosen: true)
+  @shows_logbook = @game.is_asking()
+}
+
 pub fn answer(is_confirmed: Bool) {
   if is_confirmed { @game.confirm() } else { @game.keep_site() }
+  if is_confirmed { @shows_logbook = false }
   keeper.drop_job_if_over(@game)
   let_go()
 }
 
 pub fn show_help(is_shown: Bool) {
   @shows_help = is_shown
+  let_go()
+}
+
+pub fn show_logbook(is_shown: Bool) {
+  if is_shown { keeper.read_records() }
+  @shows_logbook = is_shown
   let_go()
 }
 
@@ -134,7 +148,8 @@ task animate {
   loop {
     now = await Window.next_frame()
 
-    pace = if @shows_help or @game.is_asking() { 0.0 } else if @is_fast { 3.0 } else { 1.0 }
+    is_paused = @shows_help or @shows_logbook or @game.is_asking()
+    pace = if is_paused { 0.0 } else if @is_fast { 3.0 } else { 1.0 }
 
     // A hidden tab gets no frames, so the gap is limited.
     unspent += min(now - last_frame, 110.0) * pace
@@ -145,7 +160,7 @@ task animate {
       unspent -= tick_ms
     }
 
-    if pace > 0.0 and now - last_save >= ms_between_saves {
+    if not is_paused and now - last_save >= ms_between_saves {
       keeper.save_job(@game)
       last_save = now
     }

@@ -4,7 +4,7 @@ import json
 import shading { vec2 }
 import test_tabs { BrowserTab, becomes_true, css, wait }
 import ./game { Game }
-import ./looking { hold, is_on, open_site, point_at, shown_site }
+import ./looking { expect_apart, hold, is_on, open_site, point_at, shown_site }
 import ./sample_jobs {
   nearly_won, saved, taken_over, to_be_won, towing_in_the_rain, with_machine_east_of,
   with_more_gravel, with_value,
@@ -20,8 +20,21 @@ fn finish(tab: BrowserTab, job: Str) {
 }
 
 // A cubic meter is 4,000 units.
-pub fn win(tab: BrowserTab, site: Int, seconds: Int, cubic_meters: Int) {
+fn win(tab: BrowserTab, site: Int, seconds: Int, cubic_meters: Int) {
   finish(tab, to_be_won(nearly_won(site), seconds * 60, cubic_meters * 4000))
+}
+
+// The total of stars, and then each site on the first page that has a record.
+fn logbook(tab: BrowserTab) -> List<Text> {
+  tab.press("l")
+  var lines = tab.texts(css(".total"))
+  for k, entry in tab.texts(css(".logbook > ul button")) {
+    stars = tab.name_of(css(".logbook > ul li:nth-child({k + 1}) .stars"))
+    if not entry.ends_with("No record") or stars != "0 stars" { lines.push("{entry}, {stars}") }
+  }
+
+  tab.press("escape")
+  lines
 }
 
 // The figures, the targets, the stars, and anything more that it says.
@@ -51,8 +64,8 @@ test "site 344 says that it has no targets, and any unaided win there earns thre
   job = with_value(with_value(job, "worked", "60000"), "job.tick", "60000")
   tab = open_site()
   finish(tab, job)
-  expect tab.texts(css(".roster .targets dd")) == ["none on this site"]
-  expect verdict(tab) == ["16:40 · 0.0 m³", "none on this site", "3 stars"]
+  expect tab.texts(css(".roster .targets dd")) == ["none here"]
+  expect verdict(tab) == ["16:40 · 0.0 m³", "none here", "3 stars"]
 }
 
 test "records come from different wins, and outlast the page" {
@@ -65,10 +78,13 @@ test "records come from different wins, and outlast the page" {
   expect verdict(tab) == ["1:40 · 15.0 m³", targets, "2 stars", "You've beaten the gravel record."]
   win(tab, 1, 120, 25)
   expect verdict(tab) == ["2:00 · 25.0 m³", targets, "1 star"]
+  expect logbook(tab) == ["3 stars in all", "Site 1 1:10 · 15.0 m³, 3 stars"]
   win(tab, 3, 200, 40)
 
   tab.reload()
   expect shown_site(tab) == "Site 2 · 0:00" and is_on(tab, "Foreman")
+  expect logbook(tab)
+    == ["5 stars in all", "Site 1 1:10 · 15.0 m³, 3 stars", "Site 3 3:20 · 40.0 m³, 2 stars"]
 
   win(tab, 1, 69, 15)
   expect verdict(tab) == ["1:09 · 15.0 m³", targets, "3 stars", "You've beaten the time record."]
@@ -98,6 +114,7 @@ test "an aided win leaves no record, and nor does a job's second win after a rel
   point_at(tab, vec2(8, 40))
   expect becomes_true(30s, () => tab.is_visible("Next site"))
   expect verdict(tab)[2] == "0 stars" and tab.stored_keys(:local) == records
+  expect logbook(tab) == ["2 stars in all", "Site 1 1:10 · 20.0 m³, 2 stars"]
 }
 
 test "a damaged job is dropped with a notice, and the records stay" {
@@ -144,5 +161,77 @@ test "with the browser's storage full, there's one notice, and a win still shows
 
   hold(tab, "down", 10s)
   expect seen == [0, 1, 0] and tab.count(css(".toast")) == 0
-  expect verdict(tab)[2] == "2 stars"
+  expect verdict(tab)[2] == "2 stars" and logbook(tab)[0] == "2 stars in all"
+}
+
+test "three tabs keep both records, and the one that only watches leaves the saved job alone" {
+  set_time_limit(12m)
+  (first, second, third) = (open_site(), open_site(), open_site())
+  win(first, 1, 70, 20)
+  win(second, 2, 90, 17)
+  second.close()
+  first.press("l")
+  first.click(css(".logbook > ul button", showing: "Site 4"))
+  hold(first, "up", 1s)
+  first.close()
+
+  third.press("x")
+  wait(1m)
+  both: List<Text> = [
+    "5 stars in all",
+    "Site 1 1:10 · 20.0 m³, 2 stars",
+    "Site 2 1:30 · 17.0 m³, 3 stars",
+  ]
+  expect third.has_text(css(".site p"), "Site 3 ") and logbook(third) == both
+  third.close()
+
+  fresh = open_site()
+  expect shown_site(fresh) == "Site 4 · 0:01" and logbook(fresh) == both
+}
+
+test "two tabs that win one site at the same moment each keep their part of its record" {
+  set_time_limit(8m)
+  (first, second) = (open_site(), open_site())
+  for (tab, seconds, gravel) in [(first, 70, 80_000), (second, 100, 60_000)] {
+    tab.store(:local, "job", to_be_won(nearly_won(1), seconds * 60, gravel))
+    tab.reload()
+  }
+
+  for tab in [first, second] { tab.key_down("down") }
+  wait(1s)
+  for tab in [first, second, open_site()] {
+    expect logbook(tab) == ["3 stars in all", "Site 1 1:10 · 15.0 m³, 3 stars"]
+  }
+}
+
+test "a record that was saved before its targets were known gets its stars once they're found" {
+  set_time_limit(8m)
+  tab = open_site()
+  tab.store(:local, "record/2/95/178", `{"site":2,"best":{"seconds":95,"tenths":178}}`)
+  expect logbook(tab) == ["Counting the stars…", "Site 2 1:35 · 17.8 m³, Counting the stars"]
+  wait(1s)
+  expect logbook(tab) == ["2 stars in all", "Site 2 1:35 · 17.8 m³, 2 stars"]
+}
+
+test "on a phone, the figures, the targets and a verdict with its stars show whole and apart" {
+  set_time_limit(8m)
+  tab = open_site()
+  win(tab, 3, 700, 60)
+  win(tab, 3, 650, 50)
+  expect verdict(tab)[3] == "You've beaten the time record and the gravel record."
+  expect_plain_panels(tab)
+
+  // This is the longest that a verdict gets.
+  finish(tab, saved(nearly_won(1)))
+  tab.press("f")
+  expect_plain_panels(tab)
+}
+
+fn expect_plain_panels(tab: BrowserTab) {
+  for (width, height) in [(360, 640), (390, 800), (580, 620), (667, 375), (780, 360), (1280, 800)] {
+    tab.resize(width, height)
+    expect_apart(tab, ".stage", ".roster, .verdict, .advice")
+    expect_apart(tab, ".roster", ".roster :is(h1, .site p, button, dt, dd, li)")
+    expect_apart(tab, ".verdict", ".verdict :is(h2, .stars, button, dt, dd, p)")
+  }
 }

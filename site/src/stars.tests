@@ -35,6 +35,11 @@ test "left alone, the foreman wins, earns no star and moves on" {
   wait(4s)
   expect tab.has_text(css(".site p"), "Site 2 ")
   expect scorecard(tab, ".roster")[1] == "1:35 · 17.7 m³"
+
+  tab.press("l")
+  expect tab.texts(css(".total")) == ["0 stars in all"] and tab.stored_keys(:local) == []
+  tab.reload()
+  expect tab.texts(css(".site p")) == ["Site 1 · 0:00"]
 }
 
 test "on the player's site, the page says at once that a job is aided, and how to start afresh" {

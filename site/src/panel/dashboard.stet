@@ -116,6 +116,10 @@ view PageButtons() {
     <Toggle label="Fast" command={:fast} is_on={play.is_fast}>
       <Icon name={icons.fast_forward}/>
     </Toggle>
+    <CommandButton command={:logbook} class="ghost" aria-label="Logbook">
+      <Icon name={icons.book_open}/>
+      <span class="caption">"Logbook"</span>
+    </CommandButton>
     <CommandButton command={:help} class="ghost icon" aria-label="How to play">
       <Icon name={icons.info}/>
     </CommandButton>

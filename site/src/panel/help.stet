@@ -22,7 +22,8 @@ pub view Help(on.close) {
       "A win earns a star, and another for each target that you meet: one for time, and one for the "
       "gravel that lies beyond the bank's dashed line. They're a quarter more than the foreman needs. "
       "Only a job's first win counts, and not if he has driven any of it, so take over and start the "
-      "site again."
+      "site again, or choose it in the logbook. That has each site's best time and least gravel, and "
+      "the stars that those earn."
     </p>
     <shortcuts.Sheet commands={commands.keys}/>
     <footer><button class="primary" on.click={on.close()}>"Back to the site"</button></footer>

@@ -14,8 +14,14 @@ fn keep_by_key(event: KeyboardEvent) {
 }
 
 pub view Question() {
-  number = play.game.asks_to_go_to else return
-  is_restart = number == play.game.job.number
+  to = play.game.asks_to_go_to else return
+  (title, yes) = if to.site == play.game.job.number {
+    ("Start this site again?", "Start again")
+  } else if to.is_chosen {
+    ("Go to site {to.site}?", "Go there")
+  } else {
+    ("Skip this site?", "Skip it")
+  }
 
   <dialog.AlertDialog
     class="question"
@@ -24,17 +30,13 @@ pub view Question() {
     on.close={play.answer(false)}
     on.mount={window.on_keydown(event => keep_by_key(event), capture: true)}
   >
-    <h2 id="question-title">
-      if is_restart { "Start this site again?" } else { "Skip this site?" }
-    </h2>
+    <h2 id="question-title">{title}</h2>
     <p id="question-loss">
       "You'd lose your causeway, and all {clock(play.game.worked)} of the work on site "
       "{play.game.job.number}."
     </p>
     <footer>
-      <button class="danger" on.click={play.answer(true)}>
-        if is_restart { "Start again" } else { "Skip it" }
-      </button>
+      <button class="danger" on.click={play.answer(true)}>{yes}</button>
       <button class="primary" autofocus on.click={play.answer(false)}>"Keep this site"</button>
     </footer>
   </dialog.AlertDialog>

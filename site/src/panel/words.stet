@@ -20,7 +20,7 @@ pub fn figures_text(figures: Figures) -> Text {
 pub fn targets_text(targets: Targets?) -> Text {
   match targets {
     some(:set(figures)) => figures_text(figures)
-    some(:unset) => "none on this site"
+    some(:unset) => "none here"
     none => "being found…"
   }
 }

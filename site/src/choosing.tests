@@ -1,0 +1,97 @@
+// Finding a site in the logbook, and choosing it.
+import test_tabs { BoundingBox, BrowserTab, css, open_tab, role, wait }
+import ./looking { expect_apart, hold, is_inside, is_on, open_site, shown_site }
+
+with test_tabs
+
+fn listed(tab: BrowserTab) -> List<Text> { tab.texts(css(".logbook > ul b")) }
+fn sites_from(first: Int) -> List<Text> { List.filled_by(12, k => "Site {first + k}") }
+fn entry(site: Int) -> Text { css(".logbook > ul button", text: "Site {site} No record") }
+
+test "the logbook opens at the present site, the game waits, and choosing asks first" {
+  set_time_limit(8m)
+  tab = open_site()
+  for _ in 1..14 { tab.press("shift+n") }
+  hold(tab, "up", 1s)
+  tab.press("f")
+  wait(1500ms)
+  tab.press("l")
+  wait(5s)
+  expect listed(tab) == sites_from(13) and shown_site(tab) == "Site 14 · 0:02"
+
+  tab.click(entry(20))
+  expect tab.texts(css(".question :is(h2, p)"))
+    == ["Go to site 20?", "You'd lose your causeway, and all 0:02 of the work on site 14."]
+  tab.press("escape")
+  expect tab.count(css(".question")) == 0 and tab.is_focused(entry(20))
+  expect shown_site(tab) == "Site 14 · 0:02" and is_on(tab, "Foreman")
+
+  tab.click(entry(20))
+  tab.click("Go there")
+  expect tab.count(css("dialog")) == 0 and tab.stored_keys(:local) == []
+  expect shown_site(tab) == "Site 20 · 0:00" and not is_on(tab, "Foreman")
+}
+
+test "the present site can be chosen too, which starts a job that isn't aided" {
+  set_time_limit(8m)
+  tab = open_site()
+  wait(2s)
+  tab.click("Logbook")
+  tab.click(entry(1))
+  expect shown_site(tab) == "Site 1 · 0:00" and not is_on(tab, "Foreman")
+
+  hold(tab, "up", 1500ms)
+  expect shown_site(tab) == "Site 1 · 0:01" and tab.count(css(".no-stars")) == 0
+}
+
+test "it works by keys alone, and the game's own keys do nothing behind it" {
+  set_time_limit(8m)
+  tab = open_site()
+  tab.press("l")
+  expect tab.is_focused(entry(1))
+  for _ in 0..20 {
+    for key in ["tab", "f", "up", "shift+n"] { tab.press(key) }
+    expect shown_site(tab) == "Site 1 · 0:00" and is_on(tab, "Foreman")
+  }
+
+  tab.press("escape")
+  tab.press("l")
+  for _ in 0..20 {
+    if not tab.is_focused("Next page") { tab.press("tab") }
+  }
+
+  for _ in 0..3 { tab.press("enter") }
+  expect listed(tab) == sites_from(37)
+  for _ in 0..20 {
+    if not tab.is_focused(entry(47)) { tab.press("shift+tab") }
+  }
+
+  tab.press("enter")
+  expect tab.count(css("dialog")) == 0 and shown_site(tab) == "Site 47 · 0:00"
+}
+
+test "opening it lets go of the keys" {
+  set_time_limit(8m)
+  tab = open_site()
+  tab.press("3")
+  tab.key_down("up")
+  tab.press("l")
+  tab.click("Close")
+  wait(2s)
+  expect tab.texts(css(".gauge"))[2] == "On the blade 0.0 m³"
+}
+
+test "on a phone, every site on its page shows whole, and can be tapped" {
+  set_time_limit(8m)
+  tab = open_site()
+  tab.resize(360, 640)
+  for site in 1..=12 {
+    tab.tap("Logbook")
+    wait(500ms)
+    window = BoundingBox { x: 0.0, y: 0.0, width: 360.0, height: 640.0 }
+    expect is_inside(tab.bounding_box(css(".logbook")), window)
+    expect_apart(tab, ".logbook", ".logbook :is(h2, .total, button)")
+    tab.tap(entry(site))
+    expect shown_site(tab) == "Site {site} · 0:00"
+  }
+}
