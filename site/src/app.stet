@@ -11,6 +11,9 @@ import ./panel/notices { Advice, Roster, Verdict }
 import ./panel/question { Question }
 import ./play
 
+// The saved job is all that the page ever removes from the browser.
+claim before Storage.set(_, key, text) { text is not none or key == "job" }
+
 view Page() {
   var listener = shortcuts.Listener()
 

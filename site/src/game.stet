@@ -46,7 +46,7 @@ pub type Game {
     if (old self).is_asking() { identical(self, old self) }
   }
 
-  claim @win is none or @was_won
+  claim @win is none or (@was_won and @job.outcome() == :rescued)
   claim if @is_waiting { @is_players and @foreman is none and @win is none }
 
   // Only a tick wins a job or aids it, and only a fresh start forgets that.
@@ -79,6 +79,17 @@ pub fn Game.new(site: SiteNumber = 1) -> Game { Game { job: Job(site), foreman: 
 pub data Progress { job: Job, blade: BladeSetting, worked: Size, is_aided: Bool, was_won: Bool }
 
 pub fn Game.progress(self) -> Progress {
+  // Nothing is left out but the foreman's own plans, which taking over from him discards anyway.
+  claim if @is_at_stake() and not @is_asking() {
+    identical(Game.bring_back(result), Game {
+      ..self,
+      foreman: none,
+      rested: 0,
+      was_handed_back: false,
+      is_waiting: true,
+    })
+  }
+
   Progress { job: @job, blade: @blade, worked: @worked, is_aided: @is_aided, was_won: @was_won }
 }
 
@@ -202,9 +213,10 @@ pub fn Game.step(edit self, controls: Controls) {
 
   // A job that has been brought back doesn't stir until someone drives.
   claim if old @is_waiting and controls.is_idle() { identical(self, old self) }
+  claim @is_asking() or @is_waiting == (old @is_waiting and controls.is_idle())
 
   claim (old self).is_asking() or notes_aid(old self, self, controls)
-  claim (old self).is_asking() or judges_fairly(old self, self)
+  claim (old self).is_asking() or @is_waiting or judges_fairly(old self, self)
 
   if @is_asking() { return }
   if not controls.is_idle() { @take_over() }
@@ -223,6 +235,8 @@ pub fn Game.step(edit self, controls: Controls) {
 }
 
 fn Game.judge_win(edit self) {
+  proved require @job.outcome() == :rescued and not @is_waiting
+
   credit: Credit = if @was_won { :won_before } else if @is_aided { :aided } else { :counts }
   @win = Win { site: @job.number, figures: @figures(), credit }
   @was_won = true

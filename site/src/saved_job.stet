@@ -18,8 +18,35 @@ pub fn SavedJob.text(self) -> Text { json.encode(self) }
 // Returns none if the text can't be read, or breaks the game's rules. The reader itself tests the
 // claims of Earth, Fleet and Machine, such as that machines are apart and that a chain can reach.
 pub fn read_job(text: Str) -> SavedJob? {
+  claim never panics except [Fleet.new]
+  claim if result is some(saved) { keeps_the_rules(saved.progress.job) }
+
   saved = try json.try_decode<SavedJob>(text)
   if is_fair(saved.progress) { saved } else { none }
+}
+
+// What README.md promises of every job. Earth's and Fleet's own claims say the rest.
+spec fn keeps_the_rules(job: Job) -> Bool {
+  job.earth.supply == Job(job.number).earth.supply
+    and job.fleet.driver is not none
+    and (any duty in job.fleet.duties { duty == :sunk })
+    and every id, machine in job.fleet.machines {
+      job.earth.load(id) <= 10_000
+        and if job.fleet.duties[id] == :sunk {
+          not (machine.sinkage == 0 and machine.pose.at.x < 33)
+        } else {
+          machine.sinkage < 450
+        }
+    }
+}
+
+// Saving rounds nothing, and leaves nothing out.
+pub proof fn reads_back(saved: SavedJob) {
+  claim if saved.text() returns text {
+    if is_fair(saved.progress) returns is_honest {
+      if read_job(text) returns found { not is_honest or identical(found, some(saved)) }
+    }
+  }
 }
 
 data Label is Json { id: Text }

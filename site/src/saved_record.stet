@@ -21,3 +21,7 @@ pub fn read_record(text: Str) -> SavedRecord? {
   saved = try json.try_decode<SavedRecord>(text)
   if saved.site < beyond_counting { saved } else { none }
 }
+
+pub proof fn reads_back(saved: SavedRecord) {
+  claim if saved.site < beyond_counting { read_record(saved.text()) == saved }
+}

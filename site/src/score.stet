@@ -1,5 +1,5 @@
 // What a job is judged by, and the stars that it earns.
-import ./rules/earth { Earth }
+import ./rules/earth { Earth, most_soil }
 import ./rules/grid { columns, ticks_a_second }
 import ./rules/layout { SiteNumber }
 import ./rules/yard
@@ -25,6 +25,8 @@ const first_column_beyond = yard.safe_line.to_int_clamped(0, columns)
 pub fn gravel_laid(earth: Earth) -> Size {
   var laid = 0
   for k, cell in earth.cells {
+    invariant 0 <= laid <= k * most_soil
+
     if k % columns >= first_column_beyond { laid += cell.soil.gravel }
   }
 

@@ -1,6 +1,6 @@
 // The logbook: a page of sites to choose from, each with its stars and its record.
-import widgets/dialog
 import extra/data_table/pagination { Pagination }
+import widgets/dialog
 import ../keeper
 import ../logbook { page_of, sites_on }
 import ../play
@@ -23,14 +23,23 @@ pub view LogbookSheet(on.close) {
     <header>
       <h2>"Logbook"</h2>
       <p class="total">
-        if @total is some(total) { "{total.with_noun("star", "stars")} in all" } else { "Counting the stars…" }
+        if @total is some(total) {
+          "{total.with_noun("star", "stars")} in all"
+        } else {
+          "Counting the stars…"
+        }
       </p>
     </header>
     <ul aria-label="Sites">
       for site in sites_on(@page) { <li><Entry site={site}/></li> }
     </ul>
     <footer>
-      <Pagination page={@page} page_count={@page_count} label="Logbook pages" on.change={@page = value}/>
+      <Pagination
+        page={@page}
+        page_count={@page_count}
+        label="Logbook pages"
+        on.change={@page = value}
+      />
       <button on.click={on.close()}>"Close"</button>
     </footer>
   </dialog.Dialog>
@@ -40,7 +49,12 @@ view Entry(site: SiteNumber) {
   live record = keeper.book.logbook.records.get(site)
   live is_present = site == play.game.job.number
 
-  <button class="plain" aria-current={@is_present} autofocus={@is_present} on.click={play.choose(site)}>
+  <button
+    class="plain"
+    aria-current={@is_present}
+    autofocus={@is_present}
+    on.click={play.choose(site)}
+  >
     <b>"Site {site}"</b>
     if @record is some(best) {
       <Stars count={targets_of(site).map(targets => stars(best, targets))}/>
