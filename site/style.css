@@ -94,6 +94,7 @@ canvas { position: absolute; inset: 0; width: 100%; height: 100%; touch-action: 
   .advice { font-size: 0.82rem; }
   .verdict { top: max(40%, 7.2rem); }
   .logbook { padding: 16px; }
+  .logbook nav button { min-width: 1.75rem; padding-inline: 4px; }
   .dashboard { justify-content: center; }
   .gauge { flex-flow: column; align-items: start; line-height: 1.2; }
   .toasts { --toasts-inset: auto 12px 10rem auto; }

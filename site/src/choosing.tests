@@ -95,3 +95,14 @@ test "on a phone, every site on its page shows whole, and can be tapped" {
     expect shown_site(tab) == "Site {site} · 0:00"
   }
 }
+
+test "on a phone, its pages can be turned as far as anyone likes" {
+  set_time_limit(8m)
+  tab = open_site()
+  tab.resize(360, 640)
+  tab.tap("Logbook")
+  for _ in 0..28 { tab.tap("Next page") }
+  expect listed(tab) == sites_from(337)
+  expect_apart(tab, ".logbook", ".logbook :is(h2, .total, button)")
+  expect tab.bounding_box("Previous page").y == tab.bounding_box("Next page").y
+}
