@@ -10,8 +10,8 @@ fn is_asking(tab: BrowserTab) -> Bool { tab.count(css(".question")) == 1 }
 test "one click doesn't throw away the player's site" {
   set_time_limit(8m)
   tab = open_site()
-  wait(3500ms)
   tab.press("2")
+  wait(3500ms)
   each(
     tab.click("Skip this site"),
     tab.click("Start this site again"),

@@ -12,6 +12,9 @@ import ./score { Credit, Figures, Win, gravel_laid }
 // The foreman rests this long after a job, and then moves on to the next site.
 const tea_break = 9 * ticks_a_second
 
+// Until the clock shows this, taking over from him starts the site again.
+const too_late_to_start_afresh = 30 * ticks_a_second
+
 // A site to begin. One that `is_chosen` in the logbook begins with the player driving, and any
 // other with whoever was.
 pub data Destination { site: SiteNumber, is_chosen: Bool = false }
@@ -71,6 +74,14 @@ spec fn has_begun(before: Game, after: Game, to: Destination) -> Bool {
   (after.job.number == to.site and is_fresh(after))
     and (after.foreman is none) == (before.foreman is none or to.is_chosen)
     and not (after.is_players or after.is_asking())
+}
+
+// The foreman has driven this job and still has it, the clock shows less than 0:30, and the player
+// has nothing here to lose.
+spec fn is_due_a_fresh_start(game: Game) -> Bool {
+  (game.foreman is not none and game.is_aided and game.worked / 60 < 30)
+    and not (game.is_players and game.job.outcome() != :rescued)
+    and not game.is_asking()
 }
 
 pub fn Game.new(site: SiteNumber = 1) -> Game { Game { job: Job(site), foreman: Foreman() } }
@@ -140,19 +151,36 @@ fn Game.begin(edit self, to: Destination) {
   self = Game { job: Job(to.site), foreman }
 }
 
+// The player's own site is never started again unasked, unless its job is won.
+pub fn Game.may_start_afresh(self) -> Bool {
+  @worked < too_late_to_start_afresh and (not @is_players or @job.outcome() == :rescued)
+}
+
+// Whether taking over now would start the site again.
+pub fn Game.would_start_afresh(self) -> Bool {
+  @foreman is not none and @is_aided and @may_start_afresh()
+}
+
+fn Game.dismiss_foreman(edit self) {
+  if @would_start_afresh() { @begin(Destination { site: @job.number, is_chosen: true }) }
+  @foreman = none
+}
+
 pub fn Game.toggle_foreman(edit self) {
   if @is_asking() { return }
-  (@foreman, @rested) = (if @foreman is none { Foreman() } else { none }, 0)
-  (@was_handed_back, @is_waiting) = (false, false)
+  if @foreman is none { @foreman = Foreman() } else { @dismiss_foreman() }
+  (@rested, @was_handed_back, @is_waiting) = (0, false, false)
 }
 
 // Touching any of the machine's controls takes over from the foreman.
 pub fn Game.take_over(edit self) {
-  claim identical(@job, old @job) and @asks_to_go_to == old @asks_to_go_to
+  claim is_due_a_fresh_start(old self) or identical(@job, old @job)
+  claim @asks_to_go_to == old @asks_to_go_to
   claim @is_asking() or (@is_players and @foreman is none)
 
   if @is_asking() { return }
-  (@foreman, @is_players, @was_handed_back, @is_waiting) = (none, true, false, false)
+  @dismiss_foreman()
+  (@is_players, @was_handed_back, @is_waiting) = (true, false, false)
 }
 
 pub fn Game.set_blade(edit self, blade: BladeSetting) {
@@ -164,7 +192,7 @@ pub fn Game.set_blade(edit self, blade: BladeSetting) {
 }
 
 pub fn Game.toggle_chain(edit self) {
-  claim never panics
+  claim never panics except [Fleet.new]
   claim @is_asking() or @is_players
 
   if @is_asking() { return }
@@ -172,20 +200,25 @@ pub fn Game.toggle_chain(edit self) {
   if @job.fleet.hooked is none { @job.hook() } else { @job.unhook() }
 }
 
+// Whether a tick goes on with the job that was there before it.
+spec fn is_same_job(before: Game, after: Game, controls: Controls) -> Bool {
+  after.job.number == before.job.number and (controls.is_idle() or not is_due_a_fresh_start(before))
+}
+
 // A job is aided exactly when the foreman has driven a tick of it.
 spec fn notes_aid(before: Game, after: Game, controls: Controls) -> Bool {
-  was_aided = before.is_aided and after.job.number == before.job.number
+  was_aided = before.is_aided and is_same_job(before, after, controls)
   after.is_aided == (was_aided or (before.foreman is not none and controls.is_idle()))
 }
 
 // A win is judged once, as it happens. It counts exactly when it's the job's first, and unaided.
-spec fn judges_fairly(before: Game, after: Game) -> Bool {
-  is_same_job = after.job.number == before.job.number
-  was_won = is_same_job and before.was_won
+spec fn judges_fairly(before: Game, after: Game, controls: Controls) -> Bool {
+  goes_on = is_same_job(before, after, controls)
+  was_won = goes_on and before.was_won
   win = after.win else return after.job.outcome() != :rescued and after.was_won == was_won
   after.job.outcome() == :rescued
     and after.was_won
-    and if is_same_job and before.win is not none {
+    and if goes_on and before.win is not none {
       after.win == before.win
     } else {
       (win.site == after.job.number and win.figures == after.figures())
@@ -216,7 +249,7 @@ pub fn Game.step(edit self, controls: Controls) {
   claim @is_asking() or @is_waiting == (old @is_waiting and controls.is_idle())
 
   claim (old self).is_asking() or notes_aid(old self, self, controls)
-  claim (old self).is_asking() or @is_waiting or judges_fairly(old self, self)
+  claim (old self).is_asking() or @is_waiting or judges_fairly(old self, self, controls)
 
   if @is_asking() { return }
   if not controls.is_idle() { @take_over() }

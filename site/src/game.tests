@@ -1,5 +1,6 @@
 import shading { vec2 }
 import ./rules/earth { MachineId }
+import ./rules/job { Outcome }
 import ./rules/yard { bay }
 
 const gus = 1
@@ -223,7 +224,7 @@ test "one tick of the foreman's aids a job, and handing over between two ticks d
 
 test "a job that's started again isn't aided, unless the foreman drives that too" {
   var game = Game()
-  game.wait(1)
+  game.wait(30)
   takes_over = each(true, false)
   if takes_over { game.toggle_foreman() }
   game.go_to(1)
@@ -267,4 +268,94 @@ test "a site that's chosen begins with the player driving, and asks first when a
   game.confirm()
   game.wait(1)
   expect game.worked == 60 and game.foreman is none and not game.is_aided and not game.is_players
+}
+
+fn left_to_foreman(site: SiteNumber, ticks: Int) -> Game {
+  var game = Game(site: site)
+  for _ in 0..ticks { game.step(Controls {}) }
+  game
+}
+
+fn chosen(site: SiteNumber) -> Game {
+  var game = Game()
+  game.go_to(site, is_chosen: true)
+  game
+}
+
+type Way = tap | key | pointer | blade | chain | switch
+
+fn Game.take_over_by(edit self, way: Way) {
+  match way {
+    :tap => @take_over()
+    :key => @step(Controls { held: [:ahead] })
+    :pointer => @step(Controls { target: vec2(12, 30) })
+    :blade => @set_blade(:digging)
+    :chain => @toggle_chain()
+    :switch => @toggle_foreman()
+  }
+}
+
+// By 0:29 the foreman is towing on site 159, and has won site 619.
+test "taking over before 0:30 is just like choosing the site, and then touching that control" {
+  (site, ticks) = each((1, 1), (1, 600), (1, 1799), (159, 1799), (619, 1799))
+  his = left_to_foreman(site, ticks)
+  for way in Way.all {
+    var game = copy his, fresh = chosen(site)
+    game.take_over_by(way)
+    if way != :switch { fresh.take_over_by(way) }
+    expect game == fresh and not game.is_aided and game.is_players == (way != :switch)
+  }
+}
+
+test "from 0:30 on, taking over goes on with his job" {
+  var game = left_to_foreman(1, 1800)
+  way = each(Way.all)
+  game.take_over_by(way)
+
+  // Backing toward the pointer drops the blade's load.
+  expect game.figures() == Figures { seconds: 30, tenths: if way == :pointer { 72 } else { 71 } }
+  expect game.is_aided and game.foreman is none
+}
+
+// The clock misses the tick in which he begins a site.
+test "it goes by the clock on a site that he has moved on to" {
+  var game = Game()
+  worked = each(0, 1799, 1800)
+  while (game.job.number, game.worked) != (2, worked) { game.step(Controls {}) }
+  game.toggle_foreman()
+  expect game.job.number == 2 and (game == chosen(2)) == (worked < 1800)
+}
+
+test "nothing restarts if he hasn't driven a tick" {
+  var game = chosen(1)
+  game.wait(5)
+  game.toggle_foreman()
+  game.take_over_by(each(Way.all))
+  expect game.worked >= 300 and not game.is_aided
+}
+
+test "taking over early doesn't throw away the player's own job, whether it's under way or lost" {
+  var game = Game()
+  game.set_blade(:raised)
+  outcome = each(Outcome.under_way, :all_sunk)
+  while game.worked < 60 or game.job.outcome() != outcome {
+    game.step(Controls { target: vec2(70, 50) })
+  }
+
+  game.toggle_foreman()
+  game.wait(1)
+  worked = game.worked
+  game.take_over_by(each(Way.all))
+  expect worked < 1800 and game.worked >= worked and game.job.outcome() == outcome
+  expect game.is_aided and game.is_players and not game.is_asking()
+}
+
+test "once the player's job is won, it's only the clock that decides" {
+  site = each(1, 619)
+  var game = Game(site: site)
+  game.set_blade(:level)
+  game.toggle_foreman()
+  game.let_foreman_finish()
+  game.toggle_foreman()
+  expect game.win?.figures.seconds == if site == 1 { some(64) } else { none }
 }

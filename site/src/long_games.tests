@@ -23,14 +23,21 @@ type Sight =
   | new_site
 
 // A game that's played at random, with the scene that follows it and all that has happened so far.
-type LongGame { game: Game, scene: Scene, rng: Rng, ticks: Int = 0, seen: Set<Sight> = Set() }
+type LongGame {
+  first_site: Int,
+  game: Game,
+  scene: Scene,
+  rng: Rng,
+  ticks: Int = 0,
+  seen: Set<Sight> = Set(),
+}
 
 // Plays for four minutes. Only the foreman can build a causeway, so he takes turns with a player
 // who drives anywhere, works the chain and leans on the keys.
 fn play_at_random(seed: u64) -> Set<Sight> {
   var game = Game(), rng = random.new(seed)
   game.go_to(1 + rng.below(12))
-  var long = LongGame { scene: Scene(game.job), game, rng }
+  var long = LongGame { first_site: game.job.number, scene: Scene(game.job), game, rng }
   while long.ticks < 240 * ticks_a_second {
     if long.rng.below(3) == 0 { long.foremans_turn() } else { long.players_turn() }
     long.skip_if_hopeless()
@@ -80,7 +87,7 @@ fn LongGame.step(edit self, controls: Controls) {
   @game.step(controls)
   if @game.job.tick == 1 {
     @scene.move_to(@game.job)
-    if @ticks > 1 { @seen.add(:new_site) }
+    if @game.job.number != @first_site { @seen.add(:new_site) }
   } else {
     expect_fair_moves(before, @game.job.fleet)
     if whole_job is some(job) {
@@ -120,7 +127,7 @@ test "a long game keeps the rules, however it's played" (seed: u64) {
 test "those games do reach towing, sinking, showers and rescues" {
   set_time_limit(8m)
   var seen = Set<Sight>()
-  for seed in 0..12 {
+  for seed in 0..24 {
     for sight in play_at_random(u64(seed)) { seen.add(sight) }
   }
 

@@ -7,10 +7,11 @@ import ./rules/layout { SiteNumber }
 import ./saved_job { SavedJob }
 import ./score { gravel_laid }
 
-// The foreman works until he's this far, and then the player takes over.
+// The foreman works until he's this far, and then the player goes on with his job, however early.
 pub fn taken_over(site: SiteNumber, is_far_enough: fn(Game) -> Bool) -> Game {
   var game = Game(site: site)
   while not is_far_enough(game) { game.step(Controls {}) }
+  game = Game.bring_back(game.progress())
   game.take_over()
   game
 }

@@ -46,7 +46,7 @@ test "on the player's site, the page says at once that a job is aided, and how t
   set_time_limit(8m)
   aided = "The foreman has driven this job, so it earns no stars. To start afresh,"
   tab = open_site()
-  wait(1s)
+  wait(31s)
   tab.press("up")
   expect tab.texts(css(".no-stars")) == ["{aided} press ↺ or Shift+R."]
 
