@@ -40,9 +40,31 @@ var hands = Hands()
 
 pub fn show_on(canvas: HTMLCanvasElement) { @screen = canvas }
 
-pub fn set_blade(setting: BladeSetting) { @game.set_blade(setting) }
-pub fn toggle_chain() { @game.toggle_chain() }
-pub fn toggle_foreman() { @game.toggle_foreman() }
+pub fn set_blade(setting: BladeSetting) {
+  take_over()
+  @game.set_blade(setting)
+}
+
+pub fn toggle_chain() {
+  take_over()
+  @game.toggle_chain()
+}
+
+pub fn toggle_foreman() {
+  announce_any_fresh_start()
+  @game.toggle_foreman()
+}
+
+fn take_over() {
+  announce_any_fresh_start()
+  @game.take_over()
+}
+
+// Call this just before the player takes over.
+fn announce_any_fresh_start() {
+  if @game.would_start_afresh() { toasts.show("A fresh start. This job can earn stars.") }
+}
+
 pub fn toggle_fast() { @is_fast = not @is_fast }
 pub fn toggle_survey() { @viewing.shows_survey = not @viewing.shows_survey }
 pub fn toggle_close_up() { @viewing.is_close = not @viewing.is_close }
@@ -83,14 +105,14 @@ pub fn press_key(event: KeyEvent) {
   if lever_for(event.code) is none or event.ctrl or event.meta or event.alt { return }
   event.prevent_default()
   if event.repeat { return }
-  @game.take_over()
+  take_over()
   @hands.press_key(event.code)
 }
 
 pub fn release_key(event: KeyEvent) { @hands.release_key(event.code) }
 
 pub fn press_pointer(event: PointerEvent) {
-  @game.take_over()
+  take_over()
   @hands.press_pointer(event.id, place_of(event))
 }
 

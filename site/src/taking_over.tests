@@ -1,0 +1,179 @@
+// Taking over from the foreman on the page, early and late.
+import json
+import shading { vec2 }
+import test_tabs { BrowserTab, becomes_true, css, wait }
+import ./controls { Controls }
+import ./game { Game, Progress }
+import ./looking {
+  color_at, draw, hold, is_gray, is_green, is_on, is_yellow, open_site, shown_site, shows_near,
+}
+import ./rules/yard { bay }
+import ./sample_jobs { nearly_won, to_be_won, with_value }
+import ./saved_job { read_job }
+
+with test_tabs
+
+const notice = "A fresh start. This job can earn stars."
+
+fn notices(tab: BrowserTab) -> Int { tab.count(css(".toast"), showing: notice) }
+
+fn figures(tab: BrowserTab) -> List<Text> { tab.texts(css(".roster .scorecard dd")) }
+
+// Hiding a tab saves its job, if the site is the player's.
+fn kept(tab: BrowserTab) -> Progress? {
+  tab.hide()
+  tab.show()
+  read_job(try tab.stored(:local, "job"))?.progress
+}
+
+fn expect_fresh_start(tab: BrowserTab) {
+  expect figures(tab)[0] == "0:00 · 0.0 m³" and not is_on(tab, "Foreman") and notices(tab) == 1
+  expect tab.count(css("dialog")) == 0 and tab.count(css(".no-stars")) == 0
+}
+
+test "a key that's held early drives a fresh job, which earns stars and a record" {
+  set_time_limit(8m)
+  tab = open_site()
+  wait(10s)
+  tab.key_down("up")
+  expect shown_site(tab) == "Site 1 · 0:00"
+  expect_fresh_start(tab)
+
+  wait(2s)
+  tab.key_up("up")
+  var chosen = Game()
+  chosen.go_to(1, is_chosen: true)
+  for _ in 0..120 { chosen.step(Controls { held: [:ahead] }) }
+  expect kept(tab) == chosen.progress()
+
+  // The rest of the work is done for the player, but the job keeps its own note of any aid.
+  ending = read_job(to_be_won(nearly_won(1), 70 * 60, 60_000))?.progress else panic("it's fair")
+  text = tab.stored(:local, "job") else panic("it was saved")
+  tab.close()
+  later = open_site(
+    saved_job: with_value(
+      with_value(text, "job", json.encode(ending.job)),
+      "worked",
+      "{ending.worked}",
+    )
+  )
+  hold(later, "down", 1s)
+  expect later.texts(css(".verdict .figures dd")) == ["1:10 · 15.0 m³"]
+  expect later.name_of(css(".verdict .stars")) == "3 stars"
+  expect later.stored_keys(:local) == ["record/1/70/150"]
+}
+
+test "the picture of a fresh start has none of the foreman's work in it" {
+  set_time_limit(8m)
+  causeway = vec2(43, 19)
+  tab = open_site()
+  wait(29s)
+  draw(tab)
+  expect shows_near(tab, causeway, is_gray) and not shows_near(tab, bay(1).at, is_yellow)
+
+  tab.press("f")
+  draw(tab)
+  expect is_green(color_at(tab, causeway)) and shows_near(tab, bay(1).at, is_yellow)
+}
+
+test "a blade key starts afresh as the player's site, and a reload brings that back unaided" {
+  set_time_limit(8m)
+  tab = open_site()
+  wait(5500ms)
+  tab.press("3")
+  expect_fresh_start(tab)
+  expect is_on(tab, "Dig")
+
+  tab.press("shift+n")
+  tab.click("Keep this site")
+  tab.reload()
+  expect shown_site(tab) == "Site 1 · 0:00" and is_on(tab, "Dig") and not is_on(tab, "Foreman")
+  expect kept(tab)?.is_aided == false
+}
+
+test "switching the foreman off starts afresh, but the site isn't the player's" {
+  set_time_limit(8m)
+  tab = open_site()
+  wait(5500ms)
+  each(tab.press("f"), tab.click("Foreman"))
+  expect_fresh_start(tab)
+  expect is_on(tab, "Level")
+
+  wait(5s)
+  expect kept(tab) is none and tab.stored_keys(:local) == []
+  tab.press("shift+n")
+  expect shown_site(tab) == "Site 2 · 0:00"
+}
+
+test "a finger leaves the foreman's verdict be, and leads a fresh job on his next site" {
+  set_time_limit(8m)
+  tab = open_site()
+  tab.press("x")
+  expect becomes_true(30s, () => tab.is_visible("Next site"))
+  tab.press("x")
+  if each(true, false) {
+    tab.finger_down(css("canvas"), 75.0, 120.0)
+    wait(1s)
+    expect tab.texts(css(".verdict h2")) == ["Rescued in 1:04"] and notices(tab) == 0
+    expect tab.name_of(css(".verdict .stars")) == "0 stars"
+    return
+  }
+
+  wait(20s)
+  expect becomes_true(2s, () => shown_site(tab) == "Site 2 · 0:12")
+  tab.finger_down(css("canvas"), 75.0, 120.0)
+  expect_fresh_start(tab)
+  expect shown_site(tab) == "Site 2 · 0:00" and figures(tab)[1] == "1:35 · 17.7 m³"
+
+  wait(4s)
+  gus = kept(tab)?.job.fleet.machines[1] else panic("the site is the player's")
+  expect (gus.pose.at - vec2(12.5, 20)).length() < 2
+}
+
+test "looking around isn't taking over, and a fresh start leaves the view as it was" {
+  set_time_limit(8m)
+  tab = open_site()
+  wait(5500ms)
+  for key in ["g", "z", "x", "?", "down", "escape", "l", "down", "escape"] { tab.press(key) }
+  expect shown_site(tab) == "Site 1 · 0:05" and is_on(tab, "Foreman") and notices(tab) == 0
+
+  wait(5s)
+  expect shown_site(tab) == "Site 1 · 0:20"
+  tab.press("c")
+  expect_fresh_start(tab)
+  expect kept(tab)?.job.fleet.hooked is none and kept(tab) is not none
+  expect is_on(tab, "Survey") and is_on(tab, "Zoom") and is_on(tab, "Fast")
+}
+
+test "no key takes over behind the help, wherever Tab has left the focus" {
+  set_time_limit(8m)
+  tab = open_site()
+  tab.resize(1280, each(500, 1400))
+  wait(1s)
+  tab.press("?")
+  for _ in 0..4 {
+    for key in ["tab", "down", "2", "f"] {
+      tab.press(key)
+      expect is_on(tab, "Foreman") and notices(tab) == 0
+    }
+  }
+}
+
+test "there's no notice before his first tick, and the job can earn stars" {
+  set_time_limit(8m)
+  tab = open_site()
+  tab.key_down("up")
+  wait(1s)
+  expect notices(tab) == 0 and tab.count(css(".no-stars")) == 0 and kept(tab)?.is_aided == false
+}
+
+test "taking back the player's own job goes on with it, however early" {
+  set_time_limit(8m)
+  tab = open_site()
+  hold(tab, "up", 1s)
+  tab.press("f")
+  wait(1500ms)
+  tab.press(each("up", "f"))
+  expect shown_site(tab) == "Site 1 · 0:02" and not is_on(tab, "Foreman") and notices(tab) == 0
+  expect tab.has_text(css(".no-stars"), "it earns no stars")
+}
