@@ -284,7 +284,7 @@ test "the panels follow a rescue, and then offer the next site" {
   expect becomes_true(40s, () => tab.is_visible("Unhook"))
   expect tab.texts(css("li.sunk")) == ["Mabel on the chain"]
   expect tab.texts(role(:status))
-    == ["The foreman is towing. Press an arrow key or the ground to take over."]
+    == ["The foreman is towing. Press an arrow key or the ground to take over and go on with his job."]
   expect becomes_true(10s, () => tab.is_visible("Next site"))
   expect tab.texts(css("h2")) == ["Rescued in 1:04"]
 

@@ -1,7 +1,7 @@
 // Taking over from the foreman on the page, early and late.
 import json
 import shading { vec2 }
-import test_tabs { BrowserTab, becomes_true, css, wait }
+import test_tabs { BrowserTab, becomes_true, css, open_tab, role, wait }
 import ./controls { Controls }
 import ./game { Game, Progress }
 import ./looking {
@@ -74,6 +74,35 @@ test "the picture of a fresh start has none of the foreman's work in it" {
   tab.press("f")
   draw(tab)
   expect is_green(color_at(tab, causeway)) and shows_near(tab, bay(1).at, is_yellow)
+}
+
+test "the advice says what taking over will do, up to the last tick before 0:30 and after it" {
+  set_time_limit(8m)
+  is_early = each(true, false)
+  tab = open_site()
+  wait(29900ms)
+
+  // At this rate each frame has one tick.
+  tab.set_frame_rate(60)
+  wait(if is_early { 90ms } else { 107ms })
+  advice = tab.texts(role(:status))[0]
+  if is_early {
+    expect figures(tab)[0] == "0:29 · 7.1 m³" and advice.ends_with("take over and start afresh.")
+    tab.press("2")
+    expect_fresh_start(tab)
+  } else {
+    expect advice.ends_with("take over and go on with his job.")
+    tab.press("2")
+    expect figures(tab)[0] == "0:30 · 7.1 m³" and notices(tab) == 0 and kept(tab)?.worked == 1800
+    expect tab.has_text(css(".no-stars"), "it earns no stars")
+  }
+}
+
+test "the help explains taking over" {
+  tab = open_tab("/")
+  tab.press("?")
+  expect tab.has_text(css(".help"), "before 0:30, and the site starts afresh")
+  expect tab.has_text(css(".help"), "From 0:30 on you go on with his job")
 }
 
 test "a blade key starts afresh as the player's site, and a reload brings that back unaided" {

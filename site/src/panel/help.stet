@@ -21,9 +21,13 @@ pub view Help(on.close) {
     <p>
       "A win earns a star, and another for each target that you meet: one for time, and one for the "
       "gravel that lies beyond the bank's dashed line. They're a quarter more than the foreman needs. "
-      "Only a job's first win counts, and not if he has driven any of it, so take over and start the "
-      "site again, or choose it in the logbook. That has each site's best time and least gravel, and "
-      "the stars that those earn."
+      "Only a job's first win counts, and not if he has driven any of it. The logbook has each site's "
+      "best time and least gravel, and the stars that those earn."
+    </p>
+    <p>
+      "Take over from the foreman before 0:30, and the site starts afresh, with a job that can earn "
+      "stars. From 0:30 on you go on with his job, as you do if you've handed him your own. To earn "
+      "stars then, take over and start the site again, or choose it in the logbook."
     </p>
     <shortcuts.Sheet commands={commands.keys}/>
     <footer><button class="primary" on.click={on.close()}>"Back to the site"</button></footer>

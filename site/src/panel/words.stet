@@ -47,7 +47,9 @@ pub fn advice(game: Game) -> Text {
   machine = fleet.driven() else return "There's nobody left to send."
   wreck = fleet.rescue_list().min_by(other => other.pose.at.x) else return "Everyone is out."
   if game.foreman is some(foreman) {
-    return "{doing(foreman.task)} Press an arrow key or the ground to take over."
+    // This doesn't wait for his first tick, or it would flicker as each site begins.
+    then = if game.may_start_afresh() { "start afresh" } else { "go on with his job" }
+    return "{doing(foreman.task)} Press an arrow key or the ground to take over and {then}."
   }
 
   if game.is_waiting {

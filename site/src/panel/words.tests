@@ -8,7 +8,7 @@ expect figures_text(Figures(4854, 73_160)) == "1:20 · 18.2 m³"
 test "the advice follows a rescue from the first push to the last" {
   var game = Game()
   expect advice(game)
-    == "The foreman is fetching gravel. Press an arrow key or the ground to take over."
+    == "The foreman is fetching gravel. Press an arrow key or the ground to take over and start afresh."
 
   game.toggle_foreman()
   expect advice(game) == "Push gravel into the bog, and build a causeway out to Mabel."
@@ -84,4 +84,19 @@ test "a machine that has sunk in the yard needs no causeway" {
 
 test "wherever the pit is, the advice never sends the player into the bog for it" {
   expect not advice(sunk_in_the_yard(each(0, 60, 120, 180, 240))).contains("bog")
+}
+
+test "the advice offers a fresh start until 0:30, and never on the player's own job" {
+  var game = Game()
+  is_players = each(false, true)
+  if is_players {
+    game.set_blade(:level)
+    game.toggle_foreman()
+  }
+
+  for ticks in 0..=1800 {
+    offer = if ticks < 1800 and not is_players { "start afresh." } else { "go on with his job." }
+    expect advice(game).ends_with(offer)
+    game.step(Controls {})
+  }
 }
