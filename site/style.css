@@ -82,6 +82,11 @@ canvas { position: absolute; inset: 0; width: 100%; height: 100%; touch-action: 
   .caption { display: none; }
 }
 
+/* Here the dashboard has a third row, which lifts the advice. */
+@media (560px < width <= 660px) {
+  .toasts { --toasts-inset: auto 12px 11.5rem auto; }
+}
+
 /* Here a verdict in the middle would reach the rescue list. */
 @media (560px < width <= 760px) {
   .verdict { left: 12px; translate: none; }
@@ -97,5 +102,6 @@ canvas { position: absolute; inset: 0; width: 100%; height: 100%; touch-action: 
   .logbook nav button { min-width: 1.75rem; padding-inline: 4px; }
   .dashboard { justify-content: center; }
   .gauge { flex-flow: column; align-items: start; line-height: 1.2; }
-  .toasts { --toasts-inset: auto 12px 10rem auto; }
+  /* Any lower, a notice would cover the advice or the machines in their bays. */
+  .toasts { --toasts-inset: 7rem 12px auto auto; }
 }

@@ -5,7 +5,8 @@ import test_tabs { BrowserTab, becomes_true, css, open_tab, role, wait }
 import ./controls { Controls }
 import ./game { Game, Progress }
 import ./looking {
-  color_at, draw, hold, is_gray, is_green, is_on, is_yellow, open_site, shown_site, shows_near,
+  color_at, draw, expect_apart, hold, is_gray, is_green, is_on, is_yellow, open_site, shown_site,
+  shows_near,
 }
 import ./rules/yard { bay }
 import ./sample_jobs { nearly_won, to_be_won, with_value }
@@ -205,4 +206,17 @@ test "taking back the player's own job goes on with it, however early" {
   tab.press(each("up", "f"))
   expect shown_site(tab) == "Site 1 · 0:02" and not is_on(tab, "Foreman") and notices(tab) == 0
   expect tab.has_text(css(".no-stars"), "it earns no stars")
+}
+
+test "the notice and the advice both show whole, on a phone and in any wider window" {
+  set_time_limit(8m)
+  tab = open_site()
+  wait(1s)
+  tab.press("f")
+  wait(1s)
+  for width in 360..=1000 by 20 {
+    tab.resize(width, 640)
+    expect notices(tab) == 1
+    expect_apart(tab, "main", ".roster, .advice, .toast, .dashboard")
+  }
 }
