@@ -4,7 +4,7 @@ import ./draw/ducks { Family }
 import ./looking {
   brightness, color_at, colors_along, colors_in, draw, is_blue, is_clay, is_gray, is_green,
   is_inside, space_between, is_red, is_streaked, is_water, is_yellow, open_site, point_at,
-  shows_dashes, shows_near,
+  shows_dashes, shows_faint_dashes, shows_near,
 }
 import ./rules/job { Job }
 import ./rules/layout { Layout }
@@ -150,6 +150,17 @@ test "the survey darkens only the soft ground, and zooming in enlarges the machi
   expect is_yellow(color_at(tab, bay(1).place(vec2(0.8, -0.3)) * 2.2))
 }
 
+test "the first screen shows the bank's line faintly, as well as the wreck's ring" {
+  set_time_limit(8m)
+  tab = open_site()
+  draw(tab)
+  expect shows_dashes(tab, Layout(1).wrecks[0].at + vec2(16, 0))
+  for y in [14, 30, 45] {
+    expect shows_faint_dashes(tab, vec2(33, F32(y)))
+      and not shows_faint_dashes(tab, vec2(32, F32(y)))
+  }
+}
+
 test "a ring shows the chain's reach, until the chain and the line to tow over take its place" {
   set_time_limit(8m)
   tab = open_site()
@@ -159,7 +170,7 @@ test "a ring shows the chain's reach, until the chain and the line to tow over t
   wait(1s)
   draw(tab)
   ring = Layout(1).wrecks[0].at + vec2(16, 0)
-  expect shows_dashes(tab, ring) and not shows_dashes(tab, vec2(33, 45))
+  expect shows_dashes(tab, ring) and shows_faint_dashes(tab, vec2(33, 45))
   expect not colors_along(tab, vec2(68.5, 22), vec2(68.5, 28), 36).any(is_yellow)
 
   tab.click("Hook chain")
@@ -283,8 +294,9 @@ test "the panels follow a rescue, and then offer the next site" {
   tab.click("Fast")
   expect becomes_true(40s, () => tab.is_visible("Unhook"))
   expect tab.texts(css("li.sunk")) == ["Mabel on the chain"]
-  expect tab.texts(role(:status))
-    == ["The foreman is towing. Press an arrow key or the ground to take over and go on with his job."]
+  expect tab.texts(role(:status)) == [
+    "The foreman is towing. Press an arrow key or the ground to take over and go on with his job.",
+  ]
   expect becomes_true(10s, () => tab.is_visible("Next site"))
   expect tab.texts(css("h2")) == ["Rescued in 1:04"]
 

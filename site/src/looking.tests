@@ -60,6 +60,12 @@ pub fn shows_dashes(tab: BrowserTab, place: Vec2) -> Bool {
   colors_along(tab, place - vec2(0, 1), place + vec2(0, 1), 6).any(is_chalk)
 }
 
+// Whether fainter dashes do, on the bank. Even a little chalk makes its clay bluer.
+pub fn shows_faint_dashes(tab: BrowserTab, place: Vec2) -> Bool {
+  blues = colors_along(tab, place - vec2(0, 1), place + vec2(0, 1), 6).map(color => color.b).sorted()
+  blues[5] > blues[0] + 20 and not shows_dashes(tab, place)
+}
+
 fn is_chalk(color: TestColor) -> Bool {
   color.r > 150 and color.g > 175 and color.b > 140 and color.g > color.r - 15
 }

@@ -14,6 +14,10 @@ const gloom = srgb(0x141c2c)
 const soft = srgb(0xff4a3a)
 const doubtful = srgb(0xffb000)
 
+// These are the opacities of dashed lines.
+const plain: F32 = 0.8
+const faint: F32 = 0.25
+
 // Darkens the ground that would let a machine sink, and marks in amber what would only just carry
 // one.
 pub fn draw_survey(edit pass: RenderPass, maps: Maps, opacity: F32) {
@@ -33,8 +37,10 @@ pub fn draw_survey(edit pass: RenderPass, maps: Maps, opacity: F32) {
   })
 }
 
-// Shows how near each wreck the driver has to get, or else the line to tow it over.
+// Shows the line to tow over, and until there's a wreck to tow, how near each one the driver has to
+// get. The line is faint then, but it's still there, since gravel is counted from it.
 pub fn draw_goal(edit pass: RenderPass, fleet: Fleet, time: F32) {
+  draw_safe_line(edit pass, time, if fleet.hooked is none { faint } else { plain })
   if fleet.hooked is none {
     pass.draw_quads(
       gpu.Buffer.of(fleet.rescue_list().map(machine => machine.pose.at)),
@@ -42,25 +48,28 @@ pub fn draw_goal(edit pass: RenderPass, fleet: Fleet, time: F32) {
       wreck => Quad.square(wreck, chain_reach + 1),
       (pixel, wreck) => reach_ring(pixel.position_2d() - wreck, time),
     )
-  } else {
-    pass.draw_quads(
-      gpu.Buffer.of([vec2(safe_line, site_size.y / 2)]),
-      :alpha,
-      middle => Quad.rectangle(middle, vec2(1, site_size.y), 0),
-      (pixel, _) => dashes(
-        pixel.position_2d().x - safe_line,
-        pixel.position_2d().y / 2 + time * 0.4,
-        0.22,
-      ),
-    )
   }
+}
+
+fn draw_safe_line(edit pass: RenderPass, time: F32, opacity: F32) {
+  pass.draw_quads(
+    gpu.Buffer.of([vec2(safe_line, site_size.y / 2)]),
+    :alpha,
+    middle => Quad.rectangle(middle, vec2(1, site_size.y), 0),
+    (pixel, _) => dashes(
+      pixel.position_2d().x - safe_line,
+      pixel.position_2d().y / 2 + time * 0.4,
+      0.22,
+      opacity,
+    ),
+  )
 }
 
 fn reach_ring(offset: Vec2, time: F32) -> Rgba {
   turns = offset.y.atan2(offset.x) / 6.2832
-  dashes(offset.length() - chain_reach, turns * 64 + time * 0.4, 0.11)
+  dashes(offset.length() - chain_reach, turns * 64 + time * 0.4, 0.11, plain)
 }
 
-fn dashes(across: F32, along: F32, width: F32) -> Rgba {
-  chalk.with_alpha(0.8 * stripes(along) * smoothstep(width + 0.04, width - 0.04, abs(across)))
+fn dashes(across: F32, along: F32, width: F32, opacity: F32) -> Rgba {
+  chalk.with_alpha(opacity * stripes(along) * smoothstep(width + 0.04, width - 0.04, abs(across)))
 }
