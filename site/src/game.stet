@@ -57,6 +57,16 @@ pub type Game {
     is_fresh(self) or (@is_aided, @was_won, @win) == (old @is_aided, old @was_won, old @win)
   }
 
+  // The foreman's work never passes for the player's. Wherever his aid is forgotten, it's gone too.
+  claim every pub method except [step] {
+    if old @is_aided and not @is_aided { is_as_laid_out(@job) }
+  }
+
+spec fn is_as_laid_out(job: Job) -> Bool {
+  identical(job.earth, Job(job.number).earth)
+    and identical(job.fleet.machines, Job(job.number).fleet.machines)
+}
+
 spec fn is_fresh(game: Game) -> Bool {
   game.job.tick == 0
     and game.worked == 0
@@ -83,6 +93,9 @@ spec fn is_due_a_fresh_start(game: Game) -> Bool {
     and not (game.is_players and game.job.outcome() != :rescued)
     and not game.is_asking()
 }
+
+// The whole game, once a site has been chosen in the logbook.
+spec fn as_chosen(site: SiteNumber) -> Game { Game { job: Job(site), foreman: none } }
 
 pub fn Game.new(site: SiteNumber = 1) -> Game { Game { job: Job(site), foreman: Foreman() } }
 
@@ -126,6 +139,8 @@ pub fn Game.go_to(edit self, site: SiteNumber, is_chosen: Bool = false) {
     }
   }
 
+  claim if is_chosen and not @is_asking() { identical(self, as_chosen(site)) }
+
   if @is_asking() { return }
   to = Destination { site, is_chosen }
   if @is_at_stake() { @asks_to_go_to = to } else { @begin(to) }
@@ -158,6 +173,8 @@ pub fn Game.may_start_afresh(self) -> Bool {
 
 // Whether taking over now would start the site again.
 pub fn Game.would_start_afresh(self) -> Bool {
+  claim @is_asking() or result == is_due_a_fresh_start(self)
+
   @foreman is not none and @is_aided and @may_start_afresh()
 }
 
@@ -167,6 +184,11 @@ fn Game.dismiss_foreman(edit self) {
 }
 
 pub fn Game.toggle_foreman(edit self) {
+  claim if is_due_a_fresh_start(old self) { identical(self, as_chosen(old @job.number)) }
+  claim if not is_due_a_fresh_start(old self) {
+    identical(@progress(), (old self).progress()) and @is_players == old @is_players
+  }
+
   if @is_asking() { return }
   if @foreman is none { @foreman = Foreman() } else { @dismiss_foreman() }
   (@rested, @was_handed_back, @is_waiting) = (0, false, false)
@@ -174,7 +196,11 @@ pub fn Game.toggle_foreman(edit self) {
 
 // Touching any of the machine's controls takes over from the foreman.
 pub fn Game.take_over(edit self) {
-  claim is_due_a_fresh_start(old self) or identical(@job, old @job)
+  claim if is_due_a_fresh_start(old self) {
+    identical(self, Game { ..as_chosen(old @job.number), is_players: true })
+  }
+
+  claim is_due_a_fresh_start(old self) or identical(@progress(), (old self).progress())
   claim @asks_to_go_to == old @asks_to_go_to
   claim @is_asking() or (@is_players and @foreman is none)
 
@@ -185,6 +211,9 @@ pub fn Game.take_over(edit self) {
 
 pub fn Game.set_blade(edit self, blade: BladeSetting) {
   claim @is_asking() or @is_players
+  claim if is_due_a_fresh_start(old self) {
+    identical(self, Game { ..as_chosen(old @job.number), is_players: true, blade })
+  }
 
   if @is_asking() { return }
   @take_over()
@@ -194,6 +223,7 @@ pub fn Game.set_blade(edit self, blade: BladeSetting) {
 pub fn Game.toggle_chain(edit self) {
   claim never panics except [Fleet.new]
   claim @is_asking() or @is_players
+  claim if is_due_a_fresh_start(old self) { is_fresh(self) and @job.number == old @job.number }
 
   if @is_asking() { return }
   @take_over()
@@ -247,6 +277,10 @@ pub fn Game.step(edit self, controls: Controls) {
   // A job that has been brought back doesn't stir until someone drives.
   claim if old @is_waiting and controls.is_idle() { identical(self, old self) }
   claim @is_asking() or @is_waiting == (old @is_waiting and controls.is_idle())
+
+  claim if is_due_a_fresh_start(old self) and not controls.is_idle() {
+    (@job.number, @job.tick, @worked) == (old @job.number, 1, 1)
+  }
 
   claim (old self).is_asking() or notes_aid(old self, self, controls)
   claim (old self).is_asking() or @is_waiting or judges_fairly(old self, self, controls)

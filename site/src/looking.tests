@@ -62,7 +62,8 @@ pub fn shows_dashes(tab: BrowserTab, place: Vec2) -> Bool {
 
 // Whether fainter dashes do, on the bank. Even a little chalk makes its clay bluer.
 pub fn shows_faint_dashes(tab: BrowserTab, place: Vec2) -> Bool {
-  blues = colors_along(tab, place - vec2(0, 1), place + vec2(0, 1), 6).map(color => color.b).sorted()
+  blues =
+    colors_along(tab, place - vec2(0, 1), place + vec2(0, 1), 6).map(color => color.b).sorted()
   blues[5] > blues[0] + 20 and not shows_dashes(tab, place)
 }
 
