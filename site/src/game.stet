@@ -288,6 +288,14 @@ pub fn Game.step(edit self, controls: Controls) {
   if @is_asking() { return }
   if not controls.is_idle() { @take_over() }
   if @is_waiting { return }
+
+  // Taking over is what gives a fresh start, so the rest of this tick is that job's first.
+  prove if is_due_a_fresh_start(old self) and not controls.is_idle() {
+    (@job.number, @job.tick, @worked) == (old @job.number, 0, 0)
+      and @foreman is none
+      and @job.outcome() == :under_way
+  }
+
   if @job.outcome() == :under_way { @worked = one_more(@worked) }
   if @is_tea_time() {
     @rested = one_more(@rested)
