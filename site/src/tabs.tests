@@ -1,6 +1,9 @@
 // Several tabs, and the one saved job that they share.
-import test_tabs { BrowserTab, css, wait }
+import random
+import test_tabs { BrowserTab, css, open_tab, wait }
 import ./looking { open_site, shown_site }
+import ./rules/machine { BladeSetting }
+import ./saved_job { read_job }
 
 with test_tabs
 
@@ -91,4 +94,72 @@ test "a tab that brought a job back can't replace or drop what another has done 
   expect notices(second) == 1
   second.close()
   expect shown_site(open_site()) == "Site 1 · 0:21"
+}
+
+// With no GPU a game never ticks, so this is all that tells one job from another.
+data Work { site: Int = 1, blade: BladeSetting = :level }
+
+// Saves are numbered, so two of the same work aren't mistaken for each other.
+data Save { number: Int, work: Work }
+
+// `own` is what the tab last saved or brought back.
+data ModelTab { work: Work = Work {}, is_players: Bool = false, own: Save? = none }
+
+// What README.md says that the browser keeps.
+data Model { tabs: List<ModelTab>, kept: Save? = none, saves: Int = 0 }
+
+fn Model.leave(edit self, k: Int) {
+  edit tab = @tabs[k]
+  has_changed = tab.is_players and tab.own?.work != tab.work
+  if has_changed and (@kept is none or @kept == tab.own) {
+    @saves += 1
+    @kept = Save { number: @saves, work: tab.work }
+    tab.own = @kept
+  }
+}
+
+fn Model.open(edit self, k: Int) {
+  @tabs[k] = ModelTab { work: @kept?.work else Work {}, is_players: @kept is not none, own: @kept }
+}
+
+fn Model.skip(edit self, k: Int) {
+  if @kept == @tabs[k].own { @kept = none }
+  @tabs[k] = ModelTab { work: Work { site: @tabs[k].work.site + 1 } }
+}
+
+test "whatever three tabs do, in any order, the saved job is the one that the rules give" {
+  set_time_limit(8m)
+  var rng = random.new(each(0..4)), model = Model { tabs: List.filled(3, ModelTab {}) }
+  tabs = List.filled_by(3, _ => open_tab("/"))
+  for _ in 0..80 {
+    k = rng.below(3)
+    match rng.below(6) {
+      0 | 1 => {
+        setting = rng.below(3)
+        tabs[k].press("{setting + 1}")
+        (model.tabs[k].work.blade, model.tabs[k].is_players) = (BladeSetting.all[setting], true)
+      }
+      2 | 3 => {
+        tabs[k].hide()
+        tabs[k].show()
+        model.leave(k)
+      }
+      4 => {
+        tabs[k].reload()
+        model.leave(k)
+        model.open(k)
+      }
+      else => {
+        if model.tabs[k].is_players { skip(tabs[k]) } else { tabs[k].press("shift+n") }
+        model.skip(k)
+      }
+    }
+
+    expect kept_work(tabs[k]) == model.kept?.work
+  }
+}
+
+fn kept_work(tab: BrowserTab) -> Work? {
+  progress = (try read_job(try tab.stored(:local, "job"))).progress
+  Work { site: progress.job.number, blade: progress.blade }
 }
