@@ -4,6 +4,7 @@ import widgets/shortcuts
 import widgets/toasts
 import widgets/tooltips
 import ./commands
+import ./keeper
 import ./panel/dashboard { Dashboard }
 import ./panel/help { Help }
 import ./panel/logbook_sheet { LogbookSheet }
@@ -13,6 +14,9 @@ import ./play
 
 // The saved job is all that the page ever removes from the browser.
 claim before Storage.set(_, key, text) { text is not none or key == "job" }
+
+// Nothing goes around the check that the saved job isn't another tab's.
+claim never uses Storage.set except [keeper.replace_job, keeper.save_record]
 
 view Page() {
   var listener = shortcuts.Listener()

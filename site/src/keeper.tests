@@ -121,12 +121,12 @@ test "its save goes when it's lost" {
   expect tab.stored_keys(:local) == [] and is_on(tab, "Foreman")
 }
 
-test "the last job saved is kept, and a tab that leaves its own job doesn't drop another's" {
+test "the first job saved is kept, and a tab that leaves its own job doesn't drop another's" {
   (first, second) = (open_tab("/"), open_tab("/"))
   first.press("1")
   second.press("3")
-  first.hide()
   second.hide()
+  first.hide()
   first.show()
   first.press("shift+n")
   first.click("Skip it")

@@ -189,6 +189,17 @@ test "three tabs keep both records, and the one that only watches leaves the sav
   expect shown_site(fresh) == "Site 4 · 0:01" and logbook(fresh) == both
 }
 
+test "a win counts in a tab that can't save its job, and leaves the other tab's job alone" {
+  set_time_limit(8m)
+  tab = open_site(saved_job: to_be_won(nearly_won(1), 70 * 60, 80_000))
+  other_job = saved(Game(site: 2))
+  tab.store(:local, "job", other_job)
+  hold(tab, "down", 1s)
+  expect logbook(tab) == ["2 stars in all", "Site 1 1:10 · 20.0 m³, 2 stars"]
+  expect tab.stored_keys(:local) == ["job", "record/1/70/200"]
+    and tab.stored(:local, "job") == other_job
+}
+
 test "two tabs that win one site at the same moment each keep their part of its record" {
   set_time_limit(8m)
   (first, second) = (open_site(), open_site())

@@ -9,7 +9,7 @@ import ./rules/machine { Machine }
 import ./rules/room { fenced_in, longest_step }
 import ./rules/yard { safe_line }
 
-// `id` tells this job from one that another tab has saved, even on the same site.
+// Each save has an `id` of its own, so no tab takes another's for its own, even of the same work.
 pub data SavedJob { id: Text, progress: Progress }
 SavedJob is Json { is_saved = true }
 
@@ -48,11 +48,6 @@ pub proof fn reads_back(saved: SavedJob) {
     }
   }
 }
-
-data Label is Json { id: Text }
-
-// This is much quicker than reading the whole job.
-pub fn id_in(text: Str) -> Text? { json.try_decode<Label>(text)?.id }
 
 // No game counts this many sites or ticks, and a count that starts below it can't overflow.
 pub const beyond_counting = 1_000_000_000_000

@@ -70,7 +70,7 @@ fn on_the_chain() -> Game { taken_over(5, it => it.job.fleet.hooked is not none)
 test "a job that's cut short, or has gained or lost soil, is refused" {
   game = on_the_chain()
   text = saved(game)
-  expect read_job(with_more_gravel(game, 3000, 0)) is not none and id_in(text) == "sample"
+  expect read_job(with_more_gravel(game, 3000, 0)) is not none
   expect read_job(text.first_bytes(text.size / 2)) is none and read_job("") is none
   expect read_job(with_more_gravel(game, 3000, 1)) is none
 

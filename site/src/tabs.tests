@@ -1,7 +1,8 @@
 // Several tabs, and the one saved job that they share.
 import random
-import test_tabs { BrowserTab, css, open_tab, wait }
-import ./looking { open_site, shown_site }
+import shading { vec2 }
+import test_tabs { BrowserTab, becomes_true, css, open_tab, wait }
+import ./looking { open_site, point_at, shown_site }
 import ./rules/machine { BladeSetting }
 import ./saved_job { read_job }
 
@@ -64,7 +65,11 @@ test "an old tab that's clicked plays on without saving, and says so once" {
   other.close()
 
   forgotten.show()
-  forgotten.click(css("canvas"))
+
+  // A notice stays while the mouse is on it, so this click is far from there.
+  point_at(forgotten, vec2(12, 30))
+  forgotten.pointer_down()
+  forgotten.pointer_up()
   wait(10300ms)
   expect shown_site(forgotten) == "Site 1 · 0:10" and notices(forgotten) == 1
   expect notices_during(forgotten, 15) == [1, 0]
@@ -94,6 +99,30 @@ test "a tab that brought a job back can't replace or drop what another has done 
   expect notices(second) == 1
   second.close()
   expect shown_site(open_site()) == "Site 1 · 0:21"
+}
+
+test "a tab that can't save says so when it's seen, and saves once the other job's save has gone" {
+  set_time_limit(8m)
+  (first, second) = (open_site(), open_tab("/"))
+  first.press("1")
+  second.press("3")
+  second.hide()
+  first.hide()
+  wait(20s)
+  first.show()
+  expect becomes_true(5s, () => notices(first) == 1) and kept_work(first)?.blade == :digging
+
+  second.show()
+  skip(second)
+  wait(5s)
+  expect kept_work(first)?.blade == :raised
+
+  // Being shut out afresh is news again.
+  wait(15s)
+  second.reload()
+  second.press("2")
+  second.hide()
+  expect notices_during(first, 5).last() == 1 and kept_work(first)?.blade == :level
 }
 
 // With no GPU a game never ticks, so this is all that tells one job from another.
