@@ -83,6 +83,26 @@ test "he moves on from the player's site nine seconds after a win" {
   expect game.job.number == 2 and game.foreman is not none
 }
 
+test "he waits his whole nine seconds after a job's second win" {
+  var game = Game()
+  while game.win is none { game.step(Controls {}) }
+  game.set_blade(:level)
+  game.wait(10)
+  for _ in 0..312 { game.step(Controls { held: [:ahead] }) }
+  game.toggle_foreman()
+  for _ in 0..235 { game.step(Controls {}) }
+  expect game.win is not none
+
+  game.step(Controls {})
+  expect game.job.fleet.duties[gus] == :sunk
+  while game.win is none { game.step(Controls {}) }
+  game.wait(9)
+  expect game.win?.figures.seconds == 77
+
+  game.step(Controls {})
+  expect game.job.number == 2
+}
+
 fn Game.sink_all_four(edit self) {
   @set_blade(:raised)
   while @job.outcome() == :under_way { @step(Controls { target: vec2(60, 56) }) }
