@@ -25,6 +25,7 @@ pub data Destination { site: SiteNumber, is_chosen: Bool = false }
 // `asks_to_go_to` is the site that would begin, while a question waits for the player's answer.
 // A job `is_aided` once the foreman has driven a tick of it. Its `win` goes if a sinking opens it
 // again, but `was_won` stays. A job that has been brought back `is_waiting` for a driver to start.
+// `rested` is how many ticks of his tea break the foreman has had.
 pub type Game {
   pub readonly job: Job,
   pub readonly foreman: Foreman?,
@@ -48,6 +49,9 @@ pub type Game {
   claim every pub method except [confirm, keep_site] {
     if (old self).is_asking() { identical(self, old self) }
   }
+
+  // Only a tick adds to the foreman's rest.
+  claim every pub method except [step] { @rested <= old @rested }
 
   claim @win is none or (@was_won and @job.outcome() == :rescued)
   claim if @is_waiting { @is_players and @foreman is none and @win is none }
@@ -189,6 +193,9 @@ pub fn Game.toggle_foreman(edit self) {
     identical(@progress(), (old self).progress()) and @is_players == old @is_players
   }
 
+  // His rest begins no sooner than the hand-over.
+  claim @is_asking() or @rested == 0
+
   if @is_asking() { return }
   if @foreman is none { @foreman = Foreman() } else { @dismiss_foreman() }
   (@rested, @was_handed_back, @is_waiting) = (0, false, false)
@@ -264,6 +271,10 @@ pub fn Game.step(edit self, controls: Controls) {
   // Driving makes a site the player's, and then only a win lets the foreman leave it.
   claim if not controls.is_idle() { @is_asking() or @is_players }
   claim if old @is_players and (old @job).outcome() != :rescued { stays_on(old self, self) }
+
+  // He leaves only after nine seconds' rest, and none of it from before the latest win.
+  claim @job.number == old @job.number or old @rested >= 9 * 60
+  claim @rested <= if old @win is none and @win is not none { 0 } else { old @rested + 1 }
 
   // The foreman never sits beaten at the player's job. He hands it back.
   claim if @is_at_stake() and not @is_asking() { @foreman?.task != :beaten }
