@@ -311,6 +311,8 @@ pub fn Game.step(edit self, controls: Controls) {
   if @is_tea_time() {
     @rested = one_more(@rested)
     if @rested > tea_break { @begin(Destination { site: site_after(@job.number) }) }
+  } else {
+    @rested = 0
   }
 
   if @foreman is not none { @is_aided = true }
@@ -325,7 +327,7 @@ fn Game.judge_win(edit self) {
 
   credit: Credit = if @was_won { :won_before } else if @is_aided { :aided } else { :counts }
   @win = Win { site: @job.number, figures: @figures(), credit }
-  @was_won = true
+  (@was_won, @rested) = (true, 0)
 }
 
 // Whether this is the player's site, and its job is unfinished.
