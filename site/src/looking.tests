@@ -36,6 +36,10 @@ pub fn point_at(tab: BrowserTab, place: Vec2) {
   tab.point_at(css("canvas"), F64(place.x) * scale, F64(place.y) * scale)
 }
 
+pub fn finger_at(tab: BrowserTab, place: Vec2, finger: Int = 1) {
+  tab.finger_down(css("canvas"), F64(place.x) * scale, F64(place.y) * scale, finger: finger)
+}
+
 // Whether any of a few pixels around a place passes a test.
 pub fn shows_near(tab: BrowserTab, place: Vec2, is_wanted: fn(TestColor) -> Bool) -> Bool {
   for k in 0..9 {
