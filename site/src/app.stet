@@ -4,6 +4,7 @@ import widgets/shortcuts
 import widgets/toasts
 import widgets/tooltips
 import ./commands
+import ./fingers
 import ./keeper
 import ./panel/dashboard { Dashboard }
 import ./panel/help { Help }
@@ -17,6 +18,8 @@ claim before Storage.set(_, key, text) { text is not none or key == "job" }
 
 // Nothing goes around the check that the saved job isn't another tab's.
 claim never uses Storage.set except [keeper.replace_job, keeper.save_record]
+
+task hear_second_fingers { fingers.click_for_second_fingers() }
 
 view Page() {
   var listener = shortcuts.Listener()
