@@ -6,8 +6,9 @@ import test_tabs { BoundingBox, BrowserTab, TestColor, css, open_blank_tab, wait
 const scale = 6
 
 // A `pixel_ratio` of 2 shows things that are only a fraction of a cell across.
-pub fn open_site(pixel_ratio: F64 = 1.0, saved_job: Str? = none, browser: Str = "tab") -> BrowserTab {
+pub fn open_site(pixel_ratio: F64 = 1.0, saved_job: Str? = none, browser: Str = "tab", has_touch_screen: Bool = false) -> BrowserTab {
   tab = open_blank_tab(browser: browser)
+  if has_touch_screen { tab.add_touch_screen() }
   if saved_job is not none { tab.store(:local, "job", saved_job) }
   tab.add_gpu()
   tab.resize(104 * scale, 60 * scale)

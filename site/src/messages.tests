@@ -1,6 +1,9 @@
 // The rescue list, the advice and the notices, which neither cover nor contradict each other.
-import test_tabs { BrowserTab, css, wait }
+import random
+import test_tabs { BrowserTab, becomes_true, css, wait }
+import ./game { Game }
 import ./looking { expect_apart, open_site }
+import ./sample_jobs { saved, with_value }
 
 with test_tabs
 
@@ -30,6 +33,50 @@ test "on a phone, either way up, the messages show whole and apart" {
     tab.click("Start again")
     wait(5s)
   }
+}
+
+// These are the least sizes, and both sides of those at which the layout changes.
+const widths = [360, 390, 560, 561, 639, 640, 660, 661, 700, 760, 761, 844, 1000, 1240, 1241, 1920]
+const heights = [320, 400, 599, 600, 640, 1080]
+
+test "in any window, the longest advice and the longest notice show whole and apart" {
+  set_time_limit(8m)
+  var job = with_value(saved(Game(site: 3003)), "is_aided", "true")
+  job = with_value(with_value(job, "worked", "60000"), "job.tick", "60000")
+  tab = open_site(saved_job: job, has_touch_screen: each(false, true))
+  tab.set_storage_full(true)
+  tab.press("f")
+  expect becomes_true(5s, () => tab.count(css(".toast")) == 1)
+  wait(500ms)
+  expect tab.has_text(css(".advice"), "take over and press")
+    and tab.has_text(css(".advice"), "his job")
+  for height in heights {
+    for width in widths.filter(it => it >= 640 or height >= 640) {
+      tab.resize(width, height)
+      expect_messages_apart(tab)
+      expect not tab.overflows_horizontally(css(".roster, .advice, .toast"))
+    }
+  }
+
+  expect tab.count(css(".toast")) == 1
+}
+
+test "whatever is pressed, the page never says both that a job can earn stars and that it can't" {
+  set_time_limit(8m)
+  var rng = random.new(7), times_said = 0
+  tab = open_site()
+  for _ in 0..120 {
+    tab.press(["f", "f", "f", "2", "shift+r", "shift+n"][rng.below(6)])
+    if tab.count(css(".question")) == 1 { tab.click(css(".question .danger")) }
+    wait(200ms)
+    if tab.has_text(css("main"), "This job can earn stars") {
+      times_said += 1
+      expect tab.count(css(".no-stars")) == 0
+        and tab.attribute("Foreman", "aria-pressed") == "false"
+    }
+  }
+
+  expect times_said > 10
 }
 
 test "the notice that a job can earn stars goes once the foreman drives it" {
