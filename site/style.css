@@ -16,6 +16,7 @@ canvas { position: absolute; inset: 0; width: 100%; height: 100%; touch-action: 
 .roster h1 { margin: 0; font-size: 0.92rem; font-weight: 800; letter-spacing: 0.01em; color: var(--tight); white-space: nowrap; }
 .roster .site { display: flex; align-items: center; margin-right: -6px; }
 .roster .site p { flex: 1; margin: 0; font-size: 0.85rem; font-variant-numeric: tabular-nums; white-space: nowrap; }
+.roster .site button { flex-shrink: 1; min-width: 1.5rem; }
 .roster ul { margin: 0; padding: 0; list-style: none; font-size: 0.85rem; }
 .roster li { display: flex; align-items: center; gap: 7px; margin: 0; }
 .swatch { width: 10px; height: 10px; border-radius: 3px; }
@@ -76,20 +77,29 @@ canvas { position: absolute; inset: 0; width: 100%; height: 100%; touch-action: 
 .record { width: 100%; font-size: 0.82rem; font-variant-numeric: tabular-nums; }
 .logbook > footer { display: flex; flex-wrap: wrap; align-items: center; justify-content: space-between; }
 
-.toasts { --toasts-inset: auto 12px 9rem auto; }
+/* A notice goes under the rescue list, whose height doesn't depend on what the advice says. */
+.toasts { --toasts-inset: 13.25rem 12px auto auto; }
+
+/* A notice that can be taken back has to have a button, which has no use here. */
+.toast :is(button:not([aria-label]), kbd) { display: none; }
 
 @media (max-width: 1240px) {
   .caption { display: none; }
 }
 
-/* Here the dashboard has a third row, which lifts the advice. */
-@media (560px < width <= 660px) {
-  .toasts { --toasts-inset: auto 12px 11.5rem auto; }
-}
-
 /* Here a verdict in the middle would reach the rescue list. */
 @media (560px < width <= 760px) {
   .verdict { left: 12px; translate: none; }
+}
+
+/* In a short window the rescue list has the right-hand side, and the messages share the rest. */
+@media (width > 560px) and (height < 600px) {
+  .roster { top: 6px; right: 6px; padding-block: 6px; }
+  .advice { inset: auto calc(11.5rem + 12px) 6px 6px; translate: none; max-width: calc(100% - 11.5rem - 18px); margin-inline: auto; padding: 4px 10px; font-size: 0.82rem; line-height: 1.3; }
+  .toasts { --toasts-inset: 0 calc(11.5rem + 12px) auto auto; width: fit-content; max-width: 21rem; }
+  .toast { padding-block: 4px; font-size: 0.82rem; }
+  .dashboard { gap: 4px 8px; padding: 4px 8px; }
+  .dashboard .toggles { --gap: 0px; }
 }
 
 @media (max-width: 560px) {

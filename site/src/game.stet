@@ -333,6 +333,9 @@ fn Game.judge_win(edit self) {
 // Whether this is the player's site, and its job is unfinished.
 pub fn Game.is_at_stake(self) -> Bool { @is_players and @job.outcome() == :under_way }
 
+// Whether a win from here would count.
+pub fn Game.can_earn_stars(self) -> Bool { @job.outcome() == :under_way and not (@is_aided or @was_won) }
+
 // Whether the foreman has finished here.
 fn Game.is_tea_time(self) -> Bool {
   foreman = @foreman else return false

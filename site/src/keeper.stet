@@ -4,6 +4,7 @@ import storage
 import widgets/toasts
 import ./game { Game, Progress }
 import ./logbook { Beaten, Logbook }
+import ./panel/passing_notice { show_while_true }
 import ./rules/layout { SiteNumber }
 import ./saved_job { SavedJob, read_job }
 import ./saved_record { SavedRecord, read_record, record_prefix }
@@ -76,7 +77,10 @@ pub fn save_job(game: Game) {
   if @own?.progress == progress { return }
   text = SavedJob { id: page.uuid(), progress }.text()
   match replace_job(@own?.text, text) {
-    :done => (@own, @has_told_of_other_tab) = (Save { progress, text }, false)
+    :done => {
+      (@own, @has_told_of_other_tab) = (Save { progress, text }, false)
+      tell_of_other_tab.stop()
+    }
     :refused => warn_of_refusal()
     :anothers => tell_of_other_tab()
   }
@@ -90,10 +94,12 @@ pub fn drop_job_if_over(game: Game) {
 }
 
 // In a hidden tab the notice would pass unseen, so it waits for the next try.
-fn tell_of_other_tab() {
+action tell_of_other_tab() {
+  skip if running
+
   if @has_told_of_other_tab or not Window.is_visible() { return }
   @has_told_of_other_tab = true
-  toasts.show(
+  await show_while_true(
     "Another tab's job is saved, so this one isn't. Reloading brings that job back.",
     kind: :warning,
     duration: 15s,

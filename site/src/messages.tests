@@ -85,7 +85,7 @@ test "the notice that a job can earn stars goes once the foreman drives it" {
   wait(10s)
   tab.press("2")
   wait(300ms)
-  expect tab.has_text(css("main"), "This job can earn stars")
+  expect tab.texts(css(".toast")) == ["A fresh start. This job can earn stars. ×"]
 
   tab.press("f")
   wait(500ms)

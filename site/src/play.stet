@@ -10,6 +10,7 @@ import ./game { Game }
 import ./hands { Hands }
 import ./keeper
 import ./livery { name_of }
+import ./panel/passing_notice { show_while_true }
 import ./rules/earth { MachineId }
 import ./rules/grid { ticks_a_second }
 import ./rules/layout { SiteNumber }
@@ -62,7 +63,13 @@ fn take_over() {
 
 // Call this just before the player takes over.
 fn announce_any_fresh_start() {
-  if @game.would_start_afresh() { toasts.show("A fresh start. This job can earn stars.") }
+  if @game.would_start_afresh() { announce_fresh_start() }
+}
+
+action announce_fresh_start() {
+  restart if running
+
+  await show_while_true("A fresh start. This job can earn stars.")
 }
 
 pub fn toggle_fast() { @is_fast = not @is_fast }
@@ -198,6 +205,8 @@ fn tick(window: Vec2) {
   target = @hands.pointing_at().map(uv => view.place_at(uv))
   @game.step(Controls { held: @hands.levers(), target })
   if @game.is_waiting { return @scene.look_at(@game.job, @viewing) }
+
+  if not @game.can_earn_stars() { announce_fresh_start.stop() }
 
   // The job goes first, which makes room for its record.
   keeper.drop_job_if_over(@game)

@@ -115,10 +115,9 @@ test "a tab that can't save says so when it's seen, and saves once the other job
   second.show()
   skip(second)
   wait(5s)
-  expect kept_work(first)?.blade == :raised
+  expect kept_work(first)?.blade == :raised and notices(first) == 0
 
   // Being shut out afresh is news again.
-  wait(15s)
   second.reload()
   second.press("2")
   second.hide()
