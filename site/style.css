@@ -96,7 +96,8 @@ canvas { position: absolute; inset: 0; width: 100%; height: 100%; touch-action: 
 @media (width > 560px) and (height < 600px) {
   .roster { top: 6px; right: 6px; padding-block: 6px; }
   .advice { inset: auto calc(11.5rem + 12px) 6px 6px; translate: none; max-width: calc(100% - 11.5rem - 18px); margin-inline: auto; padding: 4px 10px; font-size: 0.82rem; line-height: 1.3; }
-  .toasts { --toasts-inset: 0 calc(11.5rem + 12px) auto auto; width: fit-content; max-width: 21rem; }
+  /* Any higher, a notice would cover the machines in their bays. */
+  .toasts { --toasts-inset: 3rem calc(11.5rem + 12px) auto auto; width: fit-content; max-width: 21rem; }
   .toast { padding-block: 4px; font-size: 0.82rem; }
   .dashboard { gap: 4px 8px; padding: 4px 8px; }
   .dashboard .toggles { --gap: 0px; }

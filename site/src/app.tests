@@ -1,6 +1,7 @@
 import shading { vec2 }
 import test_tabs { BoundingBox, BrowserTab, becomes_true, css, open_tab, role, wait }
 import ./draw/ducks { Family }
+import ./in_view { settled_picture }
 import ./looking {
   brightness, color_at, colors_along, colors_in, draw, is_blue, is_clay, is_gray, is_green,
   is_inside, space_between, is_red, is_streaked, is_water, is_yellow, open_site, point_at,
@@ -122,11 +123,13 @@ test "on a phone the site is turned on its side, and everything fits" {
   set_time_limit(8m)
   tab = open_site()
   tab.resize(360, 760)
+  tab.press("f")
+  wait(2s)
   draw(tab)
-  canvas = tab.bounding_box(css("canvas"))
-  across = canvas.width / 60.0
-  expect is_clay(tab.color_at(css("canvas"), 50.0 * across, canvas.height - 31.0 * across))
-  expect is_water(tab.color_at(css("canvas"), 38.0 * across, canvas.height - 78.0 * across))
+  picture = settled_picture(tab, Job(1))
+  (bank, pool) = (vec2(31, 50), vec2(78, 38))
+  expect is_clay(picture.color_at(bank)) and is_water(picture.color_at(pool))
+  expect picture.pixel_of(bank).y > picture.pixel_of(pool).y + 180
   for box in tab.bounding_boxes(css("button")) {
     expect box.x >= 0.0 and box.x + box.width <= 360.0 and box.y + box.height <= 760.0
   }

@@ -334,7 +334,9 @@ fn Game.judge_win(edit self) {
 pub fn Game.is_at_stake(self) -> Bool { @is_players and @job.outcome() == :under_way }
 
 // Whether a win from here would count.
-pub fn Game.can_earn_stars(self) -> Bool { @job.outcome() == :under_way and not (@is_aided or @was_won) }
+pub fn Game.can_earn_stars(self) -> Bool {
+  @job.outcome() == :under_way and not (@is_aided or @was_won)
+}
 
 // Whether the foreman has finished here.
 fn Game.is_tea_time(self) -> Bool {

@@ -2,6 +2,7 @@
 import random { Rng }
 import shading { vec2 }
 import ./controls { Controls, Lever }
+import ./draw/camera { Stage }
 import ./draw/scene { Scene, Viewing }
 import ./game { Game }
 import ./referee { expect_fair_ground, expect_fair_moves }
@@ -100,7 +101,7 @@ fn LongGame.step(edit self, controls: Controls) {
     for sight in sights_in(before, @game.job) { @seen.add(sight) }
   }
 
-  @scene.step(@game.job, Viewing {})
+  @scene.step(@game.job, Viewing {}, Stage { window: vec2(1280, 660) })
 }
 
 fn sights_in(before: Fleet, job: Job) -> List<Sight> {

@@ -2,23 +2,29 @@
 import shading { Vec2, vec2 }
 import test_tabs { BoundingBox, BrowserTab, TestColor, css, open_blank_tab, wait }
 
-// The window is sized so that the whole site shows, at exactly this many pixels to a cell.
-const scale = 6
+// The window is sized so that the whole site shows, at exactly this many pixels to a cell. That
+// leaves the machines clear of the panels, so the camera stays put. Only half as many are drawn.
+const scale = 12
 
 // A `pixel_ratio` of 2 shows things that are only a fraction of a cell across.
-pub fn open_site(pixel_ratio: F64 = 1.0, saved_job: Str? = none, browser: Str = "tab", has_touch_screen: Bool = false) -> BrowserTab {
+pub fn open_site(
+  pixel_ratio: F64 = 1.0,
+  saved_job: Str? = none,
+  browser: Str = "tab",
+  has_touch_screen: Bool = false,
+) -> BrowserTab {
   tab = open_blank_tab(browser: browser)
   if has_touch_screen { tab.add_touch_screen() }
   if saved_job is not none { tab.store(:local, "job", saved_job) }
   tab.add_gpu()
-  tab.resize(104 * scale, 60 * scale)
+  tab.resize(104 * scale, 60 * scale, pixel_ratio: 0.5)
   tab.set_frame_rate(10)
   tab.set_gpu_drawing(false)
   tab.visit("/")
 
   // The dashboard needs room too.
   dashboard = tab.bounding_box(css(".dashboard")).height.ceil().to_int_clamped(0, 500)
-  tab.resize(104 * scale, 60 * scale + dashboard, pixel_ratio: pixel_ratio)
+  tab.resize(104 * scale, 60 * scale + dashboard, pixel_ratio: pixel_ratio / 2.0)
   tab
 }
 

@@ -2,9 +2,12 @@
 import browser
 import gpu
 import graphics
+import page
 import shading { Vec2, vec2 }
 import widgets/toasts
 import ./controls { Controls, lever_for }
+import ./draw/camera { Stage }
+import ./draw/framing { Bounds }
 import ./draw/scene { Scene, Viewing }
 import ./game { Game }
 import ./hands { Hands }
@@ -184,8 +187,9 @@ task animate {
     unspent += min(now - last_frame, 110.0) * pace
     last_frame = now
     graphics.resize_to_display(canvas, most_pixels: most_pixels)
+    stage = measure_stage(canvas)
     while unspent >= tick_ms {
-      tick(vec2(F32(max(canvas.width, 1)), F32(max(canvas.height, 1))))
+      tick(stage)
       unspent -= tick_ms
     }
 
@@ -198,13 +202,30 @@ task animate {
   }
 }
 
-fn tick(window: Vec2) {
-  view = @scene.camera.view(window)
+// The advice's width changes with its words, so the machines are kept out of its whole strip.
+fn measure_stage(canvas: HTMLCanvasElement) -> Stage {
+  strip =
+    bounds_over(canvas, ".advice").map(it => Bounds { low: vec2(0, it.low.y), high: vec2(1, 1) })
+  Stage {
+    window: vec2(F32(max(canvas.width, 1)), F32(max(canvas.height, 1))),
+    panels: [bounds_over(canvas, ".roster"), strip].filter_map(it => it),
+  }
+}
+
+fn bounds_over(canvas: HTMLCanvasElement, panel: Str) -> Bounds? {
+  (box, whole) = (try page.rect(panel), canvas.get_bounding_client_rect())
+  size = vec2(F32(max(whole.width, 1.0)), F32(max(whole.height, 1.0)))
+  low = vec2(F32(box.x - whole.x), F32(box.y - whole.y)) / size
+  Bounds { low, high: low + vec2(F32(box.width), F32(box.height)) / size }
+}
+
+fn tick(stage: Stage) {
+  view = @scene.camera.view(stage.window)
   driver = @game.job.fleet.driver
   had_win = @game.win is not none
   target = @hands.pointing_at().map(uv => view.place_at(uv))
   @game.step(Controls { held: @hands.levers(), target })
-  if @game.is_waiting { return @scene.look_at(@game.job, @viewing) }
+  if @game.is_waiting { return @scene.look_at(@game.job, @viewing, stage) }
 
   if not @game.can_earn_stars() { announce_fresh_start.stop() }
 
@@ -214,7 +235,7 @@ fn tick(window: Vec2) {
 
   // After its first tick, a new site needs a new scene.
   if @game.job.tick == 1 { @scene.move_to(@game.job) }
-  @scene.step(@game.job, @viewing)
+  @scene.step(@game.job, @viewing, stage)
   if driver is some(id) and @game.job.tick > 1 and @game.job.fleet.duties[id] == :sunk {
     change_machines(id)
   }

@@ -1,6 +1,7 @@
 // How the page takes the player's keys and pointers.
+import shading { vec2 }
 import test_tabs { BrowserTab, css, open_tab, wait }
-import ./looking { open_site }
+import ./looking { finger_at, open_site, point_at }
 
 with test_tabs
 
@@ -46,8 +47,8 @@ test "a finger that's held goes on leading when another brushes the ground" {
   set_time_limit(8m)
   tab = open_site()
   tab.press("3")
-  tab.finger_down(css("canvas"), 75.0, 300.0, finger: 1)
-  tab.finger_down(css("canvas"), 75.0, 5.0, finger: 2)
+  finger_at(tab, vec2(12.5, 50), finger: 1)
+  finger_at(tab, vec2(12.5, 0.8), finger: 2)
   tab.finger_up(finger: 2)
   wait(2s)
   expect tab.texts(css(".gauge"))[2] == "On the blade 2.5 m³"
@@ -72,10 +73,10 @@ fn hold(tab: BrowserTab, way: Hold) {
     :arrow => tab.key_down("up")
     :letter => tab.key_down("w")
     :mouse => {
-      tab.point_at(css("canvas"), 75.0, 300.0)
+      point_at(tab, vec2(12.5, 50))
       tab.pointer_down()
     }
-    :finger => tab.finger_down(css("canvas"), 75.0, 300.0)
+    :finger => finger_at(tab, vec2(12.5, 50))
   }
 }
 

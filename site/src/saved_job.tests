@@ -1,6 +1,7 @@
 import random
 import shading { vec2 }
 import ./controls { Controls, Lever }
+import ./draw/camera { Stage }
 import ./draw/scene { Scene, Viewing }
 import ./game { Game }
 import ./referee { expect_fair_moves }
@@ -168,7 +169,7 @@ test "a job that passes the checks plays on by the rules, whatever has been done
     for _ in 0..200 {
       before = copy game.job.fleet
       game.step(Controls {})
-      scene.step(game.job, Viewing {})
+      scene.step(game.job, Viewing {}, Stage { window: vec2(1280, 660) })
       expect_fair_moves(before, game.job.fleet)
     }
   }

@@ -5,8 +5,8 @@ import test_tabs { BrowserTab, becomes_true, css, open_tab, role, wait }
 import ./controls { Controls }
 import ./game { Game, Progress }
 import ./looking {
-  color_at, draw, expect_apart, hold, is_gray, is_green, is_on, is_yellow, open_site, shown_site,
-  shows_near,
+  color_at, draw, expect_apart, finger_at, hold, is_gray, is_green, is_on, is_yellow, open_site,
+  shown_site, shows_near,
 }
 import ./rules/yard { bay }
 import ./sample_jobs { nearly_won, to_be_won, with_value }
@@ -142,7 +142,7 @@ test "a finger leaves the foreman's verdict be, and leads a fresh job on his nex
   expect becomes_true(30s, () => tab.is_visible("Next site"))
   tab.press("x")
   if each(true, false) {
-    tab.finger_down(css("canvas"), 75.0, 120.0)
+    finger_at(tab, vec2(12.5, 20))
     wait(1s)
     expect tab.texts(css(".verdict h2")) == ["Rescued in 1:04"] and notices(tab) == 0
     expect tab.name_of(css(".verdict .stars")) == "0 stars"
@@ -151,7 +151,7 @@ test "a finger leaves the foreman's verdict be, and leads a fresh job on his nex
 
   wait(20s)
   expect becomes_true(2s, () => shown_site(tab) == "Site 2 · 0:12")
-  tab.finger_down(css("canvas"), 75.0, 120.0)
+  finger_at(tab, vec2(12.5, 20))
   expect_fresh_start(tab)
   expect shown_site(tab) == "Site 2 · 0:00" and figures(tab)[1] == "1:35 · 17.7 m³"
 

@@ -3,6 +3,7 @@ import ../controls { Controls }
 import ../game { Game }
 import ../rules/job { Job }
 import ../rules/pose { Pose }
+import ./dozer { outline_of }
 import ./scene { Scene, Viewing }
 
 // A box in the window, in pixels.
@@ -10,6 +11,12 @@ pub data Pixels { corner: Vec2, size: Vec2 }
 
 // The picture's size, and the panels that lie over it.
 pub data Screen { size: Vec2, roster: Pixels, advice: Pixels }
+
+pub fn Screen.stage(self) -> Stage {
+  strip = Bounds { low: vec2(0, @advice.corner.y / @size.y), high: vec2(1, 1) }
+  roster = Bounds { low: @roster.corner / @size, high: (@roster.corner + @roster.size) / @size }
+  Stage { window: @size, panels: [roster, strip] }
+}
 
 // These are the page's three layouts, with advice of any size that it may have.
 fn any_screen(edit rng: Rng) -> Screen {
@@ -78,7 +85,7 @@ test "wherever the machines are, in any window, they show whole within two secon
     for _ in 0..=rng.below(4) { poses.push(any_pose(edit rng)) }
     zoom: F32 = if poses.size == 1 and rng.below(2) == 0 { 2.2 } else { 1 }
     for tick in 1..=180 {
-      camera.follow(poses[0].at, zoom)
+      camera.follow(screen.stage(), poses[0].at, zoom, poses.map(outline_of))
       if tick >= 120 {
         expect poses.all(pose => screen.shows_whole(camera.view(screen.size), pose))
       }
@@ -99,7 +106,7 @@ test "once the picture has caught up, no driving or towing takes a machine out o
 
     before = (game.job.number, game.job.fleet.driver)
     game.step(controls)
-    scene.look_at(game.job, viewing)
+    scene.look_at(game.job, viewing, screen.stage())
     steady = if (game.job.number, game.job.fleet.driver) == before and game.job.tick > 1 {
       steady + 1
     } else {

@@ -7,6 +7,8 @@ import ../livery { livery_of }
 import ../rules/blade { edge_ahead, half_width }
 import ../rules/forces { deepest }
 import ../rules/machine { Machine }
+import ../rules/pose { Pose }
+import ./framing { Bounds }
 import ./ground { wet_clay }
 import ./light { Light, normal_of }
 import ./shapes { Shape, circle, over, slab, stripes }
@@ -22,6 +24,17 @@ pub const track_offset: F32 = 1.85
 pub const cleat_spacing: F32 = 0.55
 pub const exhaust_stack = vec2(1.0, 0.5)
 pub const beacon = vec2(-1.55, 0)
+
+// Every part of a machine is inside this box, in its own frame.
+const box_middle = vec2(0.4, 0)
+const box_reach = vec2(4, 3.6)
+
+// The part of the site that a machine is drawn in.
+pub fn outline_of(pose: Pose) -> Bounds {
+  (middle, forward) = (pose.place(box_middle), pose.forward())
+  reach = forward.abs() * box_reach.x + forward.perpendicular().abs() * box_reach.y
+  Bounds { low: middle - reach, high: middle + reach }
+}
 
 // `sunk`, `lift` and `grime` run from 0 to 1. `run` is how far the left and right tracks have gone
 // round, in cells.
@@ -83,7 +96,7 @@ fn Coat.add(edit self, shape: Shape, color: Rgb, height: F32, bevel: F32 = 0.16)
 // The result is premultiplied.
 pub fn Dozer.color_at(self, place: Vec2, light: Light, pixel: F32) -> Rgba? {
   at = @local(place)
-  if slab(at - vec2(0.4, 0), vec2(4, 3.6), 0.2).distance > 0 { return none }
+  if slab(at - box_middle, box_reach, 0.2).distance > 0 { return none }
 
   // A sunk machine lists to one side.
   lumps = noise(at * 1.3 + 7) - 0.5

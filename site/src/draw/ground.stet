@@ -1,5 +1,6 @@
 // Paints the ground, from the bottom up: clay, turf, gravel and then water.
 import shading { Rgb, Vec2, clamp, floor, fract, mix, noise, saturate, smoothstep, srgb, vec2 }
+import ../rules/grid { site_size }
 import ./light { Light, normal_of }
 import ./rain { rain_rings }
 import ./shapes { scatter }
@@ -30,6 +31,24 @@ fn Surface.mix(self, other: Surface, t: F32) -> Surface {
 }
 
 pub fn ground_color(at: Vec2, maps: Maps, light: Light) -> Rgb {
+  inside = site_color(at, maps, light)
+  beyond = past_the_fence(at)
+  if beyond > 0 { inside.mix(scrub_color(at, light), beyond) } else { inside }
+}
+
+// This is 0 on the site, and rises to 1 just outside it.
+pub fn past_the_fence(at: Vec2) -> F32 {
+  outside = (-at).max(at - site_size)
+  smoothstep(0, 0.6, max(outside.x, outside.y))
+}
+
+// It's dark, so that nobody takes it for ground that they could drive on.
+fn scrub_color(at: Vec2, light: Light) -> Rgb {
+  bump = vec2(mottle(at * 0.7), mottle(at.perpendicular() * 0.7)) - 0.5
+  deep_moss * (0.25 + 0.3 * mottle(at / 4)) * light.on(at, normal_of(bump * 2))
+}
+
+fn site_color(at: Vec2, maps: Maps, light: Light) -> Rgb {
   (patch, relief) = (maps.patch_at(at), maps.relief_at(at))
   grain = vec2(mottle(at * 2.3), mottle(at.perpendicular() * 2.3)) - 0.5
   var surface = clay(at, patch, grain)

@@ -6,6 +6,7 @@ import ../rules/fleet { Fleet }
 import ../rules/room { chain_reach }
 import ../rules/grid { site_size }
 import ../rules/yard { safe_line }
+import ./ground { past_the_fence }
 import ./shapes { stripes }
 import ./terrain { Maps }
 
@@ -33,7 +34,7 @@ pub fn draw_survey(edit pass: RenderPass, maps: Maps, opacity: F32) {
     }
 
     marked = tint.mix(soft.opaque(), smoothstep(1.8, 0.8, abs(spare) / edge))
-    marked.rgb().with_alpha(marked.a * opacity)
+    marked.rgb().with_alpha(marked.a * opacity * (1 - past_the_fence(at)))
   })
 }
 

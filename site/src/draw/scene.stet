@@ -5,9 +5,9 @@ import graphics { Frame, RenderPass }
 import shading { Rgb, Vec2, black, mix, transparent, vec2 }
 import ../rules/grid { ticks_a_second }
 import ../rules/job { Job }
-import ./camera { Camera }
+import ./camera { Camera, Stage }
 import ./chain { draw_chain }
-import ./dozer { Dozer }
+import ./dozer { Dozer, outline_of }
 import ./ducks { Family }
 import ./fixtures { draw_bays, draw_cones, draw_floodlight, row_of_cones }
 import ./glows { draw_glows }
@@ -63,7 +63,7 @@ pub fn Scene.move_to(edit self, job: Job) {
 }
 
 // Call this after each of the job's ticks.
-pub fn Scene.step(edit self, job: Job, viewing: Viewing) {
+pub fn Scene.step(edit self, job: Job, viewing: Viewing, stage: Stage) {
   @ticks += 1
   for id, edit dozer in @dozers {
     before = copy dozer
@@ -80,14 +80,21 @@ pub fn Scene.step(edit self, job: Job, viewing: Viewing) {
     @prints.weather(job, 4)
   }
 
-  @look_at(job, viewing)
+  @look_at(job, viewing, stage)
 }
 
 // The camera and the survey move on by a tick, even while the job stands still.
-pub fn Scene.look_at(edit self, job: Job, viewing: Viewing) {
+pub fn Scene.look_at(edit self, job: Job, viewing: Viewing, stage: Stage) {
   @survey = mix(@survey, if viewing.shows_survey { 1 } else { 0 }, 0.15)
+  var in_sight = if viewing.is_close {
+    []
+  } else {
+    job.fleet.rescue_list().map(it => outline_of(it.pose))
+  }
+
+  if job.fleet.driven() is some(machine) { in_sight.push(outline_of(machine.pose)) }
   target = job.fleet.driven()?.pose.at else @camera.focus
-  @camera.follow(target, if viewing.is_close { 2.2 } else { 1 })
+  @camera.follow(stage, target, if viewing.is_close { 2.2 } else { 1 }, in_sight)
 }
 
 fn Scene.step_ducks(edit self, job: Job) {
