@@ -1,7 +1,7 @@
 // Buttons under one finger, while another is on the screen.
-import shading { vec2 }
+import shading { Vec2, vec2 }
 import test_tabs { BrowserTab, css, wait }
-import ./looking { finger_at, is_on, open_site, shown_site }
+import ./looking { finger_at, is_on, open_site, shown_site, slide_finger_to }
 import ./sample_jobs { nearly_won, saved, taken_over }
 import ./saved_job { read_job }
 
@@ -17,6 +17,13 @@ fn tap_with_second_finger(tab: BrowserTab, button: Str) {
   tab.finger_up(finger: 2)
 }
 
+// Hiding a tab saves its job.
+fn gus_in(tab: BrowserTab) -> Vec2 {
+  tab.hide()
+  job = read_job(tab.stored(:local, "job") else "")?.progress.job else panic("it was saved")
+  job.fleet.machines[1].pose.at
+}
+
 test "a second finger works the chain, the blade and the survey, while the first drives" {
   set_time_limit(8m)
   game = taken_over(1, it => it.job.fleet.hooked is not none)
@@ -29,9 +36,7 @@ test "a second finger works the chain, the blade and the survey, while the first
   expect is_on(tab, "Raise") and is_on(tab, "Survey")
 
   wait(4s)
-  tab.hide()
-  job = read_job(tab.stored(:local, "job") else "")?.progress.job else panic("it was saved")
-  expect (job.fleet.machines[1].pose.at - goal).length() < 2
+  expect (gus_in(tab) - goal).length() < 2
 }
 
 // The buttons that show, and which of them are on.
@@ -122,6 +127,20 @@ test "a second finger does nothing if it slides off, is interrupted, or is on a 
   // The fingers that were interrupted don't make a lone tap count twice.
   tab.tap("Survey")
   expect is_on(tab, "Survey")
+}
+
+// Two fingers that move apart could be taken for a pinch, which would let go of both.
+test "the driving finger can move while another is on a button, whichever landed first" {
+  set_time_limit(8m)
+  tab = open_site()
+  is_ground_first = each(true, false)
+  if is_ground_first { finger_at(tab, vec2(30, 50)) }
+  put_finger_on(tab, "Raise")
+  if not is_ground_first { finger_at(tab, vec2(30, 50)) }
+  slide_finger_to(tab, vec2(12, 14))
+  tab.finger_up(finger: 2)
+  wait(4s)
+  expect is_on(tab, "Raise") and (gus_in(tab) - vec2(12, 14)).length() < 2
 }
 
 // A digging blade fills in two seconds, if the machine goes ahead.

@@ -47,6 +47,10 @@ pub fn finger_at(tab: BrowserTab, place: Vec2, finger: Int = 1) {
   tab.finger_down(css("canvas"), F64(place.x) * scale, F64(place.y) * scale, finger: finger)
 }
 
+pub fn slide_finger_to(tab: BrowserTab, place: Vec2) {
+  tab.finger_move(css("canvas"), F64(place.x) * scale, F64(place.y) * scale)
+}
+
 // Whether any of a few pixels around a place passes a test.
 pub fn shows_near(tab: BrowserTab, place: Vec2, is_wanted: fn(TestColor) -> Bool) -> Bool {
   for k in 0..9 {
