@@ -1,7 +1,7 @@
 import shading { vec2 }
 import test_tabs { BoundingBox, BrowserTab, becomes_true, css, open_tab, role, wait }
 import ./draw/ducks { Family }
-import ./in_view { settled_picture }
+import ./in_view { job_in, settled_picture }
 import ./looking {
   brightness, color_at, colors_along, colors_in, draw, is_blue, is_clay, is_gray, is_green,
   is_inside, space_between, is_red, is_streaked, is_water, is_yellow, open_site, point_at,
@@ -83,8 +83,11 @@ test "a machine that's driven at a parked one is drawn stopped beside it" {
 
   wait(2s)  // This lets the smoke clear.
   draw(tab)
-  expect colors_along(tab, vec2(11, 3.7), vec2(16, 3.7), 15).any(is_yellow)
-  expect is_blue(color_at(tab, bay(2).place(vec2(0.8, -0.3))))
+
+  // A corner of its blade is over the fence, so the picture has moved to show that.
+  picture = settled_picture(tab, job_in(tab))
+  expect any k in 0..15 { is_yellow(picture.color_at(vec2(11 + F32(k) / 3, 3.7))) }
+  expect is_blue(picture.color_at(bay(2).place(vec2(0.8, -0.3))))
 }
 
 test "the foreman's causeway appears where there was bog, and outlasts the loss of the GPU" {
@@ -274,11 +277,11 @@ test "rain streaks the picture, and at night the lamps and the wreck's beacon li
   tab.press("x")
   draw(tab)
   noon = color_at(tab, vec2(8, 50))
-  expect not is_streaked(colors_along(tab, vec2(30, 14), vec2(30, 54), 80))
+  expect not is_streaked(colors_along(tab, vec2(30, 13.9), vec2(30, 53.9), 80))
 
   wait(29s)
   draw(tab)
-  expect is_streaked(colors_along(tab, vec2(30, 14), vec2(30, 54), 80))
+  expect is_streaked(colors_along(tab, vec2(30, 13.9), vec2(30, 53.9), 80))
 
   wait(36s)
   draw(tab)

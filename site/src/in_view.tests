@@ -153,7 +153,7 @@ test "in a large window, site 1 begins with the site filling the picture" {
 }
 
 // Hiding a tab saves its job.
-fn job_in(tab: BrowserTab) -> Job {
+pub fn job_in(tab: BrowserTab) -> Job {
   tab.hide()
   tab.show()
   read_job(tab.stored(:local, "job") else "")?.progress.job else panic("the site is the player's")
