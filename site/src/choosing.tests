@@ -1,5 +1,5 @@
 // Finding a site in the logbook, and choosing it.
-import test_tabs { BoundingBox, BrowserTab, css, open_tab, role, wait }
+import test_tabs { BoundingBox, BrowserTab, becomes_true, css, open_tab, role, wait }
 import ./looking { expect_apart, hold, is_inside, is_on, open_site, shown_site }
 
 with test_tabs
@@ -104,5 +104,8 @@ test "on a phone, its pages can be turned as far as anyone likes" {
   for _ in 0..28 { tab.tap("Next page") }
   expect listed(tab) == sites_from(337)
   expect_apart(tab, ".logbook", ".logbook :is(h2, .total, button)")
+
+  // A button is drawn a little smaller for a moment after it's tapped.
+  expect becomes_true(20s, () => tab.count(css("button:active")) == 0)
   expect tab.bounding_box("Previous page").y == tab.bounding_box("Next page").y
 }
