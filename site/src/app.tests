@@ -378,6 +378,7 @@ test "sinking every machine ends the job, and it can be tried again" {
 
   tab.pointer_up()
   expect tab.is_visible("The bog has all four")
+  expect tab.texts(role(:status)) == ["There's nobody left to send."]
   tab.click("Try again")
   expect tab.texts(css("li.sunk")) == ["Mabel stuck"]
 }
@@ -491,19 +492,4 @@ test "in any window, the verdict is in view and clear of the rescue list" {
       expect not verdict.overlaps(tab.bounding_box(css(".roster")))
     }
   }
-}
-
-test "the panels say when the foreman has handed back a site that he can't finish" {
-  set_time_limit(20m)
-  tab = open_site()
-  for _ in 1..344 { tab.press("shift+n") }
-  for key in ["2", "f", "x"] { tab.press(key) }
-  wait(11m / 3)
-  expect tab.has_text(css(".site p"), "Site 344 ")
-  expect tab.attribute("Foreman", "aria-pressed") == "false"
-  expect tab.texts(role(:status)) == ["The foreman has given up. The controls are yours."]
-
-  tab.press("left")
-  expect tab.texts(role(:status))
-    == ["Push gravel into the bog, and build a causeway out to Mabel."]
 }

@@ -44,6 +44,20 @@ test "the present site can be chosen too, which starts a job that isn't aided" {
   expect shown_site(tab) == "Site 1 · 0:01" and tab.count(css(".no-stars")) == 0
 }
 
+test "choosing the player's own site asks to start it again, and then the player drives" {
+  set_time_limit(8m)
+  tab = open_site()
+  for key in ["2", "f"] { tab.press(key) }
+  wait(2s)
+  tab.press("l")
+  tab.click(entry(1))
+  expect tab.texts(css(".question h2")) == ["Start this site again?"]
+
+  tab.click("Start again")
+  expect tab.count(css("dialog")) == 0 and tab.stored_keys(:local) == []
+  expect shown_site(tab) == "Site 1 · 0:00" and not is_on(tab, "Foreman")
+}
+
 test "it works by keys alone, and the game's own keys do nothing behind it" {
   set_time_limit(8m)
   tab = open_site()

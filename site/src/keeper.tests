@@ -37,6 +37,33 @@ test "a job comes back as it was, waits, and goes on exactly as it would have" {
   expect kept(tab) == game.progress()
 }
 
+test "a job that waits goes on unaided when the foreman is switched on and off between two ticks" {
+  set_time_limit(8m)
+  tab = open_site()
+  tab.press("2")
+  wait(5300ms)
+  tab.reload()
+  for key in ["f", "f"] { tab.press(key) }
+  wait(2s)
+  expect shown_site(tab) == "Site 1 · 0:07"
+  expect tab.texts(css(".advice"))
+    == ["Push gravel into the bog, and build a causeway out to Mabel."]
+}
+
+test "Survey, Zoom and Fast outlast a skip but not a reload, which keeps the site and the blade" {
+  set_time_limit(8m)
+  toggles = ["Survey", "Zoom", "Fast"]
+  tab = open_site()
+  for toggle in toggles { tab.click(toggle) }
+  for key in ["shift+n", "3"] { tab.press(key) }
+  wait(200ms)
+  expect toggles.all(toggle => is_on(tab, toggle))
+
+  tab.reload()
+  expect not toggles.any(toggle => is_on(tab, toggle))
+  expect shown_site(tab) == "Site 2 · 0:00" and is_on(tab, "Dig")
+}
+
 test "a job that waits is drawn with its causeway, and can be surveyed" {
   set_time_limit(8m)
   game = taken_over(1, it => it.worked == 30 * 60)

@@ -2,7 +2,7 @@
 import random
 import test_tabs { BrowserTab, becomes_true, css, wait }
 import ./game { Game }
-import ./looking { expect_apart, open_site }
+import ./looking { expect_apart, open_site, shown_site }
 import ./sample_jobs { saved, with_value }
 
 with test_tabs
@@ -91,4 +91,19 @@ test "the notice that a job can earn stars goes once the foreman drives it" {
   wait(500ms)
   expect tab.has_text(css("main"), "it earns no stars")
   expect not tab.has_text(css("main"), "This job can earn stars")
+}
+
+test "the notice that a job can earn stars outlasts a skip, and goes after its five seconds" {
+  set_time_limit(8m)
+  tab = open_site()
+  wait(10s)
+  tab.press("f")
+  wait(1s)
+  tab.press("shift+n")
+  expect tab.count(css("dialog")) == 0
+  wait(3800ms)
+  expect shown_site(tab) == "Site 2 · 0:03"
+  expect tab.texts(css(".toast")) == ["A fresh start. This job can earn stars. ×"]
+  wait(700ms)
+  expect tab.count(css(".toast")) == 0
 }

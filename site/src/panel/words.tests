@@ -5,6 +5,10 @@ expect tonnes(200_000) == "20.0 t" and tonnes(199_999) == "19.9 t"
 expect cubic_meters(10_000) == "2.5 m³"
 expect figures_text(Figures(4854, 73_160)) == "1:20 · 18.2 m³"
 
+test "the blade's gauge rounds to the nearest tenth, but a job's gravel is rounded down" {
+  expect cubic_meters(9900) == "2.5 m³" and figures_text(Figures(0, 9900)) == "0:00 · 2.4 m³"
+}
+
 test "the advice follows a rescue from the first push to the last" {
   var game = Game()
   expect advice(game)
