@@ -19,26 +19,40 @@ const too_late_to_start_afresh = 30 * ticks_a_second
 // other with whoever was.
 pub data Destination { site: SiteNumber, is_chosen: Bool = false }
 
-// There's no foreman while the player drives. `worked` is how many ticks the job has taken.
-// A site is the player's once they've touched one of the machine's controls there.
-// `was_handed_back` says that the foreman has given up on it, and nobody has driven since.
-// `asks_to_go_to` is the site that would begin, while a question waits for the player's answer.
-// A job `is_aided` once the foreman has driven a tick of it. Its `win` goes if a sinking opens it
-// again, but `was_won` stays. A job that has been brought back `is_waiting` for a driver to start.
-// `rested` is how many ticks of his tea break the foreman has had.
+// Who has the controls.
+pub type Operator =
+  // `rested` is how many ticks of his tea break he has had.
+  | foreman(Foreman, rested: Size)
+  | player
+  // The foreman has given up, and the player hasn't touched a control since.
+  | handed_back
+  // The job has been brought back, and stands still until someone takes the controls.
+  | nobody_yet
+
+fn Operator.new_foreman() -> Operator { :foreman(Foreman(), 0) }
+
+fn Operator.rested(self) -> Size {
+  if self is :foreman(_, rested) { rested } else { 0 }
+}
+
+fn Operator.is_beaten(self) -> Bool { self is :foreman(foreman, _) and foreman.task == :beaten }
+
 pub type Game {
   pub readonly job: Job,
-  pub readonly foreman: Foreman?,
+  pub readonly operator: Operator,
+  // How the player has set the blade.
   pub readonly blade: BladeSetting = :level,
+  // The job's clock, in ticks. It runs only while the job is under way.
   pub readonly worked: Size = 0,
-  pub readonly was_handed_back: Bool = false,
+  // The site that would begin, while a question waits for the player's answer.
   pub readonly asks_to_go_to: Destination? = none,
+  // A site is the player's once they've touched one of the machine's controls there.
   pub readonly is_players: Bool = false,
+  // A job is aided once the foreman has driven a tick of it.
   pub readonly is_aided: Bool = false,
-  pub readonly was_won: Bool = false,
+  // The win goes if a sinking opens the job again, but `was_won` stays.
   pub readonly win: Win? = none,
-  pub readonly is_waiting: Bool = false,
-  rested: Size = 0,
+  pub readonly was_won: Bool = false,
 }
   // An unfinished job on the player's site is never left or started again, unless they confirm it.
   claim every pub method except [confirm] {
@@ -51,10 +65,11 @@ pub type Game {
   }
 
   // Only a tick adds to the foreman's rest.
-  claim every pub method except [step] { @rested <= old @rested }
+  claim every pub method except [step] { @operator.rested() <= (old @operator).rested() }
 
   claim @win is none or (@was_won and @job.outcome() == :rescued)
-  claim if @is_waiting { @is_players and @foreman is none and @win is none }
+  claim if @operator is :handed_back | :nobody_yet { @is_players }
+  claim if @operator is :nobody_yet { @win is none }
 
   // Only a tick wins a job or aids it, and only a fresh start forgets that.
   claim every pub method except [step] {
@@ -86,22 +101,24 @@ spec fn stays_on(before: Game, after: Game) -> Bool {
 // That site is at its start, and isn't the player's yet. It has the right driver, and no question.
 spec fn has_begun(before: Game, after: Game, to: Destination) -> Bool {
   (after.job.number == to.site and is_fresh(after))
-    and (after.foreman is none) == (before.foreman is none or to.is_chosen)
+    and after.has_foreman() == (before.has_foreman() and not to.is_chosen)
     and not (after.is_players or after.is_asking())
 }
 
 // The foreman has driven this job and still has it, the clock shows less than 0:30, and the player
 // has nothing here to lose.
 spec fn is_due_a_fresh_start(game: Game) -> Bool {
-  (game.foreman is not none and game.is_aided and game.worked / 60 < 30)
+  (game.has_foreman() and game.is_aided and game.worked / 60 < 30)
     and not (game.is_players and game.job.outcome() != :rescued)
     and not game.is_asking()
 }
 
 // The whole game, once a site has been chosen in the logbook.
-spec fn as_chosen(site: SiteNumber) -> Game { Game { job: Job(site), foreman: none } }
+spec fn as_chosen(site: SiteNumber) -> Game { Game { job: Job(site), operator: :player } }
 
-pub fn Game.new(site: SiteNumber = 1) -> Game { Game { job: Job(site), foreman: Foreman() } }
+pub fn Game.new(site: SiteNumber = 1) -> Game {
+  Game { job: Job(site), operator: Operator.new_foreman() }
+}
 
 // All that the player needs to go on with a job.
 pub data Progress { job: Job, blade: BladeSetting, worked: Size, is_aided: Bool, was_won: Bool }
@@ -109,13 +126,7 @@ pub data Progress { job: Job, blade: BladeSetting, worked: Size, is_aided: Bool,
 pub fn Game.progress(self) -> Progress {
   // Nothing is left out but the foreman's own plans, which taking over from him discards anyway.
   claim if @is_at_stake() and not @is_asking() {
-    identical(Game.bring_back(result), Game {
-      ..self,
-      foreman: none,
-      rested: 0,
-      was_handed_back: false,
-      is_waiting: true,
-    })
+    identical(Game.bring_back(result), Game { ..self, operator: :nobody_yet })
   }
 
   Progress { job: @job, blade: @blade, worked: @worked, is_aided: @is_aided, was_won: @was_won }
@@ -123,11 +134,15 @@ pub fn Game.progress(self) -> Progress {
 
 pub fn Game.bring_back(take progress: Progress) -> Game {
   claim identical(result.progress(), progress)
-  claim result.is_players and result.foreman is none and result.is_waiting
+  claim result.is_players and result.is_waiting()
 
   Progress { job, blade, worked, is_aided, was_won } = take progress
-  Game { job, foreman: none, blade, worked, is_aided, was_won, is_players: true, is_waiting: true }
+  Game { job, operator: :nobody_yet, blade, worked, is_aided, was_won, is_players: true }
 }
+
+pub fn Game.has_foreman(self) -> Bool { @operator is :foreman(_, _) }
+
+pub fn Game.is_waiting(self) -> Bool { @operator is :nobody_yet }
 
 pub fn Game.is_asking(self) -> Bool { @asks_to_go_to is not none }
 
@@ -166,8 +181,8 @@ pub fn Game.confirm(edit self) {
 }
 
 fn Game.begin(edit self, to: Destination) {
-  foreman: Foreman? = if @foreman is none or to.is_chosen { none } else { Foreman() }
-  self = Game { job: Job(to.site), foreman }
+  operator = if @has_foreman() and not to.is_chosen { Operator.new_foreman() } else { :player }
+  self = Game { job: Job(to.site), operator }
 }
 
 // The player's own site is never started again unasked, unless its job is won.
@@ -179,12 +194,12 @@ pub fn Game.may_start_afresh(self) -> Bool {
 pub fn Game.would_start_afresh(self) -> Bool {
   claim @is_asking() or result == is_due_a_fresh_start(self)
 
-  @foreman is not none and @is_aided and @may_start_afresh()
+  @has_foreman() and @is_aided and @may_start_afresh()
 }
 
-fn Game.dismiss_foreman(edit self) {
+fn Game.seat_player(edit self) {
   if @would_start_afresh() { @begin(Destination { site: @job.number, is_chosen: true }) }
-  @foreman = none
+  @operator = :player
 }
 
 pub fn Game.toggle_foreman(edit self) {
@@ -194,11 +209,10 @@ pub fn Game.toggle_foreman(edit self) {
   }
 
   // His rest begins no sooner than the hand-over.
-  claim @is_asking() or @rested == 0
+  claim @is_asking() or @operator.rested() == 0
 
   if @is_asking() { return }
-  if @foreman is none { @foreman = Foreman() } else { @dismiss_foreman() }
-  (@rested, @was_handed_back, @is_waiting) = (0, false, false)
+  if @has_foreman() { @seat_player() } else { @operator = Operator.new_foreman() }
 }
 
 // Touching any of the machine's controls takes over from the foreman.
@@ -209,11 +223,11 @@ pub fn Game.take_over(edit self) {
 
   claim is_due_a_fresh_start(old self) or identical(@progress(), (old self).progress())
   claim @asks_to_go_to == old @asks_to_go_to
-  claim @is_asking() or (@is_players and @foreman is none)
+  claim @is_asking() or (@is_players and @operator is :player)
 
   if @is_asking() { return }
-  @dismiss_foreman()
-  (@is_players, @was_handed_back, @is_waiting) = (true, false, false)
+  @seat_player()
+  @is_players = true
 }
 
 pub fn Game.set_blade(edit self, blade: BladeSetting) {
@@ -245,7 +259,7 @@ spec fn is_same_job(before: Game, after: Game, controls: Controls) -> Bool {
 // A job is aided exactly when the foreman has driven a tick of it.
 spec fn notes_aid(before: Game, after: Game, controls: Controls) -> Bool {
   was_aided = before.is_aided and is_same_job(before, after, controls)
-  after.is_aided == (was_aided or (before.foreman is not none and controls.is_idle()))
+  after.is_aided == (was_aided or (before.has_foreman() and controls.is_idle()))
 }
 
 // A win is judged once, as it happens. It counts exactly when it's the job's first, and unaided.
@@ -273,61 +287,58 @@ pub fn Game.step(edit self, controls: Controls) {
   claim if old @is_players and (old @job).outcome() != :rescued { stays_on(old self, self) }
 
   // He leaves only after nine seconds' rest, and none of it from before the latest win.
-  claim @job.number == old @job.number or old @rested >= 9 * 60
-  claim @rested <= if old @win is none and @win is not none { 0 } else { old @rested + 1 }
+  claim @job.number == old @job.number or (old @operator).rested() >= 9 * 60
+  claim @operator.rested()
+    <= if old @win is none and @win is not none { 0 } else { (old @operator).rested() + 1 }
 
   // The foreman never sits beaten at the player's job. He hands it back.
-  claim if @is_at_stake() and not @is_asking() { @foreman?.task != :beaten }
+  claim if @is_at_stake() and not @is_asking() { not @operator.is_beaten() }
 
   // A tick never asks anything, and a site that's left to the foreman stays his.
   claim @asks_to_go_to == old @asks_to_go_to
-  claim if controls.is_idle() and not old @is_players and old @foreman is not none {
-    not @is_players and @foreman is not none
+  claim if controls.is_idle() and not old @is_players and (old self).has_foreman() {
+    not @is_players and @has_foreman()
   }
 
   // A job that has been brought back doesn't stir until someone drives.
-  claim if old @is_waiting and controls.is_idle() { identical(self, old self) }
-  claim @is_asking() or @is_waiting == (old @is_waiting and controls.is_idle())
+  claim if (old self).is_waiting() and controls.is_idle() { identical(self, old self) }
+  claim @is_asking() or @is_waiting() == ((old self).is_waiting() and controls.is_idle())
 
   claim if is_due_a_fresh_start(old self) and not controls.is_idle() {
     (@job.number, @job.tick, @worked) == (old @job.number, 1, 1)
   }
 
   claim (old self).is_asking() or notes_aid(old self, self, controls)
-  claim (old self).is_asking() or @is_waiting or judges_fairly(old self, self, controls)
+  claim (old self).is_asking() or @is_waiting() or judges_fairly(old self, self, controls)
 
   if @is_asking() { return }
   if not controls.is_idle() { @take_over() }
-  if @is_waiting { return }
+  if @is_waiting() { return }
 
   // Taking over is what gives a fresh start, so the rest of this tick is that job's first.
   prove if is_due_a_fresh_start(old self) and not controls.is_idle() {
     (@job.number, @job.tick, @worked) == (old @job.number, 0, 0)
-      and @foreman is none
+      and not @has_foreman()
       and @job.outcome() == :under_way
   }
 
   if @job.outcome() == :under_way { @worked = one_more(@worked) }
-  if @is_tea_time() {
-    @rested = one_more(@rested)
-    if @rested > tea_break { @begin(Destination { site: site_after(@job.number) }) }
-  } else {
-    @rested = 0
-  }
-
-  if @foreman is not none { @is_aided = true }
+  if @has_foreman() { @count_rest() }
+  if @operator.rested() > tea_break { @begin(Destination { site: site_after(@job.number) }) }
+  if @has_foreman() { @is_aided = true }
   order = @next_order(controls)
   @job.step(order)
   if @job.outcome() != :rescued { @win = none } else if @win is none { @judge_win() }
-  if @is_at_stake() and @foreman?.task == :beaten { (@foreman, @was_handed_back) = (none, true) }
+  if @is_at_stake() and @operator.is_beaten() { @operator = :handed_back }
 }
 
 fn Game.judge_win(edit self) {
-  proved require @job.outcome() == :rescued and not @is_waiting
+  proved require @job.outcome() == :rescued and not @is_waiting()
 
   credit: Credit = if @was_won { :won_before } else if @is_aided { :aided } else { :counts }
   @win = Win { site: @job.number, figures: @figures(), credit }
-  (@was_won, @rested) = (true, 0)
+  @was_won = true
+  if edit @operator is :foreman(_, rested) { rested = 0 }
 }
 
 // Whether this is the player's site, and its job is unfinished.
@@ -338,15 +349,21 @@ pub fn Game.can_earn_stars(self) -> Bool {
   @job.outcome() == :under_way and not (@is_aided or @was_won)
 }
 
-// Whether the foreman has finished here.
-fn Game.is_tea_time(self) -> Bool {
-  foreman = @foreman else return false
-  if @is_players { return @job.outcome() == :rescued }
-  @job.outcome() != :under_way or foreman.task == :beaten
+// The foreman rests for as long as he has nothing more to do here.
+fn Game.count_rest(edit self) {
+  has_finished = if @is_players {
+    @job.outcome() == :rescued
+  } else {
+    @job.outcome() != :under_way or @operator.is_beaten()
+  }
+
+  if edit @operator is :foreman(_, rested) {
+    rested = if has_finished { one_more(rested) } else { 0 }
+  }
 }
 
 fn Game.next_order(edit self, controls: Controls) -> Order {
-  if edit @foreman is some(foreman) { return foreman.drive(edit @job) }
+  if edit @operator is :foreman(foreman, _) { return foreman.drive(edit @job) }
   machine = @job.fleet.driven() else return Order {}
   controls.order(machine.pose, @blade)
 }

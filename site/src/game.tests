@@ -22,7 +22,7 @@ fn Game.let_foreman_finish(edit self) {
 test "the foreman drives until the player touches a control" {
   var game = Game()
   game.wait(1)
-  expect game.foreman is not none and game.job.fleet.machines[1].gait == :driving
+  expect game.has_foreman() and game.job.fleet.machines[1].gait == :driving
 
   match each(0..3) {
     0 => game.step(Controls { held: [:left] })
@@ -31,14 +31,14 @@ test "the foreman drives until the player touches a control" {
   }
 
   game.wait(1)
-  expect game.foreman is none and game.job.fleet.machines[1].gait == :resting
+  expect not game.has_foreman() and game.job.fleet.machines[1].gait == :resting
 }
 
 test "left alone, the foreman moves on to the next site" {
   var game = Game()
   game.let_foreman_finish()
   game.wait(10)
-  expect game.job.number == 2 and game.foreman is not none
+  expect game.job.number == 2 and game.has_foreman()
 }
 
 test "a player can stay after a rescue, and the clock stops" {
@@ -60,7 +60,7 @@ test "when the foreman gives up on the player's site, he stays, and hands back t
   game.set_blade(:level)
   game.toggle_foreman()
   game.wait(11 * 60)
-  expect game.job.number == hard_site and game.foreman is none
+  expect game.job.number == hard_site and not game.has_foreman()
 }
 
 test "when he gives up on any other site, he moves on" {
@@ -68,7 +68,7 @@ test "when he gives up on any other site, he moves on" {
   var game = Game()
   game.go_to(hard_site)
   game.wait(11 * 60)
-  expect game.job.number > hard_site and game.foreman is not none and not game.is_asking()
+  expect game.job.number > hard_site and game.has_foreman() and not game.is_asking()
 }
 
 test "he moves on from the player's site nine seconds after a win" {
@@ -80,7 +80,7 @@ test "he moves on from the player's site nine seconds after a win" {
   expect game.job.number == 1
 
   game.step(Controls {})
-  expect game.job.number == 2 and game.foreman is not none
+  expect game.job.number == 2 and game.has_foreman()
 }
 
 test "he waits his whole nine seconds after a job's second win" {
@@ -283,11 +283,11 @@ test "a site that's chosen begins with the player driving, and asks first when a
 
   game.wait(1)
   game.go_to(each(1, 20), is_chosen: true)
-  expect game.is_asking() == is_players and (game.foreman is not none) == is_players
+  expect game.is_asking() == is_players and game.has_foreman() == is_players
 
   game.confirm()
   game.wait(1)
-  expect game.worked == 60 and game.foreman is none and not game.is_aided and not game.is_players
+  expect game.worked == 60 and not game.has_foreman() and not game.is_aided and not game.is_players
 }
 
 fn left_to_foreman(site: SiteNumber, ticks: Int) -> Game {
@@ -334,7 +334,7 @@ test "from 0:30 on, taking over goes on with his job" {
 
   // Backing toward the pointer drops the blade's load.
   expect game.figures() == Figures { seconds: 30, tenths: if way == :pointer { 72 } else { 71 } }
-  expect game.is_aided and game.foreman is none
+  expect game.is_aided and not game.has_foreman()
 }
 
 // The clock misses the tick in which he begins a site.

@@ -49,7 +49,7 @@ fn play_at_random(seed: u64) -> Set<Sight> {
 
 // He's cut short once he has hooked a wreck, so that the player gets to tow.
 fn LongGame.foremans_turn(edit self) {
-  if @game.foreman is none { @game.toggle_foreman() }
+  if not @game.has_foreman() { @game.toggle_foreman() }
   was_hooked = @game.job.fleet.hooked is not none
   for _ in 0..@rng.below(70 * ticks_a_second) {
     @step(Controls {})
@@ -59,7 +59,7 @@ fn LongGame.foremans_turn(edit self) {
 
 // The foreman won't leave the player's site when it's lost or he has given up, so the player does.
 fn LongGame.skip_if_hopeless(edit self) {
-  if @game.job.outcome() == :all_sunk or @game.was_handed_back {
+  if @game.job.outcome() == :all_sunk or @game.operator is :handed_back {
     @game.go_to(@game.job.number + 1)
     @game.confirm()
   }

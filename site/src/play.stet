@@ -225,7 +225,7 @@ fn tick(stage: Stage) {
   had_win = @game.win is not none
   target = @hands.pointing_at().map(uv => view.place_at(uv))
   @game.step(Controls { held: @hands.levers(), target })
-  if @game.is_waiting { return @scene.look_at(@game.job, @viewing, stage) }
+  if @game.is_waiting() { return @scene.look_at(@game.job, @viewing, stage) }
 
   if not @game.can_earn_stars() { announce_fresh_start.stop() }
 

@@ -19,7 +19,7 @@ test "a job that's brought back waits, and then goes on as it would have" {
   var game = towing_in_the_rain(), rng = random.new(each(0..12))
   var back = brought_back(game)
   for _ in 0..3600 { back.step(Controls {}) }
-  expect back.progress() == game.progress() and back.foreman is none and back.is_at_stake()
+  expect back.progress() == game.progress() and not back.has_foreman() and back.is_at_stake()
 
   for _ in 0..10 {
     (blade, lever) = (BladeSetting.all[rng.below(3)], Lever.all[rng.below(4)])

@@ -104,7 +104,7 @@ view MachineButtons() {
 
 view PageButtons() {
   <div class="row toggles">
-    <Toggle label="Foreman" command={:foreman} is_on={play.game.foreman is not none}>
+    <Toggle label="Foreman" command={:foreman} is_on={play.game.has_foreman()}>
       <Icon name={icons.hard_hat}/>
     </Toggle>
     <Toggle label="Survey" command={:survey} is_on={play.viewing.shows_survey}>

@@ -46,17 +46,18 @@ pub fn advice(game: Game) -> Text {
   fleet = game.job.fleet
   machine = fleet.driven() else return "There's nobody left to send."
   wreck = fleet.rescue_list().min_by(other => other.pose.at.x) else return "Everyone is out."
-  if game.foreman is some(foreman) {
-    // This doesn't wait for his first tick, or it would flicker as each site begins.
-    then = if game.may_start_afresh() { "start afresh" } else { "go on with his job" }
-    return "{doing(foreman.task)} Press an arrow key or the ground to take over and {then}."
+  match game.operator {
+    :foreman(foreman, _) => {
+      // This doesn't wait for his first tick, or it would flicker as each site begins.
+      then = if game.may_start_afresh() { "start afresh" } else { "go on with his job" }
+      return "{doing(foreman.task)} Press an arrow key or the ground to take over and {then}."
+    }
+    :nobody_yet =>
+      return "Your job is back as you left it. Touch a control, or hand over, to go on."
+    :handed_back => return "{doing(:beaten)} The controls are yours."
+    :player => {}
   }
 
-  if game.is_waiting {
-    return "Your job is back as you left it. Touch a control, or hand over, to go on."
-  }
-
-  if game.was_handed_back { return "{doing(:beaten)} The controls are yours." }
   if bearing(game.job.earth, machine.pose) < weight { return "You're sinking. Get to firm ground!" }
   if machine.gait == :spinning {
     return "The tracks can't grip, and they're churning the ground."
@@ -96,7 +97,7 @@ pub fn no_stars(game: Game) -> Text? {
   if not game.is_players { return reason }
 
   // A restart keeps its driver.
-  "{reason} To start afresh, {if game.foreman is none { "" } else { "take over and " }}press ↺ or Shift+R."
+  "{reason} To start afresh, {if game.has_foreman() { "take over and " } else { "" }}press ↺ or Shift+R."
 }
 
 table doing(task: Task) -> Str {
