@@ -335,8 +335,7 @@ pub fn Game.step(edit self, controls: Controls) {
 fn Game.judge_win(edit self) {
   proved require @job.outcome() == :rescued and not @is_waiting()
 
-  credit: Credit = if @was_won { :won_before } else if @is_aided { :aided } else { :counts }
-  @win = Win { site: @job.number, figures: @figures(), credit }
+  @win = Win { site: @job.number, figures: @figures(), credit: @credit() }
   @was_won = true
   if edit @operator is :foreman(_, rested) { rested = 0 }
 }
@@ -344,10 +343,13 @@ fn Game.judge_win(edit self) {
 // Whether this is the player's site, and its job is unfinished.
 pub fn Game.is_at_stake(self) -> Bool { @is_players and @job.outcome() == :under_way }
 
-// Whether a win from here would count.
-pub fn Game.can_earn_stars(self) -> Bool {
-  @job.outcome() == :under_way and not (@is_aided or @was_won)
+// How the job's win was judged, or else how one from here would be.
+pub fn Game.credit(self) -> Credit {
+  if @win is some(win) { return win.credit }
+  if @was_won { :won_before } else if @is_aided { :aided } else { :counts }
 }
+
+pub fn Game.can_earn_stars(self) -> Bool { @job.outcome() == :under_way and @credit() == :counts }
 
 // The foreman rests for as long as he has nothing more to do here.
 fn Game.count_rest(edit self) {

@@ -81,17 +81,11 @@ pub table news_of(beats_time: Bool, beats_gravel: Bool) -> Str? {
 
 // Says why the player's job earns no stars, if that's so, and how to start one that can.
 pub fn no_stars(game: Game) -> Text? {
-  is_spoiled = match game.win {
-    some(win) => win.credit != :counts
-    none => game.job.outcome() == :under_way and (game.is_aided or game.was_won)
-  }
-
-  if not is_spoiled { return none }
-  was_won_before = if game.win is some(win) { win.credit == :won_before } else { game.was_won }
-  reason = if was_won_before {
-    "This job was already won, so it earns no more stars."
-  } else {
-    "The foreman has driven this job, so it earns no stars."
+  if game.job.outcome() == :all_sunk { return none }
+  reason = match game.credit() {
+    :counts => return none
+    :aided => "The foreman has driven this job, so it earns no stars."
+    :won_before => "This job was already won, so it earns no more stars."
   }
 
   if not game.is_players { return reason }
