@@ -185,24 +185,22 @@ fn Game.begin(edit self, to: Destination) {
   self = Game { job: Job(to.site), operator }
 }
 
-// The player's own site is never started again unasked, unless its job is won.
-pub fn Game.may_start_afresh(self) -> Bool {
+// It has to be early, and the player's own site is never started again unasked unless it's won.
+pub fn Game.allows_fresh_start(self) -> Bool {
   @worked < too_late_to_start_afresh and (not @is_players or @job.outcome() == :rescued)
 }
 
-// Whether taking over now would start the site again.
-pub fn Game.would_start_afresh(self) -> Bool {
-  claim @is_asking() or result == is_due_a_fresh_start(self)
-
-  @has_foreman() and @is_aided and @may_start_afresh()
-}
-
-fn Game.seat_player(edit self) {
-  if @would_start_afresh() { @begin(Destination { site: @job.number, is_chosen: true }) }
+// Every way of taking over comes through here. Each returns whether it started the site afresh.
+fn Game.seat_player(edit self) -> Bool {
+  // Until the foreman has driven a tick, there's nothing of his to undo.
+  starts_afresh = @has_foreman() and @is_aided and @allows_fresh_start()
+  if starts_afresh { @begin(Destination { site: @job.number, is_chosen: true }) }
   @operator = :player
+  starts_afresh
 }
 
-pub fn Game.toggle_foreman(edit self) {
+pub fn Game.toggle_foreman(edit self) -> ignorable Bool {
+  claim result == is_due_a_fresh_start(old self)
   claim if is_due_a_fresh_start(old self) { identical(self, as_chosen(old @job.number)) }
   claim if not is_due_a_fresh_start(old self) {
     identical(@progress(), (old self).progress()) and @is_players == old @is_players
@@ -211,12 +209,15 @@ pub fn Game.toggle_foreman(edit self) {
   // His rest begins no sooner than the hand-over.
   claim @is_asking() or @operator.rested() == 0
 
-  if @is_asking() { return }
-  if @has_foreman() { @seat_player() } else { @operator = Operator.new_foreman() }
+  if @is_asking() { return false }
+  if @has_foreman() { return @seat_player() }
+  @operator = Operator.new_foreman()
+  false
 }
 
 // Touching any of the machine's controls takes over from the foreman.
-pub fn Game.take_over(edit self) {
+pub fn Game.take_over(edit self) -> ignorable Bool {
+  claim result == is_due_a_fresh_start(old self)
   claim if is_due_a_fresh_start(old self) {
     identical(self, Game { ..as_chosen(old @job.number), is_players: true })
   }
@@ -225,30 +226,35 @@ pub fn Game.take_over(edit self) {
   claim @asks_to_go_to == old @asks_to_go_to
   claim @is_asking() or (@is_players and @operator is :player)
 
-  if @is_asking() { return }
-  @seat_player()
+  if @is_asking() { return false }
+  started_afresh = @seat_player()
   @is_players = true
+  started_afresh
 }
 
-pub fn Game.set_blade(edit self, blade: BladeSetting) {
+pub fn Game.set_blade(edit self, blade: BladeSetting) -> ignorable Bool {
+  claim result == is_due_a_fresh_start(old self)
   claim @is_asking() or @is_players
   claim if is_due_a_fresh_start(old self) {
     identical(self, Game { ..as_chosen(old @job.number), is_players: true, blade })
   }
 
-  if @is_asking() { return }
-  @take_over()
+  if @is_asking() { return false }
+  started_afresh = @take_over()
   @blade = blade
+  started_afresh
 }
 
-pub fn Game.toggle_chain(edit self) {
+pub fn Game.toggle_chain(edit self) -> ignorable Bool {
+  claim result == is_due_a_fresh_start(old self)
   claim never panics except [Fleet.new]
   claim @is_asking() or @is_players
   claim if is_due_a_fresh_start(old self) { is_fresh(self) and @job.number == old @job.number }
 
-  if @is_asking() { return }
-  @take_over()
+  if @is_asking() { return false }
+  started_afresh = @take_over()
   if @job.fleet.hooked is none { @job.hook() } else { @job.unhook() }
+  started_afresh
 }
 
 // Whether a tick goes on with the job that was there before it.

@@ -44,29 +44,13 @@ var hands = Hands()
 
 pub fn show_on(canvas: HTMLCanvasElement) { @screen = canvas }
 
-pub fn set_blade(setting: BladeSetting) {
-  take_over()
-  @game.set_blade(setting)
-}
+pub fn set_blade(setting: BladeSetting) { announce_if_afresh(@game.set_blade(setting)) }
+pub fn toggle_chain() { announce_if_afresh(@game.toggle_chain()) }
+pub fn toggle_foreman() { announce_if_afresh(@game.toggle_foreman()) }
+fn take_over() { announce_if_afresh(@game.take_over()) }
 
-pub fn toggle_chain() {
-  take_over()
-  @game.toggle_chain()
-}
-
-pub fn toggle_foreman() {
-  announce_any_fresh_start()
-  @game.toggle_foreman()
-}
-
-fn take_over() {
-  announce_any_fresh_start()
-  @game.take_over()
-}
-
-// Call this just before the player takes over.
-fn announce_any_fresh_start() {
-  if @game.would_start_afresh() { announce_fresh_start() }
+fn announce_if_afresh(started_afresh: Bool) {
+  if started_afresh { announce_fresh_start() }
 }
 
 action announce_fresh_start() {

@@ -49,7 +49,7 @@ pub fn advice(game: Game) -> Text {
   match game.operator {
     :foreman(foreman, _) => {
       // This doesn't wait for his first tick, or it would flicker as each site begins.
-      then = if game.may_start_afresh() { "start afresh" } else { "go on with his job" }
+      then = if game.allows_fresh_start() { "start afresh" } else { "go on with his job" }
       return "{doing(foreman.task)} Press an arrow key or the ground to take over and {then}."
     }
     :nobody_yet =>
