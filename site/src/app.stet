@@ -6,11 +6,13 @@ import widgets/tooltips
 import ./commands
 import ./fingers
 import ./keeper
+import ./panel/advice { Advice }
 import ./panel/dashboard { Dashboard }
 import ./panel/help { Help }
 import ./panel/logbook_sheet { LogbookSheet }
-import ./panel/notices { Advice, Roster, Verdict }
 import ./panel/question { Question }
+import ./panel/roster { Roster }
+import ./panel/verdict { Verdict }
 import ./play
 
 // The saved job is all that the page ever removes from the browser.

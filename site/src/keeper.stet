@@ -1,10 +1,9 @@
 // What the browser keeps from one visit to the next.
 import page
 import storage
-import widgets/toasts
 import ./game { Game, Progress }
 import ./logbook { Beaten, Logbook }
-import ./panel/passing_notice { show_while_true }
+import ./panel/notices
 import ./rules/layout { SiteNumber }
 import ./saved_job { SavedJob, read_job }
 import ./saved_record { SavedRecord, read_record, record_prefix }
@@ -25,8 +24,6 @@ var at_opening = look_for_job()
 
 // What this tab last saved or brought back, until that job is over.
 var own: Save? = if @at_opening is :job(saved) { saved } else { none }
-var has_warned = false
-var has_told_of_other_tab = false
 
 // This has whatever the browser wouldn't save, too.
 pub var book = Book {}.with_saved_records()
@@ -53,7 +50,7 @@ pub fn first_game() -> Game {
 task drop_damaged_job {
   if @at_opening is :damaged(text) {
     _ = replace_job(text, none)
-    toasts.show("Your saved job was damaged, and has been dropped.", kind: :warning, duration: 15s)
+    notices.tell_of_damaged_job()
   }
 }
 
@@ -78,11 +75,11 @@ pub fn save_job(game: Game) {
   text = SavedJob { id: page.uuid(), progress }.text()
   match replace_job(@own?.text, text) {
     :done => {
-      (@own, @has_told_of_other_tab) = (Save { progress, text }, false)
-      tell_of_other_tab.stop()
+      @own = Save { progress, text }
+      notices.take_back_other_tab()
     }
-    :refused => warn_of_refusal()
-    :anothers => tell_of_other_tab()
+    :refused => notices.tell_of_refusal()
+    :anothers => notices.tell_of_other_tab()
   }
 }
 
@@ -90,20 +87,7 @@ pub fn save_job(game: Game) {
 pub fn drop_job_if_over(game: Game) {
   if game.is_at_stake() { return }
   save = @own.take() else return
-  if replace_job(save.text, none) == :anothers { tell_of_other_tab() }
-}
-
-// In a hidden tab the notice would pass unseen, so it waits for the next try.
-action tell_of_other_tab() {
-  skip if running
-
-  if @has_told_of_other_tab or not Window.is_visible() { return }
-  @has_told_of_other_tab = true
-  await show_while_true(
-    "Another tab's job is saved, so this one isn't. Reloading brings that job back.",
-    kind: :warning,
-    duration: 15s,
-  )
+  if replace_job(save.text, none) == :anothers { notices.tell_of_other_tab() }
 }
 
 fn Book.with_saved_records(take self) -> Book {
@@ -135,16 +119,6 @@ pub fn save_record(site: SiteNumber, targets: Targets?) {
 
   if @sites_won.has(site) and @book.logbook.records.get(site) is some(best) {
     saved = SavedRecord { site, best, targets }
-    if not Storage.set(:local, saved.key(), saved.text()) { warn_of_refusal() }
+    if not Storage.set(:local, saved.key(), saved.text()) { notices.tell_of_refusal() }
   }
-}
-
-fn warn_of_refusal() {
-  if @has_warned { return }
-  @has_warned = true
-  toasts.show(
-    "This browser won't save, so your job and new records will go when the page is closed.",
-    kind: :warning,
-    duration: 15s,
-  )
 }

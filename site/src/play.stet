@@ -4,7 +4,6 @@ import gpu
 import graphics
 import page
 import shading { Vec2, vec2 }
-import widgets/toasts
 import ./controls { Controls, lever_for }
 import ./draw/camera { Stage }
 import ./draw/framing { Bounds }
@@ -12,8 +11,7 @@ import ./draw/scene { Scene, Viewing }
 import ./game { Game }
 import ./hands { Hands }
 import ./keeper
-import ./livery { name_of }
-import ./panel/passing_notice { show_while_true }
+import ./panel/notices
 import ./rules/earth { MachineId }
 import ./rules/grid { ticks_a_second }
 import ./rules/layout { SiteNumber }
@@ -50,13 +48,7 @@ pub fn toggle_foreman() { announce_if_afresh(@game.toggle_foreman()) }
 fn take_over() { announce_if_afresh(@game.take_over()) }
 
 fn announce_if_afresh(started_afresh: Bool) {
-  if started_afresh { announce_fresh_start() }
-}
-
-action announce_fresh_start() {
-  restart if running
-
-  await show_while_true("A fresh start. This job can earn stars.")
+  if started_afresh { notices.tell_of_fresh_start() }
 }
 
 pub fn toggle_fast() { @is_fast = not @is_fast }
@@ -211,7 +203,7 @@ fn tick(stage: Stage) {
   @game.step(Controls { held: @hands.levers(), target })
   if @game.is_waiting() { return @scene.look_at(@game.job, @viewing, stage) }
 
-  if not @game.can_earn_stars() { announce_fresh_start.stop() }
+  if not @game.can_earn_stars() { notices.take_back_fresh_start() }
 
   // The job goes first, which makes room for its record.
   keeper.drop_job_if_over(@game)
@@ -228,6 +220,5 @@ fn tick(stage: Stage) {
 // The next machine waits for a fresh press, or it would follow the last one into the bog.
 fn change_machines(sunk: MachineId) {
   let_go()
-  next = @game.job.fleet.driver else return
-  toasts.show("{name_of(sunk)} has sunk. {name_of(next)} takes over.", kind: :warning)
+  if @game.job.fleet.driver is some(next) { notices.tell_of_sinking(sunk, next) }
 }

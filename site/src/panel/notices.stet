@@ -1,82 +1,59 @@
-// What lies over the picture: the rescue list, a line of advice, and the result of a job.
-import icons { Icon }
-import ../commands { carry_out }
-import ../keeper
-import ../livery { livery_of, name_of }
-import ../play
-import ../rules/earth { fleet_size }
-import ../score { Win, stars }
-import ../target_finder { targets_of }
-import ./command_button { CommandButton }
-import ./scorecard { Scorecard, Stars }
-import ./words { advice, clock, minutes_and_seconds, news_of, no_stars, standing }
+// Every notice that the page shows. Each passes by itself, and two go sooner if they turn untrue.
+import widgets/toasts
+import ../livery { name_of }
+import ../rules/earth { MachineId }
 
-pub view Roster() {
-  live fleet = play.game.job.fleet
+const long_enough_for_a_warning = 15s
 
-  <aside class="roster">
-    <h1>"Bulldozer Rescue"</h1>
-    <div class="site">
-      <p>"Site {play.game.job.number} · {clock(play.game.worked)}"</p>
-      <CommandButton command={:restart} class="ghost icon small" aria-label="Start this site again">
-        <Icon name={icons.rotate_ccw}/>
-      </CommandButton>
-      <CommandButton command={:next_site} class="ghost icon small" aria-label="Skip this site">
-        <Icon name={icons.skip_forward}/>
-      </CommandButton>
-    </div>
-    <Scorecard figures={play.game.figures()} targets={targets_of(play.game.job.number)}/>
-    <ul aria-label="Rescue list">
-      for id in 0..fleet_size {
-        paint = livery_of(id).paint
-        <li class.sunk={@fleet.duties[id] == :sunk}>
-          <span
-            class="swatch"
-            style.background-color="rgb({paint >> 16} {(paint >> 8) & 255} {paint & 255})"
-          ></span>
-          <b>{name_of(id)}</b>
-          " "
-          <span class="standing">{standing(@fleet, id)}</span>
-        </li>
-      }
-    </ul>
-  </aside>
+var has_told_of_other_tab = false
+var has_told_of_refusal = false
+
+pub action tell_of_fresh_start() {
+  restart if running
+
+  await show_until_stopped("A fresh start. This job can earn stars.", :info, 5s)
 }
 
-pub view Advice() {
-  live warning = if play.game.is_at_stake() { no_stars(play.game) } else { none }
+pub fn take_back_fresh_start() { tell_of_fresh_start.stop() }
 
-  <div class="advice">
-    <div aria-live="polite">
-      if @warning is some(warning) { <p class="no-stars">{warning}</p> }
-    </div>
-    <p role="status">{advice(play.game)}</p>
-  </div>
+pub fn tell_of_sinking(sunk: MachineId, next: MachineId) {
+  toasts.show("{name_of(sunk)} has sunk. {name_of(next)} takes over.", kind: :warning)
 }
 
-pub view Verdict() {
-  if play.game.win is some(win) {
-    <Victory win={win}/>
-  } else if play.game.job.outcome() == :all_sunk {
-    <section class="verdict">
-      <h2>"The bog has all four"</h2>
-      <button class="primary" on.click={carry_out(:restart)}>"Try again"</button>
-    </section>
-  }
+// This is said once, until it's taken back. In a hidden tab it would pass unseen, so there it waits
+// for the next call.
+pub action tell_of_other_tab() {
+  skip if running
+
+  if @has_told_of_other_tab or not Window.is_visible() { return }
+  @has_told_of_other_tab = true
+  await show_until_stopped(
+    "Another tab's job is saved, so this one isn't. Reloading brings that job back.",
+    :warning,
+    long_enough_for_a_warning,
+  )
 }
 
-view Victory(win: Win) {
-  live targets = targets_of(win.site)
-  live earned = if win.credit == :counts { @targets.map(it => stars(win.figures, it)) } else { 0 }
+pub fn take_back_other_tab() {
+  @has_told_of_other_tab = false
+  tell_of_other_tab.stop()
+}
 
-  <section class="verdict won">
-    <h2>"Rescued in {minutes_and_seconds(win.figures.seconds)}"</h2>
-    <Stars count={@earned}/>
-    <Scorecard figures={win.figures} targets={@targets}/>
-    <button class="primary" on.click={carry_out(:next_site)}>"Next site"</button>
-    if news_of(keeper.beaten.time, keeper.beaten.gravel) is some(news) {
-      <p class="news">{news}</p>
-    }
-    if no_stars(play.game) is some(reason) { <p class="no-stars">{reason}</p> }
-  </section>
+// This is said only once.
+pub fn tell_of_refusal() {
+  if @has_told_of_refusal { return }
+  @has_told_of_refusal = true
+  warn("This browser won't save, so your job and new records will go when the page is closed.")
+}
+
+pub fn tell_of_damaged_job() { warn("Your saved job was damaged, and has been dropped.") }
+
+fn warn(text: Str) {
+  toasts.show(text, kind: :warning, duration: long_enough_for_a_warning)
+}
+
+// Stopping the action that calls this takes the notice back. Only a toast with a button can be
+// taken back, so this has a blank one, which style.css hides.
+fn show_until_stopped(text: Str, kind: toasts.Kind, duration: Duration) {
+  _ = await toasts.show_with_button(text, "", kind: kind, duration: duration)
 }

@@ -1,4 +1,5 @@
-// What the page says about the game. These are plain functions, so that tests can read them.
+// The words and numbers in the panels that depend on the game. These are plain functions, so that
+// tests can read them.
 import ../foreman/foreman { Task }
 import ../game { Game }
 import ../livery { name_of }
