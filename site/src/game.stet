@@ -1,6 +1,7 @@
 // One site after another, with either the foreman or the player at the levers.
 import ./controls { Controls }
 import ./foreman/foreman { Foreman }
+import ./rules/earth { MachineId }
 import ./rules/fleet { Fleet }
 import ./rules/grid { one_more, ticks_a_second }
 import ./rules/job { Job }
@@ -283,7 +284,16 @@ spec fn judges_fairly(before: Game, after: Game, controls: Controls) -> Bool {
     }
 }
 
-pub fn Game.step(edit self, controls: Controls) {
+// What happened in a tick.
+pub data News {
+  // It was the job's first, whether the site was chosen, started again or moved on to.
+  is_new_job: Bool = false,
+  win: Win? = none,
+  // The machine that was being driven, if it has sunk.
+  sunk: MachineId? = none,
+}
+
+pub fn Game.step(edit self, controls: Controls) -> ignorable News {
   // Fleet.new panics if a site's wrecks are badly placed, and a test tries every layout.
   claim never panics except [Fleet.new, one_more, site_after, water_overflows]
   claim terminates
@@ -317,9 +327,9 @@ pub fn Game.step(edit self, controls: Controls) {
   claim (old self).is_asking() or notes_aid(old self, self, controls)
   claim (old self).is_asking() or @is_waiting() or judges_fairly(old self, self, controls)
 
-  if @is_asking() { return }
+  if @is_asking() { return News {} }
   if not controls.is_idle() { @take_over() }
-  if @is_waiting() { return }
+  if @is_waiting() { return News {} }
 
   // Taking over is what gives a fresh start, so the rest of this tick is that job's first.
   prove if is_due_a_fresh_start(old self) and not controls.is_idle() {
@@ -332,10 +342,27 @@ pub fn Game.step(edit self, controls: Controls) {
   if @has_foreman() { @count_rest() }
   if @operator.rested() > tea_break { @begin(Destination { site: site_after(@job.number) }) }
   if @has_foreman() { @is_aided = true }
+  news = @step_job(controls)
+  if @is_at_stake() and @operator.is_beaten() { @operator = :handed_back }
+  news
+}
+
+fn Game.step_job(edit self, controls: Controls) -> News {
+  proved require not @is_waiting()
+
+  var news = News { is_new_job: @job.tick == 0 }
+  driver = @job.fleet.driver
   order = @next_order(controls)
   @job.step(order)
-  if @job.outcome() != :rescued { @win = none } else if @win is none { @judge_win() }
-  if @is_at_stake() and @operator.is_beaten() { @operator = :handed_back }
+  if driver is some(id) and @job.fleet.duties[id] == :sunk { news.sunk = id }
+  if @job.outcome() != :rescued {
+    @win = none
+  } else if @win is none {
+    @judge_win()
+    news.win = @win
+  }
+
+  news
 }
 
 fn Game.judge_win(edit self) {

@@ -166,6 +166,40 @@ test "after a question the foreman carries on from where he was, and a restart i
   expect game == Game()
 }
 
+test "a job's first tick is news, however its site began" {
+  var game = Game()
+  expect game.step(Controls {}).is_new_job and not game.step(Controls {}).is_new_job
+
+  match each(0..3) {
+    0 => game.go_to(1)
+    1 => game.go_to(2, is_chosen: true)
+    else => _ = game.take_over()
+  }
+
+  expect game.step(Controls {}).is_new_job and not game.step(Controls {}).is_new_job
+}
+
+test "a win is news once, and so is the site that the foreman then moves on to" {
+  var game = Game(), heard = List<News>()
+  for _ in 0..75 * ticks_a_second {
+    news = game.step(Controls {})
+    if news != News {} { heard.push(news) }
+  }
+
+  win = Win { site: 1, figures: Figures { seconds: 64, tenths: 145 }, credit: :aided }
+  expect heard == [News { is_new_job: true }, News { win }, News { is_new_job: true }]
+}
+
+test "each machine that's driven into the bog is news once" {
+  var game = Game(), sunk = List<MachineId>()
+  game.set_blade(:raised)
+  for _ in 0..90 * ticks_a_second {
+    if game.step(Controls { target: vec2(60, 56) }).sunk is some(id) { sunk.push(id) }
+  }
+
+  expect sunk == [gus, dot, otto]
+}
+
 fn Game.distance(self, a: MachineId, b: MachineId) -> F32 {
   (@job.fleet.machines[a].pose.at - @job.fleet.machines[b].pose.at).length()
 }

@@ -85,8 +85,7 @@ fn LongGame.step(edit self, controls: Controls) {
 
   // Looking at every cell is slow, so that's only done now and then.
   whole_job: Job? = if @ticks % 97 == 0 { copy @game.job } else { none }
-  @game.step(controls)
-  if @game.job.tick == 1 {
+  if @game.step(controls).is_new_job {
     @scene.move_to(@game.job)
     if @game.job.number != @first_site { @seen.add(:new_site) }
   } else {

@@ -197,24 +197,19 @@ fn bounds_over(canvas: HTMLCanvasElement, panel: Str) -> Bounds? {
 
 fn tick(stage: Stage) {
   view = @scene.camera.view(stage.window)
-  driver = @game.job.fleet.driver
-  had_win = @game.win is not none
   target = @hands.pointing_at().map(uv => view.place_at(uv))
-  @game.step(Controls { held: @hands.levers(), target })
+  news = @game.step(Controls { held: @hands.levers(), target })
   if @game.is_waiting() { return @scene.look_at(@game.job, @viewing, stage) }
 
   if not @game.can_earn_stars() { notices.take_back_fresh_start() }
 
   // The job goes first, which makes room for its record.
   keeper.drop_job_if_over(@game)
-  if not had_win and @game.win is some(win) { keeper.enter(win, targets_of(win.site)) }
+  if news.win is some(win) { keeper.enter(win, targets_of(win.site)) }
 
-  // After its first tick, a new site needs a new scene.
-  if @game.job.tick == 1 { @scene.move_to(@game.job) }
+  if news.is_new_job { @scene.move_to(@game.job) }
   @scene.step(@game.job, @viewing, stage)
-  if driver is some(id) and @game.job.tick > 1 and @game.job.fleet.duties[id] == :sunk {
-    change_machines(id)
-  }
+  if news.sunk is some(id) { change_machines(id) }
 }
 
 // The next machine waits for a fresh press, or it would follow the last one into the bog.
