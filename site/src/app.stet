@@ -4,7 +4,9 @@ import widgets/shortcuts
 import widgets/toasts
 import widgets/tooltips
 import ./commands
+import ./dialogs
 import ./fingers
+import ./input
 import ./keeper
 import ./panel/advice { Advice }
 import ./panel/dashboard { Dashboard }
@@ -13,7 +15,7 @@ import ./panel/logbook_sheet { LogbookSheet }
 import ./panel/question { Question }
 import ./panel/roster { Roster }
 import ./panel/verdict { Verdict }
-import ./play
+import ./picture
 
 // The saved job is all that the page ever removes from the browser.
 claim before Storage.set(_, key, text) { text is not none or key == "job" }
@@ -27,18 +29,17 @@ view Page() {
   var listener = shortcuts.Listener()
 
   fn press_key(event: KeyEvent) {
-    // Keys come here from an open dialog too, if Tab has taken the focus out of it.
-    if play.shows_logbook { return }
+    if dialogs.is_any_open() { return }
     match commands.command_for(edit @listener, event) {
       some(command) => commands.carry_out(command)
-      none => play.press_key(event)
+      none => input.press_key(event)
     }
   }
 
-  <main class="dark" on.keydown={press_key(event)} on.keyup={play.release_key(event)}>
+  <main class="dark" on.keydown={press_key(event)} on.keyup={input.release_key(event)}>
     <div class="stage">
       <Site/>
-      if play.has_gpu == false {
+      if picture.has_gpu == false {
         <p class="verdict">"This page needs WebGPU."</p>
       } else {
         <Roster/>
@@ -49,8 +50,8 @@ view Page() {
     <Dashboard/>
     <toasts.ToastList/>
     <tooltips.Tooltips/>
-    if play.shows_help { <Help on.close={play.show_help(false)}/> }
-    if play.shows_logbook { <LogbookSheet on.close={play.show_logbook(false)}/> }
+    if dialogs.shows_help { <Help on.close={dialogs.show_help(false)}/> }
+    if dialogs.shows_logbook { <LogbookSheet on.close={dialogs.show_logbook(false)}/> }
     <Question/>
   </main>
 }
@@ -59,10 +60,10 @@ view Site() {
   <canvas
     role="img"
     aria-label="A building site beside a bog, seen from above"
-    on.mount={play.show_on(element)}
-    on.pointerdown={if event.button == 0 { play.press_pointer(event) }}
-    on.pointermove={play.move_pointer(event)}
-    on.pointerup={play.release_pointer(event)}
-    on.pointercancel={play.release_pointer(event)}
+    on.mount={picture.show_on(element)}
+    on.pointerdown={if event.button == 0 { input.press_pointer(event) }}
+    on.pointermove={input.move_pointer(event)}
+    on.pointerup={input.release_pointer(event)}
+    on.pointercancel={input.release_pointer(event)}
   ></canvas>
 }

@@ -2,6 +2,9 @@
 import unicode
 import widgets/shortcuts
 import ./controls { lever_for }
+import ./dialogs
+import ./frame_loop
+import ./picture
 import ./play
 import ./rules/machine { BladeSetting }
 
@@ -58,17 +61,17 @@ fn is_non_latin_letter(c: Char) -> Bool {
 }
 
 pub fn carry_out(command: Command) {
-  if play.game.is_asking() { return }
+  if dialogs.is_any_open() { return }
   match command {
     :blade(setting) => play.set_blade(setting)
     :chain => play.toggle_chain()
     :foreman => play.toggle_foreman()
-    :survey => play.toggle_survey()
-    :close_up => play.toggle_close_up()
-    :fast => play.toggle_fast()
-    :restart => play.go_to(play.game.job.number)
-    :next_site => play.go_to(play.game.job.number + 1)
-    :logbook => play.show_logbook(true)
-    :help => play.show_help(true)
+    :survey => picture.toggle_survey()
+    :close_up => picture.toggle_close_up()
+    :fast => frame_loop.toggle_fast()
+    :restart => dialogs.go_or_ask(play.game.job.number)
+    :next_site => dialogs.go_or_ask(play.game.job.number + 1)
+    :logbook => dialogs.show_logbook(true)
+    :help => dialogs.show_help(true)
   }
 }

@@ -1,6 +1,8 @@
 // The gauges and buttons along the bottom of the window.
 import icons { Icon }
 import ../commands { Command }
+import ../frame_loop
+import ../picture
 import ../play
 import ../rules/blade { capacity }
 import ../rules/forces { bearing, grip, most_grip, weight }
@@ -107,13 +109,13 @@ view PageButtons() {
     <Toggle label="Foreman" command={:foreman} is_on={play.game.has_foreman()}>
       <Icon name={icons.hard_hat}/>
     </Toggle>
-    <Toggle label="Survey" command={:survey} is_on={play.viewing.shows_survey}>
+    <Toggle label="Survey" command={:survey} is_on={picture.viewing.shows_survey}>
       <Icon name={icons.layers}/>
     </Toggle>
-    <Toggle label="Zoom" command={:close_up} is_on={play.viewing.is_close}>
+    <Toggle label="Zoom" command={:close_up} is_on={picture.viewing.is_close}>
       <Icon name={icons.zoom_in}/>
     </Toggle>
-    <Toggle label="Fast" command={:fast} is_on={play.is_fast}>
+    <Toggle label="Fast" command={:fast} is_on={frame_loop.is_fast}>
       <Icon name={icons.fast_forward}/>
     </Toggle>
     <CommandButton command={:logbook} class="ghost" aria-label="Logbook">

@@ -1,6 +1,7 @@
 // The logbook: a page of sites to choose from, each with its stars and its record.
 import extra/data_table/pagination { Pagination }
 import widgets/dialog
+import ../dialogs
 import ../keeper
 import ../logbook { page_of, sites_on }
 import ../play
@@ -53,7 +54,7 @@ view Entry(site: SiteNumber) {
     class="plain"
     aria-current={@is_present}
     autofocus={@is_present}
-    on.click={play.choose(site)}
+    on.click={dialogs.choose(site)}
   >
     <b>"Site {site}"</b>
     if @record is some(best) {

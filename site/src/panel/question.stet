@@ -1,6 +1,7 @@
 // Asks before an unfinished job on the player's site is thrown away.
 import browser
 import widgets/dialog
+import ../dialogs
 import ../play
 import ./words { clock }
 
@@ -9,7 +10,7 @@ import ./words { clock }
 fn keep_by_key(event: KeyboardEvent) {
   if event.key is "Enter" | " " and event.target?.as<HTMLButtonElement>() is none {
     event.prevent_default()
-    play.answer(false)
+    dialogs.answer(false)
   }
 }
 
@@ -27,7 +28,7 @@ pub view Question() {
     class="question"
     aria-labelledby="question-title"
     aria-describedby="question-loss"
-    on.close={play.answer(false)}
+    on.close={dialogs.answer(false)}
     on.mount={window.on_keydown(event => keep_by_key(event), capture: true)}
   >
     <h2 id="question-title">{title}</h2>
@@ -36,8 +37,8 @@ pub view Question() {
       "{play.game.job.number}."
     </p>
     <footer>
-      <button class="danger" on.click={play.answer(true)}>{yes}</button>
-      <button class="primary" autofocus on.click={play.answer(false)}>"Keep this site"</button>
+      <button class="danger" on.click={dialogs.answer(true)}>{yes}</button>
+      <button class="primary" autofocus on.click={dialogs.answer(false)}>"Keep this site"</button>
     </footer>
   </dialog.AlertDialog>
 }
