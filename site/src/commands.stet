@@ -13,7 +13,7 @@ pub type Command =
   | chain
   | foreman
   | survey
-  | close_up
+  | zoom
   | fast
   | restart
   | next_site
@@ -27,7 +27,7 @@ pub const keys: List<shortcuts.Command<Command>> = [
   key(:chain, "c", "Hook or unhook the chain"),
   key(:foreman, "f", "Hand over to the foreman"),
   key(:survey, "g", "Survey the ground's strength"),
-  key(:close_up, "z", "Zoom in or out"),
+  key(:zoom, "z", "Zoom in or out"),
   key(:fast, "x", "Run three times as fast"),
   key(:restart, "shift+r", "Start this site again"),
   key(:next_site, "shift+n", "Go to the next site"),
@@ -67,7 +67,7 @@ pub fn carry_out(command: Command) {
     :chain => play.toggle_chain()
     :foreman => play.toggle_foreman()
     :survey => picture.toggle_survey()
-    :close_up => picture.toggle_close_up()
+    :zoom => picture.toggle_zoom()
     :fast => frame_loop.toggle_fast()
     :restart => dialogs.go_or_ask(play.game.job.number)
     :next_site => dialogs.go_or_ask(play.game.job.number + 1)

@@ -49,8 +49,8 @@ test "on a phone, Gus doesn't back up under the advice" {
 
   tab.press("z")
   wait(1800ms)
-  close = Viewing { is_close: true }
-  settled_picture(tab, job, viewing: close).expect_machines(job, viewing: close)
+  zoomed = Viewing { is_zoomed: true }
+  settled_picture(tab, job, viewing: zoomed).expect_machines(job, viewing: zoomed)
 }
 
 fn measured(tab: BrowserTab, selector: Str) -> Pixels {
@@ -161,7 +161,7 @@ pub fn job_in(tab: BrowserTab) -> Job {
 
 test "with Zoom on, Gus shows whole in each corner of the yard" {
   set_time_limit(8m)
-  close = Viewing { is_close: true }
+  zoomed = Viewing { is_zoomed: true }
   tab = open_site()
   tab.resize(390, 844)
   for corner in [vec2(3.7, 3.7), vec2(3.7, 56.3), vec2(35.5, 56.3), vec2(35.5, 3.7)] {
@@ -170,7 +170,7 @@ test "with Zoom on, Gus shows whole in each corner of the yard" {
     tab.reload()
     tab.press("z")
     wait(1800ms)
-    settled_picture(tab, job_in(tab), viewing: close).expect_machines(job_in(tab), viewing: close)
+    settled_picture(tab, job_in(tab), viewing: zoomed).expect_machines(job_in(tab), viewing: zoomed)
   }
 }
 

@@ -23,7 +23,7 @@ var scene = Scene.joining(play.game.job)
 pub fn show_on(canvas: HTMLCanvasElement) { @screen = canvas }
 
 pub fn toggle_survey() { @viewing.shows_survey = not @viewing.shows_survey }
-pub fn toggle_close_up() { @viewing.is_close = not @viewing.is_close }
+pub fn toggle_zoom() { @viewing.is_zoomed = not @viewing.is_zoomed }
 
 pub fn view_on(stage: Stage) -> View { @scene.camera.view(stage.window) }
 

@@ -68,7 +68,7 @@ pub fn Screen.shows_whole(self, view: View, pose: Pose) -> Bool {
 // The driven machine comes first.
 pub fn due_to_show(job: Job, viewing: Viewing) -> List<Pose> {
   driven = [job.fleet.driven()?.pose].filter_map(it => it)
-  if viewing.is_close { driven } else { driven + job.fleet.rescue_list().map(it => it.pose) }
+  if viewing.is_zoomed { driven } else { driven + job.fleet.rescue_list().map(it => it.pose) }
 }
 
 // Half of these are against a fence.
@@ -96,7 +96,7 @@ test "wherever the machines are, in any window, they show whole within two secon
 test "once the picture has caught up, no driving or towing takes a machine out of sight" {
   set_time_limit(4m)
   var rng = random.new(each(0..12)), game = Game(site: 1 + rng.below(9))
-  (screen, viewing) = (any_screen(edit rng), Viewing { is_close: rng.below(3) == 0 })
+  (screen, viewing) = (any_screen(edit rng), Viewing { is_zoomed: rng.below(3) == 0 })
   var scene = Scene(game.job), controls = Controls {}, steady = 0
   for tick in 0..110 * 60 {
     // The foreman builds and tows, and then the player wanders.

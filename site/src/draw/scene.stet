@@ -23,7 +23,7 @@ import ./terrain { Maps, Terrain }
 import ./willows { Willow, draw_willows, hedgerow }
 
 // How the viewer has chosen to look at the site.
-pub data Viewing { is_close: Bool = false, shows_survey: Bool = false }
+pub data Viewing { is_zoomed: Bool = false, shows_survey: Bool = false }
 
 // `survey` fades from 0 to 1 as the survey is turned on. `ticks` go on from one site to the next.
 pub type Scene {
@@ -86,7 +86,7 @@ pub fn Scene.step(edit self, job: Job, viewing: Viewing, stage: Stage) {
 // The camera and the survey move on by a tick, even while the job stands still.
 pub fn Scene.look_at(edit self, job: Job, viewing: Viewing, stage: Stage) {
   @survey = mix(@survey, if viewing.shows_survey { 1 } else { 0 }, 0.15)
-  var in_sight = if viewing.is_close {
+  var in_sight = if viewing.is_zoomed {
     []
   } else {
     job.fleet.rescue_list().map(it => outline_of(it.pose))
@@ -94,7 +94,7 @@ pub fn Scene.look_at(edit self, job: Job, viewing: Viewing, stage: Stage) {
 
   if job.fleet.driven() is some(machine) { in_sight.push(outline_of(machine.pose)) }
   target = job.fleet.driven()?.pose.at else @camera.focus
-  @camera.follow(stage, target, if viewing.is_close { 2.2 } else { 1 }, in_sight)
+  @camera.follow(stage, target, if viewing.is_zoomed { 2.2 } else { 1 }, in_sight)
 }
 
 fn Scene.step_ducks(edit self, job: Job) {

@@ -9,7 +9,7 @@ import ../rules/machine { Machine, Order }
 import ../rules/pose { Pose }
 import ../rules/steering { drive_to, reverse_to }
 import ./gravel { next_push }
-import ./route { Route, mouth_x, survey }
+import ./route { Route, mouth_x, plan_route }
 
 pub type Task = backing | lining_up(Vec2) | pushing | towing | clearing_yard | beaten
 
@@ -55,7 +55,7 @@ fn Foreman.plan(edit self, job: Job, machine: Machine) -> Route? {
   wreck = try wrecks.min_by(other => (job.fleet.hooked != other.id, other.pose.at.x))
   if @planned_for != (machine.id, wreck.id) {
     obstacles = wrecks.filter(other => other.id != wreck.id).map(other => other.pose.at)
-    @route = survey(job.earth, wreck.pose.at, obstacles)
+    @route = plan_route(job.earth, wreck.pose.at, obstacles)
     @planned_for = (machine.id, wreck.id)
     usual: Task = if job.fleet.hooked is none { :backing } else { :towing }
     @begin(if wreck.pose.at.x < shore { :clearing_yard } else { usual })

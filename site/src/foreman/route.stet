@@ -21,7 +21,7 @@ pub fn Route.point_at(self, x: F32) -> Vec2 {
 
 // Tries a fan of curves, and picks the one that needs the least fill. So it makes use of islands
 // and of any causeway that's already there, and it skirts deep pools and the `obstacles`.
-pub fn survey(earth: Earth, wreck: Vec2, obstacles: [Vec2]) -> Route {
+pub fn plan_route(earth: Earth, wreck: Vec2, obstacles: [Vec2]) -> Route {
   var routes = List<Route>()
   for y in 22..=46 by 2 {
     for bend in -3..=3 {

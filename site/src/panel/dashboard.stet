@@ -112,7 +112,7 @@ view PageButtons() {
     <Toggle label="Survey" command={:survey} is_on={picture.viewing.shows_survey}>
       <Icon name={icons.layers}/>
     </Toggle>
-    <Toggle label="Zoom" command={:close_up} is_on={picture.viewing.is_close}>
+    <Toggle label="Zoom" command={:zoom} is_on={picture.viewing.is_zoomed}>
       <Icon name={icons.zoom_in}/>
     </Toggle>
     <Toggle label="Fast" command={:fast} is_on={frame_loop.is_fast}>
