@@ -12,7 +12,9 @@ canvas { position: absolute; inset: 0; width: 100%; height: 100%; touch-action: 
 .roster, .advice, .verdict { position: absolute; margin: 0; border-radius: 10px; background: var(--panel); pointer-events: none; user-select: none; }
 .roster button, .verdict button { pointer-events: auto; }
 
-.roster { top: 12px; right: 12px; width: 11.5rem; padding: 10px 12px; }
+/* Notices begin at --below-roster, so change that with the rescue list's height, here and on a phone. */
+:root { --roster-width: 11.5rem; --below-roster: 13.25rem; }
+.roster { top: 12px; right: 12px; width: var(--roster-width); padding: 10px 12px; }
 .roster h1 { margin: 0; font-size: 0.92rem; font-weight: 800; letter-spacing: 0.01em; color: var(--tight); white-space: nowrap; }
 .roster .site { display: flex; align-items: center; margin-right: -6px; }
 .roster .site p { flex: 1; margin: 0; font-size: 0.85rem; font-variant-numeric: tabular-nums; white-space: nowrap; }
@@ -61,7 +63,6 @@ canvas { position: absolute; inset: 0; width: 100%; height: 100%; touch-action: 
 .level { display: block; height: 100%; border-radius: 4px; background: var(--level); }
 .mark { position: absolute; top: -3px; bottom: -3px; width: 3px; translate: -50%; background: white; outline: 1px solid #1b1915; }
 
-
 /* A dialog opens scrolled to its first control, so the help's one button stays in view. */
 .help { width: 36rem; padding-bottom: 0; }
 .help footer { position: sticky; bottom: 0; margin-top: 0; padding-block: 12px 16px; background: inherit; }
@@ -78,7 +79,7 @@ canvas { position: absolute; inset: 0; width: 100%; height: 100%; touch-action: 
 .logbook > footer { display: flex; flex-wrap: wrap; align-items: center; justify-content: space-between; }
 
 /* A notice goes under the rescue list, whose height doesn't depend on what the advice says. */
-.toasts { --toasts-inset: 13.25rem 12px auto auto; }
+.toasts { --toasts-inset: var(--below-roster) 12px auto auto; }
 
 /* A notice that can be taken back has to have a button, which has no use here. */
 .toast :is(button:not([aria-label]), kbd) { display: none; }
@@ -94,16 +95,19 @@ canvas { position: absolute; inset: 0; width: 100%; height: 100%; touch-action: 
 
 /* In a short window the rescue list has the right-hand side, and the messages share the rest. */
 @media (width > 560px) and (height < 600px) {
+  /* Any higher than --below-bays, a notice would cover the machines in their bays. */
+  :root { --beside-roster: calc(var(--roster-width) + 12px); --below-bays: 3rem; }
   .roster { top: 6px; right: 6px; padding-block: 6px; }
-  .advice { inset: auto calc(11.5rem + 12px) 6px 6px; translate: none; max-width: calc(100% - 11.5rem - 18px); margin-inline: auto; padding: 4px 10px; font-size: 0.82rem; line-height: 1.3; }
-  /* Any higher, a notice would cover the machines in their bays. */
-  .toasts { --toasts-inset: 3rem calc(11.5rem + 12px) auto auto; width: fit-content; max-width: 21rem; }
+  .advice { inset: auto var(--beside-roster) 6px 6px; translate: none; max-width: calc(100% - var(--beside-roster) - 6px); margin-inline: auto; padding: 4px 10px; font-size: 0.82rem; line-height: 1.3; }
+  .toasts { --toasts-inset: var(--below-bays) var(--beside-roster) auto auto; width: fit-content; max-width: 21rem; }
   .toast { padding-block: 4px; font-size: 0.82rem; }
   .dashboard { gap: 4px 8px; padding: 4px 8px; }
   .dashboard .toggles { --gap: 0px; }
 }
 
 @media (max-width: 560px) {
+  /* The list is a shallow band here. Any lower, a notice would cover the advice or the machines in their bays. */
+  :root { --below-roster: 7rem; }
   .roster { left: 12px; width: auto; display: flex; flex-wrap: wrap; justify-content: space-between; align-items: center; padding: 4px 12px 8px; }
   .roster ul { display: grid; grid-template-columns: 1fr 1fr; gap: 0 18px; width: 100%; font-size: 0.78rem; }
   .roster .scorecard { display: flex; flex-wrap: wrap; column-gap: 8px; justify-content: space-between; width: 100%; margin: 0; padding: 0; border: 0; font-size: 0.78rem; }
@@ -113,6 +117,4 @@ canvas { position: absolute; inset: 0; width: 100%; height: 100%; touch-action: 
   .logbook nav button { min-width: 1.75rem; padding-inline: 4px; }
   .dashboard { justify-content: center; }
   .gauge { flex-flow: column; align-items: start; line-height: 1.2; }
-  /* Any lower, a notice would cover the advice or the machines in their bays. */
-  .toasts { --toasts-inset: 7rem 12px auto auto; }
 }
