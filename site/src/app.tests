@@ -1,12 +1,14 @@
 import shading { vec2 }
 import test_tabs { BoundingBox, BrowserTab, becomes_true, css, open_tab, role, wait }
 import ./draw/ducks { Family }
-import ./in_view { job_in, settled_picture }
-import ./looking {
-  brightness, color_at, colors_along, colors_in, draw, is_blue, is_clay, is_gray, is_green,
-  is_inside, space_between, is_red, is_streaked, is_water, is_yellow, open_site, point_at,
-  shows_dashes, shows_faint_dashes, shows_near,
+import ./helpers/following { settled_picture }
+import ./helpers/looking {
+  brightness, color_at, colors_along, colors_in, draw, is_blue, is_clay, is_gray, is_green, is_red,
+  is_streaked, is_water, is_yellow, shows_dashes, shows_faint_dashes, shows_near,
 }
+import ./helpers/measuring { is_inside, space_between }
+import ./helpers/playing { open_site, point_at }
+import ./helpers/reading { job_in }
 import ./rules/job { Job }
 import ./rules/layout { Layout }
 import ./rules/yard { bay }

@@ -1,7 +1,10 @@
 // The question that's asked before the player's site is thrown away.
 import shading { vec2 }
 import test_tabs { BoundingBox, BrowserTab, becomes_true, css, wait }
-import ./looking { colors_along, draw, is_gray, is_inside, is_on, open_site, point_at, shown_site }
+import ./helpers/looking { colors_along, draw, is_gray }
+import ./helpers/measuring { is_inside }
+import ./helpers/playing { open_site, point_at }
+import ./helpers/reading { is_on, shown_site }
 
 with test_tabs
 

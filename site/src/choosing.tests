@@ -1,6 +1,8 @@
 // Finding a site in the logbook, and choosing it.
-import test_tabs { BoundingBox, BrowserTab, becomes_true, css, open_tab, role, wait }
-import ./looking { expect_apart, hold, is_inside, is_on, open_site, shown_site }
+import test_tabs { BoundingBox, BrowserTab, becomes_true, css, wait }
+import ./helpers/measuring { expect_apart, is_inside }
+import ./helpers/playing { hold, open_site }
+import ./helpers/reading { is_on, shown_site }
 
 with test_tabs
 

@@ -1,8 +1,9 @@
 // Buttons under one finger, while another is on the screen.
 import shading { Vec2, vec2 }
 import test_tabs { BrowserTab, css, wait }
-import ./looking { finger_at, is_on, open_site, shown_site, slide_finger_to }
-import ./sample_jobs { nearly_won, saved, taken_over }
+import ./helpers/playing { finger_at, open_site, slide_finger_to }
+import ./helpers/reading { is_on, shown_site }
+import ./helpers/sample_jobs { nearly_won, saved, taken_over }
 import ./saved_job { read_job }
 
 with test_tabs

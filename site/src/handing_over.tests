@@ -1,6 +1,7 @@
 // What the foreman does with a site on the page, once he has won it or given up.
 import test_tabs { BrowserTab, becomes_true, css, role, wait }
-import ./looking { is_on, open_site, shown_site }
+import ./helpers/playing { open_site }
+import ./helpers/reading { is_on, shown_site }
 
 with test_tabs
 

@@ -1,15 +1,17 @@
 // The machines show whole in the picture, whatever the window's size.
 import json
-import shading { Vec2, vec2 }
+import shading { vec2 }
 import test_tabs { BrowserTab, TestColor, css, wait }
 import ./controls { Controls }
-import ./draw/camera { Pixels, Screen, View, due_to_show }
 import ./draw/scene { Scene, Viewing }
 import ./game { Game }
-import ./looking { draw, hold, is_blue, is_red, is_yellow, open_site, shown_site }
+import ./helpers/following { Picture, screen_of, settled_picture }
+import ./helpers/looking { draw, is_blue, is_red, is_yellow }
+import ./helpers/playing { hold, open_site }
+import ./helpers/reading { job_in, shown_site }
+import ./helpers/sample_jobs { saved, with_value }
+import ./helpers/screen { due_to_show }
 import ./rules/job { Job }
-import ./sample_jobs { saved, with_value }
-import ./saved_job { read_job }
 
 with test_tabs
 
@@ -51,37 +53,6 @@ test "on a phone, Gus doesn't back up under the advice" {
   wait(1800ms)
   zoomed = Viewing { is_zoomed: true }
   settled_picture(tab, job, viewing: zoomed).expect_machines(job, viewing: zoomed)
-}
-
-fn measured(tab: BrowserTab, selector: Str) -> Pixels {
-  box = tab.bounding_box(css(selector))
-  Pixels { corner: vec2(F32(box.x), F32(box.y)), size: vec2(F32(box.width), F32(box.height)) }
-}
-
-fn screen_of(tab: BrowserTab) -> Screen {
-  Screen {
-    size: measured(tab, "canvas").size,
-    roster: measured(tab, ".roster"),
-    advice: measured(tab, ".advice"),
-  }
-}
-
-// A tab can't be asked where its camera is. So a test works that out from the page's panels, and
-// then looks for paint where the machines should be.
-pub data Picture { tab: BrowserTab, screen: Screen, view: View }
-
-pub fn settled_picture(tab: BrowserTab, job: Job, viewing: Viewing = Viewing {}) -> Picture {
-  var scene = Scene(job)
-  screen = screen_of(tab)
-  for _ in 0..180 { scene.look_at(job, viewing, screen.stage()) }
-  Picture { tab, screen, view: scene.camera.view(screen.size) }
-}
-
-pub fn Picture.pixel_of(self, place: Vec2) -> Vec2 { @screen.pixel_of(@view, place) }
-
-pub fn Picture.color_at(self, place: Vec2) -> TestColor {
-  pixel = @pixel_of(place)
-  @tab.color_at(css("canvas"), F64(pixel.x), F64(pixel.y))
 }
 
 fn is_paint_of(id: Int, color: TestColor) -> Bool {
@@ -150,13 +121,6 @@ test "in a large window, site 1 begins with the site filling the picture" {
   picture.expect_machines(Job(1))
   expect (picture.pixel_of(vec2(104, 0)) - vec2(1280, 0)).length() < 0.5
   expect picture.pixel_of(vec2(0, 0)).length() < 0.5
-}
-
-// Hiding a tab saves its job.
-pub fn job_in(tab: BrowserTab) -> Job {
-  tab.hide()
-  tab.show()
-  read_job(tab.stored(:local, "job") else "")?.progress.job else panic("the site is the player's")
 }
 
 test "with Zoom on, Gus shows whole in each corner of the yard" {

@@ -1,7 +1,7 @@
 // How the page takes the player's keys and pointers.
 import shading { vec2 }
 import test_tabs { BrowserTab, css, open_tab, wait }
-import ./looking { finger_at, open_site, point_at }
+import ./helpers/playing { finger_at, open_site, point_at }
 
 with test_tabs
 

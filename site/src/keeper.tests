@@ -2,12 +2,12 @@
 import shading { vec2 }
 import test_tabs { BrowserTab, becomes_true, css, open_tab, role, wait }
 import ./controls { Controls }
-import ./looking {
-  color_at, draw, hold, is_gray, is_green, is_on, is_yellow, open_site, point_at, shown_site,
-  shows_near,
-}
 import ./game { Progress }
-import ./sample_jobs { saved, taken_over, towing_in_the_rain }
+import ./helpers/looking { color_at, draw, is_gray, is_green, is_yellow, shows_near }
+import ./helpers/playing { hold, open_site, point_at }
+import ./helpers/reading { is_on, shown_site }
+import ./helpers/sample_jobs { saved, taken_over, towing_in_the_rain }
+import ./saved_job { read_job }
 
 with test_tabs
 

@@ -5,7 +5,7 @@ import ./controls { Controls, Lever }
 import ./draw/camera { Stage }
 import ./draw/scene { Scene, Viewing }
 import ./game { Game }
-import ./referee { expect_fair_ground, expect_fair_moves }
+import ./helpers/referee { expect_fair_ground, expect_fair_moves }
 import ./rules/fleet { Fleet }
 import ./rules/grid { ticks_a_second }
 import ./rules/job { Job }

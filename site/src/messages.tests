@@ -2,8 +2,10 @@
 import random
 import test_tabs { BrowserTab, becomes_true, css, wait }
 import ./game { Game }
-import ./looking { expect_apart, open_site, shown_site }
-import ./sample_jobs { saved, with_value }
+import ./helpers/measuring { expect_apart }
+import ./helpers/playing { open_site }
+import ./helpers/reading { shown_site }
+import ./helpers/sample_jobs { saved, with_value }
 
 with test_tabs
 

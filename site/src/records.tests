@@ -4,8 +4,10 @@ import json
 import shading { vec2 }
 import test_tabs { BrowserTab, becomes_true, css, wait }
 import ./game { Game }
-import ./looking { expect_apart, hold, is_on, open_site, point_at, shown_site }
-import ./sample_jobs {
+import ./helpers/measuring { expect_apart }
+import ./helpers/playing { hold, open_site, point_at }
+import ./helpers/reading { is_on, shown_site }
+import ./helpers/sample_jobs {
   nearly_won, saved, taken_over, to_be_won, towing_in_the_rain, with_machine_east_of,
   with_more_gravel, with_value,
 }

@@ -4,9 +4,9 @@ import ./controls { Controls, Lever }
 import ./draw/camera { Stage }
 import ./draw/scene { Scene, Viewing }
 import ./game { Game }
-import ./referee { expect_fair_moves }
+import ./helpers/referee { expect_fair_moves }
 import ./rules/machine { BladeSetting }
-import ./sample_jobs {
+import ./helpers/sample_jobs {
   saved, taken_over, towing_in_the_rain, with_machine_east_of, with_more_gravel, with_value,
 }
 

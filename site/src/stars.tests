@@ -1,6 +1,6 @@
 // The figures, the targets and the stars, as the page shows them.
 import test_tabs { BrowserTab, becomes_true, css, open_tab, wait }
-import ./looking { open_site }
+import ./helpers/playing { open_site }
 
 with test_tabs
 

@@ -2,7 +2,8 @@
 import random
 import shading { vec2 }
 import test_tabs { BrowserTab, becomes_true, css, open_tab, wait }
-import ./looking { open_site, point_at, shown_site }
+import ./helpers/playing { open_site, point_at }
+import ./helpers/reading { shown_site }
 import ./rules/machine { BladeSetting }
 import ./saved_job { read_job }
 

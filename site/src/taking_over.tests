@@ -4,12 +4,12 @@ import shading { vec2 }
 import test_tabs { BrowserTab, becomes_true, css, open_tab, role, wait }
 import ./controls { Controls }
 import ./game { Game, Progress }
-import ./looking {
-  color_at, draw, expect_apart, finger_at, hold, is_gray, is_green, is_on, is_yellow, open_site,
-  shown_site, shows_near,
-}
+import ./helpers/looking { color_at, draw, is_gray, is_green, is_yellow, shows_near }
+import ./helpers/measuring { expect_apart }
+import ./helpers/playing { finger_at, hold, open_site }
+import ./helpers/reading { is_on, shown_site }
+import ./helpers/sample_jobs { nearly_won, to_be_won, with_value }
 import ./rules/yard { bay }
-import ./sample_jobs { nearly_won, to_be_won, with_value }
 import ./saved_job { read_job }
 
 with test_tabs

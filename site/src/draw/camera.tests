@@ -1,22 +1,10 @@
 import random { Rng }
 import ../controls { Controls }
 import ../game { Game }
-import ../rules/job { Job }
+import ../helpers/screen { Pixels, Screen, due_to_show }
 import ../rules/pose { Pose }
 import ./dozer { outline_of }
 import ./scene { Scene, Viewing }
-
-// A box in the window, in pixels.
-pub data Pixels { corner: Vec2, size: Vec2 }
-
-// The picture's size, and the panels that lie over it.
-pub data Screen { size: Vec2, roster: Pixels, advice: Pixels }
-
-pub fn Screen.stage(self) -> Stage {
-  strip = Bounds { low: vec2(0, @advice.corner.y / @size.y), high: vec2(1, 1) }
-  roster = Bounds { low: @roster.corner / @size, high: (@roster.corner + @roster.size) / @size }
-  Stage { window: @size, panels: [roster, strip] }
-}
 
 // These are the page's three layouts, with advice of any size that it may have.
 fn any_screen(edit rng: Rng) -> Screen {
@@ -40,35 +28,6 @@ fn any_screen(edit rng: Rng) -> Screen {
     roster,
     advice: Pixels { corner: vec2((space - words.x) / 2, size.y - 12 - words.y), size: words },
   }
-}
-
-// Where a place on the site is in the window. This goes by where a pointer would lead.
-pub fn Screen.pixel_of(self, view: View, place: Vec2) -> Vec2 {
-  origin = view.place_at(vec2(0, 0))
-  (across, down) = (view.place_at(vec2(1, 0)) - origin, view.place_at(vec2(0, 1)) - origin)
-  vec2(
-    (place - origin).dot(across) / across.length_squared(),
-    (place - origin).dot(down) / down.length_squared(),
-  ).times(@size)
-}
-
-fn Pixels.has(self, pixel: Vec2) -> Bool {
-  @corner.x <= pixel.x <= @corner.x + @size.x and @corner.y <= pixel.y <= @corner.y + @size.y
-}
-
-// This tries points all over the machine, from its tail to the tips of its blade.
-pub fn Screen.shows_whole(self, view: View, pose: Pose) -> Bool {
-  every k in 0..25 {
-    pixel = @pixel_of(view, pose.place(vec2(F32(k % 5) * 1.85 - 3.25, F32(k / 5 - 2) * 1.68)))
-    Pixels { corner: Vec2.zero(), size: @size }.has(pixel)
-      and not (@roster.has(pixel) or @advice.has(pixel))
-  }
-}
-
-// The driven machine comes first.
-pub fn due_to_show(job: Job, viewing: Viewing) -> List<Pose> {
-  driven = [job.fleet.driven()?.pose].filter_map(it => it)
-  if viewing.is_zoomed { driven } else { driven + job.fleet.rescue_list().map(it => it.pose) }
 }
 
 // Half of these are against a fence.

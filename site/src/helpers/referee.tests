@@ -1,9 +1,9 @@
 // Watches a tick for what the claims leave out. It has its own geometry, in F64s, since no proof
 // here knows what a sine is.
-import ./rules/cell { Soil }
-import ./rules/fleet { Fleet }
-import ./rules/job { Job }
-import ./rules/machine { Machine }
+import ../rules/cell { Soil }
+import ../rules/fleet { Fleet }
+import ../rules/job { Job }
+import ../rules/machine { Machine }
 
 // Rounding to F32s shifts a place by less than this.
 const slack = 0.0001

@@ -1,11 +1,11 @@
 // Jobs for tests to save, damage and bring back.
 import json
-import ./controls { Controls }
-import ./game { Game }
-import ./rules/grid { cell_count, center_of, columns }
-import ./rules/layout { SiteNumber }
-import ./saved_job { SavedJob }
-import ./score { gravel_laid }
+import ../controls { Controls }
+import ../game { Game }
+import ../rules/grid { cell_count, center_of, columns }
+import ../rules/layout { SiteNumber }
+import ../saved_job { SavedJob }
+import ../score { gravel_laid }
 
 // The foreman works until he's this far, and then the player goes on with his job, however early.
 pub fn taken_over(site: SiteNumber, is_far_enough: fn(Game) -> Bool) -> Game {
