@@ -1,14 +1,14 @@
 import shading { vec2 }
-import test_tabs { BoundingBox, BrowserTab, becomes_true, css, open_tab, role, wait }
+import test_tabs { BrowserTab, becomes_true, css, open_tab, role, wait }
 import ./draw/ducks { Family }
 import ./helpers/following { settled_picture }
 import ./helpers/looking {
   brightness, color_at, colors_along, colors_in, draw, is_blue, is_clay, is_gray, is_green, is_red,
   is_streaked, is_water, is_yellow, shows_dashes, shows_faint_dashes, shows_near,
 }
-import ./helpers/measuring { is_inside, space_between }
-import ./helpers/playing { open_site, point_at }
-import ./helpers/reading { job_in }
+import ./helpers/measuring { is_inside, space_between, window_of }
+import ./helpers/playing { open_site, point_at, sink_the_rest }
+import ./helpers/reading { blade_gauge, is_on, players_job, shown_site }
 import ./rules/job { Job }
 import ./rules/layout { Layout }
 import ./rules/yard { bay }
@@ -87,7 +87,7 @@ test "a machine that's driven at a parked one is drawn stopped beside it" {
   draw(tab)
 
   // A corner of its blade is over the fence, so the picture has moved to show that.
-  picture = settled_picture(tab, job_in(tab))
+  picture = settled_picture(tab, players_job(tab))
   expect any k in 0..15 { is_yellow(picture.color_at(vec2(11 + F32(k) / 3, 3.7))) }
   expect is_blue(picture.color_at(bay(2).place(vec2(0.8, -0.3))))
 }
@@ -309,27 +309,27 @@ test "the panels follow a rescue, and then offer the next site" {
   expect tab.texts(css("h2")) == ["Rescued in 1:04"]
 
   tab.click("Next site")
-  expect tab.texts(css(".site p")) == ["Site 2 · 0:00"]
+  expect shown_site(tab) == "Site 2 · 0:00"
 }
 
 test "the gauges show the ground, the grip and the load" {
   set_time_limit(8m)
   tab = open_site()
   tab.press("3")
-  expect tab.attribute("Dig", "aria-pressed") == "true"
-  expect tab.attribute("Foreman", "aria-pressed") == "false"
+  expect is_on(tab, "Dig")
+  expect not is_on(tab, "Foreman")
   expect tab.texts(css(".gauge"))
     == ["Ground bears 40.4 t", "Tracks grip 14.0 t", "On the blade 0.0 m³"]
 
   tab.key_down("w")
   wait(2s)
-  expect tab.texts(css(".gauge"))[2] == "On the blade 2.5 m³"
+  expect blade_gauge(tab) == "On the blade 2.5 m³"
 }
 
 // Each number is clear of its name, and much nearer to that than to anything of another gauge's.
 fn expect_plain_gauges(tab: BrowserTab, width: Int, height: Int) {
   tab.resize(width, height)
-  window = BoundingBox { x: 0.0, y: 0.0, width: F64(width), height: F64(height) }
+  window = window_of(width, height)
   gauges = tab.bounding_boxes(css(".gauge"))
   names = tab.bounding_boxes(css(".gauge dt"))
   numbers = tab.bounding_boxes(css(".gauge dd:not(.bar)"))
@@ -372,13 +372,8 @@ test "sinking every machine ends the job, and it can be tried again" {
   // The next machine waits for a fresh press, or it would follow the last one in.
   wait(4s)
   expect tab.texts(css(".roster li")) == ["Mabel stuck", "Gus stuck", "Dot at work", "Otto spare"]
-  for stuck in 3..=4 {
-    tab.pointer_up()
-    tab.pointer_down()
-    expect becomes_true(10s, () => tab.count(css("li.sunk")) == stuck)
-  }
-
   tab.pointer_up()
+  sink_the_rest(tab)
   expect tab.is_visible("The bog has all four")
   expect tab.texts(role(:status)) == ["There's nobody left to send."]
   tab.click("Try again")
@@ -391,11 +386,11 @@ test "the game waits while the help is open" {
   tab.press("?")
   wait(3s)
   expect tab.has_text(role(:dialog), "Hook or unhook the chain")
-  expect tab.texts(css(".site p")) == ["Site 1 · 0:00"]
+  expect shown_site(tab) == "Site 1 · 0:00"
 
   tab.click("Back to the site")
   wait(2500ms)
-  expect tab.texts(css(".site p")) == ["Site 1 · 0:02"]
+  expect shown_site(tab) == "Site 1 · 0:02"
 }
 
 // Whether a part of the help can be read without scrolling.
@@ -466,13 +461,7 @@ fn open_lost_site() -> BrowserTab {
   tab = open_site()
   tab.click("Fast")
   tab.click("Raise")
-  point_at(tab, vec2(60, 56))
-  for stuck in 2..=4 {
-    tab.pointer_down()
-    expect becomes_true(10s, () => tab.count(css("li.sunk")) == stuck)
-    tab.pointer_up()
-  }
-
+  sink_the_rest(tab)
   tab
 }
 

@@ -1,10 +1,10 @@
 // The question that's asked before the player's site is thrown away.
 import shading { vec2 }
-import test_tabs { BoundingBox, BrowserTab, becomes_true, css, wait }
+import test_tabs { BrowserTab, becomes_true, css, wait }
 import ./helpers/looking { colors_along, draw, is_gray }
-import ./helpers/measuring { is_inside }
+import ./helpers/measuring { is_inside, window_of }
 import ./helpers/playing { open_site, point_at }
-import ./helpers/reading { is_on, shown_site }
+import ./helpers/reading { expect_to_stand_still, is_on, shown_site }
 
 with test_tabs
 
@@ -21,7 +21,7 @@ test "one click doesn't throw away the player's site" {
     tab.press("shift+n"),
     tab.press("shift+r"),
   )
-  expect tab.texts(css(".site p")) == ["Site 1 · 0:03"]
+  expect shown_site(tab) == "Site 1 · 0:03"
   expect tab.texts(css(".question p"))
     == ["You'd lose your causeway, and all 0:03 of the work on site 1."]
 }
@@ -134,7 +134,6 @@ test "no other key does anything while it's asked" {
   }
 }
 
-// A digging blade fills in two seconds, if the machine goes ahead.
 test "the question lets go of keys and pointers" {
   set_time_limit(8m)
   tab = open_site()
@@ -146,8 +145,7 @@ test "the question lets go of keys and pointers" {
   tab.key_down("w")
   tab.press("escape")
   tab.key_repeat("w")
-  wait(2s)
-  expect tab.texts(css(".gauge"))[2] == "On the blade 0.0 m³"
+  expect_to_stand_still(tab)
 }
 
 test "nothing is asked once the job is won" {
@@ -172,7 +170,7 @@ test "the question and both of its buttons show whole, in any window" {
   for (width, height) in [(360, 640), (640, 360), (320, 480), (1920, 1080)] {
     tab.resize(width, height)
     question = tab.bounding_box(css(".question"))
-    window = BoundingBox { x: 0.0, y: 0.0, width: F64(width), height: F64(height) }
+    window = window_of(width, height)
     parts = tab.bounding_boxes(css(".question :is(h2, p, button)"))
     expect is_inside(question, window) and not tab.overflows_horizontally(css(".question"))
     expect parts.size == 4 and parts.all(part => is_inside(part, question))

@@ -1,8 +1,8 @@
 // Finding a site in the logbook, and choosing it.
-import test_tabs { BoundingBox, BrowserTab, becomes_true, css, wait }
-import ./helpers/measuring { expect_apart, is_inside }
-import ./helpers/playing { hold, open_site }
-import ./helpers/reading { is_on, shown_site }
+import test_tabs { BrowserTab, becomes_true, css, wait }
+import ./helpers/measuring { expect_apart, is_inside, window_of }
+import ./helpers/playing { hold_key, open_site }
+import ./helpers/reading { expect_to_stand_still, is_on, shown_site }
 
 with test_tabs
 
@@ -14,7 +14,7 @@ test "the logbook opens at the present site, the game waits, and choosing asks f
   set_time_limit(8m)
   tab = open_site()
   for _ in 1..14 { tab.press("shift+n") }
-  hold(tab, "up", 1s)
+  hold_key(tab, "up", 1s)
   tab.press("f")
   wait(1500ms)
   tab.press("l")
@@ -42,7 +42,7 @@ test "the present site can be chosen too, which starts a job that isn't aided" {
   tab.click(entry(1))
   expect shown_site(tab) == "Site 1 · 0:00" and not is_on(tab, "Foreman")
 
-  hold(tab, "up", 1500ms)
+  hold_key(tab, "up", 1500ms)
   expect shown_site(tab) == "Site 1 · 0:01" and tab.count(css(".no-stars")) == 0
 }
 
@@ -93,8 +93,7 @@ test "opening it lets go of the keys" {
   tab.key_down("up")
   tab.press("l")
   tab.click("Close")
-  wait(2s)
-  expect tab.texts(css(".gauge"))[2] == "On the blade 0.0 m³"
+  expect_to_stand_still(tab)
 }
 
 test "on a phone, every site on its page shows whole, and can be tapped" {
@@ -104,8 +103,7 @@ test "on a phone, every site on its page shows whole, and can be tapped" {
   for site in 1..=12 {
     tab.tap("Logbook")
     wait(500ms)
-    window = BoundingBox { x: 0.0, y: 0.0, width: 360.0, height: 640.0 }
-    expect is_inside(tab.bounding_box(css(".logbook")), window)
+    expect is_inside(tab.bounding_box(css(".logbook")), window_of(360, 640))
     expect_apart(tab, ".logbook", ".logbook :is(h2, .total, button)")
     tab.tap(entry(site))
     expect shown_site(tab) == "Site {site} · 0:00"

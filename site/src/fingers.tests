@@ -1,10 +1,9 @@
 // Buttons under one finger, while another is on the screen.
-import shading { Vec2, vec2 }
+import shading { vec2 }
 import test_tabs { BrowserTab, css, wait }
 import ./helpers/playing { finger_at, open_site, slide_finger_to }
-import ./helpers/reading { is_on, shown_site }
+import ./helpers/reading { expect_to_stand_still, is_on, place_of_gus, shown_site }
 import ./helpers/sample_jobs { nearly_won, saved, taken_over }
-import ./saved_job { read_job }
 
 with test_tabs
 
@@ -16,13 +15,6 @@ fn put_finger_on(tab: BrowserTab, button: Str, finger: Int = 2) {
 fn tap_with_second_finger(tab: BrowserTab, button: Str) {
   put_finger_on(tab, button)
   tab.finger_up(finger: 2)
-}
-
-// Hiding a tab saves its job.
-fn gus_in(tab: BrowserTab) -> Vec2 {
-  tab.hide()
-  job = read_job(tab.stored(:local, "job") else "")?.progress.job else panic("it was saved")
-  job.fleet.machines[1].pose.at
 }
 
 test "a second finger works the chain, the blade and the survey, while the first drives" {
@@ -37,7 +29,7 @@ test "a second finger works the chain, the blade and the survey, while the first
   expect is_on(tab, "Raise") and is_on(tab, "Survey")
 
   wait(4s)
-  expect (gus_in(tab) - goal).length() < 2
+  expect (place_of_gus(tab) - goal).length() < 2
 }
 
 // The buttons that show, and which of them are on.
@@ -141,15 +133,13 @@ test "the driving finger can move while another is on a button, whichever landed
   slide_finger_to(tab, vec2(12, 14))
   tab.finger_up(finger: 2)
   wait(4s)
-  expect is_on(tab, "Raise") and (gus_in(tab) - vec2(12, 14)).length() < 2
+  expect is_on(tab, "Raise") and (place_of_gus(tab) - vec2(12, 14)).length() < 2
 }
 
-// A digging blade fills in two seconds, if the machine goes ahead.
 test "a button that asks a question lets go of the first finger, as its key does" {
   set_time_limit(8m)
   tab = open_site()
   finger_at(tab, vec2(12.5, 50))
   for button in ["Dig", "Skip this site", "Keep this site"] { tap_with_second_finger(tab, button) }
-  wait(2s)
-  expect is_on(tab, "Dig") and tab.texts(css(".gauge"))[2] == "On the blade 0.0 m³"
+  expect_to_stand_still(tab)
 }

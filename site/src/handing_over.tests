@@ -1,15 +1,9 @@
 // What the foreman does with a site on the page, once he has won it or given up.
-import test_tabs { BrowserTab, becomes_true, css, role, wait }
-import ./helpers/playing { open_site }
+import test_tabs { BrowserTab, css, role, wait }
+import ./helpers/playing { let_foreman_win, open_site }
 import ./helpers/reading { is_on, shown_site }
 
 with test_tabs
-
-fn let_foreman_win(tab: BrowserTab) {
-  tab.press("x")
-  expect becomes_true(30s, () => tab.is_visible("Next site"))
-  tab.press("x")
-}
 
 test "the foreman's nine seconds after a win stand still while the logbook is open" {
   set_time_limit(8m)
@@ -51,7 +45,7 @@ test "the advice says that the foreman has handed back a site, until a reload or
   for _ in 1..344 { tab.press("shift+n") }
   for key in ["2", "f", "x"] { tab.press(key) }
   wait(11m / 3)
-  expect tab.has_text(css(".site p"), "Site 344 ") and not is_on(tab, "Foreman")
+  expect shown_site(tab).starts_with("Site 344 ") and not is_on(tab, "Foreman")
   expect_advice_without_stars(tab, given_up)
 
   tab.reload()

@@ -7,8 +7,8 @@ import ./draw/scene { Scene, Viewing }
 import ./game { Game }
 import ./helpers/following { Picture, screen_of, settled_picture }
 import ./helpers/looking { draw, is_blue, is_red, is_yellow }
-import ./helpers/playing { hold, open_site }
-import ./helpers/reading { job_in, shown_site }
+import ./helpers/playing { hold_key, open_site }
+import ./helpers/reading { players_job, shown_site }
 import ./helpers/sample_jobs { saved, with_value }
 import ./helpers/screen { due_to_show }
 import ./rules/job { Job }
@@ -42,11 +42,11 @@ test "on a phone, Gus doesn't back up under the advice" {
   tab = open_site()
   tab.resize(390, 844)
   wait(31s)
-  hold(tab, "down", 3600ms)
+  hold_key(tab, "down", 3600ms)
   wait(2s)
   draw(tab)
   expect tab.has_text(css(".advice"), "it earns no stars") and not hides(tab, ".advice", is_yellow)
-  job = job_in(tab)
+  job = players_job(tab)
   settled_picture(tab, job).expect_machines(job)
 
   tab.press("z")
@@ -134,7 +134,8 @@ test "with Zoom on, Gus shows whole in each corner of the yard" {
     tab.reload()
     tab.press("z")
     wait(1800ms)
-    settled_picture(tab, job_in(tab), viewing: zoomed).expect_machines(job_in(tab), viewing: zoomed)
+    settled_picture(tab, players_job(tab), viewing: zoomed)
+      .expect_machines(players_job(tab), viewing: zoomed)
   }
 }
 
@@ -149,7 +150,7 @@ test "where the picture is drawn smaller, a held finger still leads to the place
   tab.finger_down(css("canvas"), F64(finger.x), F64(finger.y))
   wait(10s)
 
-  job = job_in(tab)
+  job = players_job(tab)
   picture = settled_picture(tab, job)
   picture.expect_machines(job)
   gus = job.fleet.machines[1].pose.at

@@ -2,6 +2,7 @@
 import shading { vec2 }
 import test_tabs { BrowserTab, css, open_tab, wait }
 import ./helpers/playing { finger_at, open_site, point_at }
+import ./helpers/reading { expect_to_drive, expect_to_stand_still, is_on }
 
 with test_tabs
 
@@ -10,37 +11,35 @@ test "a tap that's over between two frames takes over from the foreman" {
   tab = open_site()
   tab.press("up")
   wait(1s)
-  expect tab.attribute("Foreman", "aria-pressed") == "false"
+  expect not is_on(tab, "Foreman")
 }
 
 // With no GPU the game never ticks, so these can't rely on being seen by a tick.
 test "each of the machine's keys takes over at once" {
   tab = open_tab("/")
   tab.press(each("up", "down", "left", "right", "w", "a", "s", "d", "1", "2", "3", "c"))
-  expect tab.attribute("Foreman", "aria-pressed") == "false"
+  expect not is_on(tab, "Foreman")
 }
 
 test "so does a click or a touch on the ground" {
   tab = open_tab("/")
   each(tab.click(css("canvas")), tab.tap(css("canvas")))
-  expect tab.attribute("Foreman", "aria-pressed") == "false"
+  expect not is_on(tab, "Foreman")
 }
 
 test "no other key does" {
   tab = open_tab("/")
   tab.press(each("g", "z", "x", "q", "shift+r", "shift+n", "ctrl+s", "alt+left"))
-  expect tab.attribute("Foreman", "aria-pressed") == "true"
+  expect is_on(tab, "Foreman")
 }
 
-// A digging blade fills in two seconds, if the machine goes ahead.
 test "a key that's held goes on driving when another for the same lever is let go" {
   set_time_limit(8m)
   tab = open_site()
   tab.press("3")
   tab.key_down("up")
   tab.press("w")
-  wait(2s)
-  expect tab.texts(css(".gauge"))[2] == "On the blade 2.5 m³"
+  expect_to_drive(tab)
 }
 
 test "a finger that's held goes on leading when another brushes the ground" {
@@ -50,8 +49,7 @@ test "a finger that's held goes on leading when another brushes the ground" {
   finger_at(tab, vec2(12.5, 50), finger: 1)
   finger_at(tab, vec2(12.5, 0.8), finger: 2)
   tab.finger_up(finger: 2)
-  wait(2s)
-  expect tab.texts(css(".gauge"))[2] == "On the blade 2.5 m³"
+  expect_to_drive(tab)
 }
 
 test "a key whose release is hidden by Cmd or a context menu doesn't drive on" {
@@ -60,15 +58,14 @@ test "a key whose release is hidden by Cmd or a context menu doesn't drive on" {
   tab.press("3")
   tab.key_down("up")
   each(tab.press("meta+k"), tab.right_click(css("canvas")))
-  wait(2s)
-  expect tab.texts(css(".gauge"))[2] == "On the blade 0.0 m³"
+  expect_to_stand_still(tab)
 }
 
 type Hold = arrow | letter | mouse | finger
 type Interruption = cmd | cmd_k | menu_key | menu_on_ground | menu_on_panel
 
-// Each of these drives ahead.
-fn hold(tab: BrowserTab, way: Hold) {
+// Each of these drives ahead, until it's released.
+fn start_driving(tab: BrowserTab, way: Hold) {
   match way {
     :arrow => tab.key_down("up")
     :letter => tab.key_down("w")
@@ -107,15 +104,13 @@ test "Cmd and any context menu let go of whatever is held, until it's pressed af
   for interruption in Interruption.all {
     // A test's mouse can't click while it's held.
     if way == :mouse and interruption is :menu_on_ground | :menu_on_panel { continue }
-    hold(tab, way)
+    start_driving(tab, way)
     interrupt(tab, interruption)
     if way == :arrow { tab.key_repeat("up") }
-    wait(2s)
-    expect tab.texts(css(".gauge"))[2] == "On the blade 0.0 m³"
+    expect_to_stand_still(tab)
     release(tab, way)
   }
 
-  hold(tab, way)
-  wait(2s)
-  expect tab.texts(css(".gauge"))[2] == "On the blade 2.5 m³"
+  start_driving(tab, way)
+  expect_to_drive(tab)
 }

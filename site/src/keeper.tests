@@ -1,17 +1,13 @@
 // How the page keeps the player's job.
 import shading { vec2 }
-import test_tabs { BrowserTab, becomes_true, css, open_tab, role, wait }
+import test_tabs { becomes_true, css, open_tab, role, wait }
 import ./controls { Controls }
-import ./game { Progress }
 import ./helpers/looking { color_at, draw, is_gray, is_green, is_yellow, shows_near }
-import ./helpers/playing { hold, open_site, point_at }
-import ./helpers/reading { is_on, shown_site }
+import ./helpers/playing { hold_key, open_site, sink_one }
+import ./helpers/reading { blade_gauge, is_on, shown_site, stars_shown, stored_job }
 import ./helpers/sample_jobs { saved, taken_over, towing_in_the_rain }
-import ./saved_job { read_job }
 
 with test_tabs
-
-fn kept(tab: BrowserTab) -> Progress? { read_job(try tab.stored(:local, "job"))?.progress }
 
 const waiting = "Your job is back as you left it. Touch a control, or hand over, to go on."
 
@@ -25,16 +21,16 @@ test "a job comes back as it was, waits, and goes on exactly as it would have" {
   expect shown_site(tab) == "Site 1 · 1:25" and tab.texts(role(:status)) == [waiting]
   expect not is_on(tab, "Foreman") and is_on(tab, "Level")
   expect tab.texts(css("li.sunk")) == ["Mabel on the chain"]
-  expect tab.texts(css(".gauge"))[2] != "On the blade 0.0 m³"
+  expect blade_gauge(tab) != "On the blade 0.0 m³"
 
-  hold(tab, "down", 3s)
+  hold_key(tab, "down", 3s)
   wait(7s)
   tab.hide()
   for tick in 0..600 {
     game.step(Controls { held: if tick < 180 { [:astern] } else { [] } })
   }
 
-  expect kept(tab) == game.progress()
+  expect stored_job(tab) == game.progress()
 }
 
 test "a job that waits goes on unaided when the foreman is switched on and off between two ticks" {
@@ -104,7 +100,9 @@ test "a job is saved every five seconds or less, whoever drives the player's sit
   for second in 1..=24 {
     if second == 12 { tab.press("f") }
     wait(1s)
-    if second >= 5 { expect (kept(tab)?.worked else 0) >= (second - 5) * 60 + 1 }
+    if second >= 5 {
+      expect (stored_job(tab)?.worked else 0) >= (second - 5) * 60 + 1
+    }
   }
 }
 
@@ -112,9 +110,9 @@ test "it's saved as the page is hidden or closed" {
   tab = open_tab("/")
   other = open_tab("/")
   tab.press("3")
-  expect kept(other) is none
+  expect stored_job(other) is none
   each(tab.hide(), tab.close())
-  expect kept(other)?.blade == :digging
+  expect stored_job(other)?.blade == :digging
 }
 
 test "an aided job is still aided after a reload, and its save goes when it's won" {
@@ -123,11 +121,11 @@ test "an aided job is still aided after a reload, and its save goes when it's wo
   for key in ["2", "f", "x"] { tab.press(key) }
   wait(18s)
   tab.reload()
-  expect tab.has_text(css(".no-stars"), "it earns no stars") and kept(tab) is not none
+  expect tab.has_text(css(".no-stars"), "it earns no stars") and stored_job(tab) is not none
 
   tab.press("f")
   expect becomes_true(20s, () => tab.is_visible("Next site"))
-  expect tab.name_of(css(".verdict .stars")) == "0 stars"
+  expect stars_shown(tab) == "0 stars"
   tab.reload()
   expect tab.stored_keys(:local) == [] and shown_site(tab) == "Site 1 · 0:00"
 }
@@ -136,14 +134,11 @@ test "its save goes when it's lost" {
   set_time_limit(8m)
   tab = open_site()
   for key in ["1", "x"] { tab.press(key) }
-  point_at(tab, vec2(60, 56))
-  for stuck in 2..=4 {
-    expect stuck < 4 or kept(tab) is not none
-    tab.pointer_down()
-    expect becomes_true(10s, () => tab.count(css("li.sunk")) == stuck)
-    tab.pointer_up()
-  }
+  for _ in 0..2 { sink_one(tab) }
+  expect stored_job(tab) is not none
 
+  sink_one(tab)
+  expect tab.count(css("li.sunk")) == 4
   tab.reload()
   expect tab.stored_keys(:local) == [] and is_on(tab, "Foreman")
 }
@@ -157,7 +152,7 @@ test "the first job saved is kept, and a tab that leaves its own job doesn't dro
   first.show()
   first.press("shift+n")
   first.click("Skip it")
-  expect kept(first)?.blade == :digging
+  expect stored_job(first)?.blade == :digging
 }
 
 test "a tab whose job is still waiting doesn't save it over what another has done since" {
@@ -168,7 +163,7 @@ test "a tab whose job is still waiting doesn't save it over what another has don
   first.press("3")
   first.hide()
   second.close()
-  expect kept(first)?.blade == :digging
+  expect stored_job(first)?.blade == :digging
 }
 
 test "a job that can't be read is dropped with a notice" {

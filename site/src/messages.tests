@@ -4,7 +4,7 @@ import test_tabs { BrowserTab, becomes_true, css, wait }
 import ./game { Game }
 import ./helpers/measuring { expect_apart }
 import ./helpers/playing { open_site }
-import ./helpers/reading { shown_site }
+import ./helpers/reading { fresh_start, is_on, shown_site }
 import ./helpers/sample_jobs { saved, with_value }
 
 with test_tabs
@@ -73,8 +73,7 @@ test "whatever is pressed, the page never says both that a job can earn stars an
     wait(200ms)
     if tab.has_text(css("main"), "This job can earn stars") {
       times_said += 1
-      expect tab.count(css(".no-stars")) == 0
-        and tab.attribute("Foreman", "aria-pressed") == "false"
+      expect tab.count(css(".no-stars")) == 0 and not is_on(tab, "Foreman")
     }
   }
 
@@ -87,7 +86,7 @@ test "the notice that a job can earn stars goes once the foreman drives it" {
   wait(10s)
   tab.press("2")
   wait(300ms)
-  expect tab.texts(css(".toast")) == ["A fresh start. This job can earn stars. ×"]
+  expect tab.texts(css(".toast")) == ["{fresh_start} ×"]
 
   tab.press("f")
   wait(500ms)
@@ -105,7 +104,7 @@ test "the notice that a job can earn stars outlasts a skip, and goes after its f
   expect tab.count(css("dialog")) == 0
   wait(3800ms)
   expect shown_site(tab) == "Site 2 · 0:03"
-  expect tab.texts(css(".toast")) == ["A fresh start. This job can earn stars. ×"]
+  expect tab.texts(css(".toast")) == ["{fresh_start} ×"]
   wait(700ms)
   expect tab.count(css(".toast")) == 0
 }

@@ -5,8 +5,8 @@ import shading { vec2 }
 import test_tabs { BrowserTab, becomes_true, css, wait }
 import ./game { Game }
 import ./helpers/measuring { expect_apart }
-import ./helpers/playing { hold, open_site, point_at }
-import ./helpers/reading { is_on, shown_site }
+import ./helpers/playing { hold_key, open_site, point_at }
+import ./helpers/reading { is_on, notices_during, shown_site, stars_shown }
 import ./helpers/sample_jobs {
   nearly_won, saved, taken_over, to_be_won, towing_in_the_rain, with_machine_east_of,
   with_more_gravel, with_value,
@@ -17,7 +17,7 @@ with test_tabs
 fn finish(tab: BrowserTab, job: Str) {
   tab.store(:local, "job", job)
   tab.reload()
-  hold(tab, "down", 1s)
+  hold_key(tab, "down", 1s)
   expect tab.is_visible("Next site")
 }
 
@@ -41,9 +41,7 @@ fn logbook(tab: BrowserTab) -> List<Text> {
 
 // The figures, the targets, the stars, and anything more that it says.
 fn verdict(tab: BrowserTab) -> List<Text> {
-  tab.texts(css(".verdict dd"))
-    + [tab.name_of(css(".verdict .stars"))]
-    + tab.texts(css(".verdict p"))
+  tab.texts(css(".verdict dd")) + [stars_shown(tab)] + tab.texts(css(".verdict p"))
 }
 
 test "a win earns a star for each target that it meets, once it's rounded down" {
@@ -154,14 +152,8 @@ test "with the browser's storage full, there's one notice, and a win still shows
   tab = open_site(saved_job: with_value(saved(towing_in_the_rain()), "is_aided", "false"))
   tab.set_storage_full(true)
   tab.press("2")
-  var seen = List<Int>()
-  for _ in 0..60 {
-    wait(1s)
-    notices = tab.count(css(".toast"), showing: "This browser won't save")
-    if seen.last() != notices { seen.push(notices) }
-  }
-
-  hold(tab, "down", 10s)
+  seen = notices_during(tab, "This browser won't save", 60)
+  hold_key(tab, "down", 10s)
   expect seen == [0, 1, 0] and tab.count(css(".toast")) == 0
   expect verdict(tab)[2] == "2 stars" and logbook(tab)[0] == "2 stars in all"
 }
@@ -174,7 +166,7 @@ test "three tabs keep both records, and the one that only watches leaves the sav
   second.close()
   first.press("l")
   first.click(css(".logbook > ul button", showing: "Site 4"))
-  hold(first, "up", 1s)
+  hold_key(first, "up", 1s)
   first.close()
 
   third.press("x")
@@ -184,7 +176,7 @@ test "three tabs keep both records, and the one that only watches leaves the sav
     "Site 1 1:10 · 20.0 m³, 2 stars",
     "Site 2 1:30 · 17.0 m³, 3 stars",
   ]
-  expect third.has_text(css(".site p"), "Site 3 ") and logbook(third) == both
+  expect shown_site(third).starts_with("Site 3 ") and logbook(third) == both
   third.close()
 
   fresh = open_site()
@@ -196,7 +188,7 @@ test "a win counts in a tab that can't save its job, and leaves the other tab's 
   tab = open_site(saved_job: to_be_won(nearly_won(1), 70 * 60, 80_000))
   other_job = saved(Game(site: 2))
   tab.store(:local, "job", other_job)
-  hold(tab, "down", 1s)
+  hold_key(tab, "down", 1s)
   expect logbook(tab) == ["2 stars in all", "Site 1 1:10 · 20.0 m³, 2 stars"]
   expect tab.stored_keys(:local) == ["job", "record/1/70/200"]
     and tab.stored(:local, "job") == other_job

@@ -1,12 +1,9 @@
 // The figures, the targets and the stars, as the page shows them.
-import test_tabs { BrowserTab, becomes_true, css, open_tab, wait }
+import test_tabs { becomes_true, css, open_tab, wait }
 import ./helpers/playing { open_site }
+import ./helpers/reading { scorecard, shown_site, stars_shown }
 
 with test_tabs
-
-fn scorecard(tab: BrowserTab, panel: Str) -> List<Text> { tab.texts(css("{panel} .scorecard dd")) }
-
-fn stars_shown(tab: BrowserTab) -> Text { tab.name_of(css(".verdict .stars")) }
 
 test "each site shows its figures beside its targets" {
   set_time_limit(8m)
@@ -33,13 +30,13 @@ test "left alone, the foreman wins, earns no star and moves on" {
   expect tab.texts(css(".no-stars")) == ["The foreman has driven this job, so it earns no stars."]
 
   wait(4s)
-  expect tab.has_text(css(".site p"), "Site 2 ")
+  expect shown_site(tab).starts_with("Site 2 ")
   expect scorecard(tab, ".roster")[1] == "1:35 · 17.7 m³"
 
   tab.press("l")
   expect tab.texts(css(".total")) == ["0 stars in all"] and tab.stored_keys(:local) == []
   tab.reload()
-  expect tab.texts(css(".site p")) == ["Site 1 · 0:00"]
+  expect shown_site(tab) == "Site 1 · 0:00"
 }
 
 test "on the player's site, the page says at once that a job is aided, and how to start afresh" {

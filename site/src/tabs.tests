@@ -1,29 +1,14 @@
 // Several tabs, and the one saved job that they share.
 import random
 import shading { vec2 }
-import test_tabs { BrowserTab, becomes_true, css, open_tab, wait }
+import test_tabs { BrowserTab, becomes_true, open_tab, wait }
 import ./helpers/playing { open_site, point_at }
-import ./helpers/reading { shown_site }
+import ./helpers/reading { notices, notices_during, shown_site, stored_job }
 import ./rules/machine { BladeSetting }
-import ./saved_job { read_job }
 
 with test_tabs
 
-fn notices(tab: BrowserTab) -> Int {
-  tab.count(css(".toast"), showing: "Another tab's job is saved")
-}
-
-// How many of those show as the seconds pass, each time that the number changes.
-fn notices_during(tab: BrowserTab, seconds: Int) -> List<Int> {
-  var seen = List<Int>()
-  for _ in 0..seconds {
-    wait(1s)
-    count = notices(tab)
-    if seen.last() != count { seen.push(count) }
-  }
-
-  seen
-}
+const shut_out = "Another tab's job is saved"
 
 fn play_for(tab: BrowserTab, time: Duration) {
   tab.press("2")
@@ -72,13 +57,13 @@ test "an old tab that's clicked plays on without saving, and says so once" {
   forgotten.pointer_down()
   forgotten.pointer_up()
   wait(10300ms)
-  expect shown_site(forgotten) == "Site 1 · 0:10" and notices(forgotten) == 1
-  expect notices_during(forgotten, 15) == [1, 0]
+  expect shown_site(forgotten) == "Site 1 · 0:10" and notices(forgotten, shut_out) == 1
+  expect notices_during(forgotten, shut_out, 15) == [1, 0]
 
   forgotten.reload()
   expect shown_site(forgotten) == "Site 1 · 0:20"
   forgotten.press("2")
-  expect notices_during(forgotten, 5) == [0]
+  expect notices_during(forgotten, shut_out, 5) == [0]
   wait(300ms)
   forgotten.reload()
   expect shown_site(forgotten) == "Site 1 · 0:25"
@@ -97,7 +82,7 @@ test "a tab that brought a job back can't replace or drop what another has done 
 
   second.show()
   each(play_for(second, 5s), skip(second))
-  expect notices(second) == 1
+  expect notices(second, shut_out) == 1
   second.close()
   expect shown_site(open_site()) == "Site 1 · 0:21"
 }
@@ -111,18 +96,19 @@ test "a tab that can't save says so when it's seen, and saves once the other job
   first.hide()
   wait(20s)
   first.show()
-  expect becomes_true(5s, () => notices(first) == 1) and kept_work(first)?.blade == :digging
+  expect becomes_true(5s, () => notices(first, shut_out) == 1)
+    and stored_job(first)?.blade == :digging
 
   second.show()
   skip(second)
   wait(5s)
-  expect kept_work(first)?.blade == :raised and notices(first) == 0
+  expect stored_job(first)?.blade == :raised and notices(first, shut_out) == 0
 
   // Being shut out afresh is news again.
   second.reload()
   second.press("2")
   second.hide()
-  expect notices_during(first, 5).last() == 1 and kept_work(first)?.blade == :level
+  expect notices_during(first, shut_out, 5).last() == 1 and stored_job(first)?.blade == :level
 }
 
 // With no GPU a game never ticks, so this is all that tells one job from another.
@@ -184,11 +170,7 @@ test "whatever three tabs do, in any order, the saved job is the one that the ru
       }
     }
 
-    expect kept_work(tabs[k]) == model.kept?.work
+    work = stored_job(tabs[k]).map(it => Work { site: it.job.number, blade: it.blade })
+    expect work == model.kept?.work
   }
-}
-
-fn kept_work(tab: BrowserTab) -> Work? {
-  progress = (try read_job(try tab.stored(:local, "job"))).progress
-  Work { site: progress.job.number, blade: progress.blade }
 }

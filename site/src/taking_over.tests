@@ -3,32 +3,24 @@ import json
 import shading { vec2 }
 import test_tabs { BrowserTab, becomes_true, css, open_tab, role, wait }
 import ./controls { Controls }
-import ./game { Game, Progress }
+import ./game { Game }
 import ./helpers/looking { color_at, draw, is_gray, is_green, is_yellow, shows_near }
 import ./helpers/measuring { expect_apart }
-import ./helpers/playing { finger_at, hold, open_site }
-import ./helpers/reading { is_on, shown_site }
+import ./helpers/playing { finger_at, hold_key, let_foreman_win, open_site }
+import ./helpers/reading {
+  fresh_start, is_on, notices, place_of_gus, scorecard, shown_site, stars_shown,
+  stored_after_hiding,
+}
 import ./helpers/sample_jobs { nearly_won, to_be_won, with_value }
 import ./rules/yard { bay }
 import ./saved_job { read_job }
 
 with test_tabs
 
-const notice = "A fresh start. This job can earn stars."
-
-fn notices(tab: BrowserTab) -> Int { tab.count(css(".toast"), showing: notice) }
-
-fn figures(tab: BrowserTab) -> List<Text> { tab.texts(css(".roster .scorecard dd")) }
-
-// Hiding a tab saves its job, if the site is the player's.
-fn kept(tab: BrowserTab) -> Progress? {
-  tab.hide()
-  tab.show()
-  read_job(try tab.stored(:local, "job"))?.progress
-}
-
 fn expect_fresh_start(tab: BrowserTab) {
-  expect figures(tab)[0] == "0:00 · 0.0 m³" and not is_on(tab, "Foreman") and notices(tab) == 1
+  expect scorecard(tab, ".roster")[0] == "0:00 · 0.0 m³"
+    and not is_on(tab, "Foreman")
+    and notices(tab, fresh_start) == 1
   expect tab.count(css("dialog")) == 0 and tab.count(css(".no-stars")) == 0
 }
 
@@ -45,7 +37,7 @@ test "a key that's held early drives a fresh job, which earns stars and a record
   var chosen = Game()
   chosen.go_to(1, is_chosen: true)
   for _ in 0..120 { chosen.step(Controls { held: [:ahead] }) }
-  expect kept(tab) == chosen.progress()
+  expect stored_after_hiding(tab) == chosen.progress()
 
   // The rest of the work is done for the player, but the job keeps its own note of any aid.
   ending = read_job(to_be_won(nearly_won(1), 70 * 60, 60_000))?.progress else panic("it's fair")
@@ -58,9 +50,9 @@ test "a key that's held early drives a fresh job, which earns stars and a record
       "{ending.worked}",
     )
   )
-  hold(later, "down", 1s)
+  hold_key(later, "down", 1s)
   expect later.texts(css(".verdict .figures dd")) == ["1:10 · 15.0 m³"]
-  expect later.name_of(css(".verdict .stars")) == "3 stars"
+  expect stars_shown(later) == "3 stars"
   expect later.stored_keys(:local) == ["record/1/70/150"]
 }
 
@@ -88,13 +80,16 @@ test "the advice says what taking over will do, up to the last tick before 0:30 
   wait(if is_early { 90ms } else { 107ms })
   advice = tab.texts(role(:status))[0]
   if is_early {
-    expect figures(tab)[0] == "0:29 · 7.1 m³" and advice.ends_with("take over and start afresh.")
+    expect scorecard(tab, ".roster")[0] == "0:29 · 7.1 m³"
+      and advice.ends_with("take over and start afresh.")
     tab.press("2")
     expect_fresh_start(tab)
   } else {
     expect advice.ends_with("take over and go on with his job.")
     tab.press("2")
-    expect figures(tab)[0] == "0:30 · 7.1 m³" and notices(tab) == 0 and kept(tab)?.worked == 1800
+    expect scorecard(tab, ".roster")[0] == "0:30 · 7.1 m³"
+      and notices(tab, fresh_start) == 0
+      and stored_after_hiding(tab)?.worked == 1800
     expect tab.has_text(css(".no-stars"), "it earns no stars")
   }
 }
@@ -118,7 +113,7 @@ test "a blade key starts afresh as the player's site, and a reload brings that b
   tab.click("Keep this site")
   tab.reload()
   expect shown_site(tab) == "Site 1 · 0:00" and is_on(tab, "Dig") and not is_on(tab, "Foreman")
-  expect kept(tab)?.is_aided == false
+  expect stored_after_hiding(tab)?.is_aided == false
 }
 
 test "switching the foreman off starts afresh, but the site isn't the player's" {
@@ -130,7 +125,7 @@ test "switching the foreman off starts afresh, but the site isn't the player's" 
   expect is_on(tab, "Level")
 
   wait(5s)
-  expect kept(tab) is none and tab.stored_keys(:local) == []
+  expect stored_after_hiding(tab) is none and tab.stored_keys(:local) == []
   tab.press("shift+n")
   expect shown_site(tab) == "Site 2 · 0:00"
 }
@@ -138,14 +133,12 @@ test "switching the foreman off starts afresh, but the site isn't the player's" 
 test "a finger leaves the foreman's verdict be, and leads a fresh job on his next site" {
   set_time_limit(8m)
   tab = open_site()
-  tab.press("x")
-  expect becomes_true(30s, () => tab.is_visible("Next site"))
-  tab.press("x")
+  let_foreman_win(tab)
   if each(true, false) {
     finger_at(tab, vec2(12.5, 20))
     wait(1s)
-    expect tab.texts(css(".verdict h2")) == ["Rescued in 1:04"] and notices(tab) == 0
-    expect tab.name_of(css(".verdict .stars")) == "0 stars"
+    expect tab.texts(css(".verdict h2")) == ["Rescued in 1:04"] and notices(tab, fresh_start) == 0
+    expect stars_shown(tab) == "0 stars"
     return
   }
 
@@ -153,11 +146,10 @@ test "a finger leaves the foreman's verdict be, and leads a fresh job on his nex
   expect becomes_true(2s, () => shown_site(tab) == "Site 2 · 0:12")
   finger_at(tab, vec2(12.5, 20))
   expect_fresh_start(tab)
-  expect shown_site(tab) == "Site 2 · 0:00" and figures(tab)[1] == "1:35 · 17.7 m³"
+  expect shown_site(tab) == "Site 2 · 0:00" and scorecard(tab, ".roster")[1] == "1:35 · 17.7 m³"
 
   wait(4s)
-  gus = kept(tab)?.job.fleet.machines[1] else panic("the site is the player's")
-  expect (gus.pose.at - vec2(12.5, 20)).length() < 2
+  expect (place_of_gus(tab) - vec2(12.5, 20)).length() < 2
 }
 
 test "looking around isn't taking over, and a fresh start leaves the view as it was" {
@@ -165,13 +157,15 @@ test "looking around isn't taking over, and a fresh start leaves the view as it 
   tab = open_site()
   wait(5500ms)
   for key in ["g", "z", "x", "?", "down", "escape", "l", "down", "escape"] { tab.press(key) }
-  expect shown_site(tab) == "Site 1 · 0:05" and is_on(tab, "Foreman") and notices(tab) == 0
+  expect shown_site(tab) == "Site 1 · 0:05"
+    and is_on(tab, "Foreman")
+    and notices(tab, fresh_start) == 0
 
   wait(5s)
   expect shown_site(tab) == "Site 1 · 0:20"
   tab.press("c")
   expect_fresh_start(tab)
-  expect kept(tab)?.job.fleet.hooked is none and kept(tab) is not none
+  expect stored_after_hiding(tab)?.job.fleet.hooked is none and stored_after_hiding(tab) is not none
   expect is_on(tab, "Survey") and is_on(tab, "Zoom") and is_on(tab, "Fast")
 }
 
@@ -184,7 +178,7 @@ test "no key takes over behind the help, wherever Tab has left the focus" {
   for _ in 0..4 {
     for key in ["tab", "down", "2", "f"] {
       tab.press(key)
-      expect is_on(tab, "Foreman") and notices(tab) == 0
+      expect is_on(tab, "Foreman") and notices(tab, fresh_start) == 0
     }
   }
 }
@@ -194,17 +188,21 @@ test "there's no notice before his first tick, and the job can earn stars" {
   tab = open_site()
   tab.key_down("up")
   wait(1s)
-  expect notices(tab) == 0 and tab.count(css(".no-stars")) == 0 and kept(tab)?.is_aided == false
+  expect notices(tab, fresh_start) == 0
+    and tab.count(css(".no-stars")) == 0
+    and stored_after_hiding(tab)?.is_aided == false
 }
 
 test "taking back the player's own job goes on with it, however early" {
   set_time_limit(8m)
   tab = open_site()
-  hold(tab, "up", 1s)
+  hold_key(tab, "up", 1s)
   tab.press("f")
   wait(1500ms)
   tab.press(each("up", "f"))
-  expect shown_site(tab) == "Site 1 · 0:02" and not is_on(tab, "Foreman") and notices(tab) == 0
+  expect shown_site(tab) == "Site 1 · 0:02"
+    and not is_on(tab, "Foreman")
+    and notices(tab, fresh_start) == 0
   expect tab.has_text(css(".no-stars"), "it earns no stars")
 }
 
@@ -216,7 +214,7 @@ test "the notice and the advice both show whole, on a phone and in any wider win
   wait(1s)
   for width in 360..=1000 by 20 {
     tab.resize(width, 640)
-    expect notices(tab) == 1
+    expect notices(tab, fresh_start) == 1
     expect_apart(tab, "main", ".roster, .advice, .toast, .dashboard")
   }
 }

@@ -1,6 +1,6 @@
 // Opens the page, and works its keys and pointers.
-import shading { Vec2 }
-import test_tabs { BrowserTab, css, open_blank_tab, wait }
+import shading { Vec2, vec2 }
+import test_tabs { BrowserTab, becomes_true, css, open_blank_tab, wait }
 
 // The window is sized so that the whole site shows, at exactly this many pixels to a cell. That
 // leaves the machines clear of the panels, so the camera stays put. Only half as many are drawn.
@@ -28,7 +28,7 @@ pub fn open_site(
   tab
 }
 
-pub fn hold(tab: BrowserTab, key: Str, time: Duration) {
+pub fn hold_key(tab: BrowserTab, key: Str, time: Duration) {
   tab.key_down(key)
   wait(time)
   tab.key_up(key)
@@ -44,4 +44,25 @@ pub fn finger_at(tab: BrowserTab, place: Vec2, finger: Int = 1) {
 
 pub fn slide_finger_to(tab: BrowserTab, place: Vec2) {
   tab.finger_move(css("canvas"), F64(place.x) * scale, F64(place.y) * scale)
+}
+
+// Leads the driven machine into the bog, and lets go once it has sunk. This and the next need Fast
+// on, and the blade raised.
+pub fn sink_one(tab: BrowserTab) {
+  stuck = tab.count(css("li.sunk"))
+  point_at(tab, vec2(60, 56))
+  tab.pointer_down()
+  expect becomes_true(10s, () => tab.count(css("li.sunk")) == stuck + 1)
+  tab.pointer_up()
+}
+
+pub fn sink_the_rest(tab: BrowserTab) {
+  while tab.count(css("li.sunk")) < 4 { sink_one(tab) }
+}
+
+// This hurries him along with Fast, and then switches that off.
+pub fn let_foreman_win(tab: BrowserTab) {
+  tab.press("x")
+  expect becomes_true(30s, () => tab.is_visible("Next site"))
+  tab.press("x")
 }

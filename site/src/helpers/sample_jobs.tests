@@ -11,6 +11,8 @@ import ../score { gravel_laid }
 pub fn taken_over(site: SiteNumber, is_far_enough: fn(Game) -> Bool) -> Game {
   var game = Game(site: site)
   while not is_far_enough(game) { game.step(Controls {}) }
+
+  // Taking over from him before 0:30 would start afresh. A job that's brought back has no foreman.
   game = Game.bring_back(game.progress())
   game.take_over()
   game
