@@ -1,11 +1,11 @@
 // How the page keeps the player's job.
 import shading { vec2 }
 import test_tabs { becomes_true, css, open_tab, role, wait }
-import ./controls { Controls }
-import ./helpers/looking { color_at, draw, is_gray, is_green, is_yellow, shows_near }
-import ./helpers/playing { hold_key, open_site, sink_one }
-import ./helpers/reading { blade_gauge, is_on, shown_site, stars_shown, stored_job }
-import ./helpers/sample_jobs { saved, taken_over, towing_in_the_rain }
+import ../controls { Controls }
+import ../helpers/looking { color_at, draw, is_gray, is_green, is_yellow, shows_near }
+import ../helpers/playing { hold_key, open_site, sink_one }
+import ../helpers/reading { blade_gauge, is_on, shown_site, stars_shown, stored_job }
+import ../helpers/sample_jobs { saved, taken_over, towing_in_the_rain }
 
 with test_tabs
 

@@ -1,9 +1,9 @@
 // Buttons under one finger, while another is on the screen.
 import shading { vec2 }
 import test_tabs { BrowserTab, css, wait }
-import ./helpers/playing { finger_at, open_site, slide_finger_to }
-import ./helpers/reading { expect_to_stand_still, is_on, place_of_gus, shown_site }
-import ./helpers/sample_jobs { nearly_won, saved, taken_over }
+import ../helpers/playing { finger_at, open_site, slide_finger_to }
+import ../helpers/reading { expect_to_stand_still, is_on, place_of_gus, shown_site }
+import ../helpers/sample_jobs { nearly_won, saved, taken_over }
 
 with test_tabs
 

@@ -1,8 +1,8 @@
 // How the page takes the player's keys and pointers.
 import shading { vec2 }
 import test_tabs { BrowserTab, css, open_tab, wait }
-import ./helpers/playing { finger_at, open_site, point_at }
-import ./helpers/reading { expect_to_drive, expect_to_stand_still, is_on }
+import ../helpers/playing { finger_at, open_site, point_at }
+import ../helpers/reading { expect_to_drive, expect_to_stand_still, is_on }
 
 with test_tabs
 

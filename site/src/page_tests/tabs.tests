@@ -2,9 +2,9 @@
 import random
 import shading { vec2 }
 import test_tabs { BrowserTab, becomes_true, open_tab, wait }
-import ./helpers/playing { open_site, point_at }
-import ./helpers/reading { notices, notices_during, shown_site, stored_job }
-import ./rules/machine { BladeSetting }
+import ../helpers/playing { open_site, point_at }
+import ../helpers/reading { notices, notices_during, shown_site, stored_job }
+import ../rules/machine { BladeSetting }
 
 with test_tabs
 

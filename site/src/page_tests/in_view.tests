@@ -2,16 +2,16 @@
 import json
 import shading { vec2 }
 import test_tabs { BrowserTab, TestColor, css, wait }
-import ./controls { Controls }
-import ./draw/scene { Scene, Viewing }
-import ./game { Game }
-import ./helpers/following { Picture, screen_of, settled_picture }
-import ./helpers/looking { draw, is_blue, is_red, is_yellow }
-import ./helpers/playing { hold_key, open_site }
-import ./helpers/reading { players_job, shown_site }
-import ./helpers/sample_jobs { saved, with_value }
-import ./helpers/screen { due_to_show }
-import ./rules/job { Job }
+import ../controls { Controls }
+import ../draw/scene { Scene, Viewing }
+import ../game { Game }
+import ../helpers/following { Picture, screen_of, settled_picture }
+import ../helpers/looking { draw, is_blue, is_red, is_yellow }
+import ../helpers/playing { hold_key, open_site }
+import ../helpers/reading { players_job, shown_site }
+import ../helpers/sample_jobs { saved, with_value }
+import ../helpers/screen { due_to_show }
+import ../rules/job { Job }
 
 with test_tabs
 

@@ -1,10 +1,10 @@
 // The question that's asked before the player's site is thrown away.
 import shading { vec2 }
 import test_tabs { BrowserTab, becomes_true, css, wait }
-import ./helpers/looking { colors_along, draw, is_gray }
-import ./helpers/measuring { is_inside, window_of }
-import ./helpers/playing { open_site, point_at }
-import ./helpers/reading { expect_to_stand_still, is_on, shown_site }
+import ../helpers/looking { colors_along, draw, is_gray }
+import ../helpers/measuring { is_inside, window_of }
+import ../helpers/playing { open_site, point_at }
+import ../helpers/reading { expect_to_stand_still, is_on, shown_site }
 
 with test_tabs
 

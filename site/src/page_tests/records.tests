@@ -3,11 +3,11 @@
 import json
 import shading { vec2 }
 import test_tabs { BrowserTab, becomes_true, css, wait }
-import ./game { Game }
-import ./helpers/measuring { expect_apart }
-import ./helpers/playing { hold_key, open_site, point_at }
-import ./helpers/reading { is_on, notices_during, shown_site, stars_shown }
-import ./helpers/sample_jobs {
+import ../game { Game }
+import ../helpers/measuring { expect_apart }
+import ../helpers/playing { hold_key, open_site, point_at }
+import ../helpers/reading { is_on, notices_during, shown_site, stars_shown }
+import ../helpers/sample_jobs {
   nearly_won, saved, taken_over, to_be_won, towing_in_the_rain, with_machine_east_of,
   with_more_gravel, with_value,
 }

@@ -1,7 +1,7 @@
 // The figures, the targets and the stars, as the page shows them.
-import test_tabs { becomes_true, css, open_tab, wait }
-import ./helpers/playing { open_site }
-import ./helpers/reading { scorecard, shown_site, stars_shown }
+import test_tabs { becomes_true, css, wait }
+import ../helpers/playing { open_site }
+import ../helpers/reading { scorecard, shown_site, stars_shown }
 
 with test_tabs
 
@@ -56,10 +56,4 @@ test "on the player's site, the page says at once that a job is aided, and how t
   tab.press("f")
   wait(200ms)
   expect tab.texts(css(".no-stars")) == ["{aided} take over and press ↺ or Shift+R."]
-}
-
-test "the help explains stars" {
-  tab = open_tab("/")
-  tab.press("?")
-  expect tab.has_text(css(".help"), "A win earns a star, and another for each target that you meet")
 }

@@ -1,8 +1,8 @@
 // Finding a site in the logbook, and choosing it.
 import test_tabs { BrowserTab, becomes_true, css, wait }
-import ./helpers/measuring { expect_apart, is_inside, window_of }
-import ./helpers/playing { hold_key, open_site }
-import ./helpers/reading { expect_to_stand_still, is_on, shown_site }
+import ../helpers/measuring { expect_apart, is_inside, window_of }
+import ../helpers/playing { hold_key, open_site }
+import ../helpers/reading { expect_to_stand_still, is_on, shown_site }
 
 with test_tabs
 

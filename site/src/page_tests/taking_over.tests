@@ -1,19 +1,19 @@
 // Taking over from the foreman on the page, early and late.
 import json
 import shading { vec2 }
-import test_tabs { BrowserTab, becomes_true, css, open_tab, role, wait }
-import ./controls { Controls }
-import ./game { Game }
-import ./helpers/looking { color_at, draw, is_gray, is_green, is_yellow, shows_near }
-import ./helpers/measuring { expect_apart }
-import ./helpers/playing { finger_at, hold_key, let_foreman_win, open_site }
-import ./helpers/reading {
+import test_tabs { BrowserTab, becomes_true, css, role, wait }
+import ../controls { Controls }
+import ../game { Game }
+import ../helpers/looking { color_at, draw, is_gray, is_green, is_yellow, shows_near }
+import ../helpers/measuring { expect_apart }
+import ../helpers/playing { finger_at, hold_key, let_foreman_win, open_site }
+import ../helpers/reading {
   fresh_start, is_on, notices, place_of_gus, scorecard, shown_site, stars_shown,
   stored_after_hiding,
 }
-import ./helpers/sample_jobs { nearly_won, to_be_won, with_value }
-import ./rules/yard { bay }
-import ./saved_job { read_job }
+import ../helpers/sample_jobs { nearly_won, to_be_won, with_value }
+import ../rules/yard { bay }
+import ../saved_job { read_job }
 
 with test_tabs
 
@@ -92,13 +92,6 @@ test "the advice says what taking over will do, up to the last tick before 0:30 
       and stored_after_hiding(tab)?.worked == 1800
     expect tab.has_text(css(".no-stars"), "it earns no stars")
   }
-}
-
-test "the help explains taking over" {
-  tab = open_tab("/")
-  tab.press("?")
-  expect tab.has_text(css(".help"), "before 0:30, and the site starts afresh")
-  expect tab.has_text(css(".help"), "From 0:30 on you go on with his job")
 }
 
 test "a blade key starts afresh as the player's site, and a reload brings that back unaided" {

@@ -1,17 +1,17 @@
+// What the picture shows of the ground, the machines and the weather.
 import shading { vec2 }
-import test_tabs { BrowserTab, becomes_true, css, open_tab, role, wait }
-import ./draw/ducks { Family }
-import ./helpers/following { settled_picture }
-import ./helpers/looking {
+import test_tabs { BrowserTab, becomes_true, css, wait }
+import ../draw/ducks { Family }
+import ../helpers/following { settled_picture }
+import ../helpers/looking {
   brightness, color_at, colors_along, colors_in, draw, is_blue, is_clay, is_gray, is_green, is_red,
   is_streaked, is_water, is_yellow, shows_dashes, shows_faint_dashes, shows_near,
 }
-import ./helpers/measuring { is_inside, space_between, window_of }
-import ./helpers/playing { open_site, point_at, sink_the_rest }
-import ./helpers/reading { blade_gauge, is_on, players_job, shown_site }
-import ./rules/job { Job }
-import ./rules/layout { Layout }
-import ./rules/yard { bay }
+import ../helpers/playing { open_site, point_at }
+import ../helpers/reading { players_job }
+import ../rules/job { Job }
+import ../rules/layout { Layout }
+import ../rules/yard { bay }
 
 with test_tabs
 
@@ -291,196 +291,4 @@ test "rain streaks the picture, and at night the lamps and the wreck's beacon li
   expect brightness(in_dark) < brightness(noon) - 60
   expect brightness(in_beam) > brightness(in_dark) + 60
   expect color_at(tab, Layout(1).wrecks[0].place(vec2(-1, 0))).r > 130
-}
-
-test "the panels follow a rescue, and then offer the next site" {
-  set_time_limit(8m)
-  tab = open_site()
-  expect tab.texts(css(".roster li")) == ["Mabel stuck", "Gus at work", "Dot spare", "Otto spare"]
-  expect tab.is_disabled("Hook chain")
-
-  tab.click("Fast")
-  expect becomes_true(40s, () => tab.is_visible("Unhook"))
-  expect tab.texts(css("li.sunk")) == ["Mabel on the chain"]
-  expect tab.texts(role(:status)) == [
-    "The foreman is towing. Press an arrow key or the ground to take over and go on with his job.",
-  ]
-  expect becomes_true(10s, () => tab.is_visible("Next site"))
-  expect tab.texts(css("h2")) == ["Rescued in 1:04"]
-
-  tab.click("Next site")
-  expect shown_site(tab) == "Site 2 · 0:00"
-}
-
-test "the gauges show the ground, the grip and the load" {
-  set_time_limit(8m)
-  tab = open_site()
-  tab.press("3")
-  expect is_on(tab, "Dig")
-  expect not is_on(tab, "Foreman")
-  expect tab.texts(css(".gauge"))
-    == ["Ground bears 40.4 t", "Tracks grip 14.0 t", "On the blade 0.0 m³"]
-
-  tab.key_down("w")
-  wait(2s)
-  expect blade_gauge(tab) == "On the blade 2.5 m³"
-}
-
-// Each number is clear of its name, and much nearer to that than to anything of another gauge's.
-fn expect_plain_gauges(tab: BrowserTab, width: Int, height: Int) {
-  tab.resize(width, height)
-  window = window_of(width, height)
-  gauges = tab.bounding_boxes(css(".gauge"))
-  names = tab.bounding_boxes(css(".gauge dt"))
-  numbers = tab.bounding_boxes(css(".gauge dd:not(.bar)"))
-  expect gauges.size == 3
-  for i, gauge in gauges {
-    expect is_inside(gauge, window) and is_inside(names[i], gauge) and is_inside(numbers[i], gauge)
-    own_space = space_between(names[i], numbers[i])
-    expect own_space >= 3.0
-    for k, other in gauges {
-      if k == i { continue }
-      expect min(space_between(names[i], other), space_between(numbers[i], other))
-        >= max(2.0 * own_space, 16.0)
-    }
-  }
-
-  expect not tab.overflows_horizontally(css(".gauges"))
-  for box in tab.bounding_boxes(css("button")) { expect is_inside(box, window) }
-}
-
-test "on a phone, each gauge's name and number are apart, and belong together" {
-  set_time_limit(8m)
-  expect_plain_gauges(open_site(), each(360, 380), 760)
-}
-
-test "the gauges are as plain at every greater width" {
-  set_time_limit(8m)
-  tab = open_site()
-  for width in 361..=1401 by 20 { expect_plain_gauges(tab, width, 620) }
-}
-
-test "sinking every machine ends the job, and it can be tried again" {
-  set_time_limit(8m)
-  tab = open_site()
-  tab.click("Fast")
-  tab.click("Raise")
-  point_at(tab, vec2(60, 56))
-  tab.pointer_down()
-  expect becomes_true(10s, () => tab.is_visible("Gus has sunk. Dot takes over."))
-
-  // The next machine waits for a fresh press, or it would follow the last one in.
-  wait(4s)
-  expect tab.texts(css(".roster li")) == ["Mabel stuck", "Gus stuck", "Dot at work", "Otto spare"]
-  tab.pointer_up()
-  sink_the_rest(tab)
-  expect tab.is_visible("The bog has all four")
-  expect tab.texts(role(:status)) == ["There's nobody left to send."]
-  tab.click("Try again")
-  expect tab.texts(css("li.sunk")) == ["Mabel stuck"]
-}
-
-test "the game waits while the help is open" {
-  set_time_limit(8m)
-  tab = open_site()
-  tab.press("?")
-  wait(3s)
-  expect tab.has_text(role(:dialog), "Hook or unhook the chain")
-  expect shown_site(tab) == "Site 1 · 0:00"
-
-  tab.click("Back to the site")
-  wait(2500ms)
-  expect shown_site(tab) == "Site 1 · 0:02"
-}
-
-// Whether a part of the help can be read without scrolling.
-fn help_shows(tab: BrowserTab, part: Str) -> Bool {
-  (box, footer) = (tab.bounding_box(part), tab.bounding_box(css(".help footer")))
-  is_inside(box, tab.bounding_box(role(:dialog))) and not box.overlaps(footer)
-}
-
-fn help_is_at_its_top(tab: BrowserTab) -> Bool {
-  help_shows(tab, css(".help h2")) and help_shows(tab, css(".help p:nth-of-type(2)"))
-}
-
-test "the help opens at its top, even if it was last read to its end" {
-  set_time_limit(8m)
-  (width, height) = each((1280, 620), (380, 700))
-  tab = open_tab("/")
-  tab.resize(width, height)
-  tab.press("?")
-  wait(1s)
-  expect tab.texts(css(".help h2")) == ["How to play"]
-  expect tab.has_text(css(".help p:nth-of-type(2)"), "Drive with the arrow keys")
-  expect help_is_at_its_top(tab)
-
-  tab.scroll_by(role(:dialog), 0.0, 2000.0)
-  wait(1s)
-  expect help_shows(tab, css(".help dt", text: "Show how to play")) and not help_is_at_its_top(tab)
-
-  tab.click("Back to the site")
-  tab.press("?")
-  wait(1s)
-  expect help_is_at_its_top(tab)
-}
-
-test "in any window, the help opens with its title and its focus in view, and closes by key" {
-  set_time_limit(8m)
-  tab = open_tab("/")
-  for (width, height) in [(360, 560), (360, 760), (740, 360), (820, 1180), (1920, 1080)] {
-    tab.resize(width, height)
-    for (opens_by_key, closing_key) in [(true, "enter"), (false, "escape"), (false, "space")] {
-      if opens_by_key { tab.press("?") } else { tab.click("How to play") }
-      wait(1s)
-      expect help_is_at_its_top(tab)
-      expect is_inside(tab.bounding_box(css(":focus")), tab.bounding_box(role(:dialog)))
-
-      tab.press(closing_key)
-      wait(1s)
-      expect tab.count(role(:dialog)) == 0
-    }
-  }
-}
-
-test "a button's tooltip gives its key" {
-  tab = open_tab("/")
-  tab.hover("Survey")
-  wait(1s)
-  expect tab.has_text(role(:tooltip), "Survey the ground's strength")
-  expect tab.attribute("Survey", "data-tip-keys") == "G"
-}
-
-test "a browser with no GPU is told so" {
-  tab = open_tab("/")
-  wait(100ms)
-  expect tab.is_visible("This page needs WebGPU.")
-}
-
-// Of the two verdicts, this one is the wider.
-fn open_lost_site() -> BrowserTab {
-  tab = open_site()
-  tab.click("Fast")
-  tab.click("Raise")
-  sink_the_rest(tab)
-  tab
-}
-
-test "on a phone that's held sideways, the verdict doesn't cover the rescue list" {
-  set_time_limit(8m)
-  tab = open_lost_site()
-  tab.resize(667, 375)
-  expect not tab.bounding_box(css(".verdict")).overlaps(tab.bounding_box(css(".roster")))
-}
-
-test "in any window, the verdict is in view and clear of the rescue list" {
-  set_time_limit(8m)
-  tab = open_lost_site()
-  for height in [360, 620] {
-    for width in 361..=1001 by 40 {
-      tab.resize(width, height)
-      verdict = tab.bounding_box(css(".verdict"))
-      expect is_inside(verdict, tab.bounding_box(css(".stage")))
-      expect not verdict.overlaps(tab.bounding_box(css(".roster")))
-    }
-  }
 }

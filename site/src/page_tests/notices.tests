@@ -1,11 +1,11 @@
 // The rescue list, the advice and the notices, which neither cover nor contradict each other.
 import random
 import test_tabs { BrowserTab, becomes_true, css, wait }
-import ./game { Game }
-import ./helpers/measuring { expect_apart }
-import ./helpers/playing { open_site }
-import ./helpers/reading { fresh_start, is_on, shown_site }
-import ./helpers/sample_jobs { saved, with_value }
+import ../game { Game }
+import ../helpers/measuring { expect_apart }
+import ../helpers/playing { open_site }
+import ../helpers/reading { fresh_start, is_on, shown_site }
+import ../helpers/sample_jobs { saved, with_value }
 
 with test_tabs
 

@@ -1,7 +1,7 @@
 // What the foreman does with a site on the page, once he has won it or given up.
 import test_tabs { BrowserTab, css, role, wait }
-import ./helpers/playing { let_foreman_win, open_site }
-import ./helpers/reading { is_on, shown_site }
+import ../helpers/playing { let_foreman_win, open_site }
+import ../helpers/reading { is_on, shown_site }
 
 with test_tabs
 
