@@ -1,37 +1,10 @@
 // How the page takes the player's keys and pointers.
 import shading { vec2 }
-import test_tabs { BrowserTab, css, open_tab, wait }
+import test_tabs { BrowserTab, css }
 import ../helpers/playing { finger_at, open_site, point_at }
-import ../helpers/reading { expect_to_drive, expect_to_stand_still, is_on }
+import ../helpers/reading { expect_to_drive, expect_to_stand_still }
 
 with test_tabs
-
-test "a tap that's over between two frames takes over from the foreman" {
-  set_time_limit(8m)
-  tab = open_site()
-  tab.press("up")
-  wait(1s)
-  expect not is_on(tab, "Foreman")
-}
-
-// With no GPU the game never ticks, so these can't rely on being seen by a tick.
-test "each of the machine's keys takes over at once" {
-  tab = open_tab("/")
-  tab.press(each("up", "down", "left", "right", "w", "a", "s", "d", "1", "2", "3", "c"))
-  expect not is_on(tab, "Foreman")
-}
-
-test "so does a click or a touch on the ground" {
-  tab = open_tab("/")
-  each(tab.click(css("canvas")), tab.tap(css("canvas")))
-  expect not is_on(tab, "Foreman")
-}
-
-test "no other key does" {
-  tab = open_tab("/")
-  tab.press(each("g", "z", "x", "q", "shift+r", "shift+n", "ctrl+s", "alt+left"))
-  expect is_on(tab, "Foreman")
-}
 
 test "a key that's held goes on driving when another for the same lever is let go" {
   set_time_limit(8m)

@@ -143,29 +143,6 @@ test "its save goes when it's lost" {
   expect tab.stored_keys(:local) == [] and is_on(tab, "Foreman")
 }
 
-test "the first job saved is kept, and a tab that leaves its own job doesn't drop another's" {
-  (first, second) = (open_tab("/"), open_tab("/"))
-  first.press("1")
-  second.press("3")
-  second.hide()
-  first.hide()
-  first.show()
-  first.press("shift+n")
-  first.click("Skip it")
-  expect stored_job(first)?.blade == :digging
-}
-
-test "a tab whose job is still waiting doesn't save it over what another has done since" {
-  first = open_tab("/")
-  first.press("1")
-  first.reload()
-  second = open_tab("/")
-  first.press("3")
-  first.hide()
-  second.close()
-  expect stored_job(first)?.blade == :digging
-}
-
 test "a job that can't be read is dropped with a notice" {
   tab = open_tab("/")
   tab.store(:local, "job", each("", "null", "\{\"id\":", "[".repeat(100_000)))

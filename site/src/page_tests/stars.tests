@@ -1,7 +1,11 @@
 // The figures, the targets and the stars, as the page shows them.
+import json
 import test_tabs { becomes_true, css, wait }
+import ../game { Game }
 import ../helpers/playing { open_site }
 import ../helpers/reading { scorecard, shown_site, stars_shown }
+import ../helpers/sample_jobs { nearly_won, saved, to_be_won, with_value }
+import ../helpers/winning { finish, verdict }
 
 with test_tabs
 
@@ -16,6 +20,30 @@ test "each site shows its figures beside its targets" {
     wait(500ms)
     expect scorecard(tab, ".roster") == ["0:00 · 0.0 m³", targets]
   }
+}
+
+test "a win earns a star for each target that it meets, once it's rounded down" {
+  set_time_limit(8m)
+  (tab, game) = (open_site(), nearly_won(1))
+  for (ticks, gravel, figures, stars) in [
+    (4854, 73_160, "1:20 · 18.2 m³", "3 stars"),
+    (4860, 73_160, "1:21 · 18.2 m³", "2 stars"),
+    (4854, 73_200, "1:20 · 18.3 m³", "2 stars"),
+    (4860, 73_200, "1:21 · 18.3 m³", "1 star"),
+  ] {
+    finish(tab, to_be_won(game, ticks, gravel))
+    expect verdict(tab) == [figures, "1:20 · 18.2 m³", stars]
+  }
+}
+
+test "site 344 says that it has no targets, and any unaided win there earns three stars" {
+  set_time_limit(8m)
+  var job = with_value(saved(Game(site: 344)), "job.fleet", json.encode(nearly_won(1).job.fleet))
+  job = with_value(with_value(job, "worked", "60000"), "job.tick", "60000")
+  tab = open_site()
+  finish(tab, job)
+  expect tab.texts(css(".roster .targets dd")) == ["none here"]
+  expect verdict(tab) == ["16:40 · 0.0 m³", "none here", "3 stars"]
 }
 
 test "left alone, the foreman wins, earns no star and moves on" {

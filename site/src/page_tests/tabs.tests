@@ -1,9 +1,12 @@
-// Several tabs, and the one saved job that they share.
+// Several tabs, and the records and the one saved job that they share.
 import random
 import shading { vec2 }
-import test_tabs { BrowserTab, becomes_true, open_tab, wait }
-import ../helpers/playing { open_site, point_at }
+import test_tabs { BrowserTab, becomes_true, css, open_tab, wait }
+import ../game { Game }
+import ../helpers/playing { hold_key, open_site, point_at }
 import ../helpers/reading { notices, notices_during, shown_site, stored_job }
+import ../helpers/sample_jobs { nearly_won, saved, to_be_won }
+import ../helpers/winning { logbook, win }
 import ../rules/machine { BladeSetting }
 
 with test_tabs
@@ -109,6 +112,80 @@ test "a tab that can't save says so when it's seen, and saves once the other job
   second.press("2")
   second.hide()
   expect notices_during(first, shut_out, 5).last() == 1 and stored_job(first)?.blade == :level
+}
+
+test "the first job saved is kept, and a tab that leaves its own job doesn't drop another's" {
+  (first, second) = (open_tab("/"), open_tab("/"))
+  first.press("1")
+  second.press("3")
+  second.hide()
+  first.hide()
+  first.show()
+  first.press("shift+n")
+  first.click("Skip it")
+  expect stored_job(first)?.blade == :digging
+}
+
+test "a tab whose job is still waiting doesn't save it over what another has done since" {
+  first = open_tab("/")
+  first.press("1")
+  first.reload()
+  second = open_tab("/")
+  first.press("3")
+  first.hide()
+  second.close()
+  expect stored_job(first)?.blade == :digging
+}
+
+test "three tabs keep both records, and the one that only watches leaves the saved job alone" {
+  set_time_limit(12m)
+  (first, second, third) = (open_site(), open_site(), open_site())
+  win(first, 1, 70, 20)
+  win(second, 2, 90, 17)
+  second.close()
+  first.press("l")
+  first.click(css(".logbook > ul button", showing: "Site 4"))
+  hold_key(first, "up", 1s)
+  first.close()
+
+  third.press("x")
+  wait(1m)
+  both: List<Text> = [
+    "5 stars in all",
+    "Site 1 1:10 · 20.0 m³, 2 stars",
+    "Site 2 1:30 · 17.0 m³, 3 stars",
+  ]
+  expect shown_site(third).starts_with("Site 3 ") and logbook(third) == both
+  third.close()
+
+  fresh = open_site()
+  expect shown_site(fresh) == "Site 4 · 0:01" and logbook(fresh) == both
+}
+
+test "a win counts in a tab that can't save its job, and leaves the other tab's job alone" {
+  set_time_limit(8m)
+  tab = open_site(saved_job: to_be_won(nearly_won(1), 70 * 60, 80_000))
+  other_job = saved(Game(site: 2))
+  tab.store(:local, "job", other_job)
+  hold_key(tab, "down", 1s)
+  expect logbook(tab) == ["2 stars in all", "Site 1 1:10 · 20.0 m³, 2 stars"]
+  expect tab.stored_keys(:local) == ["job", "record/1/70/200"]
+    and tab.stored(:local, "job") == other_job
+}
+
+test "two tabs that win one site at the same moment each keep their part of its record" {
+  set_time_limit(8m)
+  (first, second) = (open_site(), open_site())
+  for (tab, seconds, gravel) in [(first, 70, 80_000), (second, 100, 60_000)] {
+    tab.store(:local, "job", to_be_won(nearly_won(1), seconds * 60, gravel))
+    tab.reload()
+  }
+
+  for tab in [first, second] { tab.key_down("down") }
+  wait(1s)
+  for tab in [first, second, open_site()] {
+    expect logbook(tab) == ["3 stars in all", "Site 1 1:10 · 15.0 m³, 3 stars"]
+  }
 }
 
 // With no GPU a game never ticks, so this is all that tells one job from another.

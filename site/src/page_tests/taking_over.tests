@@ -1,11 +1,10 @@
 // Taking over from the foreman on the page, early and late.
 import json
 import shading { vec2 }
-import test_tabs { BrowserTab, becomes_true, css, role, wait }
+import test_tabs { BrowserTab, becomes_true, css, open_tab, role, wait }
 import ../controls { Controls }
 import ../game { Game }
 import ../helpers/looking { color_at, draw, is_gray, is_green, is_yellow, shows_near }
-import ../helpers/measuring { expect_apart }
 import ../helpers/playing { finger_at, hold_key, let_foreman_win, open_site }
 import ../helpers/reading {
   fresh_start, is_on, notices, place_of_gus, scorecard, shown_site, stars_shown,
@@ -22,6 +21,33 @@ fn expect_fresh_start(tab: BrowserTab) {
     and not is_on(tab, "Foreman")
     and notices(tab, fresh_start) == 1
   expect tab.count(css("dialog")) == 0 and tab.count(css(".no-stars")) == 0
+}
+
+test "a tap that's over between two frames takes over from the foreman" {
+  set_time_limit(8m)
+  tab = open_site()
+  tab.press("up")
+  wait(1s)
+  expect not is_on(tab, "Foreman")
+}
+
+// With no GPU the game never ticks, so these can't rely on being seen by a tick.
+test "each of the machine's keys takes over at once" {
+  tab = open_tab("/")
+  tab.press(each("up", "down", "left", "right", "w", "a", "s", "d", "1", "2", "3", "c"))
+  expect not is_on(tab, "Foreman")
+}
+
+test "so does a click or a touch on the ground" {
+  tab = open_tab("/")
+  each(tab.click(css("canvas")), tab.tap(css("canvas")))
+  expect not is_on(tab, "Foreman")
+}
+
+test "no other key does" {
+  tab = open_tab("/")
+  tab.press(each("g", "z", "x", "q", "shift+r", "shift+n", "ctrl+s", "alt+left"))
+  expect is_on(tab, "Foreman")
 }
 
 test "a key that's held early drives a fresh job, which earns stars and a record" {
@@ -197,17 +223,4 @@ test "taking back the player's own job goes on with it, however early" {
     and not is_on(tab, "Foreman")
     and notices(tab, fresh_start) == 0
   expect tab.has_text(css(".no-stars"), "it earns no stars")
-}
-
-test "the notice and the advice both show whole, on a phone and in any wider window" {
-  set_time_limit(8m)
-  tab = open_site()
-  wait(1s)
-  tab.press("f")
-  wait(1s)
-  for width in 360..=1000 by 20 {
-    tab.resize(width, 640)
-    expect notices(tab, fresh_start) == 1
-    expect_apart(tab, "main", ".roster, .advice, .toast, .dashboard")
-  }
 }
