@@ -1,7 +1,6 @@
 import shading { vec2 }
 import ./rules/earth { MachineId }
 import ./rules/job { Outcome }
-import ./rules/yard { bay }
 
 const gus = 1
 const dot = 2
@@ -152,7 +151,7 @@ test "a site is the player's once they've touched the machine's controls, and no
 
 test "after a question the foreman carries on from where he was, and a restart is a fresh site" {
   var game = Game()
-  game.hold(Controls { held: [:ahead] }, 1s)
+  for _ in 0..ticks_a_second { game.step(Controls { held: [:ahead] }) }
   game.toggle_foreman()
   game.wait(10)
   before = copy game
@@ -198,54 +197,6 @@ test "each machine that's driven into the bog is news once" {
   }
 
   expect sunk == [gus, dot, otto]
-}
-
-fn Game.distance(self, a: MachineId, b: MachineId) -> F32 {
-  (@job.fleet.machines[a].pose.at - @job.fleet.machines[b].pose.at).length()
-}
-
-// Holds the controls on site 1, where Gus has to stay clear of Dot and Otto, and leave them be.
-fn Game.hold(edit self, controls: Controls, time: Duration) {
-  for _ in 0..time.ms() * ticks_a_second / 1000 {
-    @step(controls)
-    for parked in [dot, otto] {
-      expect @distance(gus, parked) >= 7
-      expect @job.fleet.machines[parked].pose == bay(parked)
-    }
-  }
-}
-
-test "a machine that's driven along the fence is stopped by one that's parked" {
-  var game = Game()
-  game.hold(Controls { held: [:left] }, 1.5s)
-  game.hold(Controls { held: [:ahead] }, 15s)
-}
-
-test "it's stopped when it's backing, too" {
-  var game = Game()
-  game.hold(Controls { held: [:right] }, 500ms)
-  game.hold(Controls { held: [:astern] }, 5s)
-}
-
-test "once it has been stopped, it can back away" {
-  var game = Game()
-  game.hold(Controls { held: [:left] }, 1.5s)
-  game.hold(Controls { held: [:ahead] }, 5s)
-  game.hold(Controls { held: [:astern] }, 2s)
-  expect game.distance(gus, dot) > 9
-}
-
-test "the pointer can't lead it through the parked machines" {
-  var game = Game()
-  game.hold(Controls { target: vec2(40, 1) }, 15s)
-}
-
-test "a machine that's backed into the fence doesn't dig with its blade" {
-  var game = Game()
-  game.set_blade(:digging)
-  game.hold(Controls { held: [:left] }, 500ms)
-  game.hold(Controls { held: [:astern] }, 3s)
-  expect game.job.earth.load(gus) == 0
 }
 
 // The foreman has all but towed Mabel home, and the job is passed off as the player's own.

@@ -65,9 +65,9 @@ test "in any window, the verdict is in view and clear of the rescue list" {
   for height in [360, 620] {
     for width in 361..=1001 by 40 {
       tab.resize(width, height)
-      verdict = tab.bounding_box(css(".verdict"))
-      expect is_inside(verdict, tab.bounding_box(css(".stage")))
-      expect not verdict.overlaps(tab.bounding_box(css(".roster")))
+      box = tab.bounding_box(css(".verdict"))
+      expect is_inside(box, tab.bounding_box(css(".stage")))
+      expect not box.overlaps(tab.bounding_box(css(".roster")))
     }
   }
 }
