@@ -14,7 +14,7 @@ test "whatever a driving key types, it carries out no command" {
   for key in typed { expect command_of(KeyEvent { key, code }) is none }
 }
 
-test "any other key carries out the command that it types, once however long it's held" {
+test "a key that doesn't drive carries out the command that it types, once however long it's held" {
   for k, key in typed {
     expect command_of(KeyEvent { key, code: "KeyQ" }) == keys[k].id
     expect command_of(KeyEvent { key, code: "KeyQ", repeat: true }) is none
@@ -70,7 +70,7 @@ table Keyboard | typed: Str {
   thai         | "ๅ / - แ ด เ ผ ป ฑ \u{e4c} ส"
 }
 
-test "on each of these keyboards, the help's keys work in their places, and only as it lists them" {
+test "on seven keyboards, the help's keys work in their places, and only as it lists them" {
   for k, key in each(Keyboard.all).typed.split(' ').list() {
     (code, shift) = places[k]
     press = KeyEvent { key, code, shift }

@@ -62,7 +62,7 @@ test "when the foreman gives up on the player's site, he stays, and hands back t
   expect game.job.number == hard_site and not game.has_foreman()
 }
 
-test "when he gives up on any other site, he moves on" {
+test "when the foreman gives up on a site that isn't the player's, he moves on" {
   set_time_limit(2m)
   var game = Game()
   game.go_to(hard_site)
@@ -70,7 +70,7 @@ test "when he gives up on any other site, he moves on" {
   expect game.job.number > hard_site and game.has_foreman() and not game.is_asking()
 }
 
-test "he moves on from the player's site nine seconds after a win" {
+test "the foreman moves on from the player's site nine seconds after a win" {
   var game = Game()
   game.set_blade(:level)
   game.toggle_foreman()
@@ -82,7 +82,7 @@ test "he moves on from the player's site nine seconds after a win" {
   expect game.job.number == 2 and game.has_foreman()
 }
 
-test "he waits his whole nine seconds after a job's second win" {
+test "the foreman waits his whole nine seconds after a job's second win" {
   var game = Game()
   while game.win is none { game.step(Controls {}) }
   game.set_blade(:level)
@@ -107,7 +107,7 @@ fn Game.sink_all_four(edit self) {
   while @job.outcome() == :under_way { @step(Controls { target: vec2(60, 56) }) }
 }
 
-test "he doesn't move on from the player's site when all four have sunk" {
+test "the foreman doesn't move on from the player's site when all four have sunk" {
   var game = Game()
   game.sink_all_four()
   game.toggle_foreman()
@@ -312,7 +312,7 @@ test "taking over before 0:30 is just like choosing the site, and then touching 
   }
 }
 
-test "from 0:30 on, taking over goes on with his job" {
+test "from 0:30 on, taking over goes on with the foreman's job" {
   var game = left_to_foreman(1, 1800)
   way = each(Way.all)
   game.take_over_by(way)
@@ -323,7 +323,7 @@ test "from 0:30 on, taking over goes on with his job" {
 }
 
 // The clock misses the tick in which he begins a site.
-test "it goes by the clock on a site that he has moved on to" {
+test "a fresh start goes by the clock on a site that the foreman has moved on to" {
   var game = Game()
   worked = each(0, 1799, 1800)
   while (game.job.number, game.worked) != (2, worked) { game.step(Controls {}) }
@@ -331,7 +331,7 @@ test "it goes by the clock on a site that he has moved on to" {
   expect game.job.number == 2 and (game == chosen(2)) == (worked < 1800)
 }
 
-test "nothing restarts if he hasn't driven a tick" {
+test "taking over restarts nothing if the foreman hasn't driven a tick" {
   var game = chosen(1)
   game.wait(5)
   game.toggle_foreman()
@@ -355,7 +355,7 @@ test "taking over early doesn't throw away the player's own job, whether it's un
   expect game.is_aided and game.is_players and not game.is_asking()
 }
 
-test "once the player's job is won, it's only the clock that decides" {
+test "once the player's job is won, only the clock decides whether taking over starts afresh" {
   site = each(1, 619)
   var game = Game(site: site)
   game.set_blade(:level)

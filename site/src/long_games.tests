@@ -124,7 +124,7 @@ test "a long game keeps the rules, however it's played" (seed: u64) {
   _ = play_at_random(seed)
 }
 
-test "those games do reach towing, sinking, showers and rescues" {
+test "the long games do reach towing, sinking, showers and rescues" {
   set_time_limit(8m)
   var seen = Set<Sight>()
   for seed in 0..24 {

@@ -37,7 +37,7 @@ fn drive(edit game: Game, blade: BladeSetting, lever: Lever?) {
   for _ in 0..60 { game.step(Controls { held: [lever].filter_map(it => it) }) }
 }
 
-test "each of the machine's controls starts it again, and so does handing over" {
+test "a job that's brought back goes on at a touch of the machine's controls, or a hand-over" {
   var game = brought_back(taken_over(1, it => it.worked == 100))
   match each(0..5) {
     0 => game.set_blade(:level)
@@ -51,7 +51,7 @@ test "each of the machine's controls starts it again, and so does handing over" 
   expect game.worked > 100
 }
 
-test "leaving it asks first, and it goes on waiting if it's kept" {
+test "leaving a job that's brought back asks first, and it goes on waiting if it's kept" {
   var game = brought_back(taken_over(1, it => it.worked == 100))
   game.go_to(2)
   expect game.is_asking()
@@ -68,7 +68,7 @@ test "a job comes back from a site that the foreman had moved on to" {
 
 fn on_the_chain() -> Game { taken_over(5, it => it.job.fleet.hooked is not none) }
 
-test "a job that's cut short, or has gained or lost soil, is refused" {
+test "a saved job that's cut short, or has gained or lost soil, is refused" {
   game = on_the_chain()
   text = saved(game)
   expect read_job(with_more_gravel(game, 3000, 0)) is not none
@@ -86,7 +86,7 @@ test "a job that's cut short, or has gained or lost soil, is refused" {
   expect read_job(with_value(text, "job.number", "4")) is none
 }
 
-test "so is one whose machines are too close, or whose chain is too long" {
+test "a saved job is refused if its machines are too close, or its chain is too long" {
   game = on_the_chain()
   expect read_job(with_machine_east_of(game, 3, 2, 7.01)) is not none
   expect read_job(with_machine_east_of(game, 3, 2, 6)) is none
@@ -94,7 +94,7 @@ test "so is one whose machines are too close, or whose chain is too long" {
   expect read_job(with_machine_east_of(game, 0, 1, 17)) is none
 }
 
-test "so is one with more on a blade than it holds" {
+test "a saved job is refused if a blade has more than it holds" {
   game = taken_over(1, it => it.worked == 1)
   var text = with_value(saved(game), "job.earth.blades.2.clay", "10001")
   for k in 0..10 {
@@ -135,13 +135,13 @@ const damage: List<(Text, Text)> = [
   ("job.fleet.machines.1.effort", "9223372036854775807"),
 ]
 
-test "so is one with any of these values, which no game comes to" {
+test "a saved job is refused if it has a value that no game comes to" {
   set_time_limit(2m)
   text = saved(on_the_chain())
   expect damage.filter(((path, value)) => read_job(with_value(text, path, value)) is not none) == []
 }
 
-test "so is one that has no driver, or is already won" {
+test "a saved job is refused if it has no driver, or is already won" {
   text = saved(taken_over(1, it => it.worked == 1))
   driverless =
     with_value(with_value(text, "job.fleet.driver", "null"), "job.fleet.duties.1", `"parked"`)

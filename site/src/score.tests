@@ -31,4 +31,4 @@ test "only gravel that's on the ground, and east of the dashed line, is counted"
   expect gravel_laid(earth) == everywhere - 100
 }
 
-test "a site begins with none laid" { expect gravel_laid(Job(each(1..=12)).earth) == 0 }
+test "a site begins with no gravel laid" { expect gravel_laid(Job(each(1..=12)).earth) == 0 }

@@ -31,13 +31,13 @@ test "a machine that's driven along the fence is stopped by one that's parked" {
   game.drive_for(Controls { held: [:ahead] }, 15s)
 }
 
-test "it's stopped when it's backing, too" {
+test "a machine that's backing is stopped by one that's parked" {
   var game = Game()
   game.drive_for(Controls { held: [:right] }, 500ms)
   game.drive_for(Controls { held: [:astern] }, 5s)
 }
 
-test "once it has been stopped, it can back away" {
+test "a machine that has been stopped by a parked one can back away" {
   var game = Game()
   game.drive_for(Controls { held: [:left] }, 1.5s)
   game.drive_for(Controls { held: [:ahead] }, 5s)
@@ -45,7 +45,7 @@ test "once it has been stopped, it can back away" {
   expect game.distance(gus, dot) > 9
 }
 
-test "the pointer can't lead it through the parked machines" {
+test "the pointer can't lead a machine through the parked machines" {
   var game = Game()
   game.drive_for(Controls { target: vec2(40, 1) }, 15s)
 }

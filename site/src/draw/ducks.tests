@@ -12,7 +12,7 @@ test "the ducks keep together, and mostly to the water" {
   expect afloat > 4500
 }
 
-test "they flee from a machine" {
+test "the ducks flee from a machine" {
   earth = Job(1).earth
   var family = Family(earth)
   machine = family.ducks[0].at + vec2(3, 0)

@@ -17,7 +17,7 @@ test "the foreman can finish each of the first sixty sites" {
   expect job.outcome() == :rescued
 }
 
-test "he also fetches a machine that the player has sunk" {
+test "the foreman fetches a machine that the player has sunk" {
   set_time_limit(2m)
   var job = Job(1)
   while job.fleet.driver == 1 {
@@ -32,7 +32,7 @@ test "he also fetches a machine that the player has sunk" {
 
 // With seed 13, the player digs a pit in the yard, which lies on a rescued machine's way home.
 // With 155 and 835, he comes nose to nose with a machine that's going home.
-test "he can clear up after a player who has driven about at random" {
+test "the foreman can clear up after a player who has driven about at random" {
   set_time_limit(2m)
   seed = each(2, 7, 13, 18, 155, 835)
   var job = Job(1 + seed % 5), rng = random.new(u64(seed))
@@ -50,7 +50,7 @@ test "he can clear up after a player who has driven about at random" {
   expect job.outcome() == :rescued
 }
 
-test "he fetches a machine that has sunk in a pit of its own digging" {
+test "the foreman fetches a machine that has sunk in a pit of its own digging" {
   set_time_limit(2m)
   var job = Job(1)
   for tick in 0..120 * ticks_a_second {

@@ -5,7 +5,7 @@ test "the targets are a quarter more than the foreman's time and gravel" {
   expect targets_for(3) == :set(Figures { seconds: 189, tenths: 426 })
 }
 
-test "a site that he gives up on has none" {
+test "a site that the foreman gives up on has no targets" {
   set_time_limit(2m)
   expect targets_for(each(344, 784)) == :unset
 }

@@ -120,7 +120,7 @@ test "the question can be confirmed by keys alone" {
   expect not is_asking(tab) and shown_site(tab) == "Site 2 · 0:00"
 }
 
-test "no other key does anything while it's asked" {
+test "no key but those that answer the question does anything while it's asked" {
   set_time_limit(8m)
   tab = open_question()
 

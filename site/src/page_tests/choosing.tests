@@ -34,7 +34,7 @@ test "the logbook opens at the present site, the game waits, and choosing asks f
   expect shown_site(tab) == "Site 20 · 0:00" and not is_on(tab, "Foreman")
 }
 
-test "the present site can be chosen too, which starts a job that isn't aided" {
+test "the present site can be chosen in the logbook, which starts a job that isn't aided" {
   set_time_limit(8m)
   tab = open_site()
   wait(2s)
@@ -60,7 +60,7 @@ test "choosing the player's own site asks to start it again, and then the player
   expect shown_site(tab) == "Site 1 · 0:00" and not is_on(tab, "Foreman")
 }
 
-test "it works by keys alone, and the game's own keys do nothing behind it" {
+test "the logbook works by keys alone, and the game's own keys do nothing behind it" {
   set_time_limit(8m)
   tab = open_site()
   tab.press("l")
@@ -86,7 +86,7 @@ test "it works by keys alone, and the game's own keys do nothing behind it" {
   expect tab.count(css("dialog")) == 0 and shown_site(tab) == "Site 47 · 0:00"
 }
 
-test "opening it lets go of the keys" {
+test "opening the logbook lets go of the keys" {
   set_time_limit(8m)
   tab = open_site()
   tab.press("3")
@@ -96,7 +96,7 @@ test "opening it lets go of the keys" {
   expect_to_stand_still(tab)
 }
 
-test "on a phone, every site on its page shows whole, and can be tapped" {
+test "on a phone, every site on the logbook's page shows whole, and can be tapped" {
   set_time_limit(8m)
   tab = open_site()
   tab.resize(360, 640)
@@ -110,7 +110,7 @@ test "on a phone, every site on its page shows whole, and can be tapped" {
   }
 }
 
-test "on a phone, its pages can be turned as far as anyone likes" {
+test "on a phone, the logbook's pages can be turned as far as anyone likes" {
   set_time_limit(8m)
   tab = open_site()
   tab.resize(360, 640)

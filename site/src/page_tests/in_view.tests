@@ -94,7 +94,7 @@ test "two seconds after a site is chosen, the driver and every wreck show whole"
   }
 }
 
-test "so do Gus and Mabel on site 7, when the foreman has just hooked her" {
+test "Gus and Mabel show whole on site 7, when the foreman has just hooked her" {
   set_time_limit(20m)
   tab = open_site_in(each(windows))
   for _ in 1..7 { tab.press("shift+n") }

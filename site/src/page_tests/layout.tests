@@ -37,7 +37,7 @@ test "on a phone, each gauge's name and number are apart, and belong together" {
   expect_plain_gauges(open_site(), each(360, 380), 760)
 }
 
-test "the gauges are as plain at every greater width" {
+test "in any wider window than a phone's, each gauge's name and number belong together" {
   set_time_limit(8m)
   tab = open_site()
   for width in 361..=1401 by 20 { expect_plain_gauges(tab, width, 620) }

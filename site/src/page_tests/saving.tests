@@ -106,7 +106,7 @@ test "a job is saved every five seconds or less, whoever drives the player's sit
   }
 }
 
-test "it's saved as the page is hidden or closed" {
+test "a job is saved as the page is hidden or closed" {
   tab = open_tab("/")
   other = open_tab("/")
   tab.press("3")
@@ -130,7 +130,7 @@ test "an aided job is still aided after a reload, and its save goes when it's wo
   expect tab.stored_keys(:local) == [] and shown_site(tab) == "Site 1 · 0:00"
 }
 
-test "its save goes when it's lost" {
+test "a job's save goes when the job is lost" {
   set_time_limit(8m)
   tab = open_site()
   for key in ["1", "x"] { tab.press(key) }

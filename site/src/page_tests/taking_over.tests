@@ -38,13 +38,13 @@ test "each of the machine's keys takes over at once" {
   expect not is_on(tab, "Foreman")
 }
 
-test "so does a click or a touch on the ground" {
+test "a click or a touch on the ground takes over at once" {
   tab = open_tab("/")
   each(tab.click(css("canvas")), tab.tap(css("canvas")))
   expect not is_on(tab, "Foreman")
 }
 
-test "no other key does" {
+test "a key that isn't one of the machine's doesn't take over" {
   tab = open_tab("/")
   tab.press(each("g", "z", "x", "q", "shift+r", "shift+n", "ctrl+s", "alt+left"))
   expect is_on(tab, "Foreman")
@@ -202,7 +202,7 @@ test "no key takes over behind the help, wherever Tab has left the focus" {
   }
 }
 
-test "there's no notice before his first tick, and the job can earn stars" {
+test "taking over before the foreman's first tick shows no notice, and the job can earn stars" {
   set_time_limit(8m)
   tab = open_site()
   tab.key_down("up")

@@ -86,7 +86,7 @@ test "a machine that has sunk in the yard needs no causeway" {
   expect advice(sunk_in_the_yard(30)) == "Gus is stuck on the bank. Drive inside the dashed ring."
 }
 
-test "wherever the pit is, the advice never sends the player into the bog for it" {
+test "wherever in the yard a machine has sunk, the advice never sends the player into the bog" {
   expect not advice(sunk_in_the_yard(each(0, 60, 120, 180, 240))).contains("bog")
 }
 

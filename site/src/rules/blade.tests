@@ -46,7 +46,7 @@ test "a level blade gathers the gravel, leaves the bank, and spills off both end
   expect soil_at(earth, 22, 34) == soil_at(earth, 22, 26)
 }
 
-test "its load fills the bog up to the level of the bank" {
+test "a level blade's load fills the bog up to the level of the bank" {
   var earth = shore(), machine = Machine(0, start)
   run(edit earth, edit machine, pushing, 200)
   for y in 27..=33 {

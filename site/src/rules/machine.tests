@@ -20,7 +20,7 @@ test "firm ground carries a machine, and it drives the way that it faces" {
   expect 37 < machine.pose.at.x < 39 and machine.pose.at.y == 30
 }
 
-test "it backs up, and turns on the spot" {
+test "a machine backs up, and turns on the spot" {
   var machine = Machine(0, start)
   machine.run(all_of(bank), Order { steer: 1 }, 66)
   expect machine.pose.at == start.at and 1.5 < machine.pose.heading < 1.65
@@ -29,27 +29,27 @@ test "it backs up, and turns on the spot" {
   expect machine.pose.at.y < 23
 }
 
-test "in the bog it sinks until its tracks spin" {
+test "in the bog a machine sinks until its tracks spin" {
   var machine = Machine(0, start)
   machine.run(all_of(bog), ahead, 300)
   expect machine.sinkage == deepest and machine.gait == :spinning
   expect 25 < machine.pose.at.x < 32
 }
 
-test "ground that's exactly strong enough carries it, and ground that's a newton short doesn't" {
+test "ground that's exactly strong enough carries a machine, and a newton less doesn't" {
   var safe = Machine(0, start), sinking = Machine(0, start)
   safe.settle(all_of(Cell { ..causeway, churn: 8000 }))
   sinking.settle(all_of(Cell { ..causeway, churn: 8001 }))
   expect (safe.sinkage, sinking.sinkage) == (0, 1)
 }
 
-test "it climbs out of a hole by driving on ground that carries it" {
+test "a machine climbs out of a hole by driving on ground that carries it" {
   var machine = Machine(0, start, sinkage: 300)
   machine.run(all_of(causeway), ahead, 60)
   expect machine.sinkage == 0
 }
 
-test "it can tow with what its grip leaves over, and no more" {
+test "a machine can tow with what its grip leaves over, and no more" {
   var able = Machine(0, start)
   able.obey(ahead)
   var unable = copy able
@@ -59,13 +59,13 @@ test "it can tow with what its grip leaves over, and no more" {
   expect unable.gait == :spinning and unable.pose == start
 }
 
-test "it stops at the fence" {
+test "a machine stops at the fence" {
   var machine = Machine(0, start)
   machine.run(all_of(bank), Order { throttle: -1 }, 300)
   expect machine.pose.at.x == clearance / 2
 }
 
-test "it slides around another machine" {
+test "a machine slides around another" {
   other = vec2(35, 32)
   var machine = Machine(0, start)
   for _ in 0..300 {
@@ -76,7 +76,7 @@ test "it slides around another machine" {
   expect machine.pose.at.x > 45
 }
 
-test "it squeezes between two machines if there's just room, and comes back the same way" {
+test "a machine squeezes between two others if there's just room, and comes back the same way" {
   others = [vec2(35, 22.9), vec2(35, 37)].list()
   var machine = Machine(0, Pose { at: vec2(20, each(27, 30, 33)) })
   machine.run(all_of(bank), ahead, 300, others: others)
@@ -86,21 +86,21 @@ test "it squeezes between two machines if there's just room, and comes back the 
   expect machine.pose.at.x < 25
 }
 
-test "it gets through a gap that it fits by a hair, wherever it starts from" {
+test "a machine gets through a gap that it fits by a hair, wherever it starts from" {
   others = [vec2(35, 23), vec2(35, each(37.001, 37.011))].list()
   var machine = Machine(0, Pose { at: vec2(each(20, 20.05, 20.1), each(27, 29, 31, 33)) })
   machine.run(all_of(bank), ahead, 400, others: others)
   expect machine.pose.at.x > 45
 }
 
-test "it can't hop through a gap that's a hair too narrow, since it might never get back" {
+test "a machine can't hop through a gap that's a hair too narrow, as it might never get back" {
   others = [vec2(35, 23), vec2(35, 36.9997)].list()
   var machine = Machine(0, Pose { at: vec2(20 + F32(each(0..40)) * 0.1, each(27, 29, 30)) })
   machine.run(all_of(bank), ahead, 300, others: others)
   expect machine.pose.at.x < 35
 }
 
-test "where there's no room it comes to a dead stop, and can still turn" {
+test "where there's no room a machine comes to a dead stop, and can still turn" {
   others = [vec2(35, 26), vec2(35, each(33.6, 36, 39.9))].list()
   var machine = Machine(0, start)
   machine.run(all_of(bank), ahead, 200, others: others)
@@ -122,7 +122,7 @@ test "an order that isn't a number is no order" {
 }
 
 // At a fourteenth of its grip it loses 4.4% of its 0.17 cells a tick, and at all of it, 62%.
-test "the harder it pulls, the more its tracks slip" {
+test "the harder a machine pulls, the more its tracks slip" {
   (towing, step) = each((0, 0.16247), (60_000, 0.1173), (130_000, 0.0646))
   var machine = Machine(0, start)
   machine.run(all_of(bank), ahead, 20)

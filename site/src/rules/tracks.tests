@@ -26,7 +26,7 @@ test "a machine that stands on firm ground leaves no mark" {
   expect earth.cells.all(cell => cell == bank)
 }
 
-test "nor does one that had begun to sink, once it has stopped on ground that carries it" {
+test "a machine that had begun to sink leaves no mark, once it stops on ground that carries it" {
   // Its front pads are over the end of the causeway.
   cells = List.filled_by(cell_count, cell => if center_of(cell).x < 22 { causeway } else { bog })
   var earth = Earth(cells), machine = Machine(0, start, sinkage: each(0, 1, 70))
