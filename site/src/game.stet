@@ -32,10 +32,6 @@ pub type Operator =
 
 fn Operator.new_foreman() -> Operator { :foreman(Foreman(), 0) }
 
-fn Operator.rested(self) -> Size {
-  if self is :foreman(_, rested) { rested } else { 0 }
-}
-
 fn Operator.is_beaten(self) -> Bool { self is :foreman(foreman, _) and foreman.task == :beaten }
 
 pub type Game {
@@ -66,7 +62,7 @@ pub type Game {
   }
 
   // Only a tick adds to the foreman's rest.
-  claim every pub method except [step] { @operator.rested() <= (old @operator).rested() }
+  claim every pub method except [step] { rest_taken(self) <= rest_taken(old self) }
 
   claim @win is none or (@was_won and @job.outcome() == :rescued)
   claim if @operator is :handed_back | :nobody_yet { @is_players }
@@ -81,6 +77,14 @@ pub type Game {
   claim every pub method except [step] {
     if old @is_aided and not @is_aided { is_as_laid_out(@job) }
   }
+
+// The claims read the operator for themselves, so a slip in one of the methods can't hide from
+// them.
+spec fn foreman_drives(game: Game) -> Bool { game.operator is :foreman(_, _) }
+
+spec fn rest_taken(game: Game) -> Int {
+  if game.operator is :foreman(_, rested) { rested } else { 0 }
+}
 
 spec fn is_as_laid_out(job: Job) -> Bool {
   identical(job.earth, Job(job.number).earth)
@@ -102,14 +106,14 @@ spec fn stays_on(before: Game, after: Game) -> Bool {
 // That site is at its start, and isn't the player's yet. It has the right driver, and no question.
 spec fn has_begun(before: Game, after: Game, to: Destination) -> Bool {
   (after.job.number == to.site and is_fresh(after))
-    and after.has_foreman() == (before.has_foreman() and not to.is_chosen)
+    and foreman_drives(after) == (foreman_drives(before) and not to.is_chosen)
     and not (after.is_players or after.is_asking())
 }
 
 // The foreman has driven this job and still has it, the clock shows less than 0:30, and the player
 // has nothing here to lose.
 spec fn is_due_a_fresh_start(game: Game) -> Bool {
-  (game.has_foreman() and game.is_aided and game.worked / 60 < 30)
+  (foreman_drives(game) and game.is_aided and game.worked / 60 < 30)
     and not (game.is_players and game.job.outcome() != :rescued)
     and not game.is_asking()
 }
@@ -135,7 +139,7 @@ pub fn Game.progress(self) -> Progress {
 
 pub fn Game.bring_back(take progress: Progress) -> Game {
   claim identical(result.progress(), progress)
-  claim result.is_players and result.is_waiting()
+  claim result.is_players and result.operator is :nobody_yet
 
   Progress { job, blade, worked, is_aided, was_won } = take progress
   Game { job, operator: :nobody_yet, blade, worked, is_aided, was_won, is_players: true }
@@ -208,7 +212,7 @@ pub fn Game.toggle_foreman(edit self) -> ignorable Bool {
   }
 
   // His rest begins no sooner than the hand-over.
-  claim @is_asking() or @operator.rested() == 0
+  claim @is_asking() or rest_taken(self) == 0
 
   if @is_asking() { return false }
   if @has_foreman() { return @seat_player() }
@@ -266,7 +270,7 @@ spec fn is_same_job(before: Game, after: Game, controls: Controls) -> Bool {
 // A job is aided exactly when the foreman has driven a tick of it.
 spec fn notes_aid(before: Game, after: Game, controls: Controls) -> Bool {
   was_aided = before.is_aided and is_same_job(before, after, controls)
-  after.is_aided == (was_aided or (before.has_foreman() and controls.is_idle()))
+  after.is_aided == (was_aided or (foreman_drives(before) and controls.is_idle()))
 }
 
 // A win is judged once, as it happens. It counts exactly when it's the job's first, and unaided.
@@ -303,29 +307,34 @@ pub fn Game.step(edit self, controls: Controls) -> ignorable News {
   claim if old @is_players and (old @job).outcome() != :rescued { stays_on(old self, self) }
 
   // He leaves only after nine seconds' rest, and none of it from before the latest win.
-  claim @job.number == old @job.number or (old @operator).rested() >= 9 * 60
-  claim @operator.rested()
-    <= if old @win is none and @win is not none { 0 } else { (old @operator).rested() + 1 }
+  claim @job.number == old @job.number or rest_taken(old self) >= 9 * 60
+  claim rest_taken(self)
+    <= if old @win is none and @win is not none { 0 } else { rest_taken(old self) + 1 }
 
   // The foreman never sits beaten at the player's job. He hands it back.
-  claim if @is_at_stake() and not @is_asking() { not @operator.is_beaten() }
+  claim if @is_at_stake() and not @is_asking() {
+    @operator is not :foreman(foreman, _) or foreman.task != :beaten
+  }
 
   // A tick never asks anything, and a site that's left to the foreman stays his.
   claim @asks_to_go_to == old @asks_to_go_to
-  claim if controls.is_idle() and not old @is_players and (old self).has_foreman() {
-    not @is_players and @has_foreman()
+  claim if controls.is_idle() and not old @is_players and foreman_drives(old self) {
+    not @is_players and foreman_drives(self)
   }
 
   // A job that has been brought back doesn't stir until someone drives.
-  claim if (old self).is_waiting() and controls.is_idle() { identical(self, old self) }
-  claim @is_asking() or @is_waiting() == ((old self).is_waiting() and controls.is_idle())
+  claim if old @operator is :nobody_yet and controls.is_idle() { identical(self, old self) }
+  claim @is_asking()
+    or (@operator is :nobody_yet) == (old @operator is :nobody_yet and controls.is_idle())
 
   claim if is_due_a_fresh_start(old self) and not controls.is_idle() {
     (@job.number, @job.tick, @worked) == (old @job.number, 1, 1)
   }
 
   claim (old self).is_asking() or notes_aid(old self, self, controls)
-  claim (old self).is_asking() or @is_waiting() or judges_fairly(old self, self, controls)
+  claim (old self).is_asking()
+    or @operator is :nobody_yet
+    or judges_fairly(old self, self, controls)
 
   if @is_asking() { return News {} }
   if not controls.is_idle() { @take_over() }
@@ -334,14 +343,16 @@ pub fn Game.step(edit self, controls: Controls) -> ignorable News {
   // Taking over is what gives a fresh start, so the rest of this tick is that job's first.
   prove if is_due_a_fresh_start(old self) and not controls.is_idle() {
     (@job.number, @job.tick, @worked) == (old @job.number, 0, 0)
-      and not @has_foreman()
+      and not foreman_drives(self)
       and @job.outcome() == :under_way
   }
 
   if @job.outcome() == :under_way { @worked = one_more(@worked) }
-  if @has_foreman() { @count_rest() }
-  if @operator.rested() > tea_break { @begin(Destination { site: site_after(@job.number) }) }
-  if @has_foreman() { @is_aided = true }
+  if @has_foreman() {
+    @rest_or_move_on()
+    @is_aided = true
+  }
+
   news = @step_job(controls)
   if @is_at_stake() and @operator.is_beaten() { @operator = :handed_back }
   news
@@ -384,8 +395,8 @@ pub fn Game.credit(self) -> Credit {
 
 pub fn Game.can_earn_stars(self) -> Bool { @job.outcome() == :under_way and @credit() == :counts }
 
-// The foreman rests for as long as he has nothing more to do here.
-fn Game.count_rest(edit self) {
+// The foreman rests while he has nothing more to do here, and leaves when his tea break is over.
+fn Game.rest_or_move_on(edit self) {
   has_finished = if @is_players {
     @job.outcome() == :rescued
   } else {
@@ -394,6 +405,7 @@ fn Game.count_rest(edit self) {
 
   if edit @operator is :foreman(_, rested) {
     rested = if has_finished { one_more(rested) } else { 0 }
+    if rested > tea_break { @begin(Destination { site: site_after(@job.number) }) }
   }
 }
 
