@@ -17,9 +17,14 @@ pub fn SaveTimer.save_if_due(edit self, now: F64) {
   @last_save = now
 }
 
+// Call this whenever the job may have been won, lost or left.
+pub fn drop_job_if_over() {
+  if not play.game.is_at_stake() { keeper.drop_job() }
+}
+
 pub fn after_tick(news: News) {
   // The job goes first, which makes room for its record.
-  keeper.drop_job_if_over(play.game)
+  drop_job_if_over()
   if news.win is some(win) { keeper.enter(win, targets_of(win.site)) }
 }
 

@@ -1,4 +1,5 @@
 // Opens and closes the help, the logbook and the question. Each of them lets go of the controls.
+import ./autosave
 import ./input
 import ./keeper
 import ./play
@@ -34,6 +35,7 @@ pub fn choose(site: SiteNumber) {
 
 pub fn answer(is_confirmed: Bool) {
   play.answer(is_confirmed)
+  autosave.drop_job_if_over()
   if is_confirmed { @shows_logbook = false }
   input.let_go()
 }

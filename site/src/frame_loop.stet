@@ -3,7 +3,6 @@ import ./autosave { SaveTimer }
 import ./dialogs
 import ./draw/camera { Stage }
 import ./input
-import ./panel/notices
 import ./picture
 import ./play
 import ./rules/grid { ticks_a_second }
@@ -42,7 +41,6 @@ fn tick(stage: Stage) {
   news = play.step(input.controls_in(picture.view_on(stage)))
   autosave.after_tick(news)
   picture.after_tick(news, stage)
-  notices.after_tick(play.game, news)
 
   // The next machine waits for a fresh press, or it would follow the last one into the bog.
   if news.sunk is not none { input.let_go() }

@@ -83,9 +83,8 @@ pub fn save_job(game: Game) {
   }
 }
 
-// Call this whenever the job may have been won, lost or left.
-pub fn drop_job_if_over(game: Game) {
-  if game.is_at_stake() { return }
+// Drops the job that this tab saved or brought back, if there is one.
+pub fn drop_job() {
   save = @own.take() else return
   if replace_job(save.text, none) == :anothers { notices.tell_of_other_tab() }
 }

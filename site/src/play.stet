@@ -1,4 +1,4 @@
-// The game that's on the page, and every way that the page has of changing it.
+// The game that's on the page, every way of changing it, and the notices that follow from those.
 import ./controls { Controls }
 import ./game { News }
 import ./keeper
@@ -6,6 +6,8 @@ import ./panel/notices
 import ./rules/layout { SiteNumber }
 import ./rules/machine { BladeSetting }
 
+// Passing this to a function that changes a var copies the whole site, which is too slow for a
+// tick.
 pub var game = keeper.first_game()
 
 pub fn set_blade(setting: BladeSetting) { announce_if_afresh(@game.set_blade(setting)) }
@@ -21,7 +23,14 @@ pub fn go_to(site: SiteNumber, is_chosen: Bool = false) { @game.go_to(site, is_c
 
 pub fn answer(is_confirmed: Bool) {
   if is_confirmed { @game.confirm() } else { @game.keep_site() }
-  keeper.drop_job_if_over(@game)
 }
 
-pub fn step(controls: Controls) -> News { @game.step(controls) }
+pub fn step(controls: Controls) -> News {
+  news = @game.step(controls)
+  if not @game.can_earn_stars() { notices.take_back_fresh_start() }
+  if news.sunk is some(sunk) and @game.job.fleet.driver is some(next) {
+    notices.tell_of_sinking(sunk, next)
+  }
+
+  news
+}

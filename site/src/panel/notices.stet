@@ -1,7 +1,7 @@
 // Every notice that the page shows. Each passes by itself, and two go sooner if they turn untrue.
 import widgets/toasts
-import ../game { Game, News }
 import ../livery { name_of }
+import ../rules/earth { MachineId }
 
 const long_enough_for_a_warning = 15s
 
@@ -14,11 +14,10 @@ pub action tell_of_fresh_start() {
   await show_until_stopped("A fresh start. This job can earn stars.", :info, 5s)
 }
 
-pub fn after_tick(game: Game, news: News) {
-  if not game.can_earn_stars() { tell_of_fresh_start.stop() }
-  if news.sunk is some(sunk) and game.job.fleet.driver is some(next) {
-    toasts.show("{name_of(sunk)} has sunk. {name_of(next)} takes over.", kind: :warning)
-  }
+pub fn take_back_fresh_start() { tell_of_fresh_start.stop() }
+
+pub fn tell_of_sinking(sunk: MachineId, next: MachineId) {
+  toasts.show("{name_of(sunk)} has sunk. {name_of(next)} takes over.", kind: :warning)
 }
 
 // This is said once, until it's taken back. In a hidden tab it would pass unseen, so there it waits
